@@ -1,0 +1,130 @@
+// The forces along the house's way: what the ground and the sea do, and how the helpers answer.
+import ./bearing { Bearing, Kilograms, house_kg }
+import ./motion { Forces, Motion }
+
+// Friction and grade are in thousandths. Nothing grips more than bare skids that are dragged, since
+// a log that rolled worse than that would slide.
+pub const dragging = 400
+pub const steepest = 300
+pub type Friction = Int where 0 <= it <= dragging
+pub type Grade = Int where -steepest <= it <= steepest
+
+// A speed of the current or of the walkers, in millimeters a second.
+pub type Flow = Int where -800 <= it <= 800
+pub type Pace = Int where 0 <= it <= 2000
+
+pub const most_teams = 6
+pub const most_boats = 3
+pub type Teams = Int where 0 <= it <= most_teams
+pub type Boats = Int where 0 <= it <= most_boats
+
+const newtons_per_team = 12_500
+const newtons_per_boat = 25_000
+const newtons_per_neighbour = 800
+
+// The sea's drag on the floating house, in newtons for each millimeter a second.
+const drag = 5
+
+// The ground at one place where the house touches it. A positive grade is uphill.
+pub data Surface { friction: Friction, grade: Grade }
+
+// What the house stands on, summed up. `grip` and `slope` are in newtons.
+pub type Footing {
+  pub readonly grip: Int,
+  pub readonly slope: Int,
+  pub readonly afloat: Kilograms,
+  pub readonly flow: Flow,
+}
+  // No mud can hold more than this, because the loads on it never come to more than one house.
+  claim 0 <= @grip <= 40_000 and -30_000 <= @slope <= 30_000
+
+pub fn Footing.of(bearing: Bearing, surfaces: [Surface], flow: Flow) -> Footing {
+  require surfaces.size == bearing.on_ground.size
+  claim if every surface in surfaces { surface.grade == 0 } { result.slope == 0 }
+  claim result.afloat == bearing.on_water and result.flow == flow
+
+  var grip = 0, slope = 0
+  for at, load in bearing.on_ground {
+    invariant 0 <= grip <= dragging * bearing.on_ground[..at].sum()
+    invariant slope.abs() <= steepest * bearing.on_ground[..at].sum()
+    invariant if every surface in surfaces { surface.grade == 0 } { slope == 0 }
+
+    grip += load * surfaces[at].friction
+    slope -= load * surfaces[at].grade
+  }
+
+  // A kilogram weighs ten newtons, so a thousandth of its weight is a hundredth of a newton.
+  Footing { grip: grip / 100, slope: slope / 100, afloat: bearing.on_water, flow }
+}
+
+// Who is pulling or pushing, and the pace that they're trying to keep.
+pub data Help { teams: Teams = 0, boats: Boats = 0, neighbours: u8 = 0, pace: Pace = 0 }
+
+pub fn Help.strength(self) -> Size {
+  @teams * newtons_per_team + @boats * newtons_per_boat + Int(@neighbours) * newtons_per_neighbour
+}
+
+// The helpers pull as hard as their pace needs, if they can. If the house would outrun them, they
+// check it with a stern rope, which holds only as well as the ground does.
+pub fn forces(footing: Footing, help: Help, motion: Motion) -> Forces {
+  claim result.pull <= help.teams * 12_500 + help.boats * 25_000 + help.neighbours * 800
+  claim result.slope == footing.slope
+  claim if footing.afloat == 0 or footing.flow == 0 { result.current == 0 }
+
+  speed = motion.millimeters_per_second()
+  current = drag * footing.flow * footing.afloat / house_kg
+  resistance = footing.grip + drag * speed.abs() * footing.afloat / house_kg
+  wanted = (help.pace - speed) * 12 + resistance - footing.slope - current
+  best_check = (house_kg - footing.afloat) * 4
+  (pull, check) = if help.pace == 0 {
+    (0, best_check)
+  } else {
+    (wanted.clamp(0, help.strength()), (-wanted).clamp(0, best_check))
+  }
+
+  Forces { pull, slope: footing.slope, current, resistance: resistance + check }
+}
+
+// The fewest teams that would start the house from here.
+pub fn teams_needed(footing: Footing) -> Teams {
+  current = drag * footing.flow * footing.afloat / house_kg
+  max(footing.grip - footing.slope - current + 1, 0).ceil_div(newtons_per_team)
+}
+
+// Moves the house on by one tick, and returns the forces that did it.
+pub fn haul(edit motion: Motion, footing: Footing, help: Help) -> Forces {
+  spec was_still = old motion.momentum == 0
+  spec is_alone = help.teams == 0 and help.boats == 0 and help.neighbours == 0
+
+  // With no pulling, slope or current, a house at rest stays just where it is.
+  claim if was_still
+      and is_alone
+      and footing.slope == 0
+      and (footing.flow == 0 or footing.afloat == 0) {
+    identical(motion, old motion)
+  }
+
+  // More help can always free it: all the teams will, and so will all the boats.
+  claim if was_still and help.pace > 0 and (help.teams == most_teams or help.boats == most_boats) {
+    motion.travel > old motion.travel
+  }
+
+  // The number of teams that the page asks for is enough, and fewer wouldn't do by themselves.
+  claim if was_still and help.pace > 0 and help.teams >= teams_needed(footing) {
+    motion.travel > old motion.travel
+  }
+
+  claim if was_still
+      and help.boats == 0
+      and help.neighbours == 0
+      and help.teams < teams_needed(footing) {
+    motion.travel <= old motion.travel
+  }
+
+  // On dry land, a house that's been halted never runs away down the hill.
+  claim if was_still and help.pace == 0 and footing.afloat == 0 { identical(motion, old motion) }
+
+  acting = forces(footing, help, motion)
+  motion.tick(acting)
+  acting
+}
