@@ -1,0 +1,131 @@
+// The house as a stiff body on two long skids. It rises, falls and tilts on whatever holds it up,
+// and the rules move it along.
+import shading { Vec2, clamp, direction, mix, smoothstep, vec2 }
+import ../land/coast { Coast }
+import ../land/sea { Sea }
+import ../rules/bearing { Bearing, Push, house_kg }
+import ../rules/haul { Footing, Help, Surface }
+import ../rules/motion { Forces, Motion }
+
+pub const tick_seconds: F32 = 1 / F32(motion.ticks_per_second)
+
+pub const half_length: F32 = 4.3
+pub const log_radius: F32 = 0.28
+
+// How far the skids are under water when the barrels between them float the whole house.
+pub const draft: F32 = 0.85
+
+const mass = F32(house_kg)
+pub const weight: F32 = mass * 10
+const turning_mass: F32 = mass * 9
+
+// The skids feel the ground and the water at this many points.
+const skid_points = 9
+
+// A place where the house presses on the ground, through a log or by its bare skids.
+pub data Contact { x: F32, sinking: F32, push: F32, surface: Surface }
+
+// `height` is that of the middle of the skids' underside. `lift` is the water's push, and
+// `bearing.on_ground` has the load at each of the `contacts`.
+pub type House {
+  pub readonly motion: Motion = Motion(),
+  pub readonly height: F32,
+  pub readonly tilt: F32 = 0,
+  rising: F32 = 0,
+  turning: F32 = 0,
+  pub readonly contacts: List<Contact> = [],
+  pub readonly lift: F32 = 0,
+  pub readonly bearing: Bearing? = none,
+  pub readonly footing: Footing? = none,
+  pub readonly forces: Forces = Forces {},
+}
+
+pub fn House.new(land: Coast) -> House {
+  House { height: land.height(coast.old_site) + log_radius * 1.6 }
+}
+
+pub fn House.x(self) -> F32 { coast.old_site + @motion.meters() }
+pub fn House.bow(self) -> F32 { @x() + half_length }
+pub fn House.stern(self) -> F32 { @x() - half_length }
+pub fn House.speed(self) -> F32 { @motion.meters_per_second() }
+pub fn House.water_share(self) -> F32 { @bearing?.water_share() else 0 }
+
+// Where a part of the house is, given its place from the middle of the skids.
+pub fn House.point(self, part: Vec2) -> Vec2 { vec2(@x(), @height) + part.rotate(direction(@tilt)) }
+
+// The skids turn up at their ends, so that they take each new log gently.
+pub fn upturn(offset: F32) -> F32 { max(offset.abs() - half_length + 0.8, 0).powi(2) * 0.4 }
+
+pub fn House.underside(self, x: F32) -> F32 { @height + (x - @x()) * @tilt + upturn(x - @x()) }
+
+// `logs` has the place of each log that's under the house. Lashed logs can't roll.
+pub fn House.tick(
+  edit self,
+  land: Coast,
+  sea: Sea,
+  wetness: F32,
+  logs: [F32],
+  are_lashed: Bool,
+  help: Help,
+) {
+  var contacts = List<Contact>(), lift: F32 = 0, twist: F32 = 0
+  for x in logs {
+    if @contact(land, wetness, x, log_radius * 2, not are_lashed) is some(found) {
+      contacts.push(found)
+    }
+  }
+
+  for point in 0..skid_points {
+    x = mix(@stern(), @bow(), F32(point) / F32(skid_points - 1))
+    if @contact(land, wetness, x, 0, false) is some(found) { contacts.push(found) }
+    buoyancy = @buoyancy(sea, x)
+    lift += buoyancy
+    twist += buoyancy * (x - @x())
+  }
+
+  twist += contacts.sum(contact => contact.push * (contact.x - @x()))
+  @rising += (contacts.sum(contact => contact.push) + lift - weight) / mass * tick_seconds
+  @turning += twist / turning_mass * tick_seconds
+  @height += @rising * tick_seconds
+  @tilt += @turning * tick_seconds
+  (@contacts, @lift) = (contacts, lift)
+  @move_along(sea, help)
+}
+
+// Nobody can get a purchase on a house that touches nothing, as it might for an instant in a bump.
+fn House.move_along(edit self, sea: Sea, help: Help) {
+  flow = (sea.flow * 1000).to_int_clamped(-800, 800)
+  @bearing = Bearing.of(@contacts.map(contact => newtons(contact.push)), newtons(@lift))
+  @footing =
+    @bearing.map(shares => Footing.of(shares, @contacts.map(contact => contact.surface), flow))
+  if @footing is some(footing) { @forces = haul.haul(edit @motion, footing, help) }
+}
+
+fn newtons(push: F32) -> Push { u32(push.to_int_clamped(0, 1_000_000_000)) }
+
+fn House.rising_at(self, x: F32) -> F32 { @rising + (x - @x()) * @turning }
+
+// The ground is a damped spring. The deeper a log sinks in soft ground, the worse it rolls, which
+// is why more logs make lighter work.
+fn House.contact(self, land: Coast, wetness: F32, x: F32, thickness: F32, rolls: Bool) -> Contact? {
+  sinking = land.height(x) + thickness - @underside(x)
+  if sinking <= 0 { return none }
+
+  softness = land.softness(x, wetness)
+  stiffness = mix(190_000, 75_000, softness)
+  rolling = (35 + softness * sinking * 1700).to_int_clamped(0, haul.dragging)
+  Contact {
+    x,
+    sinking,
+    push: max(stiffness * sinking * (1 - @rising_at(x) * 1.2), 0),
+    surface: Surface {
+      friction: if rolls { rolling } else { haul.dragging },
+      grade: (land.grade(x) * 1000).to_int_clamped(-haul.steepest, haul.steepest),
+    },
+  }
+}
+
+fn House.buoyancy(self, sea: Sea, x: F32) -> F32 {
+  depth = sea.surface(x) - @height - (x - @x()) * @tilt
+  weight / F32(skid_points) * clamp(depth / draft, 0, 2) * max(1 - @rising_at(x) * 0.3, 0)
+}
