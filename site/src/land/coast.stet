@@ -7,8 +7,8 @@ pub const length: F32 = 224
 // The middle of the house at its old site, where it waits for the flood, where it waits for the
 // ebb, and at its new site.
 pub const old_site: F32 = 19
-pub const launching_place: F32 = 87
-pub const landing_place: F32 = 153
+pub const launching_place: F32 = 84
+pub const landing_place: F32 = 155
 pub const new_site: F32 = 188
 
 pub const mid_channel: F32 = 129

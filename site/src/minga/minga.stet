@@ -1,0 +1,189 @@
+// One whole move, from the hill to the far shore. Nothing here needs a GPU.
+import shading { mix, saturate }
+import ../land/coast { Coast }
+import ../land/sea { Sea, high_water, low_water }
+import ../rules/haul { Boats, Help, Pace, Teams }
+import ./boats { Boat, Fairway }
+import ./crowd
+import ./house { House, tick_seconds }
+import ./party { Party }
+import ./porters
+import ./rollers { Roller }
+import ./teams
+import ./walker { Reach }
+
+// What the viewer chooses. `rain` runs from 0 to 1, and `spacing` is in meters. With no `tide` to
+// hold the sea at, it comes and goes when the minga needs it to.
+pub data Settings {
+  rain: F32 = 0.3,
+  teams: Teams = 3,
+  boats: Boats = 2,
+  spacing: F32 = 1.7,
+  tide: F32? = none,
+}
+
+pub type Stage = hauling | launching | crossing | landing | climbing | home
+
+// The tide waits for anyone who's in water this deep, since it runs hundreds of times too fast.
+pub const deepest_wading: F32 = 0.9
+
+const heave_seconds: F32 = 8
+
+// `wetness` follows the rain slowly. `stalled` is how long the house has been wanted to move, and
+// hasn't.
+pub type Minga {
+  pub readonly land: Coast,
+  pub readonly sea: Sea = Sea {},
+  pub readonly settings: Settings,
+  pub readonly wetness: F32,
+  pub readonly stage: Stage = :hauling,
+  pub readonly house: House,
+  pub readonly logs: List<Roller>,
+  pub readonly near: Party,
+  pub readonly far: Party,
+  pub readonly fleet: List<Boat> = boats.moored(),
+  pub readonly stalled: F32 = 0,
+  heave_left: F32 = 0,
+  ticks: Int = 0,
+}
+
+pub fn Minga.new(seed: u16, settings: Settings) -> Minga {
+  land = Coast(seed)
+  var load = House(land)
+  var logs = rollers.laid_out(load, settings.spacing)
+
+  var near = Party(land, :near, load, settings.teams)
+
+  // Before anyone sees it, the house settles and the porters bring the first logs forward.
+  for _ in 0..480 {
+    load.tick(land, Sea {}, settings.rain, rollers.under_house(logs), false, Help {})
+    rollers.tick(edit logs, load, land, false)
+    porters.work(edit near.crew, edit logs, load, land, settings.spacing)
+  }
+
+  far = Party(land, :far, load, 0)
+  Minga { land, settings, wetness: settings.rain, house: load, logs, near, far }
+}
+
+pub fn Minga.call_heave(edit self) { @heave_left = heave_seconds }
+
+pub fn Minga.tick(edit self, settings: Settings) {
+  @settings = settings
+  @ticks += 1
+  @heave_left = max(@heave_left - tick_seconds, 0)
+  @wetness = mix(@wetness, settings.rain, tick_seconds / 4)
+  @move_tide()
+  @stage = @next_stage()
+  @move_helpers()
+
+  (help, are_lashed) = (@help(), @are_logs_lashed())
+  @house.tick(@land, @sea, @wetness, rollers.under_house(@logs), are_lashed, help)
+  rollers.tick(edit @logs, @house, @land, are_lashed)
+  @stalled = if help.pace > 0 and @house.speed() < 0.02 { @stalled + tick_seconds } else { 0 }
+}
+
+// ## The tide
+
+fn Minga.is_on_the_flat(self) -> Bool { @house.x() > coast.launching_place - 2 }
+
+fn Minga.tide_goal(self) -> F32 {
+  if @settings.tide is some(level) { return level }
+
+  match @stage {
+    :launching if @is_on_the_flat() => high_water
+    :crossing | :home => high_water
+    else => low_water
+  }
+}
+
+pub fn Minga.is_tide_turning(self) -> Bool { (@tide_goal() - @sea.level).abs() > 0.05 }
+
+fn Minga.move_tide(edit self) {
+  goal = @tide_goal()
+  lowest_feet = (@near.walkers() + @far.walkers()).map(feet => @land.height(feet.x)).min() else goal
+  @sea.time = F32(@ticks) * tick_seconds
+
+  // It lingers while the weight is changing hands.
+  seconds = if 0 < @house.water_share() < 1 { tick_seconds / 2 } else { tick_seconds }
+  @sea.step(seconds, min(goal, max(lowest_feet + deepest_wading, @sea.level)), @settings.rain)
+
+  // People and oxen look ahead to where the water is going to be.
+  @near.reach = Reach(@land, :near, max(goal, @sea.level))
+  @far.reach = Reach(@land, :far, max(goal, @sea.level))
+}
+
+// ## Who has the ropes
+
+fn Minga.next_stage(self) -> Stage {
+  (x, afloat) = (@house.x(), @house.water_share())
+  room_for_oxen = teams.room_ahead(@house, @near.reach, @settings.teams)
+  match @stage {
+    :hauling if x >= coast.launching_place or room_for_oxen < 0 => :launching
+    :launching if afloat == 1 or x > coast.mid_channel => :crossing
+    :launching if room_for_oxen > 2 and not @is_on_the_flat() => :hauling
+    :crossing if x < coast.mid_channel => if afloat < 0.7 { :launching } else { :crossing }
+    :crossing if x >= coast.landing_place or afloat < 0.7 => :landing
+    :crossing if not Fairway(@land, @sea.level).has_room_ahead_of(@house) => :landing
+    :landing if @far.can_reach(@house) or not @is_tide_turning() => :climbing
+    :climbing if x >= coast.new_site => :home
+    else => @stage
+  }
+}
+
+pub fn Minga.are_logs_lashed(self) -> Bool {
+  match @stage {
+    :hauling | :home => false
+    :climbing => not @far.can_reach(@house)
+    else => true
+  }
+}
+
+fn Minga.move_helpers(edit self) {
+  are_lashed = @are_logs_lashed()
+  for shore in coast.Shore.all {
+    edit party = if shore == :near { @near } else { @far }
+    has_ropes = @stage == (if shore == :near { Stage.hauling } else { Stage.climbing })
+    teams.tick(edit party.herd, @house, party.reach, if has_ropes { @settings.teams } else { 0 })
+    if has_ropes and not are_lashed {
+      porters.work(edit party.crew, edit @logs, @house, @land, @settings.spacing)
+      crowd.follow(edit party.folk, @house, party.reach, @heave_left > 0)
+    } else {
+      nearby = @house.x() - 7 * party.reach.seaward()
+      porters.rest(edit party.crew, edit @logs, party.reach, nearby)
+      crowd.watch(edit party.folk, party.reach, nearby)
+    }
+  }
+
+  wanted = if @stage is :launching | :crossing { @settings.boats } else { 0 }
+  boats.tick(edit @fleet, @house, Fairway(@land, min(@sea.level, @tide_goal())), wanted)
+}
+
+pub fn Minga.help(self) -> Help {
+  Help {
+    teams: max(teams.hitched(@near.herd), teams.hitched(@far.herd)),
+    boats: boats.towing(@fleet),
+    neighbours: crowd.heaving(@near.folk) + crowd.heaving(@far.folk),
+    pace: @pace(),
+  }
+}
+
+fn Minga.pace(self) -> Pace {
+  meters_per_second: F32 = match @stage {
+    :hauling | :climbing => @walking_pace()
+    :launching => if @is_tide_turning() { 0 } else { 0.6 }
+    :crossing =>
+      min(0.7 + F32(@settings.boats) * 0.4, 0.4 + (coast.landing_place - @house.x()) * 0.2)
+    :landing | :home => 0
+  }
+
+  (meters_per_second * 1000).to_int_clamped(0, 2000)
+}
+
+// The drovers slow down, and then stop, if the next log is late.
+fn Minga.walking_pace(self) -> F32 {
+  stride = 0.5 + F32(@settings.teams) * 0.08 + (if @heave_left > 0 { 0.2 } else { 0 })
+  if @are_logs_lashed() { return stride }
+
+  slack = @settings.spacing + 0.3 - rollers.overhang(@logs, @house)
+  if slack < 0.05 { 0 } else { stride * saturate(slack / 0.3) }
+}

@@ -1,0 +1,122 @@
+// Runs until the minga has done something, or ten minutes are up. On the way it checks all that has
+// to be true at every moment.
+pub fn run_until(edit minga: Minga, settings: Settings, is_done: fn(Minga) -> Bool) -> Bool {
+  for _ in 0..3600 {
+    if is_done(minga) { return true }
+    for _ in 0..10 { minga.tick(settings) }
+    expect_all_well(minga)
+  }
+
+  false
+}
+
+pub fn run_for(edit minga: Minga, settings: Settings, seconds: F32) {
+  end = minga.sea.time + seconds
+  expect run_until(edit minga, settings, now => now.sea.time >= end)
+}
+
+fn expect_all_well(minga: Minga) {
+  expect minga.house.bearing is not none
+  expect minga.house.tilt.abs() < 0.35
+  for feet in minga.near.walkers() + minga.far.walkers() {
+    expect minga.sea.level - minga.land.height(feet.x) < 1.1
+  }
+
+  for boat in minga.fleet { expect minga.sea.level - minga.land.height(boat.x) > 0.3 }
+}
+
+test "left alone, a minga goes through each stage once, and is never stuck" {
+  set_time_limit(2m)
+  var minga = Minga(u16(each(1..9)), Settings {}), stages: List<Stage> = [:hauling]
+  expect run_until(edit minga, Settings {}, now => {
+    expect now.stalled < 10
+    if stages.last() != now.stage { stages.push(now.stage) }
+    now.stage == :home
+  })
+
+  expect stages == Stage.all
+}
+
+type Notch = Int where 0 <= it <= 8
+
+// The viewer sets every slider, and leaves them for a while.
+data Meddling { rain: Notch, teams: Teams, boats: Boats, spacing: Notch, tide: Notch?, wait: Notch }
+type Meddlings = List<Meddling> where 1 <= it.size <= 6
+
+fn Meddling.settings(self) -> Settings {
+  Settings {
+    rain: F32(@rain) / 8,
+    teams: @teams,
+    boats: @boats,
+    spacing: mix(1, 2.8, F32(@spacing) / 8),
+    tide: @tide.map(notch => mix(low_water, high_water, F32(notch) / 8)),
+  }
+}
+
+fn all_help_gets_it_home(edit minga: Minga) -> Bool {
+  settings = Settings { ..minga.settings, teams: 6, boats: 3 }
+  run_until(edit minga, settings, now => now.stage == :home)
+}
+
+test "whatever the viewer has done, more help gets the house home" (
+  seed: u16,
+  from: Stage,
+  changes: Meddlings,
+) {
+  set_time_limit(5m)
+  var minga = Minga(seed, Settings {})
+  expect run_until(edit minga, Settings {}, now => now.stage == from)
+  for change in changes {
+    run_for(edit minga, change.settings(), F32(change.wait + 1) * 7)
+  }
+
+  expect all_help_gets_it_home(edit minga)
+}
+
+test "all the help gets the house home in a downpour, wherever the tide is held" {
+  set_time_limit(2m)
+  worst = Meddling {
+    rain: 8,
+    teams: 0,
+    boats: 0,
+    spacing: each(0, 8),
+    tide: Notch(each(0..9)),
+    wait: 0,
+  }
+
+  var minga = Minga(u16(each(1..4)), worst.settings())
+  expect all_help_gets_it_home(edit minga)
+}
+
+test "one team sticks in the bog, and a second frees it" {
+  var minga = Minga(1, Settings { teams: 1 })
+  expect run_until(edit minga, Settings { teams: 1 }, now => now.stalled > 20)
+  expect minga.land.bog(minga.house.x()) > 0.5
+  expect run_until(edit minga, Settings { teams: 2 }, now => now.stage == :launching)
+}
+
+test "with no oxen the house stays on its site, until the neighbours heave" {
+  alone = Settings { teams: 0, rain: 0 }
+  var minga = Minga(1, alone)
+  run_for(edit minga, alone, 60)
+  expect minga.house.motion.travel == 0
+
+  minga.call_heave()
+  run_for(edit minga, alone, 8)
+  expect minga.house.x() > coast.old_site + 1
+}
+
+test "on the flat, the house stands still while the flood takes its weight" {
+  var minga = Minga(1, Settings {})
+  expect run_until(edit minga, Settings {}, now => now.house.water_share() > 0)
+  travel = copy minga.house.motion.travel
+  expect run_until(edit minga, Settings {}, now => now.house.water_share() > 0.9)
+  expect minga.house.motion.travel == travel
+}
+
+test "with no boats, the floating house goes at the speed of the current" {
+  var minga = Minga(1, Settings {})
+  expect run_until(edit minga, Settings {}, now => now.house.x() > 110)
+  run_for(edit minga, Settings { boats: 0 }, 30)
+  expect minga.sea.flow > 0.05 and minga.house.speed().is_near(minga.sea.flow, 0.005)
+}
