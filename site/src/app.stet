@@ -2,7 +2,8 @@
 import browser
 import gpu
 import graphics
-import ./world { World }
+import ./picture/picture { Picture }
+import ./session
 
 var screen: HTMLCanvasElement? = none
 var has_gpu: Bool? = none
@@ -23,7 +24,7 @@ task find_gpu {
 task play {
   run while @has_gpu == true and @screen is some(canvas)
 
-  var world = World.new(1)
+  var picture = Picture(session.current)
   var last_frame = await Window.next_frame()
   loop {
     now = await Window.next_frame()
@@ -32,7 +33,8 @@ task play {
     seconds = F32(min((now - last_frame) / 1000.0, 0.25))
     last_frame = now
     graphics.resize_to_display(canvas)
-    world.show(canvas, seconds)
+    session.advance(seconds)
+    picture.show(canvas, session.current, seconds)
   }
 }
 

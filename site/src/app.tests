@@ -1,14 +1,14 @@
-import test_tabs { css, open_blank_tab, wait }
+import test_tabs
+import ./looking { is_grass, is_red, is_sky, is_soil, is_wood, open_world, share }
 
 with test_tabs
 
-test "the sky is over the ground" {
-  set_time_limit(3m)
-  tab = open_blank_tab()
-  tab.add_gpu()
-  tab.resize(480, 300)
-  tab.visit("/")
-  wait(50ms)
-  expect tab.color_at(css("canvas"), 240.0, 10.0).b > 150
-  expect tab.color_at(css("canvas"), 240.0, 220.0).b < 80
+test "the first screen has a house on logs, on a hill that's cut open" {
+  set_time_limit(5m)
+  tab = open_world()
+  expect share(tab, (0, 5), (479, 50), is_sky) > 90
+  expect share(tab, (0, 122), (40, 145), is_grass) > 50
+  expect share(tab, (0, 160), (100, 200), is_soil) > 70
+  expect share(tab, (172, 98), (260, 128), is_red) > 35
+  expect share(tab, (170, 148), (272, 151), is_wood) > 15
 }

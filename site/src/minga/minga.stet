@@ -32,6 +32,7 @@ const heave_seconds: F32 = 8
 // `wetness` follows the rain slowly. `stalled` is how long the house has been wanted to move, and
 // hasn't.
 pub type Minga {
+  pub readonly seed: u16,
   pub readonly land: Coast,
   pub readonly sea: Sea = Sea {},
   pub readonly settings: Settings,
@@ -62,7 +63,12 @@ pub fn Minga.new(seed: u16, settings: Settings) -> Minga {
   }
 
   far = Party(land, :far, load, 0)
-  Minga { land, settings, wetness: settings.rain, house: load, logs, near, far }
+  Minga { seed, land, settings, wetness: settings.rain, house: load, logs, near, far }
+}
+
+// From 0 at the old site to 1 at the new one.
+pub fn Minga.progress(self) -> F32 {
+  saturate((@house.x() - coast.old_site) / (coast.new_site - coast.old_site))
 }
 
 pub fn Minga.call_heave(edit self) { @heave_left = heave_seconds }

@@ -97,7 +97,7 @@ fn with_land(scene: Scene, at: Vec2, ground: F32, surface: F32, behind: Rgb) -> 
     + (patches - 0.5) * 0.3 * saturate(back * 3)
   sand = rgb(0.24, 0.2, 0.14).mix(rgb(0.56, 0.45, 0.27), smoothstep(0, 1.2, dry))
   turf = rgb(0.11, 0.27, 0.04).mix(rgb(0.27, 0.42, 0.07), patches)
-  churned = scene.coast.softness(at.x, scene.wetness) + (patches - 0.5) * 0.7 - back * 0.2
+  churned = scene.coast.softness(at.x, scene.rain) + (patches - 0.5) * 0.7 - back * 0.2
   earth = turf.mix(rgb(0.12, 0.07, 0.035), smoothstep(0.26, 0.34, churned))
   land = earth.mix(sand, smoothstep(0.4, 0.6, coast.sandiness(at.x) + (patches - 0.5) * 0.7))
   lit = land.mix(rgb(0.8, 0.85, 0.85), smoothstep(0.04, 0.01, dry) * 0.7) * scene.light()

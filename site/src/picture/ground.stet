@@ -57,7 +57,7 @@ pub fn Ground.step(edit self, scene: Scene, seconds: F32) {
 
 // Rain reaches the deeper grains later, and the sea soaks all that lies under its level.
 fn Grain.soak(edit self, scene: Scene, seconds: F32) {
-  reach = scene.wetness * (1.2 + noise(vec2(@home.x * 1.5, 0)) * 2)
+  reach = scene.rain * (1.2 + noise(vec2(@home.x * 1.5, 0)) * 2)
   goal = max(saturate(reach - @depth), smoothstep(0.2, -0.2, @home.y - scene.sea.level) * 0.7)
   @wet = mix(goal, @wet, exp(-seconds * 2 / (1 + @depth)))
 }

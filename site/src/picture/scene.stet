@@ -9,7 +9,6 @@ pub data Scene {
   coast: Coast,
   sea: Sea,
   rain: F32,
-  wetness: F32,
   hour: F32,
   center: Vec2,
   size: Vec2,

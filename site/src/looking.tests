@@ -1,0 +1,46 @@
+// Helpers for tests that look at the picture. Places are in pixels of a 480 by 270 window.
+import test_tabs { BrowserTab, css, open_blank_tab, wait }
+
+pub data Color { r: Int, g: Int, b: Int }
+
+pub fn open_world() -> BrowserTab {
+  tab = open_blank_tab()
+  tab.add_gpu()
+  tab.resize(480, 270)
+  tab.set_frame_rate(4)
+  tab.visit("/")
+  wait(750ms)
+  tab
+}
+
+// Drawing in software is slow, so only the last frames are drawn.
+pub fn watch(tab: BrowserTab, time: Duration) {
+  tab.set_gpu_drawing(false)
+  wait(time - 500ms)
+  tab.set_gpu_drawing(true)
+  wait(500ms)
+}
+
+pub fn color(tab: BrowserTab, x: Int, y: Int) -> Color {
+  seen = tab.color_at(css("canvas"), F64(x), F64(y))
+  Color { r: seen.r, g: seen.g, b: seen.b }
+}
+
+// The percent of a grid of points, over a rectangle, whose color passes a test.
+pub fn share(tab: BrowserTab, from: (Int, Int), to: (Int, Int), passes: fn(Color) -> Bool) -> Int {
+  var count = 0
+  for row in 0..10 {
+    for column in 0..10 {
+      x = from.0 + (to.0 - from.0) * (column * 10 + row) / 99
+      if passes(color(tab, x, from.1 + (to.1 - from.1) * row / 9)) { count += 1 }
+    }
+  }
+
+  count
+}
+
+pub fn is_sky(c: Color) -> Bool { c.b > 150 and c.g > 150 }
+pub fn is_grass(c: Color) -> Bool { c.g > c.r + 15 and c.g > c.b + 40 }
+pub fn is_soil(c: Color) -> Bool { 40 < c.r < 130 and c.r > c.b + 10 }
+pub fn is_red(c: Color) -> Bool { c.r > 90 and c.r > c.g * 2 and c.r > c.b * 2 }
+pub fn is_wood(c: Color) -> Bool { c.r > 120 and c.r > c.g + 15 and c.g > c.b + 15 }

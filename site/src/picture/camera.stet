@@ -1,0 +1,50 @@
+// The view, which follows the house and leaves room for whoever has the ropes.
+import shading { clamp, exp, mix, vec2 }
+import ../land/coast
+import ../minga/minga { Minga }
+import ./scene { Scene }
+
+// It shows at least `span` meters of the coast, around a point that's `lead` ahead of the house.
+// `level` is the height of what the house stands on.
+pub type Camera { lead: F32, span: F32, level: F32 }
+
+pub fn Camera.new(minga: Minga) -> Camera {
+  (behind, ahead) = room_needed(minga)
+  level = max(minga.land.height(minga.house.x() + 1), minga.sea.level)
+  Camera { lead: (ahead - behind) / 2, span: ahead + behind, level }
+}
+
+fn room_needed(minga: Minga) -> (F32, F32) {
+  match minga.stage {
+    :hauling | :climbing => (16, 9.5 + F32(max(minga.settings.teams, 3)) * 3.3)
+    :launching => (19, 17)
+    :crossing => (13, 13 + F32(max(minga.settings.boats, 2)) * 5)
+    :landing => (11, 27)
+    :home => (8, 24)
+  }
+}
+
+pub fn Camera.follow(edit self, minga: Minga, seconds: F32) {
+  (goal, lag) = (Camera(minga), exp(-seconds * 0.6))
+  @lead = mix(goal.lead, @lead, lag)
+  @span = mix(goal.span, @span, lag)
+  @level = mix(goal.level, @level, lag.powi(3))
+}
+
+pub fn Camera.scene(self, minga: Minga, width: F32, height: F32) -> Scene {
+  // A narrow window gives up some of the procession, so that the house isn't tiny.
+  aspect = width / height
+  across = min(max(@span * clamp(aspect, 0.55, 1), 20 * aspect), coast.length)
+  size = vec2(across, across / aspect)
+  x = clamp(minga.house.x() + @lead * min(across / @span, 1), across / 2, coast.length - across / 2)
+  Scene {
+    coast: minga.land,
+    sea: minga.sea,
+    rain: minga.wetness,
+    hour: minga.progress() * 0.8,
+    center: vec2(x, @level + 1.2),
+    size,
+    pixel: across / width,
+    horizon: mix(minga.sea.level, @level, 0.85) + 3.2,
+  }
+}

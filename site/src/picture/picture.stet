@@ -1,0 +1,34 @@
+// The picture of a minga. It only watches, so it can be made again if the GPU is lost.
+import browser
+import graphics { Frame, RenderPass }
+import shading
+import ../minga/minga { Minga }
+import ./backdrop
+import ./camera { Camera }
+import ./cast
+import ./ground { Ground }
+import ./scene { Scene }
+import ./shingles { Paint }
+
+pub type Picture { camera: Camera, paint: Paint, ground: Ground }
+
+pub fn Picture.new(minga: Minga) -> Picture {
+  Picture { camera: Camera(minga), paint: Paint(minga.seed), ground: Ground(minga.land) }
+}
+
+// Moves the grains on by the time since the last frame, and draws the next.
+pub fn Picture.show(edit self, canvas: HTMLCanvasElement, minga: Minga, seconds: F32) {
+  frame = Frame.new(canvas)
+  @camera.follow(minga, seconds)
+  scene = @camera.scene(minga, F32(frame.width), F32(frame.height))
+  @ground.step(scene, seconds)
+  frame.render_to_screen(shading.black, (edit pass) => @draw(edit pass, minga, scene))
+}
+
+fn Picture.draw(self, edit pass: RenderPass, minga: Minga, scene: Scene) {
+  pass.camera = scene.camera()
+  pass.fill(pixel => backdrop.color_at(scene, pixel.position_2d()))
+  @ground.draw(edit pass, scene)
+  shingles.draw(edit pass, scene, minga.house, @paint)
+  cast.before_house(minga).draw(edit pass, scene)
+}

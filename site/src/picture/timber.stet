@@ -1,0 +1,56 @@
+// The sledge that the house rides on, with its barrels, and the logs.
+import shading { Vec2, direction, mix, rgb, vec2 }
+import ../minga/house { House, half_length, log_radius }
+import ../minga/rollers { Roller }
+import ./shingles { floor_height }
+import ./sketch { Sketch }
+
+pub const wood = rgb(0.25, 0.13, 0.055)
+pub const bark = rgb(0.085, 0.045, 0.025)
+pub const sawn = rgb(0.62, 0.4, 0.19)
+pub const hemp = rgb(0.78, 0.66, 0.42)
+
+pub fn sledge(edit sketch: Sketch, load: House) {
+  sketch.place(load.point(Vec2.zero()), tilt: load.tilt)
+  for bay in 0..4 { barrel(edit sketch, vec2(F32(bay) * 1.64 - 2.46, 0.66)) }
+  for post in 0..5 {
+    x = F32(post) * 1.64 - 3.28
+    sketch.box(vec2(x - 0.1, 0.2), vec2(x + 0.1, floor_height), wood * 0.8)
+  }
+
+  sketch.box(vec2(-4.2, floor_height - 0.12), vec2(3.6, floor_height + 0.04), wood)
+  sketch.line(vec2(-4.17, 0.4), vec2(-4.17, 3.3), 0.05, wood)
+  sketch.line(vec2(-3.7, 0.14), vec2(3.7, 0.14), 0.14, wood)
+  for end in [F32(-1), 1] {
+    sketch.limb(vec2(3.7 * end, 0.14), vec2(half_length * end, 0.36), 0.14, 0.11, wood)
+  }
+}
+
+fn barrel(edit sketch: Sketch, at: Vec2) {
+  stave = rgb(0.34, 0.2, 0.1)
+  sketch.line(at - vec2(0.3, 0), at + vec2(0.3, 0), 0.38, stave * 0.6)
+  sketch.line(at + vec2(-0.34, 0.1), at + vec2(0.34, 0.1), 0.25, stave)
+  for hoop in [F32(-0.33), 0.33] {
+    sketch.line(at + vec2(hoop, -0.35), at + vec2(hoop, 0.35), 0.035, rgb(0.04, 0.045, 0.05))
+  }
+}
+
+// A log that lies across the way is seen from its end. Porters swing it round to carry it, and
+// `swung` runs from 0 to 1 as its length comes into view.
+pub fn log(edit sketch: Sketch, roller: Roller, swung: F32, tilt: F32) {
+  radius = log_radius * (if roller.place == :stowed { 0.72 } else { mix(1, 0.62, swung) })
+  end = vec2(swung * 1.15, 0)
+  sketch.place(roller.at, tilt: tilt)
+  sketch.line(-end, end, radius, bark.mix(wood, swung * 0.6))
+  sketch.dot(end, radius * 0.82, sawn)
+  sketch.dot(end, radius * 0.54, sawn * 0.66)
+  sketch.dot(end, radius * 0.4, sawn)
+  sketch.limb(end, end + direction(roller.turn) * (radius * 0.78), 0.012, 0.035, bark)
+}
+
+pub fn lashing(edit sketch: Sketch, roller: Roller) {
+  sketch.place(roller.at)
+  for side in [F32(-0.1), 0.1] {
+    sketch.line(vec2(side, -log_radius * 0.9), vec2(-side, log_radius + 0.26), 0.022, hemp)
+  }
+}
