@@ -1,5 +1,5 @@
 import test_tabs
-import ./looking { is_grass, is_red, is_sky, is_soil, is_wood, open_world, share }
+import ./looking { is_gold, is_grass, is_red, is_sky, is_soil, is_wood, open_world, share }
 
 with test_tabs
 
@@ -11,4 +11,12 @@ test "the first screen has a house on logs, on a hill that's cut open" {
   expect share(tab, (0, 160), (100, 200), is_soil) > 70
   expect share(tab, (172, 98), (260, 128), is_red) > 35
   expect share(tab, (170, 148), (272, 151), is_wood) > 15
+}
+
+test "golden roots shine under the house, with dark soil between them and none elsewhere" {
+  set_time_limit(5m)
+  tab = open_world()
+  expect 15 < share(tab, (170, 158), (272, 190), is_gold) < 65
+  expect share(tab, (0, 158), (120, 230), is_gold) == 0
+  expect share(tab, (330, 190), (479, 230), is_gold) == 0
 }

@@ -6,7 +6,9 @@ import ../minga/minga { Minga }
 import ./backdrop
 import ./camera { Camera }
 import ./cast
+import ./glow
 import ./ground { Ground }
+import ./pressing { Pressing }
 import ./scene { Scene }
 import ./shingles { Paint }
 
@@ -18,17 +20,19 @@ pub fn Picture.new(minga: Minga) -> Picture {
 
 // Moves the grains on by the time since the last frame, and draws the next.
 pub fn Picture.show(edit self, canvas: HTMLCanvasElement, minga: Minga, seconds: F32) {
-  frame = Frame.new(canvas)
+  var frame = Frame.new(canvas)
   @camera.follow(minga, seconds)
   scene = @camera.scene(minga, F32(frame.width), F32(frame.height))
-  @ground.step(scene, seconds)
-  frame.render_to_screen(shading.black, (edit pass) => @draw(edit pass, minga, scene))
+  @ground.step(scene, Pressing(minga.house, scene), seconds)
+  sharp = frame.render_to_texture(frame.width, frame.height, shading.transparent, (edit pass) => @draw(edit pass, minga, scene))
+  glow.finish(frame, sharp)
 }
 
 fn Picture.draw(self, edit pass: RenderPass, minga: Minga, scene: Scene) {
   pass.camera = scene.camera()
   pass.fill(pixel => backdrop.color_at(scene, pixel.position_2d()))
   @ground.draw(edit pass, scene)
+  @ground.draw_roots(edit pass, scene, minga.house.x(), minga.house.water_share())
   shingles.draw(edit pass, scene, minga.house, @paint)
   cast.before_house(minga).draw(edit pass, scene)
 }
