@@ -1,5 +1,7 @@
 import test_tabs
-import ./looking { is_gold, is_grass, is_red, is_sky, is_soil, is_wood, open_world, share }
+import ./looking {
+  is_cream, is_dark, is_gold, is_grass, is_red, is_sky, is_soil, is_wood, open_world, share,
+}
 
 with test_tabs
 
@@ -19,4 +21,12 @@ test "golden roots shine under the house, with dark soil between them and none e
   expect 15 < share(tab, (170, 158), (272, 190), is_gold) < 65
   expect share(tab, (0, 158), (120, 230), is_gold) == 0
   expect share(tab, (330, 190), (479, 230), is_gold) == 0
+}
+
+test "oxen go ahead of the house, and neighbours in dark trousers come behind it" {
+  set_time_limit(5m)
+  tab = open_world()
+  expect share(tab, (320, 140), (430, 165), is_cream) > 3
+  expect share(tab, (45, 136), (150, 145), is_dark) > 7
+  expect share(tab, (0, 136), (10, 145), is_dark) < 3
 }

@@ -106,7 +106,10 @@ fn with_land(scene: Scene, at: Vec2, ground: F32, surface: F32, behind: Rgb) -> 
     sky.haze(scene) * (0.42 + sin(at.x * 9 + back * 50 + scene.sea.time * 4) * scene.rain * 0.05)
   edge = scene.cover(back - strip - (patches - 0.5) * 0.4) * smoothstep(-0.01, 0.01, dry)
   behind.mix(
-    lit.mix(puddle, smoothstep(0.5, 0.54, churned) * smoothstep(0.58, 0.62, patches)),
+    lit.mix(
+      puddle,
+      smoothstep(0.5, 0.54, churned) * smoothstep(0.58, 0.62, patches * saturate(back * 5)),
+    ),
     edge,
   )
 }

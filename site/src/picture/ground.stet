@@ -9,9 +9,18 @@ import ./patches { Patch, corners_each }
 import ./pressing { Pressing }
 import ./scene { Scene }
 
-// `wet` runs from 0 to 1, and `depth` is in meters under the surface. `load` is the tonnes that it has
-// lately passed down to its left and right, so that light fades from a chain and doesn't snap off.
-data Grain { home: Vec2, at: Vec2, depth: F32, radius: F32, color: Rgb, wet: F32 = 0, load: Vec2 = Vec2.zero() }
+// `wet` runs from 0 to 1, and `depth` is in meters under the surface. `load` is the tonnes that it
+// has lately passed down to its left and right, so that light fades from a chain and doesn't snap
+// off.
+data Grain {
+  home: Vec2,
+  at: Vec2,
+  depth: F32,
+  radius: F32,
+  color: Rgb,
+  wet: F32 = 0,
+  load: Vec2 = Vec2.zero(),
+}
 
 // The grains are kept column by column, so that those in view are next to each other.
 pub type Ground { grains: gpu.Buffer<Grain> }
@@ -65,7 +74,10 @@ pub fn Ground.step(edit self, scene: Scene, pressing: Pressing, seconds: F32) {
 fn Grain.give_way(edit self, dent: F32, seconds: F32) {
   pushed = vec2(0, -dent * exp(-@depth * 1.1))
   is_yielding = pushed.length_squared() > (@at - @home).length_squared()
-  @at = (@home + pushed).mix(@at, exp(-seconds * (if is_yielding { 14 } else { mix(4, 1.2, @wet) })))
+  @at = (@home + pushed).mix(
+    @at,
+    exp(-seconds * (if is_yielding { 14 } else { mix(4, 1.2, @wet) })),
+  )
 }
 
 // Rain reaches the deeper grains later, and the sea soaks all that lies under its level.
@@ -130,7 +142,10 @@ pub fn Ground.draw_roots(self, edit pass: RenderPass, scene: Scene, x: F32, melt
       (quad, color) = ray(grain, below.at, tonnes, melt, scene.pixel)
       patches.corner(camera, number, quad, color)
     },
-    (_, patch, _) => patch.color.rgb().with_alpha(patch.color.a * saturate(1 - patch.within.y.powi(2)).powi(2) * smoothstep(1, 0.4, patch.within.x.abs())),
+    (_, patch, _) => patch.color.rgb().with_alpha(
+      patch.color.a * saturate(1 - patch.within.y.powi(2)).powi(2)
+        * smoothstep(1, 0.4, patch.within.x.abs())
+    ),
   )
 }
 
@@ -138,8 +153,14 @@ fn ray(grain: Grain, to: Vec2, tonnes: F32, melt: F32, pixel: F32) -> (Quad, sha
   sharp = 0.018 + tonnes.sqrt() * 0.07
   width = max(sharp + melt * melt * 0.3, pixel)
   along = (to - grain.at) * 0.72
-  quad = Quad { center: (grain.at + to) / 2, across: along, down: along.normalize_or_zero().perpendicular() * width }
-  color = rgb(1, 0.42, 0.06).mix(rgb(0.1, 0.55, 1), smoothstep(0.45, 1.1, melt + grain.depth * 0.06 * melt))
+  quad = Quad {
+    center: (grain.at + to) / 2,
+    across: along,
+    down: along.normalize_or_zero().perpendicular() * width,
+  }
+
+  color = rgb(1, 0.42, 0.06)
+    .mix(rgb(0.1, 0.55, 1), smoothstep(0.45, 1.1, melt + grain.depth * 0.06 * melt))
   brightness = tonnes.sqrt() * 3.3 * smoothstep(7.6, 0.5, grain.depth) * (1 + melt * 2)
   (quad, (color * brightness).with_alpha(sharp / width))
 }

@@ -24,7 +24,12 @@ pub fn Picture.show(edit self, canvas: HTMLCanvasElement, minga: Minga, seconds:
   @camera.follow(minga, seconds)
   scene = @camera.scene(minga, F32(frame.width), F32(frame.height))
   @ground.step(scene, Pressing(minga.house, scene), seconds)
-  sharp = frame.render_to_texture(frame.width, frame.height, shading.transparent, (edit pass) => @draw(edit pass, minga, scene))
+  sharp = frame.render_to_texture(
+    frame.width,
+    frame.height,
+    shading.transparent,
+    (edit pass) => @draw(edit pass, minga, scene),
+  )
   glow.finish(frame, sharp)
 }
 
@@ -33,6 +38,7 @@ fn Picture.draw(self, edit pass: RenderPass, minga: Minga, scene: Scene) {
   pass.fill(pixel => backdrop.color_at(scene, pixel.position_2d()))
   @ground.draw(edit pass, scene)
   @ground.draw_roots(edit pass, scene, minga.house.x(), minga.house.water_share())
+  cast.behind_house(minga, scene).draw(edit pass, scene)
   shingles.draw(edit pass, scene, minga.house, @paint)
-  cast.before_house(minga).draw(edit pass, scene)
+  cast.before_house(minga, scene).draw(edit pass, scene)
 }

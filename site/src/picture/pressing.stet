@@ -9,8 +9,8 @@ import ./scene { Scene }
 // This many columns hold the widest layer of the roots.
 const columns = 132
 
-// `loads` has the tonnes that each grain passes down to its left and right. `dents` has how far each
-// column is pushed down, in meters.
+// `loads` has the tonnes that each grain passes down to its left and right. `dents` has how far
+// each column is pushed down, in meters.
 pub type Pressing { first_column: Int, loads: gpu.Buffer<Vec2>, dents: gpu.Buffer<F32> }
 
 pub fn Pressing.new(load: House, scene: Scene) -> Pressing {
@@ -40,4 +40,6 @@ pub fn Pressing.load(self, grain: Size) -> Vec2 {
   @loads.items().get(grain -% @first_column *% layers) else Vec2.zero()
 }
 
-pub fn Pressing.dent(self, grain: Size) -> F32 { @dents.items().get(grain / layers -% @first_column) else 0 }
+pub fn Pressing.dent(self, grain: Size) -> F32 {
+  @dents.items().get(grain / layers -% @first_column) else 0
+}

@@ -10,6 +10,12 @@ pub const bark = rgb(0.085, 0.045, 0.025)
 pub const sawn = rgb(0.62, 0.4, 0.19)
 pub const hemp = rgb(0.78, 0.66, 0.42)
 
+// Where the ropes are made fast to the sledge.
+pub const bow_ring = vec2(half_length, 0.4)
+
+// How far a hauling rope sags, in meters.
+pub fn slack(load: House) -> F32 { 0.03 + 0.3 * shading.exp(F32(-load.forces.pull) / 4000) }
+
 pub fn sledge(edit sketch: Sketch, load: House) {
   sketch.place(load.point(Vec2.zero()), tilt: load.tilt)
   for bay in 0..4 { barrel(edit sketch, vec2(F32(bay) * 1.64 - 2.46, 0.66)) }
@@ -27,11 +33,11 @@ pub fn sledge(edit sketch: Sketch, load: House) {
 }
 
 fn barrel(edit sketch: Sketch, at: Vec2) {
-  stave = rgb(0.34, 0.2, 0.1)
+  stave = rgb(0.07, 0.13, 0.2)
   sketch.line(at - vec2(0.3, 0), at + vec2(0.3, 0), 0.38, stave * 0.6)
   sketch.line(at + vec2(-0.34, 0.1), at + vec2(0.34, 0.1), 0.25, stave)
   for hoop in [F32(-0.33), 0.33] {
-    sketch.line(at + vec2(hoop, -0.35), at + vec2(hoop, 0.35), 0.035, rgb(0.04, 0.045, 0.05))
+    sketch.line(at + vec2(hoop, -0.35), at + vec2(hoop, 0.35), 0.035, hemp * 0.5)
   }
 }
 
@@ -41,7 +47,7 @@ pub fn log(edit sketch: Sketch, roller: Roller, swung: F32, tilt: F32) {
   radius = log_radius * (if roller.place == :stowed { 0.72 } else { mix(1, 0.62, swung) })
   end = vec2(swung * 1.15, 0)
   sketch.place(roller.at, tilt: tilt)
-  sketch.line(-end, end, radius, bark.mix(wood, swung * 0.6))
+  sketch.line(-end, end, radius, bark.mix(sawn, swung * 0.7))
   sketch.dot(end, radius * 0.82, sawn)
   sketch.dot(end, radius * 0.54, sawn * 0.66)
   sketch.dot(end, radius * 0.4, sawn)

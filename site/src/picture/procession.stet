@@ -1,0 +1,167 @@
+// Poses one shore's neighbours and oxen by what each is doing.
+import shading { Vec2, mix, random, saturate, sin, smoothstep, vec2 }
+import ../minga/crowd { Neighbour }
+import ../minga/house { House }
+import ../minga/party { Party }
+import ../minga/rollers { Roller }
+import ../minga/teams { Team }
+import ../minga/walker { Walker }
+import ./animals
+import ./people { Pose }
+import ./scene { Scene }
+import ./sketch { Sketch }
+import ./timber
+
+// Begins a figure on the strip of land. Those at the back are a little higher up, and smaller.
+pub fn stand(edit sketch: Sketch, scene: Scene, feet: Walker, size: F32 = 1, tilt: F32 = 0) {
+  at = scene.coast.ground_at(feet.x) + vec2(0, 0.05 + feet.lane * 0.85)
+  sketch.place(at, scale: size * (1 - feet.lane * 0.14), facing: feet.facing, tilt: tilt)
+}
+
+// Each shore has its own faces and coats.
+pub fn first_face(party: Party) -> Int { Int(party.reach.shore) * 101 }
+
+// ## The oxen
+
+pub fn teams(edit sketch: Sketch, scene: Scene, party: Party, at_back: Bool) {
+  for number, team in party.herd {
+    if (team.feet.lane > 0.5) != at_back or not scene.shows(team.feet.x, 3) { continue }
+
+    (who, feet) = (first_face(party) + number, team.feet)
+    if number % 2 == 0 { drover(edit sketch, scene, who / 2 + 40, feet) }
+    is_hungry = smoothstep(-0.6, -0.2, sin(scene.sea.time * 0.35 + F32(who) * 2))
+    grazing = feet.lane * saturate(1 - feet.speed.abs() * 3) * is_hungry
+    stand(edit sketch, scene, feet, tilt: scene.coast.grade(feet.x))
+    animals.team(edit sketch, who, feet, not at_back, grazing, scene.sea.time)
+  }
+}
+
+// A drover walks at the oxen's heads, and shows them the way with a long cane.
+fn drover(edit sketch: Sketch, scene: Scene, who: Int, team: Walker) {
+  stand(edit sketch, scene, Walker {
+    ..team,
+    x: team.x + team.facing * 2.1,
+    lane: team.lane * 0.5 + 0.7,
+  })
+
+  pose = Pose { ..people.walking(team.walked + F32(who), team.speed), near_hand: vec2(0.36, -0.15) }
+  people.person(edit sketch, who, pose)
+  hand = pose.shoulders() + pose.near_hand
+  sketch.line(hand - vec2(0.12, 0.6), hand + vec2(0.3, 1.5), 0.018, timber.hemp)
+}
+
+// The rope runs from the bow to each yoke in turn, and is straighter the harder they pull.
+pub fn traces(edit sketch: Sketch, scene: Scene, herd: [Team], load: House) {
+  var from = load.point(timber.bow_ring)
+  for team in herd.filter(each => each.is_hitched) {
+    stand(edit sketch, scene, team.feet, tilt: scene.coast.grade(team.feet.x))
+    to = sketch.point(animals.yoke)
+    sketch.place(Vec2.zero())
+    sketch.rope(from, to, timber.slack(load), timber.hemp)
+    from = to
+  }
+}
+
+// ## The neighbours
+
+pub fn porters(edit sketch: Sketch, scene: Scene, party: Party, logs: [Roller]) {
+  for number, pair in party.crew {
+    if not scene.shows(pair.feet.x, 3) { continue }
+
+    is_laden = pair.held() is not none
+    if pair.held() is some(log) {
+      timber.log(edit sketch, logs[log], pair.raised, scene.coast.grade(pair.feet.x))
+    }
+
+    for end in 0..2 {
+      who = first_face(party) + 20 + number * 2 + end
+      side = F32(end * 2 - 1)
+
+      // They face each other over a log that's near the ground.
+      facing = if is_laden and pair.raised < 0.7 { -side } else { pair.feet.facing }
+      stand(edit sketch, scene, Walker { x: pair.feet.x + side * 0.7, facing })
+      legs = people.walking(pair.feet.walked + F32(who), pair.feet.speed)
+      people.person(edit sketch, who, if is_laden { lifting(legs, pair.raised) } else { legs })
+    }
+  }
+}
+
+fn lifting(legs: Pose, raised: F32) -> Pose {
+  hand = vec2(0.3, -0.45).mix(vec2(0.3, 0.3), raised)
+  Pose {
+    ..legs,
+    lean: mix(0.8, 0.08, raised),
+    crouch: 1 - raised,
+    near_hand: hand,
+    far_hand: hand + vec2(0.1, 0),
+  }
+}
+
+pub fn crowd(edit sketch: Sketch, scene: Scene, party: Party, load: House) {
+  var rope_end = load.point(timber.bow_ring * vec2(-1, 1))
+  for number, one in party.folk {
+    if not scene.shows(one.feet.x, 3) { continue }
+
+    who = first_face(party) + number
+    pose = pose_of(one, who, load, scene.sea.time)
+    stand(
+      edit sketch,
+      scene,
+      one.feet,
+      size: if one.role == :child { 0.66 } else { 0.97 + random(who) * 0.1 },
+    )
+    figure(edit sketch, one, who, pose, scene.sea.time)
+    if one.role == :hand and one.doing == :following {
+      hand = sketch.point(pose.shoulders() + pose.near_hand)
+      sketch.place(Vec2.zero())
+      sketch.rope(replace(edit rope_end, hand), hand, 0.1 * (1 - holding_back(load)), timber.hemp)
+    }
+  }
+
+  if party.folk.last() is some(last) {
+    stand(edit sketch, scene, Walker {
+      ..last.feet,
+      x: last.feet.x - party.reach.seaward() * 0.7,
+      lane: 0.05,
+    })
+
+    animals.dog(edit sketch, last.feet, scene.sea.time)
+  }
+}
+
+fn figure(edit sketch: Sketch, one: Neighbour, who: Int, pose: Pose, time: F32) {
+  if one.role == :musician {
+    people.accordionist(edit sketch, who, pose, time)
+  } else {
+    people.person(edit sketch, who, pose)
+  }
+}
+
+// How hard they have to lean on the stern rope, from 0 to 1.
+fn holding_back(load: House) -> F32 {
+  saturate(F32(load.footing.map(footing => footing.slope - footing.grip) else 0) / 8000)
+}
+
+fn pose_of(one: Neighbour, who: Int, load: House, time: F32) -> Pose {
+  legs = people.walking(one.feet.walked + F32(who), one.feet.speed)
+  match one.doing {
+    :heaving => Pose {
+      ..legs,
+      lean: 0.75,
+      crouch: 0.3,
+      near_hand: vec2(0.5, -0.05),
+      far_hand: vec2(0.52, 0.1),
+    }
+    :following if one.role == :hand => Pose {
+      ..legs,
+      lean: 0.05 - holding_back(load) * 0.5,
+      near_hand: vec2(0.3, -0.42),
+      far_hand: vec2(0.42, -0.38),
+    }
+    else => if sin(time * 0.5 + F32(who) * 2.3) > 0.45 {
+      legs.waving(time + F32(who))
+    } else {
+      legs
+    }
+  }
+}
