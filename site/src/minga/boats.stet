@@ -7,10 +7,10 @@ import ./walker { toward }
 
 const top_speed: F32 = 3.2
 const towline: F32 = 6.5
-const apart: F32 = 5
+const apart: F32 = 5.6
 
-// `lane` and `facing` are as for a Walker.
-pub data Boat { x: F32, lane: F32, facing: F32 = -1, speed: F32 = 0, is_towing: Bool = false }
+// `facing` is as for a Walker.
+pub data Boat { x: F32, facing: F32 = -1, speed: F32 = 0, is_towing: Bool = false }
 
 // The stretch of the channel in which the middle of a boat can be, with water under all its keel.
 pub data Fairway { from: F32, to: F32 }
@@ -24,7 +24,7 @@ pub fn Fairway.has_room_ahead_of(self, load: House) -> Bool { load.bow() + towli
 fn mooring(number: Int) -> F32 { 119 + F32(number) * apart }
 
 pub fn moored() -> List<Boat> {
-  List.filled_by(most_boats, number => Boat { x: mooring(number), lane: F32(number) * 0.5 })
+  List.filled_by(most_boats, number => Boat { x: mooring(number) })
 }
 
 pub fn tick(edit fleet: [Boat], load: House, fairway: Fairway, wanted: Boats) {

@@ -5,6 +5,7 @@ import shading {
 import ../land/coast
 import ./scene { Scene }
 import ./sky { rough }
+import ./water
 
 // The land is seen from a little above, so its top shows as a strip this high, where people walk.
 pub const strip: F32 = 1.1
@@ -16,6 +17,10 @@ pub fn color_at(scene: Scene, at: Vec2) -> Rgb {
   if at.y < ground - 0.4 { return bedrock }
 
   surface = scene.sea.surface(at.x)
+  if at.y < surface {
+    return water.body(scene, at, surface - at.y) * smoothstep(-0.3, 0, at.y - ground)
+  }
+
   view_at = vec2(at.x - scene.center.x, at.y - scene.horizon)
   far = if view_at.y > 0 { distance(scene, view_at) } else { open_sea(scene, view_at) }
   near = with_land(scene, at, ground, surface, with_meadow(scene, at, ground, far))

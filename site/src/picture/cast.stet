@@ -1,6 +1,7 @@
 // Puts everyone and everything in its place, from the back of the scene to the front.
 import shading { Vec2, vec2 }
 import ../minga/minga { Minga }
+import ./launches
 import ./people
 import ./procession
 import ./scene { Scene }
@@ -14,6 +15,8 @@ pub fn behind_house(minga: Minga, scene: Scene) -> Sketch {
     procession.crowd(edit sketch, scene, party, minga.house)
   }
 
+  launches.dolphins(edit sketch, scene)
+  launches.fleet(edit sketch, scene, minga.fleet, minga.house)
   sketch.place(minga.house.point(Vec2.zero()), tilt: minga.house.tilt)
   people.flag(edit sketch, vec2(2.9, 5.6), 1.7, scene.sea.time)
   sketch

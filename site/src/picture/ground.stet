@@ -8,6 +8,7 @@ import ./backdrop
 import ./patches { Patch, corners_each }
 import ./pressing { Pressing }
 import ./scene { Scene }
+import ./water { Hull }
 
 // `wet` runs from 0 to 1, and `depth` is in meters under the surface. `load` is the tonnes that it
 // has lately passed down to its left and right, so that light fades from a chain and doesn't snap
@@ -20,6 +21,7 @@ data Grain {
   color: Rgb,
   wet: F32 = 0,
   load: Vec2 = Vec2.zero(),
+  glow: F32 = 0,  // The seabed bears the water, and so the floating house too.
 }
 
 // The grains are kept column by column, so that those in view are next to each other.
@@ -62,9 +64,10 @@ fn stratum(land: Coast, at: Vec2, depth: F32, chance: F32) -> Rgb {
   color * (0.7 + shading.fract(chance * 37).powi(2) * 0.7)
 }
 
-pub fn Ground.step(edit self, scene: Scene, pressing: Pressing, seconds: F32) {
+pub fn Ground.step(edit self, scene: Scene, pressing: Pressing, hull: Hull, seconds: F32) {
   @grains.each((number, edit grain) => {
     grain.soak(scene, seconds)
+    grain.glow = water.pressure(scene, hull, grain.at)
     grain.give_way(pressing.dent(number), seconds)
     grain.load = pressing.load(number).mix(grain.load, exp(-seconds * 9))
   })
@@ -90,7 +93,8 @@ fn Grain.soak(edit self, scene: Scene, seconds: F32) {
 fn Grain.shade(self, scene: Scene) -> Rgb {
   damp = @color.mix(@color * rgb(0.5, 0.56, 0.7), @wet)
   lit = damp * scene.light().mix(shading.gray(0.85), 0.45)
-  lit.mix(backdrop.bedrock, smoothstep(3.5, 7.9, @depth))
+  glowing = lit.mix(water.blue * (@radius * 11 * @glow), saturate(@glow * 3))
+  glowing.mix(backdrop.bedrock, smoothstep(3.5, 7.9, @depth))
 }
 
 pub fn Ground.draw(self, edit pass: RenderPass, scene: Scene) {
@@ -160,7 +164,7 @@ fn ray(grain: Grain, to: Vec2, tonnes: F32, melt: F32, pixel: F32) -> (Quad, sha
   }
 
   color = rgb(1, 0.42, 0.06)
-    .mix(rgb(0.1, 0.55, 1), smoothstep(0.45, 1.1, melt + grain.depth * 0.06 * melt))
-  brightness = tonnes.sqrt() * 3.3 * smoothstep(7.6, 0.5, grain.depth) * (1 + melt * 2)
+    .mix(rgb(0.03, 0.55, 1), smoothstep(0.55, 0.85, melt * (0.8 + grain.depth * 0.2)))
+  brightness = tonnes.sqrt() * 3.3 * smoothstep(7.6, 0.5, grain.depth) * (1 + melt * melt * 2)
   (quad, (color * brightness).with_alpha(sharp / width))
 }

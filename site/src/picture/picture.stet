@@ -11,11 +11,17 @@ import ./ground { Ground }
 import ./pressing { Pressing }
 import ./scene { Scene }
 import ./shingles { Paint }
+import ./water { Hull, Water }
 
-pub type Picture { camera: Camera, paint: Paint, ground: Ground }
+pub type Picture { camera: Camera, paint: Paint, ground: Ground, water: Water }
 
 pub fn Picture.new(minga: Minga) -> Picture {
-  Picture { camera: Camera(minga), paint: Paint(minga.seed), ground: Ground(minga.land) }
+  Picture {
+    camera: Camera(minga),
+    paint: Paint(minga.seed),
+    ground: Ground(minga.land),
+    water: Water(minga.land),
+  }
 }
 
 // Moves the grains on by the time since the last frame, and draws the next.
@@ -23,7 +29,8 @@ pub fn Picture.show(edit self, canvas: HTMLCanvasElement, minga: Minga, seconds:
   var frame = Frame.new(canvas)
   @camera.follow(minga, seconds)
   scene = @camera.scene(minga, F32(frame.width), F32(frame.height))
-  @ground.step(scene, Pressing(minga.house, scene), seconds)
+  @ground.step(scene, Pressing(minga.house, scene), Hull(minga.house), seconds)
+  @water.step(scene, Hull(minga.house), seconds)
   sharp = frame.render_to_texture(
     frame.width,
     frame.height,
@@ -41,4 +48,5 @@ fn Picture.draw(self, edit pass: RenderPass, minga: Minga, scene: Scene) {
   cast.behind_house(minga, scene).draw(edit pass, scene)
   shingles.draw(edit pass, scene, minga.house, @paint)
   cast.before_house(minga, scene).draw(edit pass, scene)
+  @water.draw(edit pass, scene, Hull(minga.house))
 }

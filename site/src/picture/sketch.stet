@@ -37,6 +37,9 @@ pub fn Sketch.place(edit self, at: Vec2, scale: F32 = 1, facing: F32 = 1, tilt: 
   @scale = scale
 }
 
+// Moves on to another part of the same figure, such as a boat's passenger.
+pub fn Sketch.shift(edit self, by: Vec2) { @origin = @point(by) }
+
 // Where a point of the present figure is in the world.
 pub fn Sketch.point(self, at: Vec2) -> Vec2 { @origin + @forward * at.x + @up * at.y }
 

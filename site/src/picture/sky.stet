@@ -62,5 +62,6 @@ fn rainbow(scene: Scene, at: Vec2) -> Rgb {
   across = ((at - vec2(9, -5)).length() - 13.5) * 2.6
   bands = rgb(across - 0.9, across, across + 0.9).map(off => exp(-off * off * 1.3))
   showers = smoothstep(0.15, 0.4, scene.rain) * smoothstep(0.85, 0.55, scene.rain)
-  bands * (showers * (1 - scene.evening()) * 0.2)
+  passing = smoothstep(-0.3, 0.7, shading.cos(scene.sea.time * 0.05))
+  bands * (passing * showers * (1 - scene.evening()) * 0.2)
 }

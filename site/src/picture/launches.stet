@@ -1,0 +1,82 @@
+// How the boats look, with their crews and towlines, and the dolphins that keep them company.
+import shading { Rgb, Vec2, cos, rgb, saturate, sin, vec2 }
+import ../land/coast
+import ../minga/boats { Boat }
+import ../minga/house { House }
+import ./people { Pose }
+import ./scene { Scene }
+import ./sketch { Sketch }
+import ./timber
+
+const paints: [Rgb; _] = [rgb(0.9, 0.55, 0.03), rgb(0.04, 0.35, 0.3), rgb(0.7, 0.1, 0.04)]
+const whitewash = rgb(0.85, 0.84, 0.78)
+const tow_post = vec2(-1.95, 0.9)
+
+pub fn fleet(edit sketch: Sketch, scene: Scene, all: [Boat], load: House) {
+  for number, boat in reverse all {
+    tilt =
+      (scene.sea.surface(boat.x + 1.5) - scene.sea.surface(boat.x - 1.5)) / 3 + boat.speed * 0.015
+    at = vec2(boat.x, scene.sea.surface(boat.x))
+    sketch.place(at, facing: boat.facing, tilt: tilt)
+    launch(edit sketch, number, scene.sea.time)
+    wash(edit sketch, saturate(boat.speed.abs()), scene.sea.time)
+    if boat.is_towing {
+      post = sketch.point(tow_post)
+      sketch.place(Vec2.zero())
+      sketch.rope(load.point(vec2(3.5, 1.1)), post, timber.slack(load) * 2, timber.hemp)
+    }
+  }
+}
+
+fn launch(edit sketch: Sketch, number: Int, time: F32) {
+  paint = paints[number % paints.size]
+  sketch.line(vec2(tow_post.x, 0), tow_post, 0.07, timber.wood)
+  people.flag(edit sketch, vec2(0.4, 1.8), 1.1, time + F32(number))
+  sketch.box(vec2(-0.45, 0.4), vec2(0.75, 1.8), whitewash)
+  sketch.box(vec2(-0.3, 1.2), vec2(0.1, 1.6), rgb(0.03, 0.08, 0.12))
+  sketch.box(vec2(0.22, 1.2), vec2(0.62, 1.6), rgb(0.03, 0.08, 0.12))
+  sketch.line(vec2(-0.55, 1.82), vec2(0.9, 1.85), 0.06, paint)
+
+  sketch.shift(vec2(-1.2, 0))
+  people.person(edit sketch, 60 + number, Pose { near_hand: vec2(-0.4, -0.35), lean: -0.1 })
+  sketch.shift(vec2(2.5, 0))
+  people.person(edit sketch, 70 + number, Pose {}.waving(time * 0.7 + F32(number)))
+  sketch.shift(vec2(-1.3, 0))
+
+  sketch.plate(vec2(-2.25, 0.58), vec2(0.4, 0.55), vec2(0.4, -0.38), vec2(-1.9, -0.32), paint)
+  sketch.plate(vec2(0.3, 0.55), vec2(2.4, 0.9), vec2(1.65, -0.3), vec2(0.3, -0.38), paint)
+  for (drop, color) in [(F32(0), whitewash), (F32(0.24), paint * 0.3)] {
+    sketch.line(vec2(-2.22 + drop * 0.4, 0.58 - drop), vec2(0.35, 0.55 - drop), 0.045, color)
+    sketch.line(vec2(0.35, 0.55 - drop), vec2(2.38 - drop * 0.8, 0.9 - drop), 0.045, color)
+  }
+}
+
+fn wash(edit sketch: Sketch, strength: F32, time: F32) {
+  for bubble in 0..12 {
+    age = shading.fract(time * 0.8 + F32(bubble) / 12)
+    at = vec2(-2 - age * 2, sin(F32(bubble) * 2.4) * 0.12)
+    sketch.limb(at, at - vec2(0.2, 0), 0.08, 0.04, shading.white, alpha: strength * (1 - age))
+  }
+}
+
+// They swim round and round the deep part of the channel, and come up in turn.
+pub fn dolphins(edit sketch: Sketch, scene: Scene) {
+  for number in 0..3 {
+    lap = scene.sea.time * 0.16 - F32(number) * 0.24
+    dive = scene.sea.time * 0.9 + F32(number) * 1.9
+    at = vec2(coast.mid_channel + sin(lap) * 15, scene.sea.level - 1.05 + sin(dive) * 1.2)
+    sketch.place(at, facing: (cos(lap) * 5).clamp(-1, 1), tilt: cos(dive) * cos(lap) * 0.5)
+    dolphin(edit sketch, sin(dive * 5) * 0.1)
+  }
+}
+
+fn dolphin(edit sketch: Sketch, beat: F32) {
+  slate = rgb(0.16, 0.2, 0.25)
+  sketch.limb(vec2(-0.05, 0.15), vec2(-0.25, 0.38), 0.13, 0.04, slate * 0.6)
+  sketch.limb(vec2(0, 0), vec2(-0.85, beat), 0.23, 0.05, slate)
+  sketch.limb(vec2(0, 0), vec2(0.45, -0.02), 0.23, 0.17, slate)
+  sketch.limb(vec2(0.45, -0.02), vec2(0.74, -0.09), 0.16, 0.05, slate)
+  sketch.limb(vec2(-0.15, -0.14), vec2(0.55, -0.13), 0.08, 0.05, whitewash)
+  sketch.limb(vec2(-0.85, beat), vec2(-1.1, beat * 2.2), 0.04, 0.09, slate * 0.6)
+  sketch.limb(vec2(0.25, -0.12), vec2(0.05, -0.34), 0.07, 0.03, slate * 0.6)
+}
