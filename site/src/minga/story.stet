@@ -1,0 +1,83 @@
+// Says in words what's happening.
+import ../rules/haul
+import ./minga { Minga, Settings }
+
+pub table Chapter | title: Str {
+  hill            | "The hill"
+  bog             | "The bog"
+  beach           | "The beach"
+  flood           | "The flood"
+  channel         | "The channel"
+  ebb             | "The ebb"
+  far_shore       | "The far shore"
+  feast           | "The curanto"
+}
+
+pub fn chapter(minga: Minga) -> Chapter {
+  past_bog = minga.house.x() - minga.land.bog_at
+  match minga.stage {
+    :hauling if past_bog < -minga.land.bog_width => :hill
+    :hauling if past_bog < minga.land.bog_width => :bog
+    :hauling => :beach
+    :launching => :flood
+    :crossing => :channel
+    :landing => :ebb
+    :climbing => :far_shore
+    :home => :feast
+  }
+}
+
+pub fn caption(minga: Minga) -> Text {
+  if minga.stalled > 2 { return advice(minga) }
+  if minga.help().neighbours > 0 {
+    return "¡Tira! The neighbours put their shoulders to the house."
+  }
+
+  forces = minga.house.forces
+  match chapter(minga) {
+    :hill | :beach if forces.pull == 0 and forces.slope > 10_000 =>
+      "The slope does the work here, and the stern rope holds the house to a walk."
+    :hill => "The golden light is the house's weight. Each log it leaves is carried to the front."
+    :bog => "Logs sink in wet ground. Set them closer, and each has less to bear."
+    :beach => "The oxen take the house out onto the sand, as far as the tide allows."
+    :flood if minga.house.water_share() > 0.02 =>
+      "The water takes up the load, and the golden roots melt into blue."
+    :flood if minga.is_tide_turning() =>
+      "The oxen go up to graze. The logs are lashed on, and everyone waits for the tide."
+    :flood => "The sea will come no closer, so the boats have to fetch the house."
+    :channel if minga.settings.boats == 0 =>
+      "With no boat to tow it, the house drifts on the current."
+    :channel => "The sea carries the house. More neighbours are waiting across the channel."
+    :ebb => "The tide goes out, and hands the house back to the ground."
+    :far_shore => "Fresh oxen and new neighbours take the ropes for the last climb."
+    :feast => "Nobody is paid for a minga. The hosts serve mussels and potatoes from hot stones."
+  }
+}
+
+fn advice(minga: Minga) -> Text {
+  if minga.stage is :launching | :crossing {
+    if minga.help().boats < minga.settings.boats {
+      return "The boats are coming to take the ropes."
+    }
+
+    return "The house is going nowhere. It needs more boats."
+  }
+
+  needed = minga.house.footing.map(haul.teams_needed) else 0
+  if needed <= minga.settings.teams { return "The oxen are taking up the ropes." }
+  "The house is held fast. {needed.with_noun("ox team", "ox teams")} would free it."
+}
+
+// Two minutes, in ticks.
+const longest_skip = 7200
+
+// Lives through the rest of this chapter at once. It's the same journey, so it can get stuck too.
+pub fn skip_ahead(edit minga: Minga, settings: Settings) {
+  from = chapter(minga)
+  if from == :feast { return }
+
+  for _ in 0..longest_skip {
+    minga.tick(settings)
+    if chapter(minga) != from { return }
+  }
+}

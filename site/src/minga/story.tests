@@ -1,0 +1,21 @@
+test "skipping ahead visits every chapter, and ends up just where watching would" {
+  var skipped = Minga(1, Settings {}), watched = Minga(1, Settings {})
+  for expected in Chapter.all {
+    expect chapter(skipped) == expected
+    skip_ahead(edit skipped, Settings {})
+  }
+
+  while watched.stage != :home { watched.tick(Settings {}) }
+  expect skipped == watched
+}
+
+test "skipping can't get a house out of the mud, but the teams that the caption asks for can" {
+  settings = Settings { teams: 1, rain: 1 }
+  var minga = Minga(1, settings)
+  for _ in 0..4 { skip_ahead(edit minga, settings) }
+  expect caption(minga) == "The house is held fast. 2 ox teams would free it."
+
+  stuck_at = minga.house.x()
+  for _ in 0..900 { minga.tick(Settings { ..settings, teams: 2 }) }
+  expect minga.house.x() > stuck_at + 1
+}
