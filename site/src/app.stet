@@ -2,6 +2,8 @@
 import browser
 import gpu
 import graphics
+import widgets/tooltips { Tooltips }
+import ./panel { Heading, Panel }
 import ./picture/picture { Picture }
 import ./session
 
@@ -23,6 +25,7 @@ task find_gpu {
 
 task play {
   run while @has_gpu == true and @screen is some(canvas)
+  restart on session.cuts
 
   var picture = Picture(session.current)
   var last_frame = await Window.next_frame()
@@ -39,12 +42,18 @@ task play {
 }
 
 view Page() {
-  <main>
+  <main class="dark">
     <canvas
       role="img"
       aria-label="A coast in Chiloé, cut open"
       on.mount={@screen = element}
     ></canvas>
-    if @has_gpu == false { <p>"This page needs WebGPU."</p> }
+    if @has_gpu == false {
+      <p class="no-gpu">"This page needs a browser that has WebGPU."</p>
+    } else {
+      <Heading/>
+      <Panel/>
+    }
+    <Tooltips/>
   </main>
 }

@@ -1,6 +1,7 @@
-import test_tabs
+import test_tabs { css, wait }
 import ./looking {
-  is_cream, is_dark, is_gold, is_grass, is_red, is_sky, is_soil, is_wood, open_world, share,
+  band, caption, skip, watch, is_sea, is_glow, is_cream, is_dark, is_gold, is_grass, is_red, is_sky,
+  is_soil, is_wood, open_world, share,
 }
 
 with test_tabs
@@ -29,4 +30,55 @@ test "oxen go ahead of the house, and neighbours in dark trousers come behind it
   expect share(tab, (320, 140), (430, 165), is_cream) > 3
   expect share(tab, (45, 136), (150, 145), is_dark) > 7
   expect share(tab, (0, 136), (10, 145), is_dark) < 3
+}
+
+test "at the beach, the flood turns the roots to a blue glow, and the band follows" {
+  set_time_limit(5m)
+  tab = open_world()
+  skip(tab, 3)
+  expect band(tab) == ["Ground 10,000 kg", "Water 0 kg"]
+  expect share(tab, (195, 155), (305, 190), is_gold) > 15
+  expect share(tab, (195, 155), (305, 190), is_glow) == 0
+
+  watch(tab, 28s)
+  expect caption(tab)
+    == "The flood The water takes up the load, and the golden roots melt into blue."
+  kilograms = band(tab).filter_map(text => text.split(' ').list()[1].replace(",", "").to_int())
+  expect kilograms.sum() == 10_000 and 5500 < kilograms[1] < 8000
+  blue_part = tab.bounding_box(css(".blue")).width / tab.bounding_box(css(".bar")).width
+  expect blue_part.is_near(F64(kilograms[1]) / 10_000.0, 0.01)
+
+  watch(tab, 10s)
+  expect band(tab) == ["Ground 0 kg", "Water 10,000 kg"]
+  expect share(tab, (195, 155), (305, 190), is_gold) == 0
+  expect share(tab, (195, 155), (305, 190), is_glow) > 60
+}
+
+test "in the channel a yellow boat tows the house, and the sea is dark away from the glow" {
+  set_time_limit(5m)
+  tab = open_world()
+  skip(tab, 4)
+  expect share(tab, (135, 115), (218, 143), is_red) > 35
+  expect share(tab, (290, 144), (335, 149), is_gold) > 40
+  expect share(tab, (400, 155), (479, 165), is_sea) > 90
+}
+
+test "the minga goes on where it was after the GPU is lost" {
+  set_time_limit(5m)
+  tab = open_world()
+  skip(tab, 4)
+  tab.lose_gpu(missing_for: 1s)
+  wait(4s)
+  expect caption(tab).starts_with("The channel")
+  expect share(tab, (140, 155), (215, 190), is_glow) > 60
+}
+
+test "another coast starts on its hill, with shingles of another color" {
+  set_time_limit(5m)
+  tab = open_world()
+  skip(tab, 1)
+  tab.click("Another coast")
+  watch(tab, 1s)
+  expect caption(tab).starts_with("The hill")
+  expect share(tab, (172, 98), (260, 128), is_gold) > 30
 }

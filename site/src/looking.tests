@@ -47,3 +47,14 @@ pub fn is_wood(c: Color) -> Bool { c.r > 120 and c.r > c.g + 15 and c.g > c.b + 
 pub fn is_gold(c: Color) -> Bool { c.r > 170 and c.g > 110 and c.r > c.b + 60 }
 pub fn is_cream(c: Color) -> Bool { c.r > 190 and c.g > 190 and c.r > c.b + 5 }
 pub fn is_dark(c: Color) -> Bool { c.r < 85 and c.g < 85 and c.b < 95 }
+pub fn is_sea(c: Color) -> Bool { c.r < 70 and c.r + 25 < c.b < 170 }
+pub fn is_glow(c: Color) -> Bool { c.b > 170 and c.b > c.r + 90 }
+
+pub fn skip(tab: BrowserTab, chapters: Int) {
+  tab.set_gpu_drawing(false)
+  for _ in 0..chapters { tab.click("Skip ahead") }
+  watch(tab, 1s)
+}
+
+pub fn band(tab: BrowserTab) -> List<Text> { tab.texts(css(".band span")) }
+pub fn caption(tab: BrowserTab) -> Text { tab.texts(css("header p")).join("") }

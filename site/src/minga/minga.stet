@@ -176,7 +176,8 @@ pub fn Minga.help(self) -> Help {
 fn Minga.pace(self) -> Pace {
   meters_per_second: F32 = match @stage {
     :hauling | :climbing => @walking_pace()
-    :launching => if @is_tide_turning() { 0 } else { 0.6 }
+    // The boats start just before it lifts off, or the flood would nudge it back up the beach.
+    :launching => if @is_tide_turning() and @house.water_share() < 0.95 { 0 } else { 0.6 }
     :crossing =>
       min(0.7 + F32(@settings.boats) * 0.4, 0.4 + (coast.landing_place - @house.x()) * 0.2)
     :landing | :home => 0

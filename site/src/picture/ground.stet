@@ -155,8 +155,8 @@ pub fn Ground.draw_roots(self, edit pass: RenderPass, scene: Scene, x: F32, melt
 
 fn ray(grain: Grain, to: Vec2, tonnes: F32, melt: F32, pixel: F32) -> (Quad, shading.Rgba) {
   sharp = 0.018 + tonnes.sqrt() * 0.07
-  width = max(sharp + melt * melt * 0.3, pixel)
-  along = (to - grain.at) * 0.72
+  width = max(sharp + melt * melt * (0.25 + grain.depth * 0.14), pixel)
+  along = (to - grain.at) * (0.72 + melt * melt * 1.5)
   quad = Quad {
     center: (grain.at + to) / 2,
     across: along,
@@ -165,6 +165,6 @@ fn ray(grain: Grain, to: Vec2, tonnes: F32, melt: F32, pixel: F32) -> (Quad, sha
 
   color = rgb(1, 0.42, 0.06)
     .mix(rgb(0.03, 0.55, 1), smoothstep(0.55, 0.85, melt * (0.8 + grain.depth * 0.2)))
-  brightness = tonnes.sqrt() * 3.3 * smoothstep(7.6, 0.5, grain.depth) * (1 + melt * melt * 2)
+  brightness = tonnes.sqrt() * 3.3 * smoothstep(7.6, 0.5, grain.depth)
   (quad, (color * brightness).with_alpha(sharp / width))
 }

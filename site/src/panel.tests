@@ -1,0 +1,67 @@
+import test_tabs { BrowserTab, css, open_tab, wait }
+import ./looking { band, caption, open_world }
+
+with test_tabs
+
+fn open_undrawn() -> BrowserTab {
+  tab = open_world()
+  tab.set_gpu_drawing(false)
+  tab
+}
+
+fn readings(tab: BrowserTab) -> List<Text> { tab.texts(css(".reading")) }
+
+test "rain, wide spacing and too few oxen leave the house stuck, and more oxen free it" {
+  set_time_limit(5m)
+  tab = open_undrawn()
+  expect readings(tab) == ["drizzle", "3", "1.7 m", "2", "-1.3 m"]
+  tab.type("Rain", "10")
+  tab.type("Ox teams", "2")
+  tab.type("Log spacing", "28")
+  expect readings(tab) == ["downpour", "2", "2.8 m", "2", "-1.3 m"]
+  for _ in 0..3 { tab.click("Skip ahead") }
+  expect caption(tab) == "The bog The house is held fast. 3 ox teams would free it."
+
+  tab.click("Heave!")
+  wait(4s)
+  expect caption(tab) == "The bog ¡Tira! The neighbours put their shoulders to the house."
+
+  tab.type("Ox teams", "6")
+  tab.click("Skip ahead")
+  expect caption(tab).starts_with("The beach")
+}
+
+test "a tide that's held low floats nothing, until it's let run" {
+  set_time_limit(5m)
+  tab = open_undrawn()
+  tab.type("Tide", "-12")
+  tab.type("Boats", "0")
+  expect not tab.is_checked("Let the tide run")
+  for _ in 0..4 { tab.click("Skip ahead") }
+  expect readings(tab)[3..] == ["0", "-1.2 m"]
+  expect band(tab) == ["Ground 10,000 kg", "Water 0 kg"]
+  expect caption(tab) == "The flood The house is going nowhere. It needs more boats."
+
+  tab.click("Let the tide run")
+  tab.click("Skip ahead")
+  expect band(tab) == ["Ground 0 kg", "Water 10,000 kg"]
+  expect caption(tab) == "The channel With no boat to tow it, the house drifts on the current."
+}
+
+test "pausing stops the tide, and playing starts it again" {
+  set_time_limit(5m)
+  tab = open_undrawn()
+  for _ in 0..3 { tab.click("Skip ahead") }
+  tab.click("Pause")
+  wait(3s)
+  expect readings(tab)[4] == "-1.3 m"
+  tab.click("Play")
+  wait(3500ms)
+  expect readings(tab)[4] == "-1.0 m"
+}
+
+test "a browser with no GPU is told so" {
+  tab = open_tab("/")
+  wait(1s)
+  expect tab.is_visible("This page needs a browser that has WebGPU.")
+}
