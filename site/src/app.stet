@@ -3,6 +3,7 @@ import browser
 import gpu
 import graphics
 import widgets/tooltips { Tooltips }
+import ./hand
 import ./panel { Heading, Panel }
 import ./picture/picture { Picture }
 import ./session
@@ -35,9 +36,9 @@ task play {
     // A hidden tab gets no frames, so the gap is limited.
     seconds = F32(min((now - last_frame) / 1000.0, 0.25))
     last_frame = now
-    graphics.resize_to_display(canvas)
+    graphics.resize_to_display(canvas, most_pixels: 3_000_000)
     session.advance(seconds)
-    picture.show(canvas, session.current, seconds)
+    picture.show(canvas, session.current, hand.gaze(), seconds)
   }
 }
 
@@ -45,8 +46,13 @@ view Page() {
   <main class="dark">
     <canvas
       role="img"
-      aria-label="A coast in Chiloé, cut open"
+      aria-label="Neighbours and oxen move a house over a coast that's cut open. Its weight shows as golden roots in the ground, and as a blue glow in the sea."
       on.mount={@screen = element}
+      on.pointerdown={hand.press(event)}
+      on.pointermove={hand.move(event)}
+      on.pointerup={hand.lift(event)}
+      on.pointercancel={hand.lift(event)}
+      on.wheel.prevent={hand.turn_wheel(event)}
     ></canvas>
     if @has_gpu == false {
       <p class="no-gpu">"This page needs a browser that has WebGPU."</p>

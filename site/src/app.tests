@@ -82,3 +82,32 @@ test "another coast starts on its hill, with shingles of another color" {
   expect caption(tab).starts_with("The hill")
   expect share(tab, (172, 98), (260, 128), is_gold) > 30
 }
+
+test "a finger opens a hole in the ground, which closes again" {
+  set_time_limit(5m)
+  tab = open_world()
+  tab.click("Pause")
+
+  // The pointer goes down clear of the controls, and is dragged under them.
+  tab.point_at(css("canvas"), 60.0, 100.0)
+  tab.pointer_down()
+  tab.point_at(css("canvas"), 60.0, 180.0)
+  watch(tab, 1s)
+  expect share(tab, (54, 174), (66, 186), is_soil) == 0
+  expect share(tab, (100, 174), (112, 186), is_soil) > 60
+
+  tab.pointer_up()
+  watch(tab, 5s)
+  expect share(tab, (54, 174), (66, 186), is_soil) > 60
+}
+
+test "the wheel zooms in on what's under the pointer" {
+  set_time_limit(5m)
+  tab = open_world()
+  tab.resize(480, 480)
+  watch(tab, 1s)
+  expect share(tab, (40, 290), (130, 340), is_gold) == 0
+  for _ in 0..8 { tab.scroll_by(css("canvas"), 0.0, -200.0) }
+  watch(tab, 1s)
+  expect share(tab, (40, 290), (130, 340), is_gold) > 5
+}

@@ -1,8 +1,12 @@
 // The view, which follows the house and leaves room for whoever has the ropes.
-import shading { clamp, exp, mix, vec2 }
+import shading { Vec2, clamp, exp, mix, vec2 }
 import ../land/coast
 import ../minga/minga { Minga }
 import ./scene { Scene }
+
+// The viewer's part in it. `middle` is the point of the usual view that they've zoomed in on, and
+// `finger` is where they're pressing. Both run from (0, 0) to (1, 1) across the window.
+pub data Gaze { middle: Vec2 = vec2(0.5, 0.5), zoom: F32 = 1, finger: Vec2? = none }
 
 // It shows at least `span` meters of the coast, around a point that's `lead` ahead of the house.
 // `level` is the height of what the house stands on.
@@ -31,20 +35,21 @@ pub fn Camera.follow(edit self, minga: Minga, seconds: F32) {
   @level = mix(goal.level, @level, lag.powi(3))
 }
 
-pub fn Camera.scene(self, minga: Minga, width: F32, height: F32) -> Scene {
+pub fn Camera.scene(self, minga: Minga, width: F32, height: F32, gaze: Gaze = Gaze {}) -> Scene {
   // A narrow window gives up some of the procession, so that the house isn't tiny.
   aspect = width / height
-  across = min(max(@span * clamp(aspect, 0.55, 1), 20 * aspect), coast.length)
-  size = vec2(across, across / aspect)
-  x = clamp(minga.house.x() + @lead * min(across / @span, 1), across / 2, coast.length - across / 2)
+  across = max(@span * clamp(aspect, 0.55, 1), 20 * aspect)
+  usual = vec2(minga.house.x() + @lead * min(across / @span, 1), @level + 1.2)
+  center = usual + (gaze.middle - 0.5) * vec2(across, -across / aspect)
+  size = vec2(1, 1 / aspect) * min(across / gaze.zoom, coast.length)
   Scene {
     coast: minga.land,
     sea: minga.sea,
     rain: minga.wetness,
     hour: minga.progress() * 0.8,
-    center: vec2(x, @level + 1.2),
+    center: vec2(clamp(center.x, size.x / 2, coast.length - size.x / 2), center.y),
     size,
-    pixel: across / width,
+    pixel: size.x / width,
     horizon: mix(minga.sea.level, @level, 0.85) + 3.2,
   }
 }

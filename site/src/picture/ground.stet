@@ -68,14 +68,14 @@ pub fn Ground.step(edit self, scene: Scene, pressing: Pressing, hull: Hull, seco
   @grains.each((number, edit grain) => {
     grain.soak(scene, seconds)
     grain.glow = water.pressure(scene, hull, grain.at)
-    grain.give_way(pressing.dent(number), seconds)
+    grain.give_way(pressing.dent(number), scene.touch.shove(grain.home), seconds)
     grain.load = pressing.load(number).mix(grain.load, exp(-seconds * 9))
   })
 }
 
 // A grain is pushed aside quickly and creeps back, the more slowly the wetter it is.
-fn Grain.give_way(edit self, dent: F32, seconds: F32) {
-  pushed = vec2(0, -dent * exp(-@depth * 1.1))
+fn Grain.give_way(edit self, dent: F32, shove: Vec2, seconds: F32) {
+  pushed = shove + vec2(0, -dent * exp(-@depth * 1.1))
   is_yielding = pushed.length_squared() > (@at - @home).length_squared()
   @at = (@home + pushed).mix(
     @at,

@@ -4,16 +4,23 @@ import graphics { Frame, RenderPass }
 import shading
 import ../minga/minga { Minga }
 import ./backdrop
-import ./camera { Camera }
+import ./camera { Camera, Gaze }
 import ./cast
 import ./glow
 import ./ground { Ground }
 import ./pressing { Pressing }
 import ./scene { Scene }
 import ./shingles { Paint }
+import ./touch { Touch }
 import ./water { Hull, Water }
 
-pub type Picture { camera: Camera, paint: Paint, ground: Ground, water: Water }
+pub type Picture {
+  camera: Camera,
+  paint: Paint,
+  ground: Ground,
+  water: Water,
+  touch: Touch = Touch {},
+}
 
 pub fn Picture.new(minga: Minga) -> Picture {
   Picture {
@@ -25,10 +32,13 @@ pub fn Picture.new(minga: Minga) -> Picture {
 }
 
 // Moves the grains on by the time since the last frame, and draws the next.
-pub fn Picture.show(edit self, canvas: HTMLCanvasElement, minga: Minga, seconds: F32) {
+pub fn Picture.show(edit self, canvas: HTMLCanvasElement, minga: Minga, gaze: Gaze, seconds: F32) {
   var frame = Frame.new(canvas)
   @camera.follow(minga, seconds)
-  scene = @camera.scene(minga, F32(frame.width), F32(frame.height))
+  var scene = @camera.scene(minga, F32(frame.width), F32(frame.height), gaze)
+  @touch.follow(gaze.finger.map(point => scene.under(point)), seconds)
+  scene.touch = @touch
+
   @ground.step(scene, Pressing(minga.house, scene), Hull(minga.house), seconds)
   @water.step(scene, Hull(minga.house), seconds)
   sharp = frame.render_to_texture(

@@ -1,6 +1,6 @@
 // The paths that the house's weight takes down through the grains. Sand and soil don't spread a
 // load evenly, but pass it along a few chains of touching grains, which fork as they go.
-import shading { fract, random }
+import shading { fract, random, vec2 }
 import ../land/lattice { grain_width }
 import ../minga/house { House }
 import ../rules/layers { Lean, Passed, layer_below, split }
@@ -53,8 +53,16 @@ fn top_layer(load: House, first_column: Int) -> List<Passed> {
 fn lean(scene: Scene, column: Int, layer: Int, arriving: Passed) -> Lean {
   if arriving.total() == 0 { return 50 }
 
+  // The chains arch round the hole that a finger makes.
+  x = F32(column) * grain_width
+  from_finger =
+    scene.coast.ground_at(x) - vec2(0, F32(layer) * lattice.layer_height) - scene.touch.at
+  if from_finger.length() < scene.touch.strength * 1.2 {
+    return if from_finger.x < 0 { 100 } else { 0 }
+  }
+
   grain = column * lattice.layers + layer
-  softness = scene.coast.softness(F32(column) * grain_width, scene.rain)
+  softness = scene.coast.softness(x, scene.rain)
   slips = if random(grain) < softness * 0.5 {
     (scene.sea.time + random(-grain)).to_int_clamped(0, 1_000_000)
   } else {

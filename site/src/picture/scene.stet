@@ -2,6 +2,7 @@
 import shading { Camera2d, Rgb, Vec2, gray, rgb, smoothstep, vec2 }
 import ../land/coast { Coast }
 import ../land/sea { Sea }
+import ./touch { Touch }
 
 // `hour` runs from 0 in the morning to 1 at dusk. `center`, `size` and `pixel` are in meters, and
 // `horizon` is the height at which the distant sea meets the sky.
@@ -14,12 +15,16 @@ pub data Scene {
   size: Vec2,
   pixel: F32,
   horizon: F32,
+  touch: Touch = Touch {},
 }
 
 // The height is negative so that y runs up.
 pub fn Scene.camera(self) -> Camera2d {
   Camera2d { top_left: @center + @size * vec2(-0.5, 0.5), size: @size * vec2(1, -1) }
 }
+
+// The place that's drawn at a point of the window, which runs from (0, 0) to (1, 1).
+pub fn Scene.under(self, point: Vec2) -> Vec2 { @camera().top_left + point * @camera().size }
 
 pub fn Scene.left(self) -> F32 { @center.x - @size.x / 2 }
 pub fn Scene.right(self) -> F32 { @center.x + @size.x / 2 }

@@ -62,7 +62,8 @@ fn flow(scene: Scene, hull: Hull, at: Vec2) -> Vec2 {
   away = (at - vec2(hull.at.x, 0)) / vec2(half_length, 1.6)
   parting =
     vec2(away.x * away.x - away.y * away.y, away.x * away.y) / (away.length_squared() + 0.4).powi(2)
-  vec2(scene.sea.flow, 0) + circling + parting * (hull.speed * hull.share)
+  stirring = scene.touch.stir(at + vec2(0, scene.sea.level))
+  vec2(scene.sea.flow, 0) + stirring + circling + parting * (hull.speed * hull.share)
 }
 
 // How strongly the house's weight shows at a place, from 0 to 1. It goes by how wide the house
