@@ -111,3 +111,18 @@ test "the wheel zooms in on what's under the pointer" {
   watch(tab, 1s)
   expect share(tab, (40, 290), (130, 340), is_gold) > 5
 }
+
+test "a downpour darkens the sky, and turns the track to mud" {
+  set_time_limit(5m)
+  tab = open_world()
+  tab.type("Ox teams", "0")
+  tab.type("Rain", "0")
+  skip(tab, 1)
+  expect share(tab, (0, 5), (479, 40), is_sky) > 90
+  expect share(tab, (0, 146), (160, 150), is_grass) > 60
+
+  tab.type("Rain", "10")
+  skip(tab, 1)
+  expect share(tab, (0, 5), (479, 40), is_sky) < 30
+  expect share(tab, (0, 146), (160, 150), is_grass) < 30
+}

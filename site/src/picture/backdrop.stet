@@ -44,15 +44,18 @@ fn with_andes(scene: Scene, at: Vec2, behind: Rgb) -> Rgb {
   gullies = noise(vec2((at.x - 11) / (6.2 - at.y) * 7, at.y * 0.8))
   snow = smoothstep(2.5, 2.7, at.y + gullies * 1.3 - 0.8)
   rock = rgb(0.17, 0.26, 0.42).mix(rgb(1.15, 1.1, 1.1), snow) * (0.8 + gullies * 0.25)
-  mist = saturate(0.25 + exp(-at.y * 0.7) * 0.55 + scene.rain * scene.rain * 0.6)
-  behind.mix((rock * scene.light()).mix(behind, mist), scene.cover(at.y - ridge))
+  mist = saturate(0.12 + exp(-at.y * 0.7) * 0.55 + scene.rain * scene.rain * 0.6)
+  behind.mix(
+    (rock * scene.light()).mix(sky.haze(scene) * (0.85 - scene.dusk() * 0.5), mist),
+    scene.cover(at.y - ridge),
+  )
 }
 
 // Chiloé's hills are a patchwork of small fields, with dark hedges and woods between them.
 fn with_island(scene: Scene, at: Vec2, mist: F32, behind: Rgb) -> Rgb {
   hill = noise(vec2(at.x * 0.085, scene.coast.grain)) * 4.2 - 1.1
-  woods = smoothstep(0.52, 0.58, noise(vec2(at.x * 0.45, at.y * 1.3 + 9)))
   leaves = noise(at * 7)
+  woods = smoothstep(0.58, 0.6, noise(vec2(at.x * 0.45, at.y * 1.3 + 9)) + leaves * 0.08)
   plot = vec2(at.x * 0.55 + at.y * 0.7, (at.y - hill * 0.6) * 2.2)
   crop = noise(plot.map(floor))
   hedge = smoothstep(0.14, 0.06, min(fract(plot.x) * 2, fract(plot.y)) - leaves * 0.1)
@@ -69,14 +72,14 @@ fn open_sea(scene: Scene, at: Vec2) -> Rgb {
   row = shading.ln(0.4 - at.y) * 16
   ripples = noise(vec2(along + scene.sea.time * 0.3, row))
     * noise(vec2(along * 2.3 - scene.sea.time * 0.5, row * 1.7))
-  mirrored = sky.haze(scene) * rgb(0.6, 0.74, 0.85)
-  water = mirrored.mix(rgb(0.04, 0.2, 0.28) * scene.light(), 0.2 + nearness.sqrt() * 0.7)
+  mirrored = sky.haze(scene) * 0.6 + rgb(0, 0.06, 0.2) * scene.light()
+  water = mirrored.mix(rgb(0.03, 0.19, 0.33) * scene.light(), 0.2 + nearness.sqrt() * 0.7)
   water + (mirrored * 0.16 + sky.glitter(scene, at.x)) * smoothstep(0.3, 0.55, ripples)
 }
 
 // How far the pasture behind the strip rises above the ground. It dwindles toward the beach.
 pub fn meadow_height(scene: Scene, x: F32, ground: F32) -> F32 {
-  smoothstep(0, 3, ground) * (1.7 + noise(vec2(x * 0.08, scene.coast.grain + 7)) * 1.3)
+  smoothstep(1.1, 2.5, ground) * (1.7 + noise(vec2(x * 0.08, scene.coast.grain + 7)) * 1.3)
 }
 
 fn with_meadow(scene: Scene, at: Vec2, ground: F32, behind: Rgb) -> Rgb {

@@ -5,11 +5,13 @@ import ./launches
 import ./people
 import ./procession
 import ./scene { Scene }
+import ./scenery
 import ./sketch { Sketch }
 import ./timber
 
 pub fn behind_house(minga: Minga, scene: Scene) -> Sketch {
   var sketch = Sketch()
+  scenery.add(edit sketch, scene)
   for party in [minga.near, minga.far] {
     procession.teams(edit sketch, scene, party, true)
     procession.crowd(edit sketch, scene, party, minga.house)

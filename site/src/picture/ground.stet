@@ -163,7 +163,7 @@ fn ray(grain: Grain, to: Vec2, tonnes: F32, melt: F32, pixel: F32) -> (Quad, sha
     down: along.normalize_or_zero().perpendicular() * width,
   }
 
-  color = rgb(1, 0.42, 0.06)
+  color = rgb(1, 0.4, 0.05 + tonnes * 0.06)
     .mix(rgb(0.03, 0.55, 1), smoothstep(0.55, 0.85, melt * (0.8 + grain.depth * 0.2)))
   brightness = tonnes.sqrt() * 3.3 * smoothstep(7.6, 0.5, grain.depth)
   (quad, (color * brightness).with_alpha(sharp / width))

@@ -9,6 +9,7 @@ import ./cast
 import ./glow
 import ./ground { Ground }
 import ./pressing { Pressing }
+import ./rain
 import ./scene { Scene }
 import ./shingles { Paint }
 import ./touch { Touch }
@@ -59,4 +60,5 @@ fn Picture.draw(self, edit pass: RenderPass, minga: Minga, scene: Scene) {
   shingles.draw(edit pass, scene, minga.house, @paint)
   cast.before_house(minga, scene).draw(edit pass, scene)
   @water.draw(edit pass, scene, Hull(minga.house))
+  pass.fill_with_alpha(:alpha, pixel => rain.color_at(scene, pixel.position_2d()))
 }

@@ -83,7 +83,7 @@ fn shingled(color: Rgb, at: Vec2, cut: F32) -> Rgb {
     vec2(floor(across - 0.5), row - 1)
   }
 
-  color * (0.8 + noise(shingle) * 0.4) * (1.08 - smoothstep(0.55, 1, fract(above_end)) * 0.55)
+  color * (0.8 + noise(shingle) * 0.4) * (if above_end > 0 { 1.15 - above_end * 0.4 } else { 0.55 })
 }
 
 fn tin(color: Rgb, at: Vec2) -> Rgb {

@@ -10,12 +10,12 @@ pub fn rough(at: Vec2) -> F32 {
 
 // The color of the air at the horizon, which distant things fade into.
 pub fn haze(scene: Scene) -> Rgb {
-  clear = scene.by_hour(rgb(0.78, 0.82, 0.74), rgb(1, 0.62, 0.32), rgb(0.5, 0.17, 0.14))
+  clear = scene.by_hour(rgb(0.78, 0.82, 0.74), rgb(1, 0.55, 0.25), rgb(0.5, 0.17, 0.14))
   clear.mix(rgb(0.6, 0.64, 0.62) * scene.light(), scene.rain * scene.rain * 0.85)
 }
 
 fn sun(scene: Scene) -> Vec2 {
-  vec2(mix(-11, 15, scene.hour), 10.5 - 13 * smoothstep(0.15, 1.05, scene.hour))
+  vec2(mix(-9, 18, scene.hour), 11.5 - 14 * smoothstep(0.25, 1.2, scene.hour))
 }
 
 // The light on the sea under the sun.
@@ -25,11 +25,11 @@ pub fn glitter(scene: Scene, x: F32) -> Rgb {
 }
 
 pub fn color_at(scene: Scene, at: Vec2) -> Rgb {
-  blue = scene.by_hour(rgb(0.13, 0.38, 0.6), rgb(0.12, 0.25, 0.45), rgb(0.008, 0.016, 0.07))
+  blue = scene.by_hour(rgb(0.13, 0.38, 0.6), rgb(0.1, 0.24, 0.56), rgb(0.008, 0.016, 0.07))
   zenith = blue.mix(rgb(0.2, 0.26, 0.3) * scene.light(), scene.rain * scene.rain)
   from_sun = (at - sun(scene)).length()
   sunshine = smoothstep(0.75, 0.65, from_sun) * 1.6 + exp(-from_sun * 0.4) * 0.5
-  open = zenith.mix(haze(scene), exp(-max(at.y, 0) * mix(0.17, 0.3, scene.dusk())))
+  open = zenith.mix(haze(scene), exp(-max(at.y, 0) * mix(0.24, 0.34, scene.dusk())))
     + rgb(1, 0.78, 0.45) * (sunshine * (1 - scene.rain))
     + rgb(0.8, 0.85, 1) * stars(scene, at)
   with_clouds(scene, at, open) + rainbow(scene, at)
@@ -39,13 +39,13 @@ pub fn color_at(scene: Scene, at: Vec2) -> Rgb {
 fn with_clouds(scene: Scene, at: Vec2, behind: Rgb) -> Rgb {
   drifted = vec2(at.x + scene.center.x * 0.08 + scene.sea.time * 0.12, at.y) * vec2(0.11, 0.33)
     + scene.coast.grain
-  thickness = rough(drifted)
+  thickness = rough(drifted) + (noise(drifted * vec2(22, 9)) - 0.5) * 0.035
   edge = mix(0.62, 0.22, scene.rain) + smoothstep(5.5, 1, at.y) * 0.25
   lit = saturate(0.55 + (thickness - rough(drifted + vec2(0.05, 0.22))) * 4.5)
   bright = scene.by_hour(rgb(0.95, 0.94, 0.88), rgb(1, 0.7, 0.48), rgb(0.05, 0.045, 0.11))
   shaded = scene.by_hour(rgb(0.42, 0.52, 0.62), rgb(0.42, 0.33, 0.42), rgb(0.17, 0.07, 0.12))
   cloud = shaded.mix(bright, lit) * (1 - scene.rain * scene.rain * 0.62)
-  behind.mix(cloud, smoothstep(edge, edge + 0.07, thickness) * 0.92)
+  behind.mix(cloud, smoothstep(edge, edge + 0.04, thickness) * 0.92)
 }
 
 fn stars(scene: Scene, at: Vec2) -> F32 {

@@ -120,7 +120,7 @@ fn color_at(scene: Scene, hull: Hull, at: Vec2) -> Rgba {
   wet = scene.cover(-depth) * smoothstep(0.12, -0.05, buried)
   foam = smoothstep(0.07, 0.02, depth)
   tint = body(scene, at, depth).mix(rgb(0.75, 0.9, 0.9) * scene.light(), foam)
-  tint.opaque() * (wet * (0.55 + foam * 0.4)) + (glow * scene.cover(-depth)).with_alpha(0)
+  tint.opaque() * (wet * (0.74 + foam * 0.22)) + (glow * scene.cover(-depth)).with_alpha(0)
 }
 
 // The water's own color, with the shafts of daylight that slant down through it.
