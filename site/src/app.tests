@@ -126,3 +126,17 @@ test "a downpour darkens the sky, and turns the track to mud" {
   expect share(tab, (0, 5), (479, 40), is_sky) < 30
   expect share(tab, (0, 146), (160, 150), is_grass) < 30
 }
+
+test "the journey ends at dusk with lit windows and a laid table, and then another begins" {
+  set_time_limit(5m)
+  tab = open_world()
+  skip(tab, 7)
+  watch(tab, 20s)
+  expect caption(tab).starts_with("The curanto") and tab.is_disabled("Skip ahead")
+  expect share(tab, (0, 2), (479, 20), is_sky) == 0
+  expect share(tab, (88, 106), (98, 116), is_gold) > 40
+  expect share(tab, (305, 135), (365, 136), is_wood) > 70
+
+  watch(tab, 56s)
+  expect caption(tab).starts_with("The hill")
+}

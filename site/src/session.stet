@@ -3,6 +3,9 @@ import ./minga/house { tick_seconds }
 import ./minga/minga { Minga, Settings }
 import ./minga/story
 
+// After the feast has lasted this long, it's another family's turn.
+const feast_seconds: F32 = 75
+
 pub var settings = Settings {}
 pub var current = Minga(1, Settings {})
 pub var is_paused = false
@@ -21,6 +24,8 @@ pub fn advance(seconds: F32) {
     @current.tick(@settings)
     @unspent -= tick_seconds
   }
+
+  if @current.seconds_home > feast_seconds { next_coast() }
 }
 
 pub fn choose(chosen: Settings) { @settings = chosen }

@@ -13,6 +13,10 @@ pub const new_site: F32 = 188
 
 pub const mid_channel: F32 = 129
 
+// Where the closing meal is cooked and served.
+pub const hearth: F32 = 198.5
+pub const dining_table: F32 = 204
+
 pub type Shore = near | far
 
 pub data Coast {

@@ -1,14 +1,15 @@
 // The neighbours of one shore who walk with the house. The grown-ups tend the stern rope, and put
 // their shoulders to the house at a shout. An accordionist and two children come behind.
 import shading { random }
+import ../land/coast
 import ./house { House }
-import ./walker { Reach, Walker }
+import ./walker { Reach, Walker, toward }
 
 const hands = 8
 const run: F32 = 3
 
 pub type Role = hand | musician | child
-pub type Doing = waiting | following | heaving
+pub type Doing = waiting | following | heaving | eating
 
 pub data Neighbour { feet: Walker, role: Role, doing: Doing = :waiting }
 
@@ -45,6 +46,28 @@ pub fn watch(edit folk: [Neighbour], reach: Reach, x: F32) {
     apart = behind(folk.size - 1 - number) - 1.6
     one.feet.walk(reach.ashore(x, 0) - apart * reach.seaward(), run * 0.7, reach.seaward())
     one.doing = :waiting
+  }
+}
+
+// Four go to the pit and four to the table, and the children chase each other about.
+pub fn dine(edit folk: [Neighbour], time: F32) {
+  for number, edit one in folk {
+    turn = F32(number)
+    (goal, lane) = match one.role {
+      :hand if number < 4 => (coast.hearth - 2.3 + turn * 0.7 + F32(number / 2) * 2.5, F32(0.75))
+      :hand => (coast.dining_table + (turn - 5.5) * 1.15, F32(0.9))
+      :musician => (coast.new_site + 6, F32(0.8))
+      :child => (coast.hearth + 3 + shading.sin(time * 0.35 + turn * 0.4) * 5, F32(0.05))
+    }
+
+    middle = if number < 4 { coast.hearth } else { coast.dining_table }
+    one.feet.walk(
+      goal,
+      run * 0.7,
+      shading.sign(if one.role == :child { one.feet.speed } else { middle - goal }),
+    )
+    one.feet.lane = toward(one.feet.lane, lane, 0.3)
+    one.doing = if one.role == :hand and one.feet.is_at(goal) { :eating } else { :waiting }
   }
 }
 

@@ -44,6 +44,7 @@ pub type Minga {
   pub readonly far: Party,
   pub readonly fleet: List<Boat> = boats.moored(),
   pub readonly stalled: F32 = 0,
+  pub readonly seconds_home: F32 = 0,
   heave_left: F32 = 0,
   ticks: Int = 0,
 }
@@ -80,6 +81,7 @@ pub fn Minga.tick(edit self, settings: Settings) {
   @wetness = mix(@wetness, settings.rain, tick_seconds / 4)
   @move_tide()
   @stage = @next_stage()
+  if @stage == :home { @seconds_home += tick_seconds }
   @move_helpers()
 
   (help, are_lashed) = (@help(), @are_logs_lashed())
@@ -153,6 +155,9 @@ fn Minga.move_helpers(edit self) {
     if has_ropes and not are_lashed {
       porters.work(edit party.crew, edit @logs, @house, @land, @settings.spacing)
       crowd.follow(edit party.folk, @house, party.reach, @heave_left > 0)
+    } else if @stage == :home and shore == :far {
+      porters.rest(edit party.crew, edit @logs, party.reach, coast.new_site - 1)
+      crowd.dine(edit party.folk, @sea.time)
     } else {
       nearby = @house.x() - 7 * party.reach.seaward()
       porters.rest(edit party.crew, edit @logs, party.reach, nearby)

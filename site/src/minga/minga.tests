@@ -120,3 +120,14 @@ test "with no boats, the floating house goes at the speed of the current" {
   run_for(edit minga, Settings { boats: 0 }, 30)
   expect minga.sea.flow > 0.05 and minga.house.speed().is_near(minga.sea.flow, 0.005)
 }
+
+test "once the house is home, the oxen go to their hay and the neighbours eat" {
+  var minga = Minga(1, Settings {})
+  expect run_until(edit minga, Settings {}, now => now.seconds_home > 25)
+  for number, team in minga.far.herd {
+    expect team.feet.is_at(teams.manger(number)) and not team.is_hitched
+  }
+
+  expect minga.far.folk.count(one => one.doing == :eating) == 8
+  expect minga.house.speed() == 0
+}

@@ -32,7 +32,7 @@ fn resting_place(load: House, shore: Shore, number: Int) -> F32 {
   (alongside, apart) = (ahead_of(load, number) + 4, F32(number) * team_length)
   match shore {
     :near => min(alongside, 65 - apart)
-    :far => (alongside + 3).clamp(179 + apart, 203 + apart)
+    :far => (alongside + 9).clamp(179 + apart, manger(number))
   }
 }
 
@@ -40,6 +40,9 @@ fn resting_place(load: House, shore: Shore, number: Int) -> F32 {
 pub fn room_ahead(load: House, reach: Reach, wanted: Teams) -> F32 {
   reach.shallow_to - ahead_of(load, max(wanted - 1, 0))
 }
+
+// On the far shore, each team's hay is at the end of its pasture.
+pub fn manger(number: Int) -> F32 { 209 + F32(number) * 2.8 }
 
 pub fn tick(edit herd: [Team], load: House, reach: Reach, wanted: Teams) {
   for number, edit team in herd {
@@ -50,7 +53,7 @@ pub fn tick(edit herd: [Team], load: House, reach: Reach, wanted: Teams) {
       resting_place(load, reach.shore, number)
     }
 
-    is_awaiting_house = reach.shore == :far and not is_wanted and team.feet.speed < 0.1
+    is_awaiting_house = reach.shore == :far and not is_wanted and load.x() < coast.landing_place
     team.feet.walk(goal, brisk_walk, if is_awaiting_house { -1 } else { 1 })
 
     // They keep to the back until they're nearly there, so as to pass behind the others.

@@ -89,7 +89,7 @@ fn with_meadow(scene: Scene, at: Vec2, ground: F32, behind: Rgb) -> Rgb {
   tussocks = rough(vec2(at.x * 0.5, (at.y - ground) * 3.5))
   grass = rgb(0.05, 0.17, 0.045)
     .mix(rgb(0.22, 0.38, 0.08), saturate(tussocks + (at.y - top) * 0.35 + 0.25))
-  behind.mix(grass * scene.light(), scene.cover(at.y - top))
+  behind.mix(grass * scene.light_at(at), scene.cover(at.y - top))
 }
 
 // The strip falls away a little toward the back, so the tide creeps over it at a slant.
@@ -108,7 +108,7 @@ fn with_land(scene: Scene, at: Vec2, ground: F32, surface: F32, behind: Rgb) -> 
   churned = scene.coast.softness(at.x, scene.rain) + (patches - 0.5) * 0.7 - back * 0.2
   earth = turf.mix(rgb(0.12, 0.07, 0.035), smoothstep(0.26, 0.34, churned))
   land = earth.mix(sand, smoothstep(0.4, 0.6, coast.sandiness(at.x) + (patches - 0.5) * 0.7))
-  lit = land.mix(rgb(0.8, 0.85, 0.85), smoothstep(0.04, 0.01, dry) * 0.7) * scene.light()
+  lit = land.mix(rgb(0.8, 0.85, 0.85), smoothstep(0.04, 0.01, dry) * 0.7) * scene.light_at(at)
     * (0.88 + flecks * 0.24)
   puddle =
     sky.haze(scene) * (0.42 + sin(at.x * 9 + back * 50 + scene.sea.time * 4) * scene.rain * 0.05)

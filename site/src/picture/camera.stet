@@ -24,7 +24,7 @@ fn room_needed(minga: Minga) -> (F32, F32) {
     :launching => (19, 17)
     :crossing => (13, 13 + F32(max(minga.settings.boats, 2)) * 5)
     :landing => (11, 27)
-    :home => (8, 24)
+    :home => (8, 26)
   }
 }
 
@@ -46,7 +46,7 @@ pub fn Camera.scene(self, minga: Minga, width: F32, height: F32, gaze: Gaze = Ga
     coast: minga.land,
     sea: minga.sea,
     rain: minga.wetness,
-    hour: minga.progress() * 0.8,
+    hour: minga.progress() * 0.78 + min(minga.seconds_home / 80, 0.22),
     center: vec2(clamp(center.x, size.x / 2, coast.length - size.x / 2), center.y),
     size,
     pixel: size.x / width,

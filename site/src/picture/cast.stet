@@ -1,6 +1,9 @@
 // Puts everyone and everything in its place, from the back of the scene to the front.
 import shading { Vec2, vec2 }
+import ../land/coast
 import ../minga/minga { Minga }
+import ../minga/teams
+import ./curanto
 import ./launches
 import ./people
 import ./procession
@@ -17,6 +20,7 @@ pub fn behind_house(minga: Minga, scene: Scene) -> Sketch {
     procession.crowd(edit sketch, scene, party, minga.house)
   }
 
+  if scene.shows(coast.dining_table, 20) { feast(edit sketch, minga, scene) }
   launches.dolphins(edit sketch, scene)
   launches.fleet(edit sketch, scene, minga.fleet, minga.house)
   sketch.place(minga.house.point(Vec2.zero()), tilt: minga.house.tilt)
@@ -35,8 +39,18 @@ pub fn before_house(minga: Minga, scene: Scene) -> Sketch {
   for party in [minga.near, minga.far] {
     procession.teams(edit sketch, scene, party, false)
     procession.traces(edit sketch, scene, party.herd, minga.house)
-    procession.porters(edit sketch, scene, party, minga.logs)
+    procession.porters(edit sketch, scene, party, minga.logs, minga.seconds_home > 6)
   }
 
   sketch
+}
+
+fn feast(edit sketch: Sketch, minga: Minga, scene: Scene) {
+  begun = shading.smoothstep(3, 8, minga.seconds_home)
+  curanto.lamps(edit sketch, scene, minga.house, begun)
+  curanto.long_table(edit sketch, scene)
+  curanto.pit(edit sketch, scene, begun)
+  for number in 0..minga.far.herd.size {
+    curanto.hay(edit sketch, scene, teams.manger(number) + 1.2)
+  }
 }

@@ -64,9 +64,14 @@ pub fn traces(edit sketch: Sketch, scene: Scene, herd: [Team], load: House) {
 
 // ## The neighbours
 
-pub fn porters(edit sketch: Sketch, scene: Scene, party: Party, logs: [Roller]) {
+pub fn porters(edit sketch: Sketch, scene: Scene, party: Party, logs: [Roller], are_dancing: Bool) {
   for number, pair in party.crew {
     if not scene.shows(pair.feet.x, 3) { continue }
+
+    if are_dancing {
+      cueca(edit sketch, scene, first_face(party) + 20 + number * 2, pair.feet.x)
+      continue
+    }
 
     is_laden = pair.held() is not none
     if pair.held() is some(log) {
@@ -83,6 +88,24 @@ pub fn porters(edit sketch: Sketch, scene: Scene, party: Party, logs: [Roller]) 
       legs = people.walking(pair.feet.walked + F32(who), pair.feet.speed)
       people.person(edit sketch, who, if is_laden { lifting(legs, pair.raised) } else { legs })
     }
+  }
+}
+
+// In the cueca, two partners circle each other with handkerchiefs in the air.
+fn cueca(edit sketch: Sketch, scene: Scene, first: Int, x: F32) {
+  time = scene.sea.time + F32(first)
+  for partner in 0..2 {
+    round = shading.direction(time * 0.9) * F32(partner * 2 - 1)
+    stand(edit sketch, scene, Walker {
+      x: x + round.x * 0.8,
+      lane: 0.12 + round.y * 0.12,
+      facing: (round.x * -4).clamp(-1, 1),
+    })
+
+    pose = people.walking(time * 1.6, 0.45).waving(time)
+    people.person(edit sketch, first + partner, pose)
+    hand = pose.shoulders() + pose.near_hand
+    sketch.limb(hand, hand + vec2(sin(time * 6 - 1) * 0.2, 0.16), 0.02, 0.09, shading.white)
   }
 }
 
@@ -135,6 +158,11 @@ fn figure(edit sketch: Sketch, one: Neighbour, who: Int, pose: Pose, time: F32) 
   } else {
     people.person(edit sketch, who, pose)
   }
+
+  if one.doing == :eating {
+    plate = pose.shoulders() + pose.far_hand + vec2(0, 0.06)
+    sketch.line(plate - vec2(0.15, 0), plate + vec2(0.15, 0), 0.03, shading.white)
+  }
 }
 
 // How hard they have to lean on the stern rope, from 0 to 1.
@@ -145,6 +173,10 @@ fn holding_back(load: House) -> F32 {
 fn pose_of(one: Neighbour, who: Int, load: House, time: F32) -> Pose {
   legs = people.walking(one.feet.walked + F32(who), one.feet.speed)
   match one.doing {
+    :eating => Pose {
+      far_hand: vec2(0.4, -0.2),
+      near_hand: vec2(0.38, -0.1).mix(vec2(0.2, 0.2), saturate(sin(time * 1.5 + F32(who)))),
+    }
     :heaving => Pose {
       ..legs,
       lean: 0.75,

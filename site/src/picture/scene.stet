@@ -48,3 +48,9 @@ pub fn Scene.light(self) -> Rgb {
   @by_hour(rgb(1, 1, 0.96), rgb(1.05, 0.86, 0.68), rgb(0.26, 0.25, 0.42))
     * gray(1).mix(rgb(0.6, 0.68, 0.78), @rain * @rain)
 }
+
+// The same with the warm light of the feast, for things that are near enough to catch it.
+pub fn Scene.light_at(self, at: Vec2) -> Rgb {
+  away = (at - vec2(coast.hearth, @coast.far_rise)) / vec2(13, 3.6)
+  @light() + rgb(0.9, 0.5, 0.14) * (@dusk() * shading.exp(-away.length_squared()))
+}

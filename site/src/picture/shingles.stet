@@ -38,12 +38,15 @@ pub fn draw(edit pass: RenderPass, scene: Scene, load: House, paint: Paint) {
     gpu.Buffer.of([Quad.rectangle(load.point(vec2(0, 3.8)), vec2(8, 5.6), load.tilt)]),
     :premultiplied,
     quad => quad,
-    (pixel, _) => color_at(scene, paint, (pixel.position_2d() - origin).rotate(untilt)),
+    (pixel, _) => {
+      at = pixel.position_2d()
+      color_at(scene, paint, (at - origin).rotate(untilt), scene.light_at(at))
+    },
   )
 }
 
 // Each part is painted over the ones before it.
-fn color_at(scene: Scene, paint: Paint, at: Vec2) -> Rgba {
+fn color_at(scene: Scene, paint: Paint, at: Vec2, light: Rgb) -> Rgba {
   wall = box(at - vec2(0, (floor_height + eaves) / 2), vec2(half_width, (eaves - floor_height) / 2))
   roof = max(
     abs(at.y - (eaves + ridge) / 2) - (ridge - eaves) / 2,
@@ -66,7 +69,7 @@ fn color_at(scene: Scene, paint: Paint, at: Vec2) -> Rgba {
     .mix(trim.opaque(), scene.cover(doorway(at) - 0.1))
     .mix(door(paint.roof, at).opaque(), scene.cover(doorway(at)))
     .mix(trim.opaque(), scene.cover(windows(at) - 0.1))
-    .times(scene.light().opaque())
+    .times(light.opaque())
     .mix(glass(scene, at).opaque(), scene.cover(max(windows(at), -glazing_bars(at))))
 }
 

@@ -107,7 +107,6 @@ pub fn hanging(from: Vec2, to: Vec2, sag: F32, along: F32) -> Vec2 {
 }
 
 pub fn Sketch.draw(self, edit pass: RenderPass, scene: Scene) {
-  light = scene.light()
   pass.draw_quads(
     gpu.Buffer.of(@shapes),
     :alpha,
@@ -115,7 +114,7 @@ pub fn Sketch.draw(self, edit pass: RenderPass, scene: Scene) {
     (pixel, shape) => {
       at = pixel.position_2d()
       brushwork = 0.9 + noise((at - shape.a) * vec2(7, 12)) * 0.2
-      (shape.color.rgb() * light * brushwork).with_alpha(
+      (shape.color.rgb() * scene.light_at(at) * brushwork).with_alpha(
         shape.color.a * scene.cover(shape.distance(at))
       )
     },
