@@ -131,3 +131,10 @@ test "once the house is home, the oxen go to their hay and the neighbours eat" {
   expect minga.far.folk.count(one => one.doing == :eating) == 8
   expect minga.house.speed() == 0
 }
+
+test "if the oxen are unhitched on the climb, the house doesn't roll back on those behind it" {
+  var minga = Minga(1, Settings {})
+  expect run_until(edit minga, Settings {}, now => now.house.x() > 170)
+  run_for(edit minga, Settings { teams: 0 }, 20)
+  expect minga.house.x() > 170
+}

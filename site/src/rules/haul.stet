@@ -64,8 +64,8 @@ pub fn Help.strength(self) -> Size {
   @teams * newtons_per_team + @boats * newtons_per_boat + Int(@neighbours) * newtons_per_neighbour
 }
 
-// The helpers pull as hard as their pace needs, if they can. If the house would outrun them, they
-// check it with a stern rope, which holds only as well as the ground does.
+// The helpers pull as hard as their pace needs, if they can. If the house would outrun them or slip
+// back, they check it with a stern rope and chocks, which hold only as well as the ground does.
 pub fn forces(footing: Footing, help: Help, motion: Motion) -> Forces {
   claim result.pull <= help.teams * 12_500 + help.boats * 25_000 + help.neighbours * 800
   claim result.slope == footing.slope
@@ -76,10 +76,12 @@ pub fn forces(footing: Footing, help: Help, motion: Motion) -> Forces {
   resistance = footing.grip + drag * speed.abs() * footing.afloat / house_kg
   wanted = (help.pace - speed) * 12 + resistance - footing.slope - current
   best_check = (house_kg - footing.afloat) * 4
-  (pull, check) = if help.pace == 0 {
-    (0, best_check)
+  pull = if help.pace == 0 { 0 } else { wanted.clamp(0, help.strength()) }
+  would_slip_back = motion.momentum + pull + footing.slope + current < 0
+  check = if help.pace == 0 or would_slip_back {
+    best_check
   } else {
-    (wanted.clamp(0, help.strength()), (-wanted).clamp(0, best_check))
+    (-wanted).clamp(0, best_check)
   }
 
   Forces { pull, slope: footing.slope, current, resistance: resistance + check }
@@ -87,6 +89,9 @@ pub fn forces(footing: Footing, help: Help, motion: Motion) -> Forces {
 
 // The fewest teams that would start the house from here.
 pub fn teams_needed(footing: Footing) -> Teams {
+  // So the answer is never more than the teams that there are.
+  claim never panics
+
   current = drag * footing.flow * footing.afloat / house_kg
   max(footing.grip - footing.slope - current + 1, 0).ceil_div(newtons_per_team)
 }
@@ -123,6 +128,9 @@ pub fn haul(edit motion: Motion, footing: Footing, help: Help) -> Forces {
 
   // On dry land, a house that's been halted never runs away down the hill.
   claim if was_still and help.pace == 0 and footing.afloat == 0 { identical(motion, old motion) }
+
+  // Nor does it ever roll back on those who walk behind it, however few are pulling.
+  claim if old motion.momentum >= 0 and footing.afloat == 0 { motion.momentum >= 0 }
 
   acting = forces(footing, help, motion)
   motion.tick(acting)
