@@ -16,7 +16,7 @@ pub data Boat { x: F32, facing: F32 = -1, speed: F32 = 0, is_towing: Bool = fals
 pub data Fairway { from: F32, to: F32 }
 
 pub fn Fairway.new(land: Coast, level: F32) -> Fairway {
-  Fairway { from: land.contour(:near, level - 0.7) + 2, to: land.contour(:far, level - 0.7) - 2 }
+  Fairway { from: land.contour(:near, level - 0.9) + 2, to: land.contour(:far, level - 0.9) - 2 }
 }
 
 pub fn Fairway.has_room_ahead_of(self, load: House) -> Bool { load.bow() + towline - 2 < @to }

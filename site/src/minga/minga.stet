@@ -24,8 +24,10 @@ pub data Settings {
 
 pub type Stage = hauling | launching | crossing | landing | climbing | home
 
-// The tide waits for anyone who's in water this deep, since it runs hundreds of times too fast.
-pub const deepest_wading: F32 = 0.9
+// The tide runs hundreds of times too fast. So the flood waits for anyone who's wading this deep,
+// and the ebb for a boat in water this shallow.
+const deepest_wading: F32 = 0.9
+const shallowest_boating: F32 = 0.6
 
 const heave_seconds: F32 = 8
 
@@ -109,11 +111,14 @@ pub fn Minga.is_tide_turning(self) -> Bool { (@tide_goal() - @sea.level).abs() >
 fn Minga.move_tide(edit self) {
   goal = @tide_goal()
   lowest_feet = (@near.walkers() + @far.walkers()).map(feet => @land.height(feet.x)).min() else goal
+  highest_bed = @fleet.map(boat => @land.height(boat.x)).max() else goal
+  ceiling = max(lowest_feet + deepest_wading, @sea.level)
+  floor = min(highest_bed + shallowest_boating, @sea.level)
   @sea.time = F32(@ticks) * tick_seconds
 
   // It lingers while the weight is changing hands.
   seconds = if 0 < @house.water_share() < 1 { tick_seconds / 2 } else { tick_seconds }
-  @sea.step(seconds, min(goal, max(lowest_feet + deepest_wading, @sea.level)), @settings.rain)
+  @sea.step(seconds, goal.clamp(floor, ceiling), @settings.rain)
 
   // People and oxen look ahead to where the water is going to be.
   @near.reach = Reach(@land, :near, max(goal, @sea.level))

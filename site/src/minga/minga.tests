@@ -138,3 +138,15 @@ test "if the oxen are unhitched on the climb, the house doesn't roll back on tho
   run_for(edit minga, Settings { teams: 0 }, 20)
   expect minga.house.x() > 170
 }
+
+test "a sudden ebb doesn't strand a boat on the flat" {
+  var minga = Minga(25971, Settings {})
+  run_for(edit minga, Settings { rain: 0, teams: 1, spacing: 1 }, 42)
+  run_for(
+    edit minga,
+    Settings { rain: 0, teams: 4, boats: 1, spacing: 1.675, tide: each(-0.325, 0.0) },
+    each(42.0, 90.0),
+  )
+  run_for(edit minga, Settings { tide: low_water }, 40)
+  expect minga.sea.level < -1.2
+}
