@@ -4,6 +4,8 @@ import shading { Vec2, vec2 }
 import extra/gestures { Motion, Placement, Pointers }
 import ./picture/camera { Gaze }
 
+pub var has_tried = false
+
 var pointers = Pointers.new()
 var pressed_at: Vec2? = none
 
@@ -16,6 +18,7 @@ pub fn gaze() -> Gaze {
 }
 
 pub fn press(event: PointerEvent) {
+  @has_tried = true
   @pointers.press(event)
   track(event)
 }

@@ -1,5 +1,6 @@
 // The words, the band of weight and the controls that lie over the picture.
 import icons { Icon }
+import ./hand
 import ./land/sea
 import ./minga/minga { Settings }
 import ./minga/story
@@ -14,6 +15,9 @@ pub view Heading() {
   <header>
     <h1>"Who Carries the House"</h1>
     <p role="status"><b>{@chapter.title}</b>" "<span>{@caption}</span></p>
+    if not hand.has_tried {
+      <small>"Press the ground or the sea to stir it. Scroll or pinch to zoom."</small>
+    }
   </header>
 }
 

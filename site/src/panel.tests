@@ -65,3 +65,18 @@ test "a browser with no GPU is told so" {
   wait(1s)
   expect tab.is_visible("This page needs a browser that has WebGPU.")
 }
+
+test "on a phone every control is in the window, and the hint goes at the first touch" {
+  set_time_limit(5m)
+  tab = open_undrawn()
+  tab.resize(360, 740)
+  for control in ["Rain", "Log spacing", "Let the tide run", "Heave!", "Another coast"] {
+    box = tab.bounding_box(control)
+    expect box.x >= 0.0 and box.x + box.width <= 360.0 and box.y + box.height <= 740.0
+  }
+
+  hint = "Press the ground or the sea to stir it. Scroll or pinch to zoom."
+  expect tab.is_visible(hint)
+  tab.click(css("canvas"))
+  expect not tab.is_visible(hint)
+}

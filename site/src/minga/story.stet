@@ -28,6 +28,10 @@ pub fn chapter(minga: Minga) -> Chapter {
 }
 
 pub fn caption(minga: Minga) -> Text {
+  if minga.stage == :crossing and minga.settings.boats == 0 {
+    return "With no boat to tow it, the house drifts on the current."
+  }
+
   if minga.stalled > 2 { return advice(minga) }
   if minga.help().neighbours > 0 {
     return "¡Tira! The neighbours put their shoulders to the house."
@@ -45,8 +49,6 @@ pub fn caption(minga: Minga) -> Text {
     :flood if minga.is_tide_turning() =>
       "The oxen go up to graze. The logs are lashed on, and everyone waits for the tide."
     :flood => "The sea will come no closer, so the boats have to fetch the house."
-    :channel if minga.settings.boats == 0 =>
-      "With no boat to tow it, the house drifts on the current."
     :channel => "The sea carries the house. More neighbours are waiting across the channel."
     :ebb => "The tide goes out, and hands the house back to the ground."
     :far_shore => "Fresh oxen and new neighbours take the ropes for the last climb."

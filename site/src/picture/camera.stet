@@ -40,8 +40,11 @@ pub fn Camera.scene(self, minga: Minga, width: F32, height: F32, gaze: Gaze = Ga
   aspect = width / height
   across = max(@span * clamp(aspect, 0.55, 1), 20 * aspect)
   usual = vec2(minga.house.x() + @lead * min(across / @span, 1), @level + 1.2)
-  center = usual + (gaze.middle - 0.5) * vec2(across, -across / aspect)
   size = vec2(1, 1 / aspect) * min(across / gaze.zoom, coast.length)
+
+  // Zooming out adds more sky than bedrock.
+  skyward = vec2(0, max(size.y - across / aspect, 0) * 0.25)
+  center = usual + skyward + (gaze.middle - 0.5) * vec2(across, -across / aspect)
   Scene {
     coast: minga.land,
     sea: minga.sea,
