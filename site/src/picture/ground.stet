@@ -77,10 +77,8 @@ pub fn Ground.step(edit self, scene: Scene, pressing: Pressing, hull: Hull, seco
 fn Grain.give_way(edit self, dent: F32, shove: Vec2, seconds: F32) {
   pushed = shove + vec2(0, -dent * exp(-@depth * 1.1))
   is_yielding = pushed.length_squared() > (@at - @home).length_squared()
-  @at = (@home + pushed).mix(
-    @at,
-    exp(-seconds * (if is_yielding { 14 } else { mix(4, 1.2, @wet) })),
-  )
+  rate: F32 = if is_yielding { 14 } else { mix(4, 1.2, @wet) }
+  @at = (@home + pushed).mix(@at, exp(-seconds * rate))
 }
 
 // Rain reaches the deeper grains later, and the sea soaks all that lies under its level.
@@ -146,11 +144,14 @@ pub fn Ground.draw_roots(self, edit pass: RenderPass, scene: Scene, x: F32, melt
       (quad, color) = ray(grain, below.at, tonnes, melt, scene.pixel)
       patches.corner(camera, number, quad, color)
     },
-    (_, patch, _) => patch.color.rgb().with_alpha(
-      patch.color.a * saturate(1 - patch.within.y.powi(2)).powi(2)
-        * smoothstep(1, 0.4, patch.within.x.abs())
-    ),
+    (_, patch, _) => gleam(patch),
   )
+}
+
+// A stroke's ends fade, so that it isn't brighter where it overlaps the next.
+fn gleam(patch: Patch) -> shading.Rgba {
+  core = saturate(1 - patch.within.y.powi(2)).powi(2)
+  patch.color.rgb().with_alpha(patch.color.a * core * smoothstep(1, 0.4, patch.within.x.abs()))
 }
 
 fn ray(grain: Grain, to: Vec2, tonnes: F32, melt: F32, pixel: F32) -> (Quad, shading.Rgba) {
@@ -163,7 +164,7 @@ fn ray(grain: Grain, to: Vec2, tonnes: F32, melt: F32, pixel: F32) -> (Quad, sha
     down: along.normalize_or_zero().perpendicular() * width,
   }
 
-  color = rgb(1, 0.4, 0.05 + tonnes * 0.06)
+  color = rgb(1, 0.4 + melt * 0.25, (0.05 + tonnes * 0.06) * (1 - melt))
     .mix(rgb(0.03, 0.55, 1), smoothstep(0.55, 0.85, melt * (0.8 + grain.depth * 0.2)))
   brightness = tonnes.sqrt() * 3.3 * smoothstep(7.6, 0.5, grain.depth)
   (quad, (color * brightness).with_alpha(sharp / width))

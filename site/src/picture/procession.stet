@@ -13,13 +13,13 @@ import ./sketch { Sketch }
 import ./timber
 
 // Begins a figure on the strip of land. Those at the back are a little higher up, and smaller.
-pub fn stand(edit sketch: Sketch, scene: Scene, feet: Walker, size: F32 = 1, tilt: F32 = 0) {
+fn stand(edit sketch: Sketch, scene: Scene, feet: Walker, size: F32 = 1, tilt: F32 = 0) {
   at = scene.coast.ground_at(feet.x) + vec2(0, 0.05 + feet.lane * 0.85)
   sketch.place(at, scale: size * (1 - feet.lane * 0.14), facing: feet.facing, tilt: tilt)
 }
 
 // Each shore has its own faces and coats.
-pub fn first_face(party: Party) -> Int { Int(party.reach.shore) * 101 }
+fn first_face(party: Party) -> Int { Int(party.reach.shore) * 101 }
 
 // ## The oxen
 
@@ -29,8 +29,8 @@ pub fn teams(edit sketch: Sketch, scene: Scene, party: Party, at_back: Bool) {
 
     (who, feet) = (first_face(party) + number, team.feet)
     if number % 2 == 0 { drover(edit sketch, scene, who / 2 + 40, feet) }
-    is_hungry = smoothstep(-0.6, -0.2, sin(scene.sea.time * 0.35 + F32(who) * 2))
-    grazing = feet.lane * saturate(1 - feet.speed.abs() * 3) * is_hungry
+    appetite = smoothstep(-0.6, -0.2, sin(scene.sea.time * 0.35 + F32(who) * 2))
+    grazing = feet.lane * saturate(1 - feet.speed.abs() * 3) * appetite
     stand(edit sketch, scene, feet, tilt: scene.coast.grade(feet.x))
     animals.team(edit sketch, who, feet, not at_back, grazing, scene.sea.time)
   }
