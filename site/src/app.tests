@@ -1,7 +1,7 @@
 import test_tabs { css, wait }
 import ./looking {
   band, caption, skip, watch, is_sea, is_glow, is_cream, is_dark, is_gold, is_grass, is_red, is_sky,
-  is_soil, is_wood, open_world, share,
+  is_soil, is_wood, open_world, row, share,
 }
 
 with test_tabs
@@ -139,4 +139,39 @@ test "the journey ends at dusk with lit windows and a laid table, and then anoth
 
   watch(tab, 56s)
   expect caption(tab).starts_with("The hill")
+}
+
+test "a porter in red waits at the front, with a log on her shoulder" {
+  set_time_limit(5m)
+  tab = open_world()
+  expect share(tab, (286, 131), (291, 138), is_red) > 20
+  expect share(tab, (274, 127), (284, 129), is_wood) > 70
+}
+
+test "drops cross the roof of a standing house only when it rains" {
+  set_time_limit(5m)
+  tab = open_world()
+  tab.type("Ox teams", "0")
+  for rain in ["0", "10"] {
+    tab.type("Rain", rain)
+    skip(tab, 1)
+    before = row(tab, 180, 255, 85)
+    watch(tab, 1s)
+    after = row(tab, 180, 255, 85)
+    changes = List.filled_by(before.size, x => (before[x].b - after[x].b).abs())
+    expect changes.any(change => change > 20) == (rain == "10")
+  }
+}
+
+test "a finger in the sea makes its grains sparkle" {
+  set_time_limit(5m)
+  tab = open_world()
+  skip(tab, 4)
+  tab.click("Pause")
+  expect share(tab, (420, 155), (460, 168), is_sky) == 0
+  tab.point_at(css("canvas"), 440.0, 100.0)
+  tab.pointer_down()
+  tab.point_at(css("canvas"), 440.0, 162.0)
+  watch(tab, 1s)
+  expect share(tab, (420, 155), (460, 168), is_sky) > 3
 }

@@ -58,3 +58,7 @@ pub fn skip(tab: BrowserTab, chapters: Int) {
 
 pub fn band(tab: BrowserTab) -> List<Text> { tab.texts(css(".band span")) }
 pub fn caption(tab: BrowserTab) -> Text { tab.texts(css("header p")).join("") }
+
+pub fn row(tab: BrowserTab, from: Int, to: Int, y: Int) -> List<Color> {
+  List.filled_by(to - from, x => color(tab, from + x, y))
+}

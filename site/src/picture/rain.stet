@@ -12,7 +12,10 @@ pub fn color_at(scene: Scene, at: Vec2) -> Rgba {
 // A sheet of rain is a slanted grid that slides down. Harder rain puts drops in more of its cells.
 fn sheet(scene: Scene, at: Vec2, columns_per_meter: F32) -> F32 {
   across = (at.x + at.y * 0.22) * columns_per_meter
-  down = at.y * columns_per_meter * 0.2 + scene.sea.time * 6 + noise(vec2(floor(across), 0)) * 9
+
+  // Each column falls at its own speed, or a downpour would repeat itself.
+  down =
+    at.y * columns_per_meter * 0.2 + (scene.sea.time + 9) * (5 + noise(vec2(floor(across), 0)) * 2)
   has_drop = step(noise(vec2(floor(across), floor(down))), scene.rain * scene.rain - 0.005)
   line = smoothstep(0.012 + scene.pixel, 0, abs(fract(across) - 0.5) / columns_per_meter)
   has_drop * line * smoothstep(0.45, 0, fract(down))
