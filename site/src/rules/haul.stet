@@ -101,6 +101,13 @@ pub fn haul(edit motion: Motion, footing: Footing, help: Help) -> Forces {
   spec was_still = old motion.momentum == 0
   spec is_alone = help.teams == 0 and help.boats == 0 and help.neighbours == 0
 
+  // It never jumps, and gains no more speed than these helpers, this slope and this current can
+  // give.
+  claim motion.travel == old motion.travel + motion.momentum
+  spec coasting = old motion.momentum + footing.slope
+  claim motion.momentum <= max(coasting + help.strength() + drag * max(footing.flow, 0), 0)
+  claim motion.momentum >= min(coasting + drag * min(footing.flow, 0), 0)
+
   // With no pulling, slope or current, a house at rest stays just where it is.
   claim if was_still
       and is_alone
