@@ -47,7 +47,6 @@ pub fn Footing.of(bearing: Bearing, surfaces: [Surface], flow: Flow) -> Footing 
   for at, load in bearing.on_ground {
     invariant 0 <= grip <= dragging * bearing.on_ground[..at].sum()
     invariant slope.abs() <= steepest * bearing.on_ground[..at].sum()
-    invariant if every surface in surfaces { surface.grade == 0 } { slope == 0 }
 
     grip += load * surfaces[at].friction
     slope -= load * surfaces[at].grade

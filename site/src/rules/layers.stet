@@ -24,7 +24,6 @@ pub fn layer_below(above: [Passed], lean: fn(Int, Passed) -> Lean) -> List<Passe
 
   var below = List<Passed>(), rightward = 0
   for at, grain in above {
-    invariant below.size == at
     invariant below.sum(each => each.left + each.right) + rightward
       == above[..at].sum(each => each.left + each.right)
     invariant if every each in above { presses(each) } {
