@@ -150,3 +150,53 @@ test "a sudden ebb doesn't strand a boat on the flat" {
   run_for(edit minga, Settings { tide: low_water }, 40)
   expect minga.sea.level < -1.2
 }
+
+// Paces out the ground in front of the house, to see if a sea at this level comes so near.
+fn is_water_within(minga: Minga, meters: Int, level: F32) -> Bool {
+  for step in 0..=meters * 4 {
+    if minga.land.height(minga.house.bow() + F32(step) / 4) <= level { return true }
+  }
+
+  false
+}
+
+fn expect_oxen_to_reach_the_water(edit minga: Minga, settings: Settings) {
+  var pulling = 0
+  expect run_until(edit minga, settings, now => {
+    if is_water_within(now, 5, now.sea.level) { return true }
+
+    expect now.help().boats == 0 and not now.are_logs_lashed()
+    expect now.help().teams >= pulling
+    pulling = now.help().teams
+    false
+  })
+
+  expect pulling == settings.teams
+  run_for(edit minga, settings, 5)
+  expect minga.help().teams == 0 and minga.are_logs_lashed()
+}
+
+test "with the tide held, any number of teams take the house to within 5 m of the water" {
+  set_time_limit(2m)
+  settings = Settings { teams: each(2, 3, 6), tide: each(0.0, 0.6, 1.3) }
+  var minga = Minga(1, settings)
+  expect_oxen_to_reach_the_water(edit minga, settings)
+}
+
+test "teams that are added 10 m from the water join in, and the others go on pulling" {
+  settings = Settings { teams: 2, tide: 1.3 }
+  var minga = Minga(1, settings)
+  expect run_until(edit minga, settings, now => is_water_within(now, 10, now.sea.level))
+  expect_oxen_to_reach_the_water(edit minga, Settings { ..settings, teams: 6 })
+}
+
+test "six teams free a house that's stuck in the bog with the tide high" {
+  settings = Settings { rain: 1, tide: 1.3, boats: 0 }
+  var minga = Minga(1, settings)
+  expect run_until(edit minga, settings, now => now.stalled > 5)
+  stuck_at = minga.house.x()
+  expect minga.land.bog(stuck_at) > 0.5
+
+  run_for(edit minga, Settings { ..settings, teams: 6 }, 30)
+  expect minga.house.x() >= stuck_at + 3
+}

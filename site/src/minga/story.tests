@@ -19,3 +19,25 @@ test "skipping can't get a house out of the mud, but the teams that the caption 
   for _ in 0..900 { minga.tick(Settings { ..settings, teams: 2 }) }
   expect minga.house.x() > stuck_at + 1
 }
+
+test "with the tide high, the four teams that the caption asks for free the house" {
+  settings = Settings { rain: 1, tide: 1.3, boats: 0 }
+  var minga = Minga(3, settings)
+  for _ in 0..2 { skip_ahead(edit minga, settings) }
+  expect caption(minga) == "The house is held fast. 4 ox teams would free it."
+
+  stuck_at = minga.house.x()
+  for _ in 0..1800 { minga.tick(Settings { ..settings, teams: 4 }) }
+  expect minga.house.x() > stuck_at + 1
+}
+
+test "left alone, each chapter comes once, and the curanto begins after about 268 seconds" {
+  var minga = Minga(1, Settings {}), chapters: List<Chapter> = [:hill]
+  while minga.stage != :home and minga.sea.time < 300 {
+    minga.tick(Settings {})
+    if chapters.last() != chapter(minga) { chapters.push(chapter(minga)) }
+  }
+
+  expect chapters == Chapter.all
+  expect minga.sea.time.is_near(268, 10)
+}
