@@ -23,6 +23,13 @@ fn expect_all_well(minga: Minga) {
   }
 
   for boat in minga.fleet { expect minga.sea.level - minga.land.height(boat.x) > 0.3 }
+
+  // Short of the water and of the flat, the house is the oxen's to move, and on rolling logs.
+  coming_level = max(minga.sea.level, minga.settings.tide else low_water)
+  is_given_up = minga.are_logs_lashed() or minga.help().boats > 0
+  if is_given_up and minga.house.x() < coast.launching_place - 2 {
+    expect is_water_within(minga, 5, coming_level)
+  }
 }
 
 test "left alone, a minga goes through each stage once, and is never stuck" {
@@ -37,13 +44,21 @@ test "left alone, a minga goes through each stage once, and is never stuck" {
   expect stages == Stage.all
 }
 
-type Notch = Int where 0 <= it <= 8
+pub type Notch = Int where 0 <= it <= 8
 
 // The viewer sets every slider, and leaves them for a while.
-data Meddling { rain: Notch, teams: Teams, boats: Boats, spacing: Notch, tide: Notch?, wait: Notch }
-type Meddlings = List<Meddling> where 1 <= it.size <= 6
+pub data Meddling {
+  rain: Notch,
+  teams: Teams,
+  boats: Boats,
+  spacing: Notch,
+  tide: Notch?,
+  wait: Notch,
+}
 
-fn Meddling.settings(self) -> Settings {
+pub type Meddlings = List<Meddling> where 1 <= it.size <= 6
+
+pub fn Meddling.settings(self) -> Settings {
   Settings {
     rain: F32(@rain) / 8,
     teams: @teams,
@@ -51,6 +66,17 @@ fn Meddling.settings(self) -> Settings {
     spacing: mix(1, 2.8, F32(@spacing) / 8),
     tide: @tide.map(notch => mix(low_water, high_water, F32(notch) / 8)),
   }
+}
+
+// A minga that's left alone until a stage, and is then meddled with.
+pub fn meddled(seed: u16, from: Stage, changes: [Meddling]) -> Minga {
+  var minga = Minga(seed, Settings {})
+  expect run_until(edit minga, Settings {}, now => now.stage == from)
+  for change in changes {
+    run_for(edit minga, change.settings(), F32(change.wait + 1) * 7)
+  }
+
+  minga
 }
 
 fn all_help_gets_it_home(edit minga: Minga) -> Bool {
@@ -64,12 +90,7 @@ test "whatever the viewer has done, more help gets the house home" (
   changes: Meddlings,
 ) {
   set_time_limit(5m)
-  var minga = Minga(seed, Settings {})
-  expect run_until(edit minga, Settings {}, now => now.stage == from)
-  for change in changes {
-    run_for(edit minga, change.settings(), F32(change.wait + 1) * 7)
-  }
-
+  var minga = meddled(seed, from, changes)
   expect all_help_gets_it_home(edit minga)
 }
 
@@ -199,4 +220,23 @@ test "six teams free a house that's stuck in the bog with the tide high" {
 
   run_for(edit minga, Settings { ..settings, teams: 6 }, 30)
   expect minga.house.x() >= stuck_at + 3
+}
+
+test "on any coast and at any tide, every team pulls until the oxen's work is done" (
+  seed: u16,
+  chosen: Meddling,
+) {
+  set_time_limit(5m)
+  var minga = Minga(seed, chosen.settings())
+  for count in chosen.teams..=6 {
+    (pulling, since) = (minga.help().teams, copy minga.sea.time)
+    expect run_until(edit minga, Settings { ..chosen.settings(), teams: count }, now => {
+      if now.stage != :hauling { return true }
+
+      // A new team has to walk up first, but the others don't stop for it.
+      seconds = now.sea.time - since
+      expect now.help().teams >= (if seconds < 40 { pulling } else { count })
+      count < 6 and seconds > F32(chosen.wait) * 7
+    })
+  }
 }

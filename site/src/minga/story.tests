@@ -1,3 +1,6 @@
+import ../rules/haul { Teams }
+import ./minga { Meddling, Meddlings, Stage, meddled, run_until }
+
 test "skipping ahead visits every chapter, and ends up just where watching would" {
   var skipped = Minga(1, Settings {}), watched = Minga(1, Settings {})
   for expected in Chapter.all {
@@ -40,4 +43,35 @@ test "left alone, each chapter comes once, and the curanto begins after about 26
 
   expect chapters == Chapter.all
   expect minga.sea.time.is_near(268, 10)
+}
+
+fn teams_asked_for(minga: Minga) -> Int? {
+  words = caption(minga)
+  (try words.strip_prefix("The house is held fast. ")).cut(' ').0.to_int()
+}
+
+// Waits a while for the caption to ask for teams, and then sets at least that many.
+fn expect_advice_to_work(edit minga: Minga, settings: Settings, at_least: Teams) {
+  patience = minga.sea.time + 90
+  expect run_until(edit minga, settings, now => {
+    now.sea.time > patience or (now.settings == settings and teams_asked_for(now) is not none)
+  })
+
+  asked = teams_asked_for(minga) else return
+  (stuck_at, since) = (minga.house.x(), copy minga.sea.time)
+  expect run_until(edit minga, Settings { ..settings, teams: max(asked, at_least) }, now => {
+    expect now.sea.time - since < 30
+    now.house.x() > stuck_at and now.house.speed() > 0 and now.help().teams > 0
+  })
+}
+
+test "whatever the viewer has done, the teams that the caption asks for move the house" (
+  seed: u16,
+  from: Stage,
+  changes: Meddlings,
+  at_least: Teams,
+) {
+  set_time_limit(5m)
+  var minga = meddled(seed, from, changes[1..])
+  expect_advice_to_work(edit minga, changes[0].settings(), at_least)
 }
