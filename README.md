@@ -31,6 +31,12 @@ The proofs are of the whole numbers in site/src/rules. They cover calls that ret
 - Proved: from rest, six teams that are asked to walk will start it, and so will three boats, on any grip up to that of bare skids, any grade up to 30% and any current up to 0.8 m/s. The number of teams that the rules call for is enough, and fewer wouldn't do alone.
 - Only tested: no coast is steeper than that, and the caption gives that number. After any generated series of settings, all the help gets the house the whole way home.
 
+**The oxen take the house to the water.** On the near shore they keep the ropes, and the porters keep laying logs, until one of these is true, however many teams there are:
+- The front of the house is within 5 m of the water's edge, or of where a rising tide will bring that edge.
+- The house has reached its waiting place on the flat. If the tide is held low, the boats fetch it from there.
+
+Until then every team can pull, and adding one doesn't stop the others. Where the beach is too short for one file, the fourth to sixth teams form a second behind it. If the tide falls away from a house that's short of the flat, the oxen take the ropes again, and follow the water until it stops. All this is only tested.
+
 **Everyone is looked after.** This is only tested. Nobody wades deeper than 1.1 m, no boat is stranded, and the far shore's oxen end the day at their hay. The tide is sped up hundreds of times, so it waits for stragglers.
 
 The page's tests look in the picture for the house, logs, roots, glow, people, oxen, boats, rain and feast, and work each control. They use a software GPU. It hasn't been run on a real one, and pinching isn't tested.

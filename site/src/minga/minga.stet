@@ -129,11 +129,11 @@ fn Minga.move_tide(edit self) {
 
 fn Minga.next_stage(self) -> Stage {
   (x, afloat) = (@house.x(), @house.water_share())
-  room_for_oxen = teams.room_ahead(@house, @near.reach, @settings.teams)
+  way_left = teams.way_left(@house, @near.reach)
   match @stage {
-    :hauling if x >= coast.launching_place or room_for_oxen < 0 => :launching
+    :hauling if way_left <= 0 and not @is_following_ebb() => :launching
     :launching if afloat == 1 or x > coast.mid_channel => :crossing
-    :launching if room_for_oxen > 2 and not @is_on_the_flat() => :hauling
+    :launching if way_left > teams.handover_leeway and not @is_on_the_flat() => :hauling
     :crossing if x < coast.mid_channel => if afloat < 0.7 { :launching } else { :crossing }
     :crossing if x >= coast.landing_place or afloat < 0.7 => :landing
     :crossing if not Fairway(@land, @sea.level).has_room_ahead_of(@house) => :landing
@@ -141,6 +141,12 @@ fn Minga.next_stage(self) -> Stage {
     :climbing if x >= coast.new_site => :home
     else => @stage
   }
+}
+
+// Oxen that catch up with a falling tide go down behind it. If they let go, they'd only be called
+// back a moment later. Even its last centimeters uncover a good deal of beach.
+fn Minga.is_following_ebb(self) -> Bool {
+  @stage == :hauling and @sea.level > @tide_goal() + 0.002 and @house.x() < coast.launching_place
 }
 
 pub fn Minga.are_logs_lashed(self) -> Bool {
@@ -196,11 +202,12 @@ fn Minga.pace(self) -> Pace {
   (meters_per_second * 1000).to_int_clamped(0, 2000)
 }
 
-// The drovers slow down, and then stop, if the next log is late.
+// The drovers slow down, and then stop, if the next log is late or the ebb hasn't made room yet.
 fn Minga.walking_pace(self) -> F32 {
   stride = 0.5 + F32(@settings.teams) * 0.08 + (if @heave_left > 0 { 0.2 } else { 0 })
   if @are_logs_lashed() { return stride }
 
-  slack = @settings.spacing + 0.3 - rollers.overhang(@logs, @house)
+  var slack = @settings.spacing + 0.3 - rollers.overhang(@logs, @house)
+  if @is_following_ebb() { slack = min(slack, teams.way_to_water(@house, @near.reach)) }
   if slack < 0.05 { 0 } else { stride * saturate(slack / 0.3) }
 }

@@ -182,7 +182,7 @@ fn is_water_within(minga: Minga, meters: Int, level: F32) -> Bool {
 }
 
 fn expect_oxen_to_reach_the_water(edit minga: Minga, settings: Settings) {
-  var pulling = 0
+  var pulling = minga.help().teams
   expect run_until(edit minga, settings, now => {
     if is_water_within(now, 5, now.sea.level) { return true }
 
@@ -192,7 +192,14 @@ fn expect_oxen_to_reach_the_water(edit minga: Minga, settings: Settings) {
     false
   })
 
-  expect pulling == settings.teams
+  // Any that were called late and are still walking up would find room too.
+  var herd = copy minga.near.herd
+  for _ in 0..600 {
+    teams.tick(edit herd, minga.house, minga.near.reach, settings.teams)
+  }
+
+  expect teams.hitched(herd) == settings.teams
+
   run_for(edit minga, settings, 5)
   expect minga.help().teams == 0 and minga.are_logs_lashed()
 }
@@ -220,6 +227,28 @@ test "six teams free a house that's stuck in the bog with the tide high" {
 
   run_for(edit minga, Settings { ..settings, teams: 6 }, 30)
   expect minga.house.x() >= stuck_at + 3
+}
+
+test "if the tide falls again, the oxen take the house back and follow the water down" {
+  high = Settings { teams: each(1, 6), boats: 0, rain: 0, tide: 1.3 }
+  var minga = Minga(1, high), stages: List<Stage> = [:launching]
+  expect run_until(edit minga, Settings { ..high, teams: 6 }, now => now.stage == :launching)
+
+  end = minga.sea.time + 90
+  expect run_until(edit minga, Settings { ..high, tide: each(1.2, 0.0, -1.3) }, now => {
+    if stages.last() != now.stage { stages.push(now.stage) }
+    now.sea.time > end
+  })
+
+  expect stages == [:launching, :hauling, :launching]
+}
+
+test "the oxen let go 5 m short of where a rising tide is going to be" {
+  var minga = Minga(1, Settings {})
+  expect run_until(edit minga, Settings {}, now => is_water_within(now, 8, high_water))
+  expect run_until(edit minga, Settings { tide: high_water }, now => now.stage == :launching)
+  expect minga.sea.level < 0
+  expect is_water_within(minga, 5, high_water) and not is_water_within(minga, 4, high_water)
 }
 
 test "on any coast and at any tide, every team pulls until the oxen's work is done" (

@@ -7,6 +7,17 @@ import ./walker { Reach, Walker, toward }
 const team_length: F32 = 3.3
 const brisk_walk: F32 = 2.2
 
+// The oxen bring the bow to within 5 m of the water. They go a little past that, so that they can
+// take the ropes again before an ebb has left it any farther off.
+const handover_gap: F32 = 4.9
+pub const handover_leeway: F32 = 0.05
+
+// One long file wouldn't fit there, so they close up into two, one behind the other. The leaders
+// fall back by going at this share of the house's speed, so that nobody has to stop pulling.
+const teams_per_file = 3
+const closed_up_length: F32 = 2.85
+const closing_pace: F32 = 0.4
+
 pub data Team { feet: Walker, is_hitched: Bool = false }
 
 pub fn gather(load: House, reach: Reach, wanted: Teams) -> List<Team> {
@@ -22,9 +33,33 @@ fn ahead_of(load: House, number: Int) -> F32 { load.bow() + 4.2 + F32(number) * 
 // On the far shore they can pull from the shallows, by a long rope.
 fn place_in_line(load: House, reach: Reach, number: Int) -> F32 {
   match reach.shore {
-    :near => reach.shallow(ahead_of(load, number))
+    :near => min(ahead_of(load, number), closing_place(load, reach, number))
     :far => reach.shallow(ahead_of(load, 0)) + F32(number) * team_length
   }
+}
+
+pub fn way_to_water(load: House, reach: Reach) -> F32 {
+  reach.waters_edge - handover_gap - load.bow()
+}
+
+// How much farther the near shore's oxen have to take the house, however many of them there are.
+pub fn way_left(load: House, reach: Reach) -> F32 {
+  min(way_to_water(load, reach), coast.launching_place - load.x())
+}
+
+// The farthest that a team may be by now, if it's to end up in its file and within its depth. The
+// back file is staggered, so that its teams show between the others.
+fn closing_place(load: House, reach: Reach, number: Int) -> F32 {
+  teams_ahead = F32(teams_per_file - 1 - number % teams_per_file)
+  stagger = F32(number / teams_per_file) * 0.4
+  last_place = reach.shallow_to - (teams_ahead + stagger) * closed_up_length
+  last_place - max(way_left(load, reach), 0) * closing_pace
+}
+
+fn is_in_back_file(load: House, reach: Reach, number: Int) -> Bool {
+  leader = most_teams - 1
+  is_closing_up = closing_place(load, reach, leader) < ahead_of(load, leader)
+  reach.shore == :near and number >= teams_per_file and is_closing_up
 }
 
 // Both pastures are above the highest tide.
@@ -34,11 +69,6 @@ fn resting_place(load: House, shore: Shore, number: Int) -> F32 {
     :near => min(alongside, 65 - apart)
     :far => (alongside + 9).clamp(179 + apart, manger(number))
   }
-}
-
-// How much farther the leaders could go before the near shore's water is too deep for them.
-pub fn room_ahead(load: House, reach: Reach, wanted: Teams) -> F32 {
-  reach.shallow_to - ahead_of(load, max(wanted - 1, 0))
 }
 
 // On the far shore, each team's hay is at the end of its pasture.
@@ -58,7 +88,8 @@ pub fn tick(edit herd: [Team], load: House, reach: Reach, wanted: Teams) {
 
     // They keep to the back until they're nearly there, so as to pass behind the others.
     is_near = is_wanted and (goal - team.feet.x).abs() < 3
-    team.feet.lane = toward(team.feet.lane, if is_near { 0 } else { 1 }, 0.7)
+    is_in_front = is_near and not is_in_back_file(load, reach, number)
+    team.feet.lane = toward(team.feet.lane, if is_in_front { 0 } else { 1 }, 0.7)
     team.is_hitched = is_wanted and team.feet.is_at(goal)
   }
 }

@@ -27,13 +27,14 @@ pub fn toward(value: F32, goal: F32, rate: F32) -> F32 {
   clamp(goal, value - rate * tick_seconds, value + rate * tick_seconds)
 }
 
-// How far down one shore it's dry, and how far it's shallow enough to wade.
-pub data Reach { shore: Shore, dry_to: F32, shallow_to: F32 }
+// How far down one shore it's dry, where the water begins, and how far it's shallow enough to wade.
+pub data Reach { shore: Shore, dry_to: F32, waters_edge: F32, shallow_to: F32 }
 
 pub fn Reach.new(land: Coast, shore: Shore, level: F32) -> Reach {
   Reach {
     shore,
     dry_to: land.contour(shore, level + 0.15),
+    waters_edge: land.contour(shore, level),
     shallow_to: land.contour(shore, level - wading),
   }
 }
