@@ -1,7 +1,7 @@
 import test_tabs { css, wait }
 import ./looking {
   band, caption, skip, watch, is_sea, is_glow, is_cream, is_dark, is_gold, is_grass, is_red, is_sky,
-  is_soil, is_wood, open_world, row, share,
+  is_brown, is_soil, is_wood, open_world, row, share,
 }
 
 with test_tabs
@@ -30,6 +30,22 @@ test "oxen go ahead of the house, and neighbours in dark trousers come behind it
   expect share(tab, (320, 140), (430, 165), is_cream) > 3
   expect share(tab, (45, 136), (150, 145), is_dark) > 7
   expect share(tab, (0, 136), (10, 145), is_dark) < 3
+}
+
+test "near a high tide, six teams can be seen in two files" {
+  set_time_limit(5m)
+  tab = open_world()
+  tab.type("Tide", "13")
+  tab.type("Ox teams", "6")
+  skip(tab, 1)
+  watch(tab, 15s)
+  expect share(tab, (250, 138), (264, 144), is_brown) > 30
+  expect share(tab, (280, 144), (295, 150), is_dark) > 30
+  expect share(tab, (310, 149), (324, 155), is_wood) > 30
+
+  expect share(tab, (239, 122), (250, 127), is_brown) > 30
+  expect share(tab, (263, 127), (273, 131), is_brown) > 30
+  expect share(tab, (288, 131), (298, 135), is_dark) > 20
 }
 
 test "at the beach, the flood turns the roots to a blue glow, and the band follows" {

@@ -15,7 +15,6 @@ pub const handover_leeway: F32 = 0.05
 // One long file wouldn't fit there, so they close up into two, one behind the other. The leaders
 // fall back by going at this share of the house's speed, so that nobody has to stop pulling.
 const teams_per_file = 3
-const closed_up_length: F32 = 2.85
 const closing_pace: F32 = 0.4
 
 pub data Team { feet: Walker, is_hitched: Bool = false }
@@ -48,12 +47,11 @@ pub fn way_left(load: House, reach: Reach) -> F32 {
 }
 
 // The farthest that a team may be by now, if it's to end up in its file and within its depth. The
-// back file is staggered, so that its teams show between the others.
+// back file looks smaller, and stops sooner since the beach is lower there.
 fn closing_place(load: House, reach: Reach, number: Int) -> F32 {
   teams_ahead = F32(teams_per_file - 1 - number % teams_per_file)
-  stagger = F32(number / teams_per_file) * 0.4
-  last_place = reach.shallow_to - (teams_ahead + stagger) * closed_up_length
-  last_place - max(way_left(load, reach), 0) * closing_pace
+  inland = if number < teams_per_file { teams_ahead * 2.85 } else { (teams_ahead + 1) * 2.3 }
+  reach.shallow_to - inland - max(way_left(load, reach), 0) * closing_pace
 }
 
 fn is_in_back_file(load: House, reach: Reach, number: Int) -> Bool {
@@ -86,10 +84,10 @@ pub fn tick(edit herd: [Team], load: House, reach: Reach, wanted: Teams) {
     is_awaiting_house = reach.shore == :far and not is_wanted and load.x() < coast.landing_place
     team.feet.walk(goal, brisk_walk, if is_awaiting_house { -1 } else { 1 })
 
-    // They keep to the back until they're nearly there, so as to pass behind the others.
+    // They keep out of the files until they're nearly there, so as to pass the others.
     is_near = is_wanted and (goal - team.feet.x).abs() < 3
-    is_in_front = is_near and not is_in_back_file(load, reach, number)
-    team.feet.lane = toward(team.feet.lane, if is_in_front { 0 } else { 1 }, 0.7)
+    file_lane: F32 = if is_in_back_file(load, reach, number) { 2 } else { 0 }
+    team.feet.lane = toward(team.feet.lane, if is_near { file_lane } else { 1 }, 0.7)
     team.is_hitched = is_wanted and team.feet.is_at(goal)
   }
 }

@@ -6,9 +6,9 @@ import ./house { tick_seconds }
 // Nobody chooses to go deeper than this, in meters.
 pub const wading: F32 = 0.6
 
-// `lane` runs from 0 at the cut to 1 at the back of the strip of land. `facing` is 1 for right and
-// -1 for left, and is in between during a turn. `walked` is the distance so far, which times the
-// legs.
+// `lane` runs from 0 at the cut to 1 at the back of the strip of land, and a second file of oxen
+// goes beyond that, at 2. `facing` is 1 for right and -1 for left, and is in between during a turn.
+// `walked` is the distance so far, which times the legs.
 pub data Walker { x: F32, lane: F32 = 0, facing: F32 = 1, speed: F32 = 0, walked: F32 = 0 }
 
 // Takes a step toward a place, and turns to `facing` on getting there.

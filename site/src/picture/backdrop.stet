@@ -10,6 +10,9 @@ import ./water
 // The land is seen from a little above, so its top shows as a strip this high, where people walk.
 pub const strip: F32 = 1.1
 
+// The strip falls away a little toward the back, so the tide creeps over it at a slant.
+pub const strip_fall: F32 = 0.16
+
 pub const bedrock = rgb(0.006, 0.005, 0.007)
 
 pub fn color_at(scene: Scene, at: Vec2) -> Rgb {
@@ -92,16 +95,19 @@ fn with_meadow(scene: Scene, at: Vec2, ground: F32, behind: Rgb) -> Rgb {
   behind.mix(grass * scene.light_at(at), scene.cover(at.y - top))
 }
 
-// The strip falls away a little toward the back, so the tide creeps over it at a slant.
+// It's wider down the near beach, where the oxen may go in two files.
+fn strip_at(x: F32) -> F32 { strip + smoothstep(48, 60, x) * smoothstep(96, 84, x) }
+
 fn with_land(scene: Scene, at: Vec2, ground: F32, surface: F32, behind: Rgb) -> Rgb {
   back = at.y - max(ground, surface)
-  if back > strip + 0.3 { return behind }
+  top = strip_at(at.x)
+  if back > top + 0.3 { return behind }
 
   patches = rough(vec2(at.x * 0.7, back * 5))
   flecks = noise(vec2(at.x * 9, back * 22))
   dry = ground
     - mix(surface, scene.sea.level, 0.5)
-    - back * 0.16
+    - back * strip_fall
     + (patches - 0.5) * 0.3 * saturate(back * 3)
   sand = rgb(0.24, 0.2, 0.14).mix(rgb(0.56, 0.45, 0.27), smoothstep(0, 1.2, dry))
   turf = rgb(0.11, 0.27, 0.04).mix(rgb(0.27, 0.42, 0.07), patches)
@@ -112,7 +118,7 @@ fn with_land(scene: Scene, at: Vec2, ground: F32, surface: F32, behind: Rgb) -> 
     * (0.88 + flecks * 0.24)
   puddle =
     sky.haze(scene) * (0.42 + sin(at.x * 9 + back * 50 + scene.sea.time * 4) * scene.rain * 0.05)
-  edge = scene.cover(back - strip - (patches - 0.5) * 0.4) * smoothstep(-0.01, 0.01, dry)
+  edge = scene.cover(back - top - (patches - 0.5) * 0.4) * smoothstep(-0.01, 0.01, dry)
   behind.mix(
     lit.mix(
       puddle,

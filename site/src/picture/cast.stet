@@ -17,6 +17,7 @@ pub fn behind_house(minga: Minga, scene: Scene) -> Sketch {
   scenery.add(edit sketch, scene)
   for party in [minga.near, minga.far] {
     procession.teams(edit sketch, scene, party, true)
+    procession.traces(edit sketch, scene, party.herd, minga.house, true)
     procession.crowd(edit sketch, scene, party, minga.house)
   }
 
@@ -38,7 +39,7 @@ pub fn before_house(minga: Minga, scene: Scene) -> Sketch {
 
   for party in [minga.near, minga.far] {
     procession.teams(edit sketch, scene, party, false)
-    procession.traces(edit sketch, scene, party.herd, minga.house)
+    procession.traces(edit sketch, scene, party.herd, minga.house, false)
     procession.porters(edit sketch, scene, party, minga.logs, minga.seconds_home > 6)
   }
 

@@ -7,6 +7,7 @@ import ../minga/rollers { Roller }
 import ../minga/teams { Team }
 import ../minga/walker { Walker }
 import ./animals
+import ./backdrop
 import ./people { Pose }
 import ./scene { Scene }
 import ./sketch { Sketch }
@@ -14,8 +15,15 @@ import ./timber
 
 // Begins a figure on the strip of land. Those at the back are a little higher up, and smaller.
 fn stand(edit sketch: Sketch, scene: Scene, feet: Walker, size: F32 = 1, tilt: F32 = 0) {
-  at = scene.coast.ground_at(feet.x) + vec2(0, 0.05 + feet.lane * 0.85)
-  sketch.place(at, scale: size * (1 - feet.lane * 0.14), facing: feet.facing, tilt: tilt)
+  back = feet.lane * 0.85
+  at = scene.coast.ground_at(feet.x) + vec2(0, 0.05 + back)
+  sketch.place(
+    at,
+    scale: size * (1 - feet.lane * 0.14),
+    facing: feet.facing,
+    tilt: tilt,
+    waterline: back * (1 + backdrop.strip_fall),
+  )
 }
 
 // Each shore has its own faces and coats.
@@ -23,16 +31,23 @@ fn first_face(party: Party) -> Int { Int(party.reach.shore) * 101 }
 
 // ## The oxen
 
+fn is_at_back(team: Team) -> Bool { team.feet.lane > 0.5 }
+
 pub fn teams(edit sketch: Sketch, scene: Scene, party: Party, at_back: Bool) {
-  for number, team in party.herd {
-    if (team.feet.lane > 0.5) != at_back or not scene.shows(team.feet.x, 3) { continue }
+  farthest_first = List
+    .filled_by(party.herd.size, number => number)
+    .sorted_by(number => -party.herd[number].feet.lane)
+  for number in farthest_first {
+    team = party.herd[number]
+    if is_at_back(team) != at_back or not scene.shows(team.feet.x, 3) { continue }
 
     (who, feet) = (first_face(party) + number, team.feet)
     if number % 2 == 0 { drover(edit sketch, scene, who / 2 + 40, feet) }
     appetite = smoothstep(-0.6, -0.2, sin(scene.sea.time * 0.35 + F32(who) * 2))
-    grazing = feet.lane * saturate(1 - feet.speed.abs() * 3) * appetite
+    grazing = saturate(1 - (feet.lane - 1).abs()) * saturate(1 - feet.speed.abs() * 3) * appetite
+
     stand(edit sketch, scene, feet, tilt: scene.coast.grade(feet.x))
-    animals.team(edit sketch, who, feet, not at_back, grazing, scene.sea.time)
+    animals.team(edit sketch, who, feet, team.is_hitched or not at_back, grazing, scene.sea.time)
   }
 }
 
@@ -40,7 +55,7 @@ pub fn teams(edit sketch: Sketch, scene: Scene, party: Party, at_back: Bool) {
 fn drover(edit sketch: Sketch, scene: Scene, who: Int, team: Walker) {
   stand(edit sketch, scene, Walker {
     ..team,
-    x: team.x + team.facing * 2.1,
+    x: drovers_place(scene, team),
     lane: team.lane * 0.5 + 0.7,
   })
 
@@ -50,10 +65,17 @@ fn drover(edit sketch: Sketch, scene: Scene, who: Int, team: Walker) {
   sketch.line(hand - vec2(0.12, 0.6), hand + vec2(0.3, 1.5), 0.018, timber.hemp)
 }
 
-// The rope runs from the bow to each yoke in turn, and is straighter the harder they pull.
-pub fn traces(edit sketch: Sketch, scene: Scene, herd: [Team], load: House) {
+// Where the water is deep ahead of the oxen, the drover drops back to their shoulders.
+fn drovers_place(scene: Scene, team: Walker) -> F32 {
+  lead = team.facing * 2.1
+  depth = scene.sea.level - scene.coast.height(team.x + lead)
+  team.x + lead * mix(1, 0.3, smoothstep(0.4, 1.1, depth))
+}
+
+// A file's rope runs from the bow to each yoke in turn, and is straighter the harder they pull.
+pub fn traces(edit sketch: Sketch, scene: Scene, herd: [Team], load: House, at_back: Bool) {
   var from = load.point(timber.bow_ring)
-  for team in herd.filter(each => each.is_hitched) {
+  for team in herd.filter(each => each.is_hitched and is_at_back(each) == at_back) {
     stand(edit sketch, scene, team.feet, tilt: scene.coast.grade(team.feet.x))
     to = sketch.point(animals.yoke)
     sketch.place(Vec2.zero())

@@ -16,6 +16,7 @@ data Shape {
   radius: F32,
   end_radius: F32,
   color: Rgba,
+  waterline: F32,
 }
 
 // Shapes are given in a figure's own terms, with x forward and y up from its feet.
@@ -25,16 +26,26 @@ pub type Sketch {
   forward: Vec2 = vec2(1, 0),
   up: Vec2 = vec2(0, 1),
   scale: F32 = 1,
+  waterline: F32 = 0,
 }
 
 pub fn Sketch.new() -> Sketch { Sketch {} }
 
-// Begins a figure. One that's turning looks narrower, but never vanishes.
-pub fn Sketch.place(edit self, at: Vec2, scale: F32 = 1, facing: F32 = 1, tilt: F32 = 0) {
+// Begins a figure. One that's turning looks narrower, but never vanishes. If it's farther off than
+// the cut, its `waterline` is that much above the sea's level.
+pub fn Sketch.place(
+  edit self,
+  at: Vec2,
+  scale: F32 = 1,
+  facing: F32 = 1,
+  tilt: F32 = 0,
+  waterline: F32 = 0,
+) {
   @origin = at
   @forward = direction(tilt) * (scale * max(facing.abs(), 0.2).copysign(facing))
   @up = direction(tilt).perpendicular() * scale
   @scale = scale
+  @waterline = waterline
 }
 
 // Moves on to another part of the same figure, such as a boat's passenger.
@@ -62,6 +73,7 @@ pub fn Sketch.limb(
     radius: radius * @scale,
     end_radius: end_radius * @scale,
     color: color.with_alpha(alpha),
+    waterline: @waterline,
   })
 }
 
@@ -82,6 +94,7 @@ pub fn Sketch.plate(edit self, a: Vec2, b: Vec2, c: Vec2, d: Vec2, color: Rgb) {
     radius: 0,
     end_radius: 0,
     color: color.opaque(),
+    waterline: @waterline,
   })
 }
 
@@ -115,7 +128,7 @@ pub fn Sketch.draw(self, edit pass: RenderPass, scene: Scene) {
       at = pixel.position_2d()
       brushwork = 0.9 + noise((at - shape.a) * vec2(7, 12)) * 0.2
       (shape.color.rgb() * scene.light_at(at) * brushwork).with_alpha(
-        shape.color.a * scene.cover(shape.distance(at))
+        shape.color.a * scene.cover(shape.distance(at)) * shape.visibility(scene, at)
       )
     },
   )
@@ -124,6 +137,12 @@ pub fn Sketch.draw(self, edit pass: RenderPass, scene: Scene) {
 fn Shape.bounds(self, margin: F32) -> Quad {
   (low, high) = (@a.min(@b).min(@c).min(@d), @a.max(@b).max(@c).max(@d))
   Quad.rectangle((low + high) / 2, high - low + (max(@radius, @end_radius) + margin) * 2, 0)
+}
+
+// What's under water can be seen through the cut, but the open sea above that hides it.
+fn Shape.visibility(self, scene: Scene, at: Vec2) -> F32 {
+  height = at.y - scene.sea.level
+  1 - scene.cover(height - @waterline) + scene.cover(height)
 }
 
 fn Shape.distance(self, at: Vec2) -> F32 {

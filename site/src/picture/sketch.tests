@@ -1,0 +1,13 @@
+// Whether lines of one color lead from a point to another, end to end.
+pub fn joins(sketch: Sketch, from: Vec2, to: Vec2, color: Rgb) -> Bool {
+  var reached: List<Vec2> = [from]
+  for shape in sketch.shapes {
+    if shape.color.rgb() == color and is_among(shape.a, reached) { reached.push(shape.b) }
+  }
+
+  is_among(to, reached)
+}
+
+fn is_among(point: Vec2, others: [Vec2]) -> Bool {
+  others.any(other => (other - point).length() < 0.01)
+}
