@@ -1,5 +1,5 @@
 import ../rules/haul { Teams }
-import ./minga { Meddling, Meddlings, Stage, meddled, run_until }
+import ./minga { Meddling, Meddlings, Stage, meddled, run_for, run_until }
 
 test "skipping ahead visits every chapter, and ends up just where watching would" {
   var skipped = Minga(1, Settings {}), watched = Minga(1, Settings {})
@@ -63,6 +63,22 @@ fn expect_advice_to_work(edit minga: Minga, settings: Settings, at_least: Teams)
     expect now.sea.time - since < 30
     now.house.x() > stuck_at and now.house.speed() > 0 and now.help().teams > 0
   })
+}
+
+test "the caption's teams are enough after the rain has soaked in" {
+  var minga = Minga(1, Settings { teams: 2, spacing: 2.8 })
+  run_for(edit minga, copy minga.settings, 120)
+  expect teams_asked_for(minga) == 3
+  expect_advice_to_work(edit minga, Settings { ..minga.settings, rain: 1 }, 0)
+}
+
+test "the caption's teams are enough after the tide has gone out" {
+  var minga = Minga(1, Settings {})
+  expect run_until(edit minga, Settings { tide: 1.3 }, now => now.stage == :climbing)
+  expect run_until(edit minga, Settings { tide: 1.3, teams: 1 }, now => now.stalled > 20)
+  expect minga.house.water_share() > 0.5
+  run_for(edit minga, Settings { tide: 0, teams: 1 }, 2)
+  expect_advice_to_work(edit minga, copy minga.settings, 0)
 }
 
 test "whatever the viewer has done, the teams that the caption asks for move the house" (
