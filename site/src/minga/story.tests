@@ -50,13 +50,16 @@ fn teams_asked_for(minga: Minga) -> Int? {
   (try words.strip_prefix("The house is held fast. ")).cut(' ').0.to_int()
 }
 
-// Waits a while for the caption to ask for teams, and then sets at least that many.
-fn expect_advice_to_work(edit minga: Minga, settings: Settings, at_least: Teams) {
+// The house may never stick, so this gives up after a while.
+fn wait_for_advice(edit minga: Minga, settings: Settings) {
   patience = minga.sea.time + 90
   expect run_until(edit minga, settings, now => {
     now.sea.time > patience or (now.settings == settings and teams_asked_for(now) is not none)
   })
+}
 
+fn expect_advice_to_work(edit minga: Minga, settings: Settings, at_least: Teams) {
+  wait_for_advice(edit minga, settings)
   asked = teams_asked_for(minga) else return
   (stuck_at, since) = (minga.house.x(), copy minga.sea.time)
   expect run_until(edit minga, Settings { ..settings, teams: max(asked, at_least) }, now => {
@@ -90,4 +93,27 @@ test "whatever the viewer has done, the teams that the caption asks for move the
   set_time_limit(5m)
   var minga = meddled(seed, from, changes[1..])
   expect_advice_to_work(edit minga, changes[0].settings(), at_least)
+}
+
+test "whatever changes while the house is stuck, the caption still asks for enough teams" (
+  seed: u16,
+  is_across: Bool,
+  before: Meddling,
+  after: Meddling,
+) {
+  set_time_limit(5m)
+  var minga = Minga(seed, Settings {})
+  ferrying = Settings { ..before.settings(), teams: 6, boats: 3 }
+  if is_across {
+    expect run_until(edit minga, ferrying, now => now.stage == :climbing)
+  }
+
+  few = before.teams % 3
+  wait_for_advice(edit minga, Settings { ..before.settings(), teams: few })
+  changed = Settings { ..after.settings(), teams: few }
+  for _ in 0..=after.wait {
+    var advised = copy minga
+    expect_advice_to_work(edit advised, changed, 0)
+    run_for(edit minga, changed, 1)
+  }
 }
