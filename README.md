@@ -29,7 +29,7 @@ The proofs are of the whole numbers in site/src/rules. They cover calls that ret
 
 **More help can always free it.**
 - Proved: from rest, six teams that are asked to walk will start it, and so will three boats, on any grip up to that of bare skids, any grade up to 30% and any current up to 0.8 m/s. The number of teams that the rules call for is enough, and fewer wouldn't do alone.
-- Only tested: no coast is steeper than that, and the caption gives that number. After any generated series of settings, all the help gets the house the whole way home.
+- Only tested: no coast is steeper than that, and the teams that the caption asks for do move the house. Its number allows for rain that has yet to soak in and a tide that has yet to fall, so fewer may do. After any generated series of settings, all the help gets the house the whole way home.
 
 **The oxen take the house to the water.** On the near shore they keep the ropes, and the porters keep laying logs, until one of these is true, however many teams there are:
 - The front of the house is within 5 m of the water's edge, or of where a rising tide will bring that edge.

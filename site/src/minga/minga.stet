@@ -30,6 +30,7 @@ const deepest_wading: F32 = 0.9
 const shallowest_boating: F32 = 0.6
 
 const heave_seconds: F32 = 8
+const settling_ticks = 90
 
 // `wetness` follows the rain slowly. `stalled` is how long the house has been wanted to move, and
 // hasn't.
@@ -187,6 +188,16 @@ pub fn Minga.help(self) -> Help {
     neighbours: crowd.heaving(@near.folk) + crowd.heaving(@far.folk),
     pace: @pace(),
   }
+}
+
+// The house as it will stand here, once the rain has soaked in and any ebb is over. It counts on no
+// help from a wave, the current or a flood.
+pub fn Minga.house_at_worst(self) -> House {
+  calm = Sea { level: min(@sea.level, @tide_goal()), swell: 0 }
+  (wetness, logs) = (max(@wetness, @settings.rain), rollers.under_house(@logs))
+  var load = @house
+  for _ in 0..settling_ticks { load.tick(@land, calm, wetness, logs, @are_logs_lashed(), Help {}) }
+  load
 }
 
 fn Minga.pace(self) -> Pace {

@@ -1,5 +1,6 @@
 // Says in words what's happening.
 import ../rules/haul
+import ./house { House }
 import ./minga { Minga, Settings }
 
 pub table Chapter | title: Str {
@@ -65,10 +66,15 @@ fn advice(minga: Minga) -> Text {
     return "The house is going nowhere. It needs more boats."
   }
 
-  needed = minga.house.footing.map(haul.teams_needed) else 0
+  needed = teams_needed(minga.house)
   if needed <= minga.settings.teams { return "The oxen are taking up the ropes." }
-  "The house is held fast. {needed.with_noun("ox team", "ox teams")} would free it."
+
+  // New teams take a while to walk up, and have to be enough when they get there.
+  enough = max(needed, teams_needed(minga.house_at_worst()))
+  "The house is held fast. {enough.with_noun("ox team", "ox teams")} would free it."
 }
+
+fn teams_needed(load: House) -> haul.Teams { load.footing.map(haul.teams_needed) else 0 }
 
 // Two minutes, in ticks.
 const longest_skip = 7200
