@@ -80,3 +80,19 @@ test "on a phone every control is in the window, and the hint goes at the first 
   tab.click(css("canvas"))
   expect not tab.is_visible(hint)
 }
+
+test "if the tide is raised during the ebb, the caption says that it's coming in" {
+  set_time_limit(5m)
+  tab = open_undrawn()
+  for _ in 0..5 { tab.click("Skip ahead") }
+
+  // The ebb begins after about 184 seconds.
+  wait(16s)
+  expect caption(tab) == "The ebb The tide goes out, and hands the house back to the ground."
+  waters_part = tab.bounding_box(css(".blue")).width
+
+  tab.type("Tide", "13")
+  wait(5s)
+  expect tab.bounding_box(css(".blue")).width > waters_part
+  expect caption(tab) == "The ebb The tide is coming in, and lifts the house again."
+}
