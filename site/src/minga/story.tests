@@ -117,3 +117,30 @@ test "whatever changes while the house is stuck, the caption still asks for enou
     run_for(edit minga, changed, 1)
   }
 }
+
+test "whatever the viewer does, the caption has the tide going the way that it is" (
+  seed: u16,
+  is_across: Bool,
+  changes: Meddlings,
+) {
+  set_time_limit(5m)
+  var minga = meddled(seed, if is_across { :landing } else { :launching }, [])
+  run_for(edit minga, Settings {}, 15)
+  var words = caption(minga), level_when_said = minga.sea.level
+  for change in changes {
+    for _ in 0..(change.wait + 1) * 120 {
+      level = copy minga.sea.level
+      minga.tick(change.settings())
+      if caption(minga) != words { (words, level_when_said) = (caption(minga), minga.sea.level) }
+
+      // The last few centimeters of a tide count as slack water.
+      rise = minga.sea.level - level_when_said
+      if words.contains("goes out") { expect rise <= 0 and minga.is_tide_turning() }
+      if words.contains("coming in") { expect rise >= 0 and minga.is_tide_turning() }
+      if words.contains("takes up the load") { expect rise > -0.06 }
+      if chapter(minga) == :ebb and minga.sea.level > level and minga.is_tide_turning() {
+        expect words.contains("coming in")
+      }
+    }
+  }
+}
