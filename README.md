@@ -7,7 +7,7 @@ On Chiloé, neighbours gather for a *minga* to move a whole house. This is one, 
 
 ## What you can do
 - Set the **rain**, the **ox teams**, the **log spacing** and the **boats**. Rain softens the ground. Close logs sink less, but the house may have to wait for the porters. If it sticks, the caption says what would free it.
-- Hold the **tide** where you like, or let it run.
+- Hold the **tide** where you like, or let it run. If you turn it against the flood or the ebb, the caption says which way it's going.
 - Call **Heave!**, and the neighbours put their shoulders to the house.
 - Press the ground, and the roots arch round your finger. Press the sea to stir it. Scroll or pinch to zoom.
 - Pause, skip to the next chapter, or go to another coast. Skipping runs the same simulation, so it won't get you out of the mud.

@@ -108,6 +108,7 @@ fn Minga.tide_goal(self) -> F32 {
 }
 
 pub fn Minga.is_tide_turning(self) -> Bool { (@tide_goal() - @sea.level).abs() > 0.05 }
+pub fn Minga.is_tide_falling(self) -> Bool { @is_tide_turning() and @tide_goal() < @sea.level }
 
 fn Minga.move_tide(edit self) {
   goal = @tide_goal()

@@ -45,13 +45,18 @@ pub fn caption(minga: Minga) -> Text {
     :hill => "The golden light is the house's weight. Each log it leaves is carried to the front."
     :bog => "Logs sink in wet ground. Set them closer, and each has less to bear."
     :beach => "The oxen take the house out onto the sand, as far as the tide allows."
+    :flood if minga.is_tide_falling() and minga.house.water_share() == 0 =>
+      "The tide goes out, and leaves the house on the sand."
+    :flood | :ebb if minga.is_tide_falling() =>
+      "The tide goes out, and hands the house back to the ground."
     :flood if minga.house.water_share() > 0.02 =>
       "The water takes up the load, and the golden roots melt into blue."
     :flood if minga.is_tide_turning() =>
       "The oxen go up to graze. The logs are lashed on, and everyone waits for the tide."
     :flood => "The sea will come no closer, so the boats have to fetch the house."
     :channel => "The sea carries the house. More neighbours are waiting across the channel."
-    :ebb => "The tide goes out, and hands the house back to the ground."
+    :ebb if minga.is_tide_turning() => "The tide is coming in, and lifts the house again."
+    :ebb => "The sea will go no lower, so the oxen have to fetch the house."
     :far_shore => "Fresh oxen and new neighbours take the ropes for the last climb."
     :feast => "Nobody is paid for a minga. The hosts serve mussels and potatoes from hot stones."
   }
