@@ -1,4 +1,4 @@
-import ../minga/minga { Minga, Settings, meddled, run_until }
+import ../minga/minga { Meddlings, Minga, Settings, Stage, meddled, run_until }
 import ./camera { Camera }
 import ./sketch { extent }
 
@@ -21,4 +21,20 @@ test "the tow is seen apart from the idle boat as it passes" {
     expect_boats_apart(now)
     now.house.x() > now.fleet[2].x
   })
+}
+
+test "whatever the viewer does, no two boats look like one" (
+  seed: u16,
+  from: Stage,
+  changes: Meddlings,
+) {
+  set_time_limit(5m)
+  var minga = meddled(seed, from, [])
+  for change in changes {
+    end = minga.sea.time + F32(change.wait + 1) * 3
+    expect run_until(edit minga, change.settings(), now => {
+      expect_boats_apart(now)
+      now.sea.time > end
+    })
+  }
 }
