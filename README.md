@@ -39,6 +39,8 @@ Until then every team can pull, and adding one doesn't stop the others. Where th
 
 **Everyone is looked after.** This is only tested. Nobody wades deeper than 1.1 m, no boat is stranded, and the far shore's oxen end the day at their hay. The tide is sped up hundreds of times, so it waits for stragglers.
 
+**Each helper can be made out.** This is only tested. Every team that pulls is drawn on a rope, clear of the others. Each boat has a lane of its own, so when two pass, one is smaller and farther off.
+
 The page's tests look in the picture for the house, logs, roots, glow, people, oxen, boats, rain and feast, and work each control. They use a software GPU. It hasn't been run on a real one, and pinching isn't tested.
 
 ## The code

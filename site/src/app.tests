@@ -1,7 +1,7 @@
 import test_tabs { css, wait }
 import ./looking {
   band, caption, skip, watch, is_sea, is_glow, is_cream, is_dark, is_gold, is_grass, is_red, is_sky,
-  is_brown, is_soil, is_wood, open_world, row, share,
+  is_brown, is_soil, is_teal, is_wood, open_world, row, share,
 }
 
 with test_tabs
@@ -77,6 +77,16 @@ test "in the channel a yellow boat tows the house, and the sea is dark away from
   expect share(tab, (135, 115), (218, 143), is_red) > 35
   expect share(tab, (290, 144), (335, 149), is_gold) > 40
   expect share(tab, (400, 155), (479, 165), is_sea) > 90
+}
+
+test "as the tow passes the idle boat, three boats can be seen, with the red one farthest off" {
+  set_time_limit(5m)
+  tab = open_world()
+  skip(tab, 4)
+  watch(tab, 24s)
+  expect share(tab, (276, 145), (322, 149), is_gold) > 50
+  expect share(tab, (360, 126), (388, 128), is_teal) > 50
+  expect share(tab, (288, 110), (304, 111), is_red) > 50
 }
 
 test "the minga goes on where it was after the GPU is lost" {

@@ -45,6 +45,7 @@ pub fn is_soil(c: Color) -> Bool { 40 < c.r < 130 and c.r > c.b + 10 }
 pub fn is_red(c: Color) -> Bool { c.r > 90 and c.r > c.g * 2 and c.r > c.b * 2 }
 pub fn is_wood(c: Color) -> Bool { c.r > 120 and c.r > c.g + 15 and c.g > c.b + 15 }
 pub fn is_brown(c: Color) -> Bool { c.r > c.g + 20 and c.g < 130 }
+pub fn is_teal(c: Color) -> Bool { c.g > c.r + 40 and c.g > c.b }
 pub fn is_gold(c: Color) -> Bool { c.r > 170 and c.g > 110 and c.r > c.b + 60 }
 pub fn is_cream(c: Color) -> Bool { c.r > 190 and c.g > 190 and c.r > c.b + 5 }
 pub fn is_dark(c: Color) -> Bool { c.r < 85 and c.g < 85 and c.b < 95 }

@@ -9,6 +9,9 @@ const top_speed: F32 = 3.2
 const towline: F32 = 6.5
 const apart: F32 = 5.6
 
+// At the end of the fairway each boat stops this far short of the last, so that none is hidden.
+const stagger: F32 = 2.2
+
 // `facing` is as for a Walker.
 pub data Boat { x: F32, facing: F32 = -1, speed: F32 = 0, is_towing: Bool = false }
 
@@ -31,7 +34,7 @@ pub fn tick(edit fleet: [Boat], load: House, fairway: Fairway, wanted: Boats) {
   for number, edit boat in fleet {
     is_wanted = number < wanted
     berth = if is_wanted { load.bow() + towline + F32(number) * apart } else { mooring(number) }
-    goal = clamp(berth, fairway.from + F32(number) * apart, fairway.to)
+    goal = clamp(berth, fairway.from + F32(number) * apart, fairway.to - F32(number) * stagger)
     boat.speed = mix(boat.speed, clamp((goal - boat.x) * 1.2, -top_speed, top_speed), 0.06)
     boat.x += boat.speed * tick_seconds
     is_there = (goal - boat.x).abs() < 2

@@ -1,14 +1,20 @@
 // How the boats look, with their crews and towlines, and the dolphins that keep them company.
-import shading { Rgb, Vec2, cos, rgb, saturate, sin, vec2 }
+import shading { Rgb, Vec2, cos, mix, rgb, saturate, sin, vec2 }
 import ../land/coast
 import ../minga/boats { Boat }
 import ../minga/house { House }
+import ../rules/haul { most_boats }
 import ./people { Pose }
 import ./scene { Scene }
 import ./sketch { Sketch }
 import ./timber
 
 const paints: [Rgb; _] = [rgb(0.9, 0.55, 0.03), rgb(0.04, 0.35, 0.3), rgb(0.7, 0.1, 0.04)]
+
+// Boats have to pass each other, so each keeps to a lane of its own. These are their waterlines,
+// above the cut's. The farther off a boat is, the smaller it looks.
+const waterlines: [F32; most_boats] = [0, 1.65, 2.9]
+
 const whitewash = rgb(0.85, 0.84, 0.78)
 const tow_post = vec2(-1.95, 0.9)
 
@@ -16,8 +22,10 @@ pub fn fleet(edit sketch: Sketch, scene: Scene, all: [Boat], load: House) {
   for number, boat in reverse all {
     tilt =
       (scene.sea.surface(boat.x + 1.5) - scene.sea.surface(boat.x - 1.5)) / 3 + boat.speed * 0.015
-    at = vec2(boat.x, scene.sea.surface(boat.x))
-    sketch.place(at, facing: boat.facing, tilt: tilt)
+    waterline = waterlines[number]
+    scale = 1 - waterline * 0.21
+    at = vec2(boat.x, mix(scene.sea.level, scene.sea.surface(boat.x), scale) + waterline)
+    sketch.place(at, scale: scale, facing: boat.facing, tilt: tilt, waterline: waterline)
     launch(edit sketch, number, scene.sea.time)
     wash(edit sketch, saturate(boat.speed.abs()), scene.sea.time)
     if boat.is_towing {

@@ -10,7 +10,7 @@ fn expect_boats_apart(minga: Minga) {
   for number, (low, high) in hulls {
     for (other_low, other_high) in hulls[..number] {
       rise = ((low + high) - (other_low + other_high)).y / 2
-      expect high.x < other_low.x or other_high.x < low.x or rise.abs() > 0.7
+      expect high.x < other_low.x or other_high.x < low.x or rise.abs() > 1
     }
   }
 }
