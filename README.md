@@ -35,11 +35,11 @@ The proofs are of the whole numbers in site/src/rules. They cover calls that ret
 - The front of the house is within 5 m of the water's edge, or of where a rising tide will bring that edge.
 - The house has reached its waiting place on the flat. If the tide is held low, the boats fetch it from there.
 
-Until then every team can pull, and adding one doesn't stop the others. Where the beach is too short for one file, the fourth to sixth teams form a second behind it. If the tide falls away from a house that's short of the flat, the oxen take the ropes again, and follow the water until it stops. All this is only tested.
+Until then every team can pull. One that's added has to walk up first, and the others don't stop for it. Where the beach is too short for one file, the fourth to sixth teams form a second behind it. If the tide falls away from a house that's more than 2 m short of its waiting place, the oxen take the ropes again, and follow the water until it stops. All this is only tested.
 
 **Everyone is looked after.** This is only tested. Nobody wades deeper than 1.1 m, no boat is stranded, and the far shore's oxen end the day at their hay. The tide is sped up hundreds of times, so it waits for stragglers.
 
-**Each helper can be made out.** This is only tested. Every team that pulls is drawn on a rope, clear of the others. Each boat has a lane of its own, so when two pass, one is smaller and farther off.
+**Each helper can be made out.** This is only tested. All the way down to the water, every team that pulls is drawn on a rope, clear of the others. Each boat has a lane of its own, so when two pass, one is smaller and farther off.
 
 The page's tests look in the picture for the house, logs, roots, glow, people, oxen, boats, rain and feast, and work each control. They use a software GPU. It hasn't been run on a real one, and pinching isn't tested.
 

@@ -197,7 +197,10 @@ pub fn Minga.house_at_worst(self) -> House {
   calm = Sea { level: min(@sea.level, @tide_goal()), swell: 0 }
   (wetness, logs) = (max(@wetness, @settings.rain), rollers.under_house(@logs))
   var load = @house
-  for _ in 0..settling_ticks { load.tick(@land, calm, wetness, logs, @are_logs_lashed(), Help {}) }
+  for _ in 0..settling_ticks {
+    load.tick(@land, calm, wetness, logs, @are_logs_lashed(), Help {})
+  }
+
   load
 }
 

@@ -45,7 +45,6 @@ pub fn teams(edit sketch: Sketch, scene: Scene, party: Party, at_back: Bool) {
     if number % 2 == 0 { drover(edit sketch, scene, who / 2 + 40, feet) }
     appetite = smoothstep(-0.6, -0.2, sin(scene.sea.time * 0.35 + F32(who) * 2))
     grazing = saturate(1 - (feet.lane - 1).abs()) * saturate(1 - feet.speed.abs() * 3) * appetite
-
     stand(edit sketch, scene, feet, tilt: scene.coast.grade(feet.x))
     animals.team(edit sketch, who, feet, team.is_hitched or not at_back, grazing, scene.sea.time)
   }
