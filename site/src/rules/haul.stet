@@ -38,15 +38,36 @@ pub type Footing {
   // No mud can hold more than this, because the loads on it never come to more than one house.
   claim 0 <= @grip <= 40_000 and -30_000 <= @slope <= 30_000
 
+  // The sea bed has no hold on a house that floats.
+  claim if @afloat == house_kg { @grip == 0 and @slope == 0 }
+
 pub fn Footing.of(bearing: Bearing, surfaces: [Surface], flow: Flow) -> Footing {
   require surfaces.size == bearing.on_ground.size
   claim if every surface in surfaces { surface.grade == 0 } { result.slope == 0 }
   claim result.afloat == bearing.on_water and result.flow == flow
 
+  // Each surface counts by the load that's on it.
+  spec places = range_list(0, surfaces.size)
+  claim result.grip == places.sum(i => bearing.on_ground[i] * surfaces[i].friction) / 100
+  claim result.slope == -places.sum(i => bearing.on_ground[i] * surfaces[i].grade) / 100
+
+  // No hill draws the house up itself, and ground that's rough all over never lets it glide.
+  claim if every surface in surfaces { surface.grade >= 0 } { result.slope <= 0 }
+  claim if every surface in surfaces { surface.grade <= 0 } { result.slope >= 0 }
+  claim if every surface in surfaces { surface.friction > 0 } {
+    result.grip >= bearing.ground_kg() / 100
+  }
+
   var grip = 0, slope = 0
   for at, load in bearing.on_ground {
     invariant 0 <= grip <= dragging * bearing.on_ground[..at].sum()
     invariant slope.abs() <= steepest * bearing.on_ground[..at].sum()
+    invariant slope == -range_list(0, at).sum(i => bearing.on_ground[i] * surfaces[i].grade)
+    invariant if every each in surfaces { each.grade >= 0 } { slope <= 0 }
+    invariant if every each in surfaces { each.grade <= 0 } { slope >= 0 }
+    invariant if every each in surfaces { each.friction > 0 } {
+      grip >= bearing.on_ground[..at].sum()
+    }
 
     grip += load * surfaces[at].friction
     slope -= load * surfaces[at].grade
