@@ -1,6 +1,6 @@
 // The forces along the house's way: what the ground and the sea do, and how the helpers answer.
 import ./bearing { Bearing, Kilograms, house_kg }
-import ./motion { Forces, Motion }
+import ./motion { Forces, Motion, ticks_per_second }
 
 // Friction and grade are in thousandths. Nothing grips more than bare skids that are dragged, since
 // a log that rolled worse than that would slide.
@@ -81,6 +81,8 @@ pub fn Footing.of(bearing: Bearing, surfaces: [Surface], flow: Flow) -> Footing 
 pub data Help { teams: Teams = 0, boats: Boats = 0, neighbours: u8 = 0, pace: Pace = 0 }
 
 pub fn Help.strength(self) -> Size {
+  claim result == @teams * 12_500 + @boats * 25_000 + @neighbours * 800
+
   @teams * newtons_per_team + @boats * newtons_per_boat + Int(@neighbours) * newtons_per_neighbour
 }
 
@@ -159,7 +161,36 @@ pub fn haul(edit motion: Motion, footing: Footing, help: Help) -> Forces {
   // Nor does it ever roll back on those who walk behind it, however few are pulling.
   claim if old motion.momentum >= 0 and footing.afloat == 0 { motion.momentum >= 0 }
 
+  // Nor does it run down those who walk ahead of it. They judge its speed to a millimeter a second.
+  spec excess = old motion.momentum - momentum_at(help.pace)
+  claim if footing.afloat == 0 and excess < momentum_at(1) {
+    motion.momentum < momentum_at(help.pace + 1)
+  }
+
+  // If they slow down, the stern rope takes a hundredth or more off the excess in each tick.
+  claim if footing.afloat == 0 and excess >= momentum_at(1) {
+    motion.momentum <= old motion.momentum - min(excess, momentum_at(1000)) / 100
+  }
+
+  // The ground's whole grip works against a house that's going forward.
+  spec most_current = if footing.afloat == 0 { 0 } else { drag * max(footing.flow, 0) }
+  claim motion.momentum <= max(coasting + help.strength() + most_current - footing.grip, 0)
+
+  // On dry land, any mix of helpers who can beat the grip and the slope brings it up to their pace.
+  claim if footing.afloat == 0 and old motion.momentum >= 0 and excess < 0 {
+    (motion.momentum > old motion.momentum) == (help.strength() + footing.slope > footing.grip)
+  }
+
+  // Adrift, it's drawn toward the speed of the current, and then stays at that.
+  spec drift = momentum_at(footing.flow)
+  claim if footing.afloat == house_kg and is_alone {
+    (motion.momentum - drift).abs() < max((old motion.momentum - drift).abs(), momentum_at(1))
+  }
+
   acting = forces(footing, help, motion)
   motion.tick(acting)
   acting
 }
+
+// The momentum of a house that goes at so many millimeters a second.
+spec fn momentum_at(speed: Int) -> Int { speed * house_kg * ticks_per_second / 1000 }
