@@ -31,6 +31,8 @@ pub fn moored() -> List<Boat> {
 }
 
 pub fn tick(edit fleet: [Boat], load: House, fairway: Fairway, wanted: Boats) {
+  claim fleet.count(boat => boat.is_towing) <= wanted
+
   for number, edit boat in fleet {
     is_wanted = number < wanted
     berth = if is_wanted { load.bow() + towline + F32(number) * apart } else { mooring(number) }

@@ -26,6 +26,8 @@ pub fn gather(x: F32) -> List<Neighbour> {
 fn behind(number: Int) -> F32 { 1.6 + F32(number) * 0.85 + random(number) * 0.35 }
 
 pub fn follow(edit folk: [Neighbour], load: House, reach: Reach, is_heaving: Bool) {
+  claim every one in folk { one.doing != :heaving or (is_heaving and one.role == :hand) }
+
   for number, edit one in folk {
     heaves = is_heaving and one.role == :hand
     goal = load.stern() - (if heaves { 0.2 + F32(number) * 0.42 } else { behind(number) })
@@ -42,6 +44,8 @@ pub fn follow(edit folk: [Neighbour], load: House, reach: Reach, is_heaving: Boo
 
 // They line up along the water's edge, and give way to the tide.
 pub fn watch(edit folk: [Neighbour], reach: Reach, x: F32) {
+  claim every one in folk { one.doing != :heaving }
+
   for number, edit one in folk {
     apart = behind(folk.size - 1 - number) - 1.6
     one.feet.walk(reach.ashore(x, 0) - apart * reach.seaward(), run * 0.7, reach.seaward())
@@ -51,6 +55,8 @@ pub fn watch(edit folk: [Neighbour], reach: Reach, x: F32) {
 
 // Four go to the pit and four to the table, and the children chase each other about.
 pub fn dine(edit folk: [Neighbour], time: F32) {
+  claim every one in folk { one.doing != :heaving }
+
   for number, edit one in folk {
     turn = F32(number)
     (goal, lane) = match one.role {

@@ -68,6 +68,22 @@ pub fn House.tick(
   are_lashed: Bool,
   help: Help,
 ) {
+  claim is_hauled(old self, self, help)
+
+  // The rules are given the coast's own grade at each contact, and the sea's own current.
+  claim every contact in @contacts {
+    rise = land.height(contact.x + 0.5) - land.height(contact.x - 0.5)
+    contact.surface.grade == (rise * 1000).to_int_clamped(-300, 300)
+  }
+
+  claim if @footing is some(footing) { footing.flow == (sea.flow * 1000).to_int_clamped(-800, 800) }
+
+  // Nothing rolls but a log that isn't lashed.
+  claim every contact in @contacts {
+    contact.surface.friction == haul.dragging
+      or (not are_lashed and any x in logs { identical(x, contact.x) })
+  }
+
   var contacts = List<Contact>(), lift: F32 = 0, twist: F32 = 0
   for x in logs {
     if @contact(land, wetness, x, log_radius * 2, not are_lashed) is some(found) {
@@ -90,6 +106,19 @@ pub fn House.tick(
   @tilt += @turning * tick_seconds
   (@contacts, @lift) = (contacts, lift)
   @move_along(sea, help)
+}
+
+// The house has gone just where one tick of the rules takes it, with its weight shared between the
+// water and the ground that it touches.
+pub spec fn is_hauled(before: House, after: House, help: Help) -> Bool {
+  footing = after.footing else return after.bearing is none and after.motion == before.motion
+  bearing = after.bearing else return false
+  var motion = before.motion
+  _ = haul.haul(edit motion, footing, help)
+  after.motion == motion
+    and Bearing.of(after.contacts.map(contact => newtons(contact.push)), newtons(after.lift))
+      == bearing
+    and footing == Footing.of(bearing, after.contacts.map(contact => contact.surface), footing.flow)
 }
 
 // Nobody can get a purchase on a house that touches nothing, as it might for an instant in a bump.

@@ -78,6 +78,15 @@ pub fn Minga.progress(self) -> F32 {
 pub fn Minga.call_heave(edit self) { @heave_left = heave_seconds }
 
 pub fn Minga.tick(edit self, settings: Settings) {
+  // No stage, setting or shout moves the house by any other means.
+  claim any pace: Pace {
+    house.is_hauled(old @house, @house, Help { ..@help(), pace })
+  }
+
+  // Nobody pulls who wasn't asked to.
+  claim @help().teams <= settings.teams and @help().boats <= settings.boats
+  claim if @help().neighbours > 0 { @heave_left > 0 }
+
   @settings = settings
   @ticks += 1
   @heave_left = max(@heave_left - tick_seconds, 0)
@@ -160,6 +169,11 @@ pub fn Minga.are_logs_lashed(self) -> Bool {
 }
 
 fn Minga.move_helpers(edit self) {
+  claim identical(self, Minga { ..old self, near: @near, far: @far, logs: @logs, fleet: @fleet })
+  claim teams.hitched(@near.herd) <= @settings.teams and teams.hitched(@far.herd) <= @settings.teams
+  claim boats.towing(@fleet) <= @settings.boats
+  claim crowd.heaving(@near.folk) + crowd.heaving(@far.folk) == 0 or @heave_left > 0
+
   are_lashed = @are_logs_lashed()
   for shore in coast.Shore.all {
     edit party = if shore == :near { @near } else { @far }
@@ -183,6 +197,11 @@ fn Minga.move_helpers(edit self) {
 }
 
 pub fn Minga.help(self) -> Help {
+  // Only those who have hold of the house count.
+  claim result.teams <= (@near.herd + @far.herd).count(team => team.is_hitched)
+  claim result.boats == @fleet.count(boat => boat.is_towing)
+  claim result.neighbours == (@near.folk + @far.folk).count(one => one.doing == :heaving)
+
   Help {
     teams: max(teams.hitched(@near.herd), teams.hitched(@far.herd)),
     boats: boats.towing(@fleet),

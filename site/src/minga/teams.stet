@@ -73,6 +73,8 @@ fn resting_place(load: House, shore: Shore, number: Int) -> F32 {
 pub fn manger(number: Int) -> F32 { 209 + F32(number) * 2.8 }
 
 pub fn tick(edit herd: [Team], load: House, reach: Reach, wanted: Teams) {
+  claim herd.count(team => team.is_hitched) <= wanted
+
   for number, edit team in herd {
     is_wanted = number < wanted
     goal = if is_wanted {
