@@ -46,7 +46,7 @@ test "left alone, a minga goes through each stage once, and is never stuck" {
 
 pub type Notch = Int where 0 <= it <= 8
 
-// The viewer sets every slider, and leaves them for a while.
+// The viewer sets every slider, may call Heave!, and leaves it at that for a while.
 pub data Meddling {
   rain: Notch,
   teams: Teams,
@@ -54,6 +54,7 @@ pub data Meddling {
   spacing: Notch,
   tide: Notch?,
   wait: Notch,
+  heaves: Bool = false,
 }
 
 pub type Meddlings = List<Meddling> where 1 <= it.size <= 6
@@ -68,12 +69,19 @@ pub fn Meddling.settings(self) -> Settings {
   }
 }
 
+// Gives any shout, and returns the settings to go on with.
+pub fn Meddling.begin(self, edit minga: Minga) -> Settings {
+  if @heaves { minga.call_heave() }
+  @settings()
+}
+
 // A minga that's left alone until a stage, and is then meddled with.
 pub fn meddled(seed: u16, from: Stage, changes: [Meddling]) -> Minga {
   var minga = Minga(seed, Settings {})
   expect run_until(edit minga, Settings {}, now => now.stage == from)
   for change in changes {
-    run_for(edit minga, change.settings(), F32(change.wait + 1) * 7)
+    settings = change.begin(edit minga)
+    run_for(edit minga, settings, F32(change.wait + 1) * 7)
   }
 
   minga
@@ -125,6 +133,33 @@ test "with no oxen the house stays on its site, until the neighbours heave" {
   minga.call_heave()
   run_for(edit minga, alone, 8)
   expect minga.house.x() > coast.old_site + 1
+}
+
+test "the neighbours heave for eight seconds after a shout, on either shore" {
+  var minga = meddled(1, each(Stage.hauling, :climbing), [])
+  run_for(edit minga, Settings {}, 20)
+  minga.call_heave()
+  run_for(edit minga, Settings {}, 7.5)
+  expect minga.help().neighbours == 8
+  run_for(edit minga, Settings {}, 0.6)
+  expect minga.help().neighbours == 0
+}
+
+test "a viewer who never stops calling Heave! gets the house home, and nobody into deep water" {
+  set_time_limit(5m)
+  settings = Settings {
+    teams: 6,
+    boats: 3,
+    spacing: each(1.0, 2.8),
+    tide: each(none, -1.3, -0.4, 0.4, 1.3),
+  }
+
+  var minga = Minga(2, settings)
+  while minga.stage != :home {
+    expect minga.sea.time < 600
+    minga.call_heave()
+    run_for(edit minga, settings, 5)
+  }
 }
 
 test "on the flat, the house stands still while the flood takes its weight" {
@@ -259,7 +294,8 @@ test "on any coast and at any tide, every team pulls until the oxen's work is do
   var minga = Minga(seed, chosen.settings())
   for count in chosen.teams..=6 {
     (pulling, since) = (minga.help().teams, copy minga.sea.time)
-    expect run_until(edit minga, Settings { ..chosen.settings(), teams: count }, now => {
+    settings = chosen.begin(edit minga)
+    expect run_until(edit minga, Settings { ..settings, teams: count }, now => {
       if now.stage != :hauling { return true }
 
       // A new team has to walk up first, but the others don't stop for it.

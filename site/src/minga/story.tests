@@ -92,7 +92,8 @@ test "whatever the viewer has done, the teams that the caption asks for move the
 ) {
   set_time_limit(5m)
   var minga = meddled(seed, from, changes[1..])
-  expect_advice_to_work(edit minga, changes[0].settings(), at_least)
+  settings = changes[0].begin(edit minga)
+  expect_advice_to_work(edit minga, settings, at_least)
 }
 
 test "whatever changes while the house is stuck, the caption still asks for enough teams" (
@@ -110,7 +111,7 @@ test "whatever changes while the house is stuck, the caption still asks for enou
 
   few = before.teams % 3
   wait_for_advice(edit minga, Settings { ..before.settings(), teams: few })
-  changed = Settings { ..after.settings(), teams: few }
+  changed = Settings { ..after.begin(edit minga), teams: few }
   for _ in 0..=after.wait {
     var advised = copy minga
     expect_advice_to_work(edit advised, changed, 0)
@@ -128,9 +129,10 @@ test "whatever the viewer does, the caption has the tide going the way that it i
   run_for(edit minga, Settings {}, 15)
   var words = caption(minga), level_when_said = minga.sea.level
   for change in changes {
+    settings = change.begin(edit minga)
     for _ in 0..(change.wait + 1) * 120 {
       level = copy minga.sea.level
-      minga.tick(change.settings())
+      minga.tick(settings)
       if caption(minga) != words { (words, level_when_said) = (caption(minga), minga.sea.level) }
 
       // The last few centimeters of a tide count as slack water.

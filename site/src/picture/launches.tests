@@ -32,7 +32,8 @@ test "whatever the viewer does, no two boats look like one" (
   var minga = meddled(seed, from, [])
   for change in changes {
     end = minga.sea.time + F32(change.wait + 1) * 3
-    expect run_until(edit minga, change.settings(), now => {
+    settings = change.begin(edit minga)
+    expect run_until(edit minga, settings, now => {
       expect_boats_apart(now)
       now.sea.time > end
     })
