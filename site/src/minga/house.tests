@@ -1,3 +1,6 @@
+import ./minga { Meddlings, Minga, Settings, Stage, meddled, run_for, run_until }
+import ./rollers
+
 const land = Coast(1)
 
 fn logs_at(spacing: F32) -> List<F32> {
@@ -13,14 +16,82 @@ fn settled(logs: [F32], wetness: F32, depth: F32) -> House {
   house
 }
 
-test "at rest, the pushes of ground and water come to one house, and are the shares that are shown" {
-  house = settled(logs_at(each(1.0, 2.8)), each(0.0, 1.0), each(-1.0, 0.7, 1.0, 1.3, 2.5))
+// The band is scaled to one house, so it's the pushes themselves that have to be added up.
+fn expect_one_house(house: House) {
   shares = house.bearing else panic("it's held up")
   expect (house.contacts.sum(contact => contact.push) + house.lift).is_near(100_000, 20)
   expect F32(shares.on_water).is_near(house.lift / 10, 3)
   for i, contact in house.contacts {
     expect F32(shares.on_ground[i]).is_near(contact.push / 10, 3)
   }
+}
+
+test "at rest, the pushes of ground and water come to one house, and are the shares that are shown" {
+  expect_one_house(settled(logs_at(each(1.0, 2.8)), each(0.0, 1.0), each(-1.0, 0.7, 1.0, 1.3, 2.5)))
+}
+
+// The house as it would come to rest if everyone halted now, and the sea fell still.
+fn halted(minga: Minga) -> House {
+  (calm, are_lashed) = (Sea { level: minga.sea.level, swell: 0 }, minga.are_logs_lashed())
+  var house = minga.house, logs = copy minga.logs
+  for _ in 0..900 {
+    house.tick(minga.land, calm, minga.wetness, rollers.under_house(logs), are_lashed, Help {})
+    rollers.tick(edit logs, house, minga.land, are_lashed)
+  }
+
+  house
+}
+
+// By Archimedes, in a hundred slices. The barrels float ten tonnes when they're 85 cm under.
+fn displaced_kg(house: House, level: F32) -> F32 {
+  depths = List.filled_by(100, slice => level - house.point(vec2((F32(slice) - 49.5) * 0.086, 0)).y)
+  depths.sum(depth => max(depth, 0) / 0.85 * 100)
+}
+
+fn expect_one_house_if_halted(minga: Minga) {
+  house = halted(minga)
+  expect_one_house(house)
+
+  // The simulation feels the water at nine points, and so makes a little too much of a dipped end.
+  leeway = 3 + house.tilt.abs() * 1700
+  expect (house.lift / 10).is_near(displaced_kg(house, minga.sea.level), leeway)
+}
+
+test "halted anywhere from the hill to its new site, the pushes come to one house" {
+  set_time_limit(5m)
+  (rain, spacing) = each((F32(0), F32(1)), (F32(1), F32(2.8)))
+  settings = Settings { rain, spacing, teams: 6, boats: 3, tide: each(none, -1.3, 0.0, 1.3) }
+  var minga = Minga(u16(each(2, 3)), settings)
+  while minga.seconds_home < 3 {
+    expect minga.sea.time < 600
+    expect_one_house_if_halted(minga)
+    run_for(edit minga, settings, 2)
+  }
+}
+
+test "whatever the viewer has done, the pushes on a halted house come to one house" (
+  seed: u16,
+  from: Stage,
+  changes: Meddlings,
+) {
+  set_time_limit(5m)
+  var minga = meddled(seed, from, [])
+  for change in changes {
+    settings = change.begin(edit minga)
+    for _ in 0..=change.wait {
+      run_for(edit minga, settings, 4)
+      expect_one_house_if_halted(minga)
+    }
+  }
+}
+
+test "when a minga really stops, in the bog, on either beach or at home, the band has the pushes" {
+  var minga = Minga(4, Settings {})
+  place: F32 = each(minga.land.bog_at, 78.0, coast.launching_place, 165.0, coast.new_site)
+  expect run_until(edit minga, Settings {}, now => now.house.x() >= place)
+  run_for(edit minga, Settings { rain: 1, teams: 0, boats: 0, tide: -1.3 }, 40)
+  expect minga.house.speed() == 0
+  expect_one_house(minga.house)
 }
 
 test "rising water takes the load little by little, until the house floats at its draft" {
@@ -41,4 +112,27 @@ test "the house tips onto its skids if its logs are all behind it" {
   house = settled([coast.old_site - 3, coast.old_site - 1.5], 0, -1)
   expect house.tilt < -0.05
   expect house.contacts.any(contact => contact.x > house.x())
+}
+
+test "all the way, the slope pulls downhill, and the ground grips by what's under the logs" {
+  var minga = Minga(u16(each(1..4)), Settings {})
+  expect run_until(edit minga, Settings {}, now => {
+    footing = now.house.footing else panic("it's held up")
+    (x, on_ground) = (now.house.x(), F32(100_000 - footing.afloat * 10))
+    fall = (now.land.height(x - 3.5) - now.land.height(x + 3.5)) / 7
+    expect F32(footing.slope).is_near(on_ground * fall, 3000)
+
+    (least, most): (F32, F32) = if now.are_logs_lashed() {
+      (0.399, 0.401)
+    } else if (x - now.land.bog_at).abs() < 2 {
+      (0.15, 0.3)
+    } else if x < 35 or x > 75 {
+      (0.05, 0.1)
+    } else {
+      (0.05, 0.3)
+    }
+
+    expect on_ground * least <= F32(footing.grip) <= on_ground * most
+    now.stage == :home
+  })
 }
