@@ -9,6 +9,9 @@ const top_speed: F32 = 3.2
 const towline: F32 = 6.5
 const apart: F32 = 5.6
 
+// If the middle of a boat were any nearer to the bow, its line would lead backward.
+const shortest_tow: F32 = 1.5
+
 // At the end of the fairway each boat stops this far short of the last, so that none is hidden.
 const stagger: F32 = 2.2
 
@@ -41,7 +44,8 @@ pub fn tick(edit fleet: [Boat], load: House, fairway: Fairway, wanted: Boats) {
     boat.x += boat.speed * tick_seconds
     is_there = (goal - boat.x).abs() < 2
     boat.facing = toward(boat.facing, if is_there { 1 } else { sign(goal - boat.x) }, 1.6)
-    boat.is_towing = is_wanted and is_there and boat.facing == 1 and boat.x > load.bow()
+    is_ahead = boat.x > load.bow() + shortest_tow
+    boat.is_towing = is_wanted and is_there and boat.facing == 1 and is_ahead
   }
 }
 

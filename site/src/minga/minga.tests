@@ -87,6 +87,18 @@ pub fn meddled(seed: u16, from: Stage, changes: [Meddling]) -> Minga {
   minga
 }
 
+// The same, but it's looked at six times a second from that stage on.
+pub fn watch_journey(seed: u16, from: Stage, changes: [Meddling], look: fn(Minga)) {
+  var minga = meddled(seed, from, [])
+  for change in changes {
+    (settings, end) = (change.begin(edit minga), minga.sea.time + F32(change.wait + 1) * 7)
+    expect run_until(edit minga, settings, now => {
+      look(now)
+      now.sea.time >= end
+    })
+  }
+}
+
 fn all_help_gets_it_home(edit minga: Minga) -> Bool {
   settings = Settings { ..minga.settings, teams: 6, boats: 3 }
   run_until(edit minga, settings, now => now.stage == :home)

@@ -31,7 +31,7 @@ pub fn fleet(edit sketch: Sketch, scene: Scene, all: [Boat], load: House) {
     if boat.is_towing {
       post = sketch.point(tow_post)
       sketch.place(Vec2.zero())
-      sketch.rope(load.point(vec2(3.5, 1.1)), post, timber.slack(load) * 2, timber.hemp)
+      sketch.rope(load.point(timber.tow_ring), post, timber.slack(load) * 2, timber.hemp)
     }
   }
 }

@@ -1,6 +1,7 @@
-import ../minga/minga { Meddlings, Minga, Settings, Stage, meddled, run_until }
+import ../minga/minga { Meddlings, Minga, Settings, Stage, meddled, run_until, watch_journey }
 import ./camera { Camera }
-import ./sketch { extent }
+import ./cast
+import ./sketch { covers, ends, extent }
 
 // Any two hulls have water between their ends, or one is well above the other in the picture.
 fn expect_boats_apart(minga: Minga) {
@@ -38,4 +39,53 @@ test "whatever the viewer does, no two boats look like one" (
       now.sea.time > end
     })
   }
+}
+
+// As many boats as the rules count have a line that leads forward from the sledge to their post.
+fn expect_boats_on_ropes(minga: Minga) {
+  drawn = cast.behind_house(minga, Camera(minga).scene(minga, 1600, 900))
+  ring = minga.house.point(timber.tow_ring)
+  posts = ends(drawn, ring, timber.hemp)
+  expect posts.size == minga.help().boats
+  for post in posts { expect post.x > ring.x and covers(drawn, post, timber.wood) }
+  for number, boat in minga.fleet {
+    (low, high) = extent(drawn, paints[number])
+    if boat.is_towing {
+      expect posts.any(post => low.x < post.x < low.x + 0.5 and post.y.is_near(high.y, 0.7))
+    }
+  }
+}
+
+test "right up to the far shore, each boat that counts is ahead of the house on a towline" {
+  settings = Settings { boats: 3, tide: each(none, -1.3, 0.0) }
+  var minga = meddled(1, :launching, [])
+  expect run_until(edit minga, settings, now => {
+    expect_boats_on_ropes(now)
+    now.stage is :landing | :climbing
+  })
+}
+
+test "a boat that a sudden ebb sends back alongside the house lets go of its towline" {
+  var minga = meddled(0, :crossing, [])
+  expect run_until(edit minga, Settings {}, now => now.house.x() > 120)
+  expect run_until(edit minga, Settings { tide: -1.3 }, now => {
+    expect_boats_on_ropes(now)
+    now.fleet[1].x < now.house.bow()
+  })
+
+  expect minga.help().boats == 1
+}
+
+test "whatever the viewer does, each boat that counts is on a towline, and no other is" (
+  seed: u16,
+  is_afloat: Bool,
+  changes: Meddlings,
+) {
+  set_time_limit(5m)
+  watch_journey(
+    seed,
+    if is_afloat { :crossing } else { :launching },
+    changes,
+    expect_boats_on_ropes,
+  )
 }

@@ -1,11 +1,21 @@
-// Whether lines of one color lead from a point to another, end to end.
-pub fn joins(sketch: Sketch, from: Vec2, to: Vec2, color: Rgb) -> Bool {
+// All the points that lines of one color lead to from this one, end to end.
+fn follow(sketch: Sketch, from: Vec2, color: Rgb) -> List<Vec2> {
   var reached: List<Vec2> = [from]
   for shape in sketch.shapes {
     if shape.color.rgb() == color and is_among(shape.a, reached) { reached.push(shape.b) }
   }
 
-  is_among(to, reached)
+  reached
+}
+
+pub fn joins(sketch: Sketch, from: Vec2, to: Vec2, color: Rgb) -> Bool {
+  is_among(to, follow(sketch, from, color))
+}
+
+// Where those lines stop. One rope may pass close by the end of another, so this is exact.
+pub fn ends(sketch: Sketch, from: Vec2, color: Rgb) -> List<Vec2> {
+  starts = sketch.shapes.filter(shape => shape.color.rgb() == color).map(shape => shape.a)
+  follow(sketch, from, color)[1..].filter(point => not starts.has(point))
 }
 
 fn is_among(point: Vec2, others: [Vec2]) -> Bool {
@@ -23,4 +33,9 @@ pub fn extent(sketch: Sketch, color: Rgb) -> (Vec2, Vec2) {
   }
 
   (low, high)
+}
+
+// Whether a shape of one color is drawn over this point.
+pub fn covers(sketch: Sketch, point: Vec2, color: Rgb) -> Bool {
+  sketch.shapes.any(shape => shape.color.rgb() == color and shape.distance(point) < 0)
 }

@@ -12,6 +12,7 @@ pub const hemp = rgb(0.78, 0.66, 0.42)
 
 // Where the ropes are made fast to the sledge.
 pub const bow_ring = vec2(half_length, 0.4)
+pub const tow_ring = vec2(3.5, 1.1)
 
 // How far a hauling rope sags, in meters.
 pub fn slack(load: House) -> F32 { 0.03 + 0.3 * shading.exp(F32(-load.forces.pull) / 4000) }
