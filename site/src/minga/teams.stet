@@ -75,6 +75,7 @@ pub fn manger(number: Int) -> F32 { 209 + F32(number) * 2.8 }
 pub fn tick(edit herd: [Team], load: House, reach: Reach, wanted: Teams) {
   claim herd.count(team => team.is_hitched) <= wanted
 
+  var pulling = List<Walker>()
   for number, edit team in herd {
     is_wanted = number < wanted
     goal = if is_wanted {
@@ -90,8 +91,16 @@ pub fn tick(edit herd: [Team], load: House, reach: Reach, wanted: Teams) {
     is_near = is_wanted and (goal - team.feet.x).abs() < 3
     file_lane: F32 = if is_in_back_file(load, reach, number) { 2 } else { 0 }
     team.feet.lane = toward(team.feet.lane, if is_near { file_lane } else { 1 }, 0.7)
-    team.is_hitched = is_wanted and team.feet.is_at(goal)
+    is_ready = is_wanted and team.feet.is_at(goal) and team.feet.facing == 1
+    team.is_hitched = is_ready and pulling.all(other => are_clear(team.feet, other))
+    if team.is_hitched { pulling.push(team.feet) }
   }
+}
+
+// A sudden change of tide can bunch the teams up before their files have parted.
+fn are_clear(one: Walker, other: Walker) -> Bool {
+  across = (one.lane - other.lane).abs()
+  across == 2 or (one.x - other.x).abs() > 2.15 + across * 0.2
 }
 
 pub fn hitched(herd: [Team]) -> Teams { Teams(herd.count(team => team.is_hitched)) }

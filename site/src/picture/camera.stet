@@ -13,7 +13,8 @@ pub data Gaze { middle: Vec2 = vec2(0.5, 0.5), zoom: F32 = 1, finger: Vec2? = no
 pub type Camera { lead: F32, span: F32, level: F32 }
 
 pub fn Camera.new(minga: Minga) -> Camera {
-  (behind, ahead) = room_needed(minga)
+  (behind, usually_ahead) = room_needed(minga)
+  ahead = max(usually_ahead, farthest_helper(minga) + 4 - minga.house.x())
   level = max(minga.land.height(minga.house.x() + 1), minga.sea.level)
   Camera { lead: (ahead - behind) / 2, span: ahead + behind, level }
 }
@@ -26,6 +27,14 @@ fn room_needed(minga: Minga) -> (F32, F32) {
     :landing => (11, 27)
     :home => (8, 26)
   }
+}
+
+// Oxen that pull from the shallows, and boats that pull from the channel, may be a long way off.
+// Boats that only wait for the flood don't count, so that it's seen from close by.
+fn farthest_helper(minga: Minga) -> F32 {
+  oxen = minga.far.herd.filter(team => team.is_hitched).map(team => team.feet.x)
+  boats = minga.fleet.filter(boat => boat.is_towing and minga.help().pace > 0).map(boat => boat.x)
+  (oxen + boats).max() else minga.house.x()
 }
 
 pub fn Camera.follow(edit self, minga: Minga, seconds: F32) {

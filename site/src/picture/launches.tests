@@ -43,11 +43,13 @@ test "whatever the viewer does, no two boats look like one" (
 
 // As many boats as the rules count have a line that leads forward from the sledge to their post.
 fn expect_boats_on_ropes(minga: Minga) {
-  drawn = cast.behind_house(minga, Camera(minga).scene(minga, 1600, 900))
+  scene = Camera(minga).scene(minga, 1600, 900)
+  drawn = cast.behind_house(minga, scene)
   ring = minga.house.point(timber.tow_ring)
   posts = ends(drawn, ring, timber.hemp)
   expect posts.size == minga.help().boats
   for post in posts { expect post.x > ring.x and covers(drawn, post, timber.wood) }
+  if minga.house.forces.pull > 0 { expect posts.all(post => post.x < scene.right()) }
   for number, boat in minga.fleet {
     (low, high) = extent(drawn, paints[number])
     if boat.is_towing {

@@ -1,7 +1,7 @@
-import ../minga/minga { Minga, Settings, run_until }
+import ../minga/minga { Meddlings, Minga, Settings, meddled, run_for, run_until, watch_journey }
 import ./camera { Camera }
 import ./cast
-import ./sketch { joins }
+import ./sketch { covers, joins }
 
 fn yoke_of(team: Team, scene: Scene) -> Vec2 {
   var sketch = Sketch()
@@ -13,16 +13,20 @@ fn expect_teams_in_order(minga: Minga) {
   scene = Camera(minga).scene(minga, 1600, 900)
   layers = [cast.behind_house(minga, scene), cast.before_house(minga, scene)]
   ring = minga.house.point(timber.bow_ring)
-  yokes = minga.near.herd.filter(team => team.is_hitched).map(team => yoke_of(team, scene))
+  herd = minga.near.herd + minga.far.herd
+  yokes = herd.filter(team => team.is_hitched).map(team => yoke_of(team, scene))
+  expect yokes.size == minga.help().teams
   for number, yoke in yokes {
     expect ring.x < yoke.x < scene.right()
-    expect layers.any(layer => joins(layer, ring, yoke, timber.hemp))
+    expect layers.any(
+      layer => joins(layer, ring, yoke, timber.hemp) and covers(layer, yoke, timber.sawn)
+    )
     for other in yokes[..number] {
       expect (other.x - yoke.x).abs() > 2 or (other.y - yoke.y).abs() > 0.7
     }
   }
 
-  for team in minga.near.herd {
+  for team in herd {
     expect minga.sea.level - minga.land.height(drovers_place(scene, team.feet)) < 1.1
   }
 }
@@ -35,4 +39,33 @@ test "all the way down, each pulling team is in view, on a rope and clear of the
     expect_teams_in_order(now)
     now.stage == :launching
   })
+}
+
+test "all the way up the far shore, each pulling team is in view, on a rope and clear of the rest" {
+  set_time_limit(5m)
+  settings = Settings { teams: each(4, 6), boats: 3, tide: each(none, -1.3, 0.0, 1.3) }
+  var minga = meddled(u16(each(1..3)), :landing, [])
+  expect run_until(edit minga, settings, now => {
+    expect_teams_in_order(now)
+    now.stage == :home or (settings.teams < 6 and now.stalled > 30)
+  })
+}
+
+test "a team that a change of tide sends to the back file is clear of the rest before it pulls" {
+  var minga = Minga(0, Settings {})
+  run_for(edit minga, Settings { rain: 0, teams: 1, spacing: 1 }, 14)
+  run_for(edit minga, Settings { rain: 0, teams: 4, spacing: 1.225 }, 42)
+  expect run_until(edit minga, Settings { rain: 0, teams: 4, spacing: 1, tide: -0.325 }, now => {
+    expect_teams_in_order(now)
+    now.stage == :launching
+  })
+}
+
+test "whatever the viewer does, each pulling team is in view, on a rope and clear of the rest" (
+  seed: u16,
+  is_across: Bool,
+  changes: Meddlings,
+) {
+  set_time_limit(5m)
+  watch_journey(seed, if is_across { :landing } else { :hauling }, changes, expect_teams_in_order)
 }
