@@ -7,6 +7,7 @@ import ./walker { Reach, Walker, toward }
 
 const hands = 8
 const run: F32 = 3
+const arms_reach: F32 = 0.75
 
 pub type Role = hand | musician | child
 pub type Doing = waiting | following | heaving | eating
@@ -28,17 +29,22 @@ fn behind(number: Int) -> F32 { 1.6 + F32(number) * 0.85 + random(number) * 0.35
 pub fn follow(edit folk: [Neighbour], load: House, reach: Reach, is_heaving: Bool) {
   claim every one in folk { one.doing != :heaving or (is_heaving and one.role == :hand) }
 
+  // The first to heave pushes on the house, and each of the rest on the back of the one in front.
+  var last_back = load.stern()
   for number, edit one in folk {
     heaves = is_heaving and one.role == :hand
     goal = load.stern() - (if heaves { 0.2 + F32(number) * 0.42 } else { behind(number) })
     one.feet.walk(reach.shallow(goal), run, 1)
-    one.doing = if not one.feet.is_at(goal) {
+    is_in_touch = one.feet.facing == 1 and last_back - one.feet.x < arms_reach
+    one.doing = if not one.feet.is_at(goal) or (heaves and not is_in_touch) {
       :waiting
     } else if heaves {
       :heaving
     } else {
       :following
     }
+
+    if one.doing == :heaving { last_back = min(last_back, one.feet.x) }
   }
 }
 

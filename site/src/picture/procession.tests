@@ -69,3 +69,42 @@ test "whatever the viewer does, each pulling team is in view, on a rope and clea
   set_time_limit(5m)
   watch_journey(seed, if is_across { :landing } else { :hauling }, changes, expect_teams_in_order)
 }
+
+// Each neighbour whose push counts has a hand on the house, or on the back of one who has.
+fn expect_heavers_in_touch(minga: Minga) {
+  scene = Camera(minga).scene(minga, 1600, 900)
+  heavers = (minga.near.folk + minga.far.folk).filter(one => one.doing == :heaving)
+  expect heavers.size == minga.help().neighbours
+
+  var back = minga.house.stern(), sketch = Sketch()
+  for one in heavers.sorted_by(each => (each.feet.x * -1000).to_int_clamped(-300_000, 0)) {
+    pose = pose_of(one, 0, minga.house, 0)
+    stand(edit sketch, scene, one.feet)
+    expect sketch.point(pose.shoulders() + pose.far_hand).x > back - 0.1
+    back = one.feet.x
+  }
+}
+
+test "neighbours who run up from the shore push only when they can reach the house" {
+  var minga = meddled(1, :climbing, [])
+  minga.call_heave()
+  end = minga.sea.time + 9
+  expect run_until(edit minga, Settings {}, now => {
+    expect_heavers_in_touch(now)
+    now.sea.time > end
+  })
+}
+
+test "whatever the viewer does, nobody who heaves is pushing at the air" (
+  seed: u16,
+  is_across: Bool,
+  changes: Meddlings,
+) {
+  set_time_limit(5m)
+  watch_journey(
+    seed,
+    if is_across { :climbing } else { :hauling },
+    changes,
+    expect_heavers_in_touch,
+  )
+}
