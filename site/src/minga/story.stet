@@ -30,6 +30,7 @@ pub fn chapter(minga: Minga) -> Chapter {
 
 pub fn caption(minga: Minga) -> Text {
   if minga.stage == :crossing and minga.settings.boats == 0 {
+    if minga.house.speed() == 0 and minga.house.water_share() < 1 { return advice(minga) }
     return "With no boat to tow it, the house drifts on the current."
   }
 
@@ -38,12 +39,12 @@ pub fn caption(minga: Minga) -> Text {
     return "¡Tira! The neighbours put their shoulders to the house."
   }
 
-  forces = minga.house.forces
   match chapter(minga) {
-    :hill | :beach if forces.pull == 0 and forces.slope > 10_000 =>
+    :hill | :beach if is_running_downhill(minga.house) =>
       "The slope does the work here, and the stern rope holds the house to a walk."
     :hill => "The golden light is the house's weight. Each log it leaves is carried to the front."
     :bog => "Logs sink in wet ground. Set them closer, and each has less to bear."
+    :beach if minga.help().teams == 0 => awaiting_oxen(minga)
     :beach => "The oxen take the house out onto the sand, as far as the tide allows."
     :flood if minga.is_tide_falling() and minga.house.water_share() == 0 =>
       "The tide goes out, and leaves the house on the sand."
@@ -57,14 +58,30 @@ pub fn caption(minga: Minga) -> Text {
     :channel => "The sea carries the house. More neighbours are waiting across the channel."
     :ebb if minga.is_tide_turning() => "The tide is coming in, and lifts the house again."
     :ebb => "The sea will go no lower, so the oxen have to fetch the house."
+    :far_shore if minga.settings.teams == 0 => awaiting_oxen(minga)
     :far_shore => "Fresh oxen and new neighbours take the ropes for the last climb."
     :feast => "Nobody is paid for a minga. The hosts serve mussels and potatoes from hot stones."
   }
 }
 
+// Whether the ground is losing its hold on the house, even if that has yet to gather speed.
+fn is_driven(load: House) -> Bool {
+  load.forces.pull + load.forces.slope + load.forces.current > (load.footing?.grip else 0)
+}
+
+fn is_running_downhill(load: House) -> Bool {
+  load.forces.pull == 0 and load.forces.slope > 10_000 and is_driven(load)
+}
+
+fn awaiting_oxen(minga: Minga) -> Text {
+  if minga.settings.teams > 0 { return "The oxen are taking up the ropes." }
+  "With no oxen on the ropes, it's up to the slope and the neighbours."
+}
+
 fn advice(minga: Minga) -> Text {
   if minga.stage is :launching | :crossing {
-    if minga.help().boats < minga.settings.boats {
+    are_taking_strain = minga.help().boats > 0 and is_driven(minga.house)
+    if minga.help().boats < minga.settings.boats or are_taking_strain {
       return "The boats are coming to take the ropes."
     }
 
@@ -72,7 +89,7 @@ fn advice(minga: Minga) -> Text {
   }
 
   needed = teams_needed(minga.house)
-  if needed <= minga.settings.teams { return "The oxen are taking up the ropes." }
+  if needed <= minga.settings.teams { return awaiting_oxen(minga) }
 
   // New teams take a while to walk up, and have to be enough when they get there.
   enough = max(needed, teams_needed(minga.house_at_worst()))

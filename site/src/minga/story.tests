@@ -1,5 +1,6 @@
+import ../land/coast
 import ../rules/haul { Teams }
-import ./minga { Meddling, Meddlings, Stage, meddled, run_for, run_until }
+import ./minga { Meddling, Meddlings, Stage, meddled, run_for, run_until, watch_journey }
 
 test "skipping ahead visits every chapter, and ends up just where watching would" {
   var skipped = Minga(1, Settings {}), watched = Minga(1, Settings {})
@@ -145,4 +146,144 @@ test "whatever the viewer does, the caption has the tide going the way that it i
       }
     }
   }
+}
+
+// Whether something happens within so many seconds, if the viewer does nothing more.
+fn will(minga: Minga, seconds: Int, happens: fn(Minga) -> Bool) -> Bool {
+  var later = copy minga
+  for _ in 0..seconds * 60 {
+    if happens(later) { return true }
+    later.tick(minga.settings)
+  }
+
+  false
+}
+
+// What a viewer takes each caption to mean. One that isn't listed here is never true.
+fn is_true(words: Str, minga: Minga) -> Bool {
+  (house, chosen, help) = (minga.house, minga.settings, minga.help())
+  (x, afloat, level) = (house.x(), house.water_share(), minga.sea.level)
+  footing = house.footing else panic("it's held up")
+  to_rise = (chosen.tide else if x < coast.mid_channel { 1.3 } else { -1.3 }) - level
+  is_stopped = house.speed() < 0.02
+  is_rolling = not minga.are_logs_lashed()
+  if words.starts_with("The house is held fast.") {
+    return is_stopped and teams_asked_for(minga) is some(asked) and asked > chosen.teams
+  }
+
+  match words {
+    "The golden light is the house's weight. Each log it leaves is carried to the front." =>
+      afloat == 0 and is_rolling
+    "The slope does the work here, and the stern rope holds the house to a walk." =>
+      house.forces.pull == 0 and footing.slope > footing.grip and house.speed() < 1.2
+    "Logs sink in wet ground. Set them closer, and each has less to bear." =>
+      minga.land.bog(x) > 0.3 and is_rolling
+    "The oxen take the house out onto the sand, as far as the tide allows." =>
+      help.teams > 0 and minga.land.bog_at < x < coast.launching_place + 1
+    "The oxen are taking up the ropes." => chosen.teams > 0
+      and will(minga, 30, later => later.help().teams > 0 or later.stage != minga.stage)
+    "With no oxen on the ropes, it's up to the slope and the neighbours." =>
+      chosen.teams == 0 and help.teams == 0 and help.boats == 0
+    "¡Tira! The neighbours put their shoulders to the house." => help.neighbours > 0
+    "The oxen go up to graze. The logs are lashed on, and everyone waits for the tide." =>
+      help.teams == 0 and not is_rolling and house.forces.pull == 0 and to_rise > 0
+    "The water takes up the load, and the golden roots melt into blue." =>
+      afloat > 0 and to_rise > -0.06
+    "The sea will come no closer, so the boats have to fetch the house." =>
+      to_rise < 0.06 and help.teams == 0 and afloat < 1
+    "The boats are coming to take the ropes." => chosen.boats > 0
+      and will(minga, 30, later => later.help().boats > 0 or later.stage != minga.stage)
+    "The house is going nowhere. It needs more boats." => is_stopped
+      and help.boats == chosen.boats
+      and chosen.boats < 3
+      and (chosen.boats == 0 or afloat < 1)
+    "The sea carries the house. More neighbours are waiting across the channel." => afloat > 0.5
+    "With no boat to tow it, the house drifts on the current." =>
+      help.boats == 0 and (house.speed() != 0 or afloat == 1)
+    "The tide goes out, and leaves the house on the sand." =>
+      afloat == 0 and will(minga, 30, later => later.sea.level < level)
+    "The tide goes out, and hands the house back to the ground." =>
+      will(minga, 30, later => later.sea.level < level)
+    "The tide is coming in, and lifts the house again." =>
+      will(minga, 30, later => later.sea.level > level)
+    "The sea will go no lower, so the oxen have to fetch the house." =>
+      to_rise > -0.06 and help.boats == 0
+    "Fresh oxen and new neighbours take the ropes for the last climb." =>
+      chosen.teams > 0 and x > coast.mid_channel and help.boats == 0
+    "Nobody is paid for a minga. The hosts serve mussels and potatoes from hot stones." =>
+      x.is_near(coast.new_site, 0.5)
+    else => false
+  }
+}
+
+fn expect_true_caption(minga: Minga) {
+  words = caption(minga)
+  expect (words, is_true(words, minga)) == (words, true)
+}
+
+test "whatever the viewer does, every caption is true" (
+  seed: u16,
+  from: Stage,
+  changes: Meddlings,
+) {
+  set_time_limit(5m)
+  watch_journey(seed, from, changes, expect_true_caption)
+}
+
+test "wherever the oxen and boats are sent away and called back, the caption is true at every tick" {
+  set_time_limit(5m)
+  settings = Settings { rain: each(0.0, 1.0), teams: 6, boats: 3, tide: each(none, -1.3, 0.6) }
+  var minga = Minga(1, settings)
+  while minga.stage != :home {
+    expect minga.sea.time < 600
+    var left = copy minga
+    for tick in 0..900 {
+      left.tick(if tick < 300 { Settings { ..settings, teams: 0, boats: 0 } } else { settings })
+      expect_true_caption(left)
+    }
+
+    run_for(edit minga, settings, 8)
+  }
+}
+
+test "with no ox teams, the caption doesn't say that oxen take the house, on either shore" {
+  var minga = Minga(1, Settings {})
+  place = each(Chapter.beach, :far_shore)
+  expect run_until(
+    edit minga,
+    Settings {},
+    now => chapter(now) == place and now.house.speed() > 0.5,
+  )
+  minga.tick(Settings { teams: 0 })
+  expect caption(minga) == "With no oxen on the ropes, it's up to the slope and the neighbours."
+}
+
+test "with no ox teams, a house that creeps to a halt at the foot of the hill isn't promised any" {
+  var minga = Minga(1, Settings {})
+  run_for(edit minga, Settings {}, 15)
+  for _ in 0..3600 {
+    minga.tick(Settings { teams: 0 })
+    expect_true_caption(minga)
+  }
+
+  // As the ground dries, the slope starts it again, too slowly to be seen.
+  expect teams_asked_for(minga) == 1
+  expect run_until(edit minga, Settings { teams: 0, rain: 0 }, now => now.house.speed() > 0)
+  expect minga.stalled > 2
+  expect caption(minga) == "With no oxen on the ropes, it's up to the slope and the neighbours."
+}
+
+test "left alone, a minga is told in these words" {
+  var minga = Minga(1, Settings {}), told = List<Text>()
+  expect run_until(edit minga, Settings {}, now => {
+    opening = caption(now).split(' ').list()[..4].join(" ")
+    if not told.has(opening) { told.push(opening) }
+    now.stage == :home
+  })
+
+  expect told == [
+    "The golden light is", "The slope does the", "Logs sink in wet", "The oxen take the",
+    "The oxen go up", "The water takes up", "The sea carries the", "The tide goes out,",
+    "Fresh oxen and new", "The oxen are taking", "Nobody is paid for",
+  ]
 }
