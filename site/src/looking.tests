@@ -3,8 +3,9 @@ import test_tabs { BrowserTab, css, open_blank_tab, wait }
 
 pub data Color { r: Int, g: Int, b: Int }
 
-pub fn open_world() -> BrowserTab {
+pub fn open_world(has_touch_screen: Bool = false) -> BrowserTab {
   tab = open_blank_tab()
+  if has_touch_screen { tab.add_touch_screen() }
   tab.add_gpu()
   tab.resize(480, 270)
   tab.set_frame_rate(4)

@@ -1,0 +1,68 @@
+import test_tabs { BrowserTab, css }
+import ./looking { is_red, is_soil, open_world, row, share, watch }
+
+with test_tabs
+
+// Two fingers go down on each side of x, move toward or away from it, and stay down.
+fn pinch(tab: BrowserTab, x: F64, y: F64, from: F64, to: F64) {
+  tab.finger_down(css("canvas"), x - from, y, finger: 1)
+  tab.finger_down(css("canvas"), x + from, y, finger: 2)
+  tab.finger_move(css("canvas"), x - to, y, finger: 1)
+  tab.finger_move(css("canvas"), x + to, y, finger: 2)
+  watch(tab, 1s)
+}
+
+fn let_go(tab: BrowserTab) {
+  for finger in 1..=2 { tab.finger_up(finger: finger) }
+}
+
+// Where the red wall of the house begins and ends, in a row of pixels.
+fn wall(tab: BrowserTab, y: Int) -> (F64, F64) {
+  pixels = row(tab, 0, 480, y)
+  from = pixels.find_where(is_red) else panic("the house isn't in this row")
+  (F64(from), F64((pixels.find_last_where(is_red) else from) + 1))
+}
+
+test "a pinch zooms in or out by as much as the fingers spread, around the point between them" {
+  set_time_limit(5m)
+  tab = open_world(has_touch_screen: true)
+  tab.click("Pause")
+  watch(tab, 5s)
+  (left, right) = wall(tab, 105)
+  for (from, to, scale) in [(20.0, 40.0, 2.0), (40.0, 30.0, 1.5)] {
+    pinch(tab, 200.0, 105.0, from, to)
+    let_go(tab)
+    (now_left, now_right) = wall(tab, 105)
+    expect now_left.is_near(200.0 + (left - 200.0) * scale, 3.0)
+    expect now_right.is_near(200.0 + (right - 200.0) * scale, 3.0)
+  }
+
+  // One finger only presses, so the view stays where it is.
+  zoomed = wall(tab, 105)
+  tab.finger_down(css("canvas"), 60.0, 60.0)
+  tab.finger_move(css("canvas"), 120.0, 60.0)
+  watch(tab, 1s)
+  expect wall(tab, 105) == zoomed
+}
+
+test "a second finger, or a touch that the browser cancels, ends the press on the ground" {
+  set_time_limit(5m)
+  tab = open_world(has_touch_screen: true)
+  tab.click("Pause")
+  for is_canceled in [true, false] {
+    tab.finger_down(css("canvas"), 60.0, 100.0)
+    tab.finger_move(css("canvas"), 60.0, 180.0)
+    watch(tab, 1s)
+    expect share(tab, (54, 174), (66, 186), is_soil) == 0
+
+    if is_canceled {
+      tab.cancel_touch()
+    } else {
+      tab.finger_down(css("canvas"), 60.0, 60.0, finger: 2)
+      tab.finger_move(css("canvas"), 61.0, 180.0, finger: 1)
+    }
+
+    watch(tab, 5s)
+    expect share(tab, (54, 174), (66, 186), is_soil) > 60
+  }
+}
