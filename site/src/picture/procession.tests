@@ -1,7 +1,7 @@
 import ../minga/minga { Meddlings, Minga, Settings, meddled, run_for, run_until, watch_journey }
 import ./camera { Camera }
 import ./cast
-import ./sketch { covers, joins }
+import ./sketch { covers, ends, joins }
 
 fn yoke_of(team: Team, scene: Scene) -> Vec2 {
   var sketch = Sketch()
@@ -107,4 +107,17 @@ test "whatever the viewer does, nobody who heaves is pushing at the air" (
     changes,
     expect_heavers_in_touch,
   )
+}
+
+test "while the slope would run away with the house, a stern rope leads back to the neighbours" {
+  var minga = Minga(1, Settings {})
+  expect run_until(edit minga, Settings {}, now => {
+    if holding_back(now.house) > 0 {
+      drawn = cast.behind_house(now, Camera(now).scene(now, 1600, 900))
+      rope_ends = ends(drawn, now.house.point(vec2(-4.3, 0.4)), timber.hemp)
+      expect rope_ends.size == 1 and rope_ends[0].x.is_near(now.near.folk[7].feet.x, 0.5)
+    }
+
+    now.stage == :launching
+  })
 }
