@@ -317,3 +317,18 @@ test "on any coast and at any tide, every team pulls until the oxen's work is do
     })
   }
 }
+
+test "however the viewer has scattered them, on either shore all the teams come to pull" (
+  seed: u16,
+  is_across: Bool,
+  changes: Meddlings,
+) {
+  set_time_limit(5m)
+  var minga = meddled(seed, if is_across { :landing } else { :hauling }, changes[1..])
+  (settings, since) = (changes[0].begin(edit minga), copy minga.sea.time)
+  expect run_until(edit minga, settings, now => {
+    expect now.sea.time - since < 40
+    now.settings == settings
+      and (now.help().teams == settings.teams or now.stage is not :hauling | :climbing)
+  })
+}
