@@ -15,7 +15,7 @@ pub fn run_for(edit minga: Minga, settings: Settings, seconds: F32) {
   expect run_until(edit minga, settings, now => now.sea.time >= end)
 }
 
-fn expect_all_well(minga: Minga) {
+pub fn expect_all_well(minga: Minga) {
   expect minga.house.bearing is not none
   expect minga.house.tilt.abs() < 0.35
   for feet in minga.near.walkers() + minga.far.walkers() {

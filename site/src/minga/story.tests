@@ -1,6 +1,8 @@
 import ../land/coast
 import ../rules/haul { Teams }
-import ./minga { Meddling, Meddlings, Stage, meddled, run_for, run_until, watch_journey }
+import ./minga {
+  Meddling, Meddlings, Stage, expect_all_well, meddled, run_for, run_until, watch_journey,
+}
 
 test "skipping ahead visits every chapter, and ends up just where watching would" {
   var skipped = Minga(1, Settings {}), watched = Minga(1, Settings {})
@@ -63,10 +65,25 @@ fn expect_advice_to_work(edit minga: Minga, settings: Settings, at_least: Teams)
   wait_for_advice(edit minga, settings)
   asked = teams_asked_for(minga) else return
   (stuck_at, since) = (minga.house.x(), copy minga.sea.time)
-  expect run_until(edit minga, Settings { ..settings, teams: max(asked, at_least) }, now => {
-    expect now.sea.time - since < 30
-    now.house.x() > stuck_at and now.house.speed() > 0 and now.help().teams > 0
-  })
+
+  // This looks at every tick, since the oxen may have only a few millimeters left to go.
+  loop {
+    minga.tick(Settings { ..settings, teams: max(asked, at_least) })
+    expect_all_well(minga)
+    expect minga.sea.time - since < 30
+    if minga.house.x() > stuck_at and minga.house.speed() > 0 and minga.help().teams > 0 { return }
+  }
+}
+
+test "the caption's teams move a house that a heave has left just short of the water" {
+  var minga = Minga(0, Settings {})
+  wait_for_advice(edit minga, Settings { rain: 0.25, teams: 1, boats: 0, spacing: 1.225 })
+  changed = Settings { rain: 0.5, teams: 1, boats: 0, spacing: 1.9, tide: 1.3 }
+  minga.call_heave()
+  run_for(edit minga, changed, 1)
+  wait_for_advice(edit minga, changed)
+  expect teams_asked_for(minga) == 2 and minga.near.reach.waters_edge - minga.house.bow() < 4.91
+  expect_advice_to_work(edit minga, changed, 0)
 }
 
 test "the caption's teams are enough after the rain has soaked in" {
