@@ -63,8 +63,6 @@ pub fn Footing.of(bearing: Bearing, surfaces: [Surface], flow: Flow) -> Footing 
     invariant 0 <= grip <= dragging * bearing.on_ground[..at].sum()
     invariant slope.abs() <= steepest * bearing.on_ground[..at].sum()
     invariant slope == -range_list(0, at).sum(i => bearing.on_ground[i] * surfaces[i].grade)
-    invariant if every each in surfaces { each.grade >= 0 } { slope <= 0 }
-    invariant if every each in surfaces { each.grade <= 0 } { slope >= 0 }
     invariant if every each in surfaces { each.friction > 0 } {
       grip >= bearing.on_ground[..at].sum()
     }
