@@ -13,39 +13,50 @@ On Chiloé, neighbours gather for a *minga* to move a whole house. This is one, 
 - Pause, skip to the next chapter, or go to another coast. Skipping runs the same simulation, so it won't get you out of the mud.
 
 ## Its rules
-The proofs are of the whole numbers in site/src/rules. They cover calls that return, and not the floats that feed those rules, or any shader.
+The proofs are of the whole numbers in site/src/rules, and of how each tick of the minga calls those rules. They cover calls that return. They stop short of the springs, the buoyancy, where anyone walks, the captions and the picture.
+
+A *generated journey* is a test on a random coast, in which the viewer changes every setting up to six times, and may call Heave! each time. Most are looked at six times a second.
 
 **Ground and water together carry one house.**
-- Proved: whenever anything holds the house up, the two shares add up to exactly 10,000 kg. Each log's share and the water's are in proportion to their pushes, to within a kilogram, and what doesn't push carries nothing.
-- Only tested: at rest, the simulated pushes themselves come to one house, and the band shows those shares. While the house bobs, the band shows just their proportions.
+- Proved: whenever anything holds the house up, the two shares add up to exactly 10,000 kg. Each log's share and the water's are in proportion to their pushes, to within a kilogram, and what doesn't push carries nothing. The shares are scaled to that sum, so this says nothing of how large the pushes are.
+- Only tested: at rest, the pushes themselves come to one house within 2 kg, and each share is within 3 kg of its push. That's tried by halting the house every two seconds from the hill to its new site, on rolling and lashed logs, and in generated journeys. The lift is compared with the water that's displaced, and the page's band is read back. While the house bobs, the band shows just the proportions.
 
 **No weight is lost on the way down.**
 - Proved: each layer of grains carries just what the one above it does.
-- Only tested: the top layer gets the ground's share, under the logs.
+- Only tested: the top layer gets the ground's share, under the logs, and in the loads that are sent to the GPU each grain passes on what it's given.
 
 **The house moves only by pulling, slope or current.**
-- Proved: it never jumps, and gains no more speed than those can give. Without them, a house at rest stays put. On dry land it never starts to roll back, and once it's halted it doesn't run away.
-- Only tested: finding the slope, the friction and the current, and counting who has hold of a rope.
+- Proved: it never jumps, and gains no more speed than those can give. Going forward, it has the ground's whole grip against it. Without them, a house at rest stays put. Adrift, it tends to the speed of the current.
+- Proved, on dry land: it never starts to roll back, and once it's halted it doesn't run away. It never speeds up to 1 mm/s above the helpers' pace, and if they slow down, the stern rope slows it too.
+- Proved: the slope and the grip are the sums of each load times the grade and the friction under it. The grade is the coast's own at that spot, up to 30%, and the current is the sea's, up to 0.8 m/s. No hill draws the house up itself. Lashed logs and bare skids drag with 40% of their load.
+- Proved: a tick of the minga moves the house by these rules and in no other way. Only those who are marked as hitched, towing or heaving count. That's never more teams or boats than you've set, and no neighbours unless a shout is still running.
+- Only tested: where the house touches the ground, how hard a log rolls, the pace that's chosen, how long a shout lasts, and when a helper has come near enough to be marked. The rules take the stern rope and chocks for granted, whoever is drawn holding them.
 
 **More help can always free it.**
-- Proved: from rest, six teams that are asked to walk will start it, and so will three boats, on any grip up to that of bare skids, any grade up to 30% and any current up to 0.8 m/s. The number of teams that the rules call for is enough, and fewer wouldn't do alone.
+- Proved: from rest, six teams that are asked to walk will start it, and so will three boats, on any grip up to that of bare skids, any grade up to 30% and any current up to 0.8 m/s. The number of teams that the rules call for is enough, and fewer wouldn't do alone. On dry land, any mix of helpers speeds it up toward their pace exactly when they can beat the grip and the slope.
 - Only tested: no coast is steeper than that, and the teams that the caption asks for do move the house. Its number allows for rain that has yet to soak in and a tide that has yet to fall, so fewer may do. After any generated series of settings, all the help gets the house the whole way home.
 
 **The oxen take the house to the water.** On the near shore they keep the ropes, and the porters keep laying logs, until one of these is true, however many teams there are:
 - The front of the house is within 5 m of the water's edge, or of where a rising tide will bring that edge.
 - The house has reached its waiting place on the flat. If the tide is held low, the boats fetch it from there.
 
-Until then every team can pull. One that's added has to walk up first, and the others don't stop for it. Where the beach is too short for one file, the fourth to sixth teams form a second behind it. If the tide falls away from a house that's more than 2 m short of its waiting place, the oxen take the ropes again, and follow the water until it stops. All this is only tested.
+Until then every team can pull. One that's added has to walk up first, and the others don't stop for it. Where the beach is too short for one file, the fourth to sixth teams form a second behind it. A change of tide may send teams to new places, and each pulls again once it's there. If the tide falls away from a house that's more than 2 m short of its waiting place, the oxen take the ropes again, and follow the water until it stops. All this is only tested.
 
 **Everyone is looked after.** This is only tested. Nobody wades deeper than 1.1 m, no boat is stranded, and the far shore's oxen end the day at their hay. The tide is sped up hundreds of times, so it waits for stragglers.
 
-**Each helper can be made out.** This is only tested. All the way down to the water, every team that pulls is drawn on a rope, clear of the others. Each boat has a lane of its own, so when two pass, one is smaller and farther off.
+**Each helper can be made out.** This is only tested, on the shapes that are drawn, in fixed and generated journeys.
+- On both shores, every team that pulls is drawn yoked and on a rope, clear of the others.
+- Every boat that pulls is on a towline that leads forward, and no other is. Each has a lane of its own, so when two pass, one is smaller and farther off.
+- Every neighbour who heaves has a hand on the house, or on the one in front.
+- In a wide window, the camera draws back to take in all who pull, even on a long rope. It takes a few seconds to get there.
 
-The page's tests look in the picture for the house, logs, roots, glow, people, oxen, boats, rain and feast, and work each control. They use a software GPU. It hasn't been run on a real one, and pinching isn't tested.
+**The caption is true.** This is only tested. story.tests says what each caption has to mean, and fails on one that it doesn't know. That's checked in generated journeys, and at every tick while the oxen and boats are sent away and called back.
+
+The page's tests look in the picture for the house, logs, roots, glow, people, oxen, boats, rain and feast, work each control, and pinch with two simulated fingers. They use a software GPU. It hasn't been run on a real one, or on a real touch screen.
 
 ## The code
 It's all in site/src.
-- rules/ has what's proved.
+- rules/ has the weight and the motion, in whole numbers, and most of what's proved.
 - land/ has the seeded coast and the tide.
 - minga/ has the simulation, which needs no GPU. Start with minga.stet.
 - picture/ draws it, starting from picture.stet. The grains move on the GPU and show the load, but they don't push back: the house rests on a simpler ground of springs.
