@@ -12,14 +12,15 @@ pub fn joins(sketch: Sketch, from: Vec2, to: Vec2, color: Rgb) -> Bool {
   is_among(to, follow(sketch, from, color))
 }
 
-// Where those lines stop. One rope may pass close by the end of another, so this is exact.
+// Where those lines stop.
 pub fn ends(sketch: Sketch, from: Vec2, color: Rgb) -> List<Vec2> {
   starts = sketch.shapes.filter(shape => shape.color.rgb() == color).map(shape => shape.a)
-  follow(sketch, from, color)[1..].filter(point => not starts.has(point))
+  follow(sketch, from, color)[1..].filter(point => not is_among(point, starts))
 }
 
+// This allows only for rounding, since another rope or a drover's cane may pass very close by.
 fn is_among(point: Vec2, others: [Vec2]) -> Bool {
-  others.any(other => (other - point).length() < 0.01)
+  others.any(other => (other - point).length() < 0.0001)
 }
 
 // The low and the high corner of a box round all the plates of one color.
