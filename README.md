@@ -26,11 +26,11 @@ A *generated journey* is a test on a random coast, in which the viewer changes e
 - Only tested: the top layer gets the ground's share, under the logs, and in the loads that are sent to the GPU each grain passes on what it's given.
 
 **The house moves only by pulling, slope or current.**
-- Proved: it never jumps, and gains no more speed than those can give. Going forward, it has the ground's whole grip against it. Without them, a house at rest stays put. Adrift, it tends to the speed of the current.
+- Proved: it never jumps, and gains no more speed than those can give. Without them, a house at rest stays put. Going forward, it has the ground's whole grip against it. Adrift, it tends to the speed of the current.
 - Proved, on dry land: it never starts to roll back, and once it's halted it doesn't run away. It never speeds up to 1 mm/s above the helpers' pace, and if they slow down, the stern rope slows it too.
 - Proved: the slope and the grip are the sums of each load times the grade and the friction under it. The grade is the coast's own at that spot, up to 30%, and the current is the sea's, up to 0.8 m/s. No hill draws the house up itself. Lashed logs and bare skids drag with 40% of their load.
 - Proved: a tick of the minga moves the house by these rules and in no other way. Only those who are marked as hitched, towing or heaving count. That's never more teams or boats than you've set, and no neighbours unless a shout is still running.
-- Only tested: where the house touches the ground, how hard a log rolls, the pace that's chosen, how long a shout lasts, and when a helper has come near enough to be marked. The rules take the stern rope and chocks for granted, whoever is drawn holding them.
+- Only tested: where the house touches the ground, when the logs are lashed, how hard a log rolls, the pace that's chosen, how long a shout lasts, and when a helper has come near enough to be marked. The rules take the stern rope and chocks for granted, whoever is drawn holding them.
 
 **More help can always free it.**
 - Proved: from rest, six teams that are asked to walk will start it, and so will three boats, on any grip up to that of bare skids, any grade up to 30% and any current up to 0.8 m/s. The number of teams that the rules call for is enough, and fewer wouldn't do alone. On dry land, any mix of helpers speeds it up toward their pace exactly when they can beat the grip and the slope.
