@@ -1,7 +1,7 @@
 import ../minga/minga { Meddlings, Minga, Settings, Stage, meddled, run_until, watch_journey }
 import ./camera { Camera }
 import ./cast
-import ./sketch { covers, ends, extent }
+import ./sketch { covers, ends, extent, starts, undersides }
 
 // Any two hulls have water between their ends, or one is well above the other in the picture.
 fn expect_boats_apart(minga: Minga) {
@@ -90,4 +90,83 @@ test "whatever the viewer does, each boat that counts is on a towline, and no ot
     changes,
     expect_boats_on_ropes,
   )
+}
+
+// ## The dolphins
+
+// The topmost grains stand up to 11 cm proud of the coast's height.
+const grains_above_bed: F32 = 0.15
+
+// Checks that three dolphins are drawn, with every part clear of the bed, and returns where their
+// white bellies are.
+fn look_at_dolphins(scene: Scene) -> List<Vec2> {
+  var drawn = Sketch()
+  dolphins(edit drawn, scene)
+  for point in undersides(drawn) {
+    expect point.y - scene.coast.height(point.x) > grains_above_bed
+  }
+
+  bellies = starts(drawn, whitewash)
+  expect bellies.size == 3
+  bellies
+}
+
+// In a tick a dolphin swims 5 cm at most, and turning round moves its belly by 6 cm more.
+fn expect_no_jump(before: [Vec2], after: [Vec2]) {
+  for number, belly in after { expect (belly - before[number]).length() < 0.12 }
+}
+
+fn scene_of(minga: Minga) -> Scene { Camera(minga).scene(minga, 1600, 900) }
+
+// Looks at every tick.
+fn watch_dolphins(edit minga: Minga, settings: Settings, seconds: Int) {
+  var before = look_at_dolphins(scene_of(minga))
+  for _ in 0..seconds * 60 {
+    minga.tick(settings)
+    after = look_at_dolphins(scene_of(minga))
+    expect_no_jump(before, after)
+    before = after
+  }
+}
+
+test "when the tide is dragged down at the beach or in the channel, the dolphins clear the bed" {
+  set_time_limit(5m)
+  (untouched, tide) = each((100, F32(-1.3)), (140, F32(-0.5)))
+  var minga = Minga(1, Settings {})
+  for _ in 0..untouched * 60 { minga.tick(Settings {}) }
+  watch_dolphins(edit minga, Settings { tide }, 110)
+}
+
+test "on the first ten coasts, wherever the tide is held, the dolphins clear the bed" {
+  set_time_limit(5m)
+  settings = Settings { tide: each(-1.3, -0.5, 0.0, 1.3) }
+  var minga = Minga(u16(each(1..=10)), settings)
+  expect run_until(edit minga, settings, now => {
+    _ = look_at_dolphins(scene_of(now))
+    now.sea.time > 120
+  })
+}
+
+test "while the tide is swung to and fro in the channel, the dolphins swim on, clear of the bed" {
+  set_time_limit(5m)
+  var minga = meddled(1, :crossing, [])
+  for _ in 0..3 {
+    watch_dolphins(edit minga, Settings { tide: -1.3 }, 20)
+    watch_dolphins(edit minga, Settings { tide: 1.3 }, 20)
+  }
+}
+
+test "left alone, each dolphin keeps the tow company" {
+  var minga = meddled(1, :crossing, []), seconds_seen: [F32; 3] = [0, 0, 0]
+  expect run_until(edit minga, Settings {}, now => {
+    scene = scene_of(now)
+    for number, belly in look_at_dolphins(scene) {
+      expect covers(cast.behind_house(now, scene), belly, whitewash)
+      if scene.shows(belly.x, -1) { seconds_seen[number] += 1.0 / 6 }
+    }
+
+    now.stage != :crossing
+  })
+
+  expect seconds_seen.all(seconds => seconds > 20)
 }

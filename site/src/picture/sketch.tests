@@ -14,8 +14,8 @@ pub fn joins(sketch: Sketch, from: Vec2, to: Vec2, color: Rgb) -> Bool {
 
 // Where those lines stop.
 pub fn ends(sketch: Sketch, from: Vec2, color: Rgb) -> List<Vec2> {
-  starts = sketch.shapes.filter(shape => shape.color.rgb() == color).map(shape => shape.a)
-  follow(sketch, from, color)[1..].filter(point => not is_among(point, starts))
+  beginnings = starts(sketch, color)
+  follow(sketch, from, color)[1..].filter(point => not is_among(point, beginnings))
 }
 
 // This allows only for rounding, since another rope or a drover's cane may pass very close by.
@@ -39,4 +39,23 @@ pub fn extent(sketch: Sketch, color: Rgb) -> (Vec2, Vec2) {
 // Whether a shape of one color is drawn over this point.
 pub fn covers(sketch: Sketch, point: Vec2, color: Rgb) -> Bool {
   sketch.shapes.any(shape => shape.color.rgb() == color and shape.distance(point) < 0)
+}
+
+// Where each shape of one color begins.
+pub fn starts(sketch: Sketch, color: Rgb) -> List<Vec2> {
+  sketch.shapes.filter(shape => shape.color.rgb() == color).map(shape => shape.a)
+}
+
+// Points along the bottom of every limb, and the corners of every plate.
+pub fn undersides(sketch: Sketch) -> List<Vec2> {
+  var points = List<Vec2>()
+  for shape in sketch.shapes {
+    if shape.is_plate { points.extend([shape.c, shape.d]) }
+    for step in 0..=4 {
+      along = F32(step) / 4
+      points.push(shape.a.mix(shape.b, along) - vec2(0, mix(shape.radius, shape.end_radius, along)))
+    }
+  }
+
+  points
 }
