@@ -1,3 +1,6 @@
+import ../land/coast { Coast }
+import ../land/sea { Sea }
+import ../minga/house { tick_seconds }
 import ../minga/minga { Meddlings, Minga, Settings, Stage, meddled, run_until, watch_journey }
 import ./camera { Camera }
 import ./cast
@@ -169,4 +172,35 @@ test "left alone, each dolphin keeps the tow company" {
   })
 
   expect seconds_seen.all(seconds => seconds > 20)
+}
+
+// The Tide slider's range, in tenths of a meter.
+type Tenths = Int where -13 <= it <= 13
+
+// A lap of the channel takes 40 seconds. Each dolphin should also dive, and none should get clear
+// of the bed by taking to the air.
+test "on any coast, at any time and any tide, each dolphin swims between the bed and the surface" (
+  seed: u16,
+  seconds: u16,
+  from: Tenths,
+  to: Tenths,
+) {
+  set_time_limit(5m)
+  var scene = Scene { ..scene_of(Minga(1, Settings {})), coast: Coast(seed) }
+  scene.sea = Sea { level: F32(from) / 10, time: F32(seconds) }
+  var before = look_at_dolphins(scene), deepest: [F32; 3] = [0, 0, 0]
+  for tick in 1..=40 * 60 {
+    scene.sea.time = F32(seconds) + F32(tick) * tick_seconds
+    scene.sea.step(tick_seconds, F32(to) / 10, 0)
+    after = look_at_dolphins(scene)
+    expect_no_jump(before, after)
+    for number, belly in after {
+      expect belly.y < scene.sea.level + 0.1
+      deepest[number] = max(deepest[number], scene.sea.level - belly.y)
+    }
+
+    before = after
+  }
+
+  expect deepest.all(depth => depth > 1)
 }
