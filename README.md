@@ -50,6 +50,8 @@ Until then every team can pull. One that's added has to walk up first, and the o
 - Every neighbour who heaves has a hand on the house, or on the one in front.
 - In a wide window, the camera draws back to take in all who pull, even on a long rope. It takes a few seconds to get there.
 
+**The dolphins keep clear of the sea bed.** No part of one is drawn in the ground, on any coast or at any tide. The three swim laps of the channel, and come up in turn. As the tide falls their laps draw in, from 30 m long to 18 m, and they dive only as far as there's room. They never jump or vanish, and they keep the tow company. This is only tested, on the shapes that are drawn, in fixed journeys and on generated coasts, times and tides. They take no notice of loose grains that your finger pushes up.
+
 **The caption is true.** This is only tested. story.tests says what each caption has to mean, and fails on one that it doesn't know. That's checked in generated journeys, and at every tick while the oxen and boats are sent away and called back.
 
 The page's tests look in the picture for the house, logs, roots, glow, people, oxen, boats, rain and feast, work each control, and pinch with two simulated fingers. They use a software GPU. It hasn't been run on a real one, or on a real touch screen.

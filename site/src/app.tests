@@ -1,7 +1,7 @@
 import test_tabs { css, wait }
 import ./looking {
   band, caption, skip, watch, is_sea, is_glow, is_cream, is_dark, is_gold, is_grass, is_red, is_sky,
-  is_brown, is_soil, is_teal, is_wood, open_world, row, share,
+  is_brown, is_slate, is_soil, is_teal, is_wood, open_world, row, share,
 }
 
 with test_tabs
@@ -200,4 +200,15 @@ test "a finger in the sea makes its grains sparkle" {
   tab.point_at(css("canvas"), 440.0, 162.0)
   watch(tab, 1s)
   expect share(tab, (420, 155), (460, 168), is_sky) > 3
+}
+
+test "when the tide is dragged down at the beach, the dolphins turn in the water, not in the bed" {
+  set_time_limit(5m)
+  tab = open_world()
+  skip(tab, 3)
+  watch(tab, 3s)
+  tab.type("Tide", "-13")
+  watch(tab, 8500ms)
+  expect share(tab, (428, 154), (435, 155), is_slate) > 70
+  expect share(tab, (378, 160), (392, 170), is_slate) == 0
 }

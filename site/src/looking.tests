@@ -51,6 +51,7 @@ pub fn is_gold(c: Color) -> Bool { c.r > 170 and c.g > 110 and c.r > c.b + 60 }
 pub fn is_cream(c: Color) -> Bool { c.r > 190 and c.g > 190 and c.r > c.b + 5 }
 pub fn is_dark(c: Color) -> Bool { c.r < 85 and c.g < 85 and c.b < 95 }
 pub fn is_sea(c: Color) -> Bool { c.r < 70 and c.r + 25 < c.b < 170 }
+pub fn is_slate(c: Color) -> Bool { c.r > 50 and c.b > c.r + 15 }
 pub fn is_glow(c: Color) -> Bool { c.b > 170 and c.b > c.r + 90 }
 
 pub fn skip(tab: BrowserTab, chapters: Int) {

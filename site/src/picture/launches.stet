@@ -1,6 +1,7 @@
 // How the boats look, with their crews and towlines, and the dolphins that keep them company.
 import shading { Rgb, Vec2, cos, mix, rgb, saturate, sin, vec2 }
 import ../land/coast
+import ../land/sea { high_water, low_water }
 import ../minga/boats { Boat }
 import ../minga/house { House }
 import ../rules/haul { most_boats }
@@ -67,12 +68,21 @@ fn wash(edit sketch: Sketch, strength: F32, time: F32) {
   }
 }
 
-// They swim round and round the deep part of the channel, and come up in turn.
+// A dolphin's middle stays this far above the bed, which leaves room for its tail at any tilt, over
+// the channel's steepest side.
+const dolphin_room: F32 = 1.25
+
+// They swim round and round the deep part of the channel, and come up in turn. As the tide falls
+// their laps draw in toward the middle, and they dive only as far as there's room.
 pub fn dolphins(edit sketch: Sketch, scene: Scene) {
+  level = scene.sea.level
+  half_lap = mix(9, 15, (level - low_water) / (high_water - low_water))
   for number in 0..3 {
     lap = scene.sea.time * 0.16 - F32(number) * 0.24
     dive = scene.sea.time * 0.9 + F32(number) * 1.9
-    at = vec2(coast.mid_channel + sin(lap) * 15, scene.sea.level - 1.05 + sin(dive) * 1.2)
+    x = coast.mid_channel + sin(lap) * half_lap
+    deepest = max(level - 2.25, scene.coast.height(x) + dolphin_room)
+    at = vec2(x, mix(deepest, level + 0.15, (1 + sin(dive)) / 2))
     sketch.place(at, facing: (cos(lap) * 5).clamp(-1, 1), tilt: cos(dive) * cos(lap) * 0.5)
     dolphin(edit sketch, sin(dive * 5) * 0.1)
   }
