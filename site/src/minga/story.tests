@@ -45,7 +45,7 @@ test "left alone, each chapter comes once, and the curanto begins after about 26
   }
 
   expect chapters == Chapter.all
-  expect minga.sea.time.is_near(268, 10)
+  expect minga.sea.time.is_near(268, 0.5)
 }
 
 fn teams_asked_for(minga: Minga) -> Int? {
@@ -303,4 +303,27 @@ test "left alone, a minga is told in these words" {
     "The oxen go up", "The water takes up", "The sea carries the", "The tide goes out,",
     "Fresh oxen and new", "The oxen are taking", "Nobody is paid for",
   ]
+}
+
+const on_their_way = "The oxen are on their way down to take the ropes."
+const fresh_oxen = "Fresh oxen and new neighbours take the ropes for the last climb."
+
+test "the far shore opens with the oxen on their way, and they're fresh oxen once they have ropes" {
+  tide: F32? = each(-1.3, none)
+  seconds_to_arrive: F32 = if tide is none { 6 } else { 15.4 }
+  var minga = Minga(1, Settings {})
+  for _ in 0..100 * 60 { minga.tick(Settings {}) }
+  while chapter(minga) != :far_shore { minga.tick(Settings { tide }) }
+
+  opened = copy minga.sea.time
+  while minga.help().teams == 0 {
+    expect caption(minga) == on_their_way
+    minga.tick(Settings { tide })
+  }
+
+  expect (minga.sea.time - opened).is_near(seconds_to_arrive, 0.1)
+  for _ in 0..10 * 60 {
+    expect caption(minga) == fresh_oxen
+    minga.tick(Settings { tide })
+  }
 }
