@@ -29,6 +29,16 @@ pub fn chapter(minga: Minga) -> Chapter {
 }
 
 pub fn caption(minga: Minga) -> Text {
+  // Oxen aren't said to take the house up the far shore unless a team has the ropes.
+  claim if result.starts_with("Fresh oxen") { minga.stage == :climbing and minga.help().teams > 0 }
+
+  // Until one has, the viewer is told that they're coming, or else of a shout or the need for more.
+  claim if minga.stage == :climbing and minga.settings.teams > 0 and minga.help().teams == 0 {
+    result.starts_with("The oxen are on their way down")
+      or (result.starts_with("¡Tira!") and minga.help().neighbours > 0)
+      or (result.starts_with("The house is held fast.") and minga.stalled > 2)
+  }
+
   if minga.stage == :crossing and minga.settings.boats == 0 {
     if minga.house.speed() == 0 and minga.house.water_share() < 1 { return advice(minga) }
     return "With no boat to tow it, the house drifts on the current."

@@ -184,6 +184,7 @@ fn is_true(words: Str, minga: Minga) -> Bool {
   to_rise = (chosen.tide else if x < coast.mid_channel { 1.3 } else { -1.3 }) - level
   is_stopped = house.speed() < 0.02
   is_rolling = not minga.are_logs_lashed()
+  is_far_team_hitched = minga.far.herd.any(team => team.is_hitched)
   if words.starts_with("The house is held fast.") {
     return is_stopped and teams_asked_for(minga) is some(asked) and asked > chosen.teams
   }
@@ -198,6 +199,7 @@ fn is_true(words: Str, minga: Minga) -> Bool {
     "The oxen take the house out onto the sand, as far as the tide allows." =>
       help.teams > 0 and minga.land.bog_at < x < coast.launching_place + 1
     "The oxen are taking up the ropes." => chosen.teams > 0
+      and (x < coast.mid_channel or is_far_team_hitched)
       and will(minga, 30, later => later.help().teams > 0 or later.stage != minga.stage)
     "With no oxen on the ropes, it's up to the slope and the neighbours." =>
       chosen.teams == 0 and help.teams == 0 and help.boats == 0
@@ -225,8 +227,12 @@ fn is_true(words: Str, minga: Minga) -> Bool {
       will(minga, 30, later => later.sea.level > level)
     "The sea will go no lower, so the oxen have to fetch the house." =>
       to_rise > -0.06 and help.boats == 0
+    "The oxen are on their way down to take the ropes." => chosen.teams > 0
+      and x > coast.mid_channel
+      and not is_far_team_hitched
+      and will(minga, 30, later => later.help().teams > 0 or later.stage != minga.stage)
     "Fresh oxen and new neighbours take the ropes for the last climb." =>
-      chosen.teams > 0 and x > coast.mid_channel and help.boats == 0
+      is_far_team_hitched and x > coast.mid_channel and help.boats == 0
     "Nobody is paid for a minga. The hosts serve mussels and potatoes from hot stones." =>
       x.is_near(coast.new_site, 0.5)
     else => false
