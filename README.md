@@ -13,7 +13,7 @@ On Chiloé, neighbours gather for a *minga* to move a whole house. This is one, 
 - Pause, skip to the next chapter, or go to another coast. Skipping runs the same simulation, so it won't get you out of the mud.
 
 ## Its rules
-The proofs are of the whole numbers in site/src/rules, and of how each tick of the minga calls those rules. They cover calls that return. They stop short of the springs, the buoyancy, where anyone walks, the captions and the picture.
+The proofs are of the whole numbers in site/src/rules, of how each tick of the minga calls those rules, and of what the caption says of the far shore's oxen. They cover calls that return. They stop short of the springs, the buoyancy, where anyone walks, the other captions and the picture.
 
 A *generated journey* is a test on a random coast, in which the viewer changes every setting up to six times, and may call Heave! each time. Most are looked at six times a second.
 
@@ -52,7 +52,9 @@ Until then every team can pull. One that's added has to walk up first, and the o
 
 **The dolphins keep clear of the sea bed.** No part of one is drawn in the ground, on any coast or at any tide. The three swim laps of the channel, and come up in turn. As the tide falls their laps draw in, from 30 m long to 18 m, and they dive only as far as there's room. They never jump or vanish, and they keep the tow company. This is only tested, on the shapes that are drawn, in fixed journeys and on generated coasts, times and tides. They take no notice of loose grains that your finger pushes up.
 
-**The caption is true.** This is only tested. story.tests says what each caption has to mean, and fails on one that it doesn't know. That's checked in generated journeys, and at every tick while the oxen and boats are sent away and called back.
+**The caption is true.**
+- Proved: "Fresh oxen" are spoken of only on the far shore, and only while a team is marked as hitched. While teams are set there and none is hitched, the caption says that the oxen are on their way down, unless it tells of a shout or of a house that's held fast.
+- Only tested: all the rest. story.tests says what each caption has to mean, and fails on one that it doesn't know. That's checked in generated journeys, and at every tick while the oxen and boats are sent away and called back.
 
 The page's tests look in the picture for the house, logs, roots, glow, people, oxen, boats, rain and feast, work each control, and pinch with two simulated fingers. They use a software GPU. It hasn't been run on a real one, or on a real touch screen.
 

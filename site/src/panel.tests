@@ -96,3 +96,14 @@ test "if the tide is raised during the ebb, the caption says that it's coming in
   expect tab.bounding_box(css(".blue")).width > waters_part
   expect caption(tab) == "The ebb The tide is coming in, and lifts the house again."
 }
+
+test "on the far shore, the caption has the oxen on their way until they have the ropes" {
+  set_time_limit(5m)
+  tab = open_undrawn()
+  for _ in 0..6 { tab.click("Skip ahead") }
+  wait(5s)
+  expect caption(tab) == "The far shore The oxen are on their way down to take the ropes."
+  wait(2s)
+  expect caption(tab)
+    == "The far shore Fresh oxen and new neighbours take the ropes for the last climb."
+}

@@ -28,6 +28,8 @@ pub fn chapter(minga: Minga) -> Chapter {
   }
 }
 
+const last_climb = "Fresh oxen and new neighbours take the ropes for the last climb."
+
 pub fn caption(minga: Minga) -> Text {
   // Oxen aren't said to take the house up the far shore unless a team has the ropes.
   claim if result.starts_with("Fresh oxen") { minga.stage == :climbing and minga.help().teams > 0 }
@@ -68,8 +70,8 @@ pub fn caption(minga: Minga) -> Text {
     :channel => "The sea carries the house. More neighbours are waiting across the channel."
     :ebb if minga.is_tide_turning() => "The tide is coming in, and lifts the house again."
     :ebb => "The sea will go no lower, so the oxen have to fetch the house."
-    :far_shore if minga.settings.teams == 0 => awaiting_oxen(minga)
-    :far_shore => "Fresh oxen and new neighbours take the ropes for the last climb."
+    :far_shore if minga.help().teams == 0 => awaiting_oxen(minga)
+    :far_shore => last_climb
     :feast => "Nobody is paid for a minga. The hosts serve mussels and potatoes from hot stones."
   }
 }
@@ -84,8 +86,17 @@ fn is_running_downhill(load: House) -> Bool {
 }
 
 fn awaiting_oxen(minga: Minga) -> Text {
-  if minga.settings.teams > 0 { return "The oxen are taking up the ropes." }
-  "With no oxen on the ropes, it's up to the slope and the neighbours."
+  (wanted, hitched) = (minga.settings.teams, minga.help().teams)
+  if wanted == 0 {
+    return "With no oxen on the ropes, it's up to the slope and the neighbours."
+  }
+
+  match minga.stage {
+    :climbing if hitched == 0 => "The oxen are on their way down to take the ropes."
+    // They're all here, though the house has yet to gather speed.
+    :climbing if hitched == wanted => last_climb
+    else => "The oxen are taking up the ropes."
+  }
 }
 
 fn advice(minga: Minga) -> Text {

@@ -307,7 +307,7 @@ test "left alone, a minga is told in these words" {
   expect told == [
     "The golden light is", "The slope does the", "Logs sink in wet", "The oxen take the",
     "The oxen go up", "The water takes up", "The sea carries the", "The tide goes out,",
-    "Fresh oxen and new", "The oxen are taking", "Nobody is paid for",
+    "The oxen are on", "Fresh oxen and new", "Nobody is paid for",
   ]
 }
 
