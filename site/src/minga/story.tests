@@ -176,6 +176,20 @@ fn will(minga: Minga, seconds: Int, happens: fn(Minga) -> Bool) -> Bool {
   false
 }
 
+// How far up the far shore its first team will have gone when a team has the ropes, if one soon
+// does.
+fn leaders_walk(minga: Minga) -> F32? {
+  var reached = minga.far.herd[0].feet.x
+  is_coming = minga.settings.teams > 0
+    and minga.house.x() > coast.mid_channel
+    and will(minga, 30, later => {
+      reached = later.far.herd[0].feet.x
+      later.help().teams > 0 or later.stage != minga.stage
+    })
+
+  if is_coming { reached - minga.far.herd[0].feet.x } else { none }
+}
+
 // What a viewer takes each caption to mean. One that isn't listed here is never true.
 fn is_true(words: Str, minga: Minga) -> Bool {
   (house, chosen, help) = (minga.house, minga.settings, minga.help())
@@ -227,10 +241,10 @@ fn is_true(words: Str, minga: Minga) -> Bool {
       will(minga, 30, later => later.sea.level > level)
     "The sea will go no lower, so the oxen have to fetch the house." =>
       to_rise > -0.06 and help.boats == 0
-    "The oxen are on their way down to take the ropes." => chosen.teams > 0
-      and x > coast.mid_channel
-      and not is_far_team_hitched
-      and will(minga, 30, later => later.help().teams > 0 or later.stage != minga.stage)
+    "The oxen are on their way down to take the ropes." =>
+      not is_far_team_hitched and leaders_walk(minga) is some(uphill) and uphill < 1
+    "The oxen are on their way up to shallower water, to pull from there." =>
+      not is_far_team_hitched and leaders_walk(minga) is some(uphill) and uphill > 0
     "Fresh oxen and new neighbours take the ropes for the last climb." =>
       is_far_team_hitched and x > coast.mid_channel and help.boats == 0
     "Nobody is paid for a minga. The hosts serve mussels and potatoes from hot stones." =>
@@ -331,5 +345,36 @@ test "the far shore opens with the oxen on their way, and they're fresh oxen onc
   for _ in 0..10 * 60 {
     expect caption(minga) == fresh_oxen
     minga.tick(Settings { tide })
+  }
+}
+
+test "oxen that a rising tide sends back up the far beach aren't said to be coming down" {
+  var minga = meddled(1, :launching, [])
+  expect run_until(edit minga, Settings { tide: -1.3 }, now => now.help().teams == 3)
+  from = copy minga.far.herd[0].feet.x
+  minga.tick(Settings { tide: 1.3 })
+  while minga.help().teams == 0 {
+    expect caption(minga) == "The oxen are on their way up to shallower water, to pull from there."
+    minga.tick(Settings { tide: 1.3 })
+  }
+
+  expect minga.far.herd[0].feet.x > from + 15 and caption(minga) == fresh_oxen
+}
+
+test "whenever and wherever the tide is moved under the far shore's oxen, the caption is true" {
+  set_time_limit(5m)
+  before = Settings { teams: each(1, 6), tide: each(-1.3, 0.0, 1.3) }
+  var minga = meddled(1, :crossing, [])
+  expect run_until(edit minga, before, now => now.stage == :climbing)
+  for _ in 0..4 {
+    for tide in [-1.3, -0.4, 0.4, 1.3] {
+      var moved = copy minga
+      expect run_until(edit moved, Settings { ..before, tide: F32(tide) }, now => {
+        expect_true_caption(now)
+        now.sea.time > minga.sea.time + 15
+      })
+    }
+
+    run_for(edit minga, before, 6)
   }
 }
