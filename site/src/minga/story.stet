@@ -2,6 +2,7 @@
 import ../rules/haul
 import ./house { House }
 import ./minga { Minga, Settings }
+import ./teams
 
 pub table Chapter | title: Str {
   hill            | "The hill"
@@ -34,9 +35,10 @@ pub fn caption(minga: Minga) -> Text {
   // Oxen aren't said to take the house up the far shore unless a team has the ropes.
   claim if result.starts_with("Fresh oxen") { minga.stage == :climbing and minga.help().teams > 0 }
 
-  // Until one has, the viewer is told that they're coming, or else of a shout or the need for more.
+  // Until one has, the viewer is told that they're on their way, unless there's other news.
   claim if minga.stage == :climbing and minga.settings.teams > 0 and minga.help().teams == 0 {
     result.starts_with("The oxen are on their way down")
+      or (result.starts_with("The oxen are on their way up") and are_oxen_going_up(minga))
       or (result.starts_with("¡Tira!") and minga.help().neighbours > 0)
       or (result.starts_with("The house is held fast.") and minga.stalled > 2)
   }
@@ -85,6 +87,10 @@ fn is_running_downhill(load: House) -> Bool {
   load.forces.pull == 0 and load.forces.slope > 10_000 and is_driven(load)
 }
 
+fn are_oxen_going_up(minga: Minga) -> Bool {
+  teams.is_first_behind(minga.far.herd, minga.house, minga.far.reach)
+}
+
 fn awaiting_oxen(minga: Minga) -> Text {
   (wanted, hitched) = (minga.settings.teams, minga.help().teams)
   if wanted == 0 {
@@ -92,6 +98,8 @@ fn awaiting_oxen(minga: Minga) -> Text {
   }
 
   match minga.stage {
+    :climbing if hitched == 0 and are_oxen_going_up(minga) =>
+      "The oxen are on their way up to shallower water, to pull from there."
     :climbing if hitched == 0 => "The oxen are on their way down to take the ropes."
     // They're all here, though the house has yet to gather speed.
     :climbing if hitched == wanted => last_climb

@@ -37,6 +37,13 @@ fn place_in_line(load: House, reach: Reach, number: Int) -> F32 {
   }
 }
 
+// Whether the first team is well short of its place, as it is when a rising tide moves that place
+// up the far shore.
+pub fn is_first_behind(herd: [Team], load: House, reach: Reach) -> Bool {
+  place = place_in_line(load, reach, 0)
+  herd.first() is some(first) and first.feet.x < place and not first.feet.is_at(place)
+}
+
 pub fn way_to_water(load: House, reach: Reach) -> F32 {
   reach.waters_edge - handover_gap - load.bow()
 }
