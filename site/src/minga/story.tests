@@ -378,3 +378,18 @@ test "whenever and wherever the tide is moved under the far shore's oxen, the ca
     run_for(edit minga, before, 6)
   }
 }
+
+// The boats have let go off the far beach, and no oxen have been sent for.
+fn left_in_the_shallows(tide: F32) -> Minga {
+  var minga = meddled(1, :crossing, [])
+  expect run_until(edit minga, Settings { teams: 0, tide }, now => now.stage == :climbing)
+  run_for(edit minga, copy minga.settings, 20)
+  minga
+}
+
+test "a house that the flood carries back from the far beach isn't said to be held fast" {
+  var minga = left_in_the_shallows(0)
+  expect run_until(edit minga, Settings { teams: 0, tide: 1.3 }, now => now.house.speed() < -0.1)
+  expect minga.house.water_share() == 1
+  expect not caption(minga).contains("held fast")
+}
