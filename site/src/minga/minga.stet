@@ -51,6 +51,8 @@ pub type Minga {
   heave_left: F32 = 0,
   ticks: Int = 0,
 }
+  // A house that's going 2 cm a second, in either direction, isn't stalled.
+  claim @stalled == 0 or -20 < @house.motion.millimeters_per_second() < 20
 
 pub fn Minga.new(seed: u16, settings: Settings) -> Minga {
   land = Coast(seed)

@@ -43,6 +43,11 @@ pub fn caption(minga: Minga) -> Text {
       or (result.starts_with("The house is held fast.") and minga.stalled > 2)
   }
 
+  // A house that's on the move, whichever way, isn't said to be stuck.
+  claim if result.starts_with("The house is held fast.") {
+    -20 < minga.house.motion.millimeters_per_second() < 20
+  }
+
   if minga.stage == :crossing and minga.settings.boats == 0 {
     if minga.house.speed() == 0 and minga.house.water_share() < 1 { return advice(minga) }
     return "With no boat to tow it, the house drifts on the current."

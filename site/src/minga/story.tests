@@ -196,7 +196,7 @@ fn is_true(words: Str, minga: Minga) -> Bool {
   (x, afloat, level) = (house.x(), house.water_share(), minga.sea.level)
   footing = house.footing else panic("it's held up")
   to_rise = (chosen.tide else if x < coast.mid_channel { 1.3 } else { -1.3 }) - level
-  is_stopped = house.speed() < 0.02
+  is_stopped = house.speed().abs() < 0.02
   is_rolling = not minga.are_logs_lashed()
   is_far_team_hitched = minga.far.herd.any(team => team.is_hitched)
   if words.starts_with("The house is held fast.") {
