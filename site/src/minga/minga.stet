@@ -101,7 +101,8 @@ pub fn Minga.tick(edit self, settings: Settings) {
   (help, are_lashed) = (@help(), @are_logs_lashed())
   @house.tick(@land, @sea, @wetness, rollers.under_house(@logs), are_lashed, help)
   rollers.tick(edit @logs, @house, @land, are_lashed)
-  @stalled = if help.pace > 0 and @house.speed() < 0.02 { @stalled + tick_seconds } else { 0 }
+  is_still = @house.motion.millimeters_per_second().abs() < 20
+  @stalled = if help.pace > 0 and is_still { @stalled + tick_seconds } else { 0 }
 }
 
 // ## The tide
