@@ -393,3 +393,12 @@ test "a house that the flood carries back from the far beach isn't said to be he
   expect minga.house.water_share() == 1
   expect not caption(minga).contains("held fast")
 }
+
+test "a house that the neighbours can't wade out to isn't said to be up to them" {
+  var minga = left_in_the_shallows(each(0.4, 1.3))
+  for _ in 0..30 * 60 {
+    minga.tick(copy minga.settings)
+    expect minga.are_logs_lashed()
+    expect caption(minga) == "The neighbours can't wade out to the house. It needs oxen."
+  }
+}
