@@ -43,6 +43,9 @@ pub fn caption(minga: Minga) -> Text {
       or (result.starts_with("The house is held fast.") and minga.stalled > 2)
   }
 
+  // The viewer is sent to the neighbours only when they can get at the house.
+  claim if result.starts_with("With no oxen") { not minga.are_logs_lashed() }
+
   // A house that's on the move, whichever way, isn't said to be stuck.
   claim if result.starts_with("The house is held fast.") {
     -20 < minga.house.motion.millimeters_per_second() < 20

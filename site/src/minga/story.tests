@@ -216,7 +216,10 @@ fn is_true(words: Str, minga: Minga) -> Bool {
       and (x < coast.mid_channel or is_far_team_hitched)
       and will(minga, 30, later => later.help().teams > 0 or later.stage != minga.stage)
     "With no oxen on the ropes, it's up to the slope and the neighbours." =>
-      chosen.teams == 0 and help.teams == 0 and help.boats == 0
+      chosen.teams == 0 and help.teams == 0 and help.boats == 0 and is_rolling
+    "The neighbours can't wade out to the house. It needs oxen." => chosen.teams == 0
+      and help.boats == 0
+      and max(level, level + to_rise) - minga.land.height(house.stern() - 2) > 0.35
     "¡Tira! The neighbours put their shoulders to the house." => help.neighbours > 0
     "The oxen go up to graze. The logs are lashed on, and everyone waits for the tide." =>
       help.teams == 0 and not is_rolling and house.forces.pull == 0 and to_rise > 0
