@@ -99,8 +99,17 @@ fn are_oxen_going_up(minga: Minga) -> Bool {
   teams.is_first_behind(minga.far.herd, minga.house, minga.far.reach)
 }
 
+// Only oxen can fetch a house that's still lashed up in the water, and none have been sent for.
+fn is_out_of_all_reach(minga: Minga) -> Bool {
+  minga.settings.teams == 0 and minga.are_logs_lashed()
+}
+
 fn awaiting_oxen(minga: Minga) -> Text {
   (wanted, hitched) = (minga.settings.teams, minga.help().teams)
+  if is_out_of_all_reach(minga) {
+    return "The neighbours can't wade out to the house. It needs oxen."
+  }
+
   if wanted == 0 {
     return "With no oxen on the ropes, it's up to the slope and the neighbours."
   }
@@ -126,7 +135,7 @@ fn advice(minga: Minga) -> Text {
   }
 
   needed = teams_needed(minga.house)
-  if needed <= minga.settings.teams { return awaiting_oxen(minga) }
+  if needed <= minga.settings.teams or is_out_of_all_reach(minga) { return awaiting_oxen(minga) }
 
   // New teams take a while to walk up, and have to be enough when they get there.
   enough = max(needed, teams_needed(minga.house_at_worst()))
