@@ -405,3 +405,20 @@ test "a house that the neighbours can't wade out to isn't said to be up to them"
     expect caption(minga) == "The neighbours can't wade out to the house. It needs oxen."
   }
 }
+
+// The settings are chosen in the channel, and left until the house has gone as far as it will.
+fn hauled_in(seed: u16, settings: Settings) -> Minga {
+  var minga = meddled(seed, :crossing, [])
+  expect run_until(edit minga, Settings { ..settings, boats: 2 }, now => now.stage == :climbing)
+  run_for(edit minga, settings, 90)
+  minga
+}
+
+test "the advice for a house that's aground in a swell doesn't come and go with the waves" {
+  settings = Settings { rain: 1, teams: 1, tide: 0 }
+  var minga = hauled_in(1, settings)
+  for _ in 0..30 * 60 {
+    minga.tick(settings)
+    expect caption(minga) == "The house is held fast. 2 ox teams would free it."
+  }
+}
