@@ -1,7 +1,7 @@
 import ../land/coast
 import ../rules/haul { Teams }
 import ./minga {
-  Meddling, Meddlings, Stage, expect_all_well, meddled, run_for, run_until, watch_journey,
+  Meddling, Meddlings, Notch, Stage, expect_all_well, meddled, run_for, run_until, watch_journey,
 }
 
 test "skipping ahead visits every chapter, and ends up just where watching would" {
@@ -421,4 +421,26 @@ test "the advice for a house that's aground in a swell doesn't come and go with 
     minga.tick(settings)
     expect caption(minga) == "The house is held fast. 2 ox teams would free it."
   }
+}
+
+// A house that the crests inch along may come to need one more team, but only once.
+test "on any far beach and in any swell, the caption of a stalled house holds steady" (
+  seed: u16,
+  chosen: Meddling,
+  tide: Notch,
+) {
+  set_time_limit(5m)
+  settings = Meddling { ..chosen, tide, teams: chosen.teams % 4 }.settings()
+  var minga = hauled_in(seed, settings), told = List<Text>()
+  end = minga.sea.time + 15
+  expect run_until(edit minga, settings, now => {
+    if now.stalled > 2 {
+      words = caption(now)
+      if told.last() != words { told.push(words) }
+    }
+
+    now.sea.time > end
+  })
+
+  expect told.size <= 2
 }
