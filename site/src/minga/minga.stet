@@ -213,11 +213,19 @@ pub fn Minga.help(self) -> Help {
   }
 }
 
-// The house as it will stand here, once the rain has soaked in and any ebb is over. It counts on no
-// help from a wave, the current or a flood.
+// The house as it stands now, without the waves that keep lifting and dropping it.
+pub fn Minga.house_becalmed(self) -> House {
+  if @house.lift == 0 { @house } else { @house_settled(@sea.level, @wetness) }
+}
+
+// The house as it will stand here, once the rain has soaked in and any ebb is over.
 pub fn Minga.house_at_worst(self) -> House {
-  calm = Sea { level: min(@sea.level, @tide_goal()), swell: 0 }
-  (wetness, logs) = (max(@wetness, @settings.rain), rollers.under_house(@logs))
+  @house_settled(min(@sea.level, @tide_goal()), max(@wetness, @settings.rain))
+}
+
+// This counts on no help from a wave, the current or a flood.
+fn Minga.house_settled(self, level: F32, wetness: F32) -> House {
+  (calm, logs) = (Sea { level, swell: 0 }, rollers.under_house(@logs))
   var load = @house
   for _ in 0..settling_ticks {
     load.tick(@land, calm, wetness, logs, @are_logs_lashed(), Help {})

@@ -134,7 +134,7 @@ fn advice(minga: Minga) -> Text {
     return "The house is going nowhere. It needs more boats."
   }
 
-  needed = teams_needed(minga.house)
+  needed = teams_needed(minga.house_becalmed())
   if needed <= minga.settings.teams or is_out_of_all_reach(minga) { return awaiting_oxen(minga) }
 
   // New teams take a while to walk up, and have to be enough when they get there.
