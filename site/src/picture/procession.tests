@@ -1,7 +1,7 @@
 import ../minga/minga { Meddlings, Minga, Settings, meddled, run_for, run_until, watch_journey }
 import ./camera { Camera }
 import ./cast
-import ./sketch { covers, ends, joins }
+import ./sketch { covers, ends, joins, starts }
 
 fn yoke_of(team: Team, scene: Scene) -> Vec2 {
   var sketch = Sketch()
@@ -119,5 +119,25 @@ test "while the slope would run away with the house, a stern rope leads back to 
     }
 
     now.stage == :launching
+  })
+}
+
+const dogs_nose_and_ear = shading.rgb(0.015, 0.012, 0.012)
+
+fn expect_dogs_to_breathe(minga: Minga) {
+  for party in [minga.near, minga.far] {
+    var drawn = Sketch()
+    crowd(edit drawn, Camera(minga).scene(minga, 1600, 900), party, minga.house)
+    head = starts(drawn, dogs_nose_and_ear)
+    expect head.size == 2
+    for part in head { expect part.y > minga.sea.surface(part.x) }
+  }
+}
+
+test "in a downpour on the far beach, the waves don't close over the dog" {
+  var minga = meddled(1, :crossing, [])
+  expect run_until(edit minga, Settings { rain: 1, teams: 5, tide: -0.4 }, now => {
+    expect_dogs_to_breathe(now)
+    now.stage == :home
   })
 }
