@@ -22,6 +22,10 @@ pub fn expect_all_well(minga: Minga) {
     expect minga.sea.level - minga.land.height(feet.x) < 1.1
   }
 
+  for one in minga.near.folk + minga.far.folk {
+    if one.role == :child { expect minga.land.height(one.feet.x) > minga.sea.level }
+  }
+
   for boat in minga.fleet { expect minga.sea.level - minga.land.height(boat.x) > 0.3 }
 
   // Short of the water and of the flat, the house is the oxen's to move, and on rolling logs.

@@ -1,4 +1,6 @@
-import ../minga/minga { Meddlings, Minga, Settings, meddled, run_for, run_until, watch_journey }
+import ../minga/minga {
+  Meddlings, Minga, Settings, Stage, meddled, run_for, run_until, watch_journey,
+}
 import ./camera { Camera }
 import ./cast
 import ./sketch { covers, ends, joins, starts }
@@ -140,4 +142,13 @@ test "in a downpour on the far beach, the waves don't close over the dog" {
     expect_dogs_to_breathe(now)
     now.stage == :home
   })
+}
+
+test "whatever the viewer does, each dog has its head above the waves" (
+  seed: u16,
+  from: Stage,
+  changes: Meddlings,
+) {
+  set_time_limit(5m)
+  watch_journey(seed, from, changes, expect_dogs_to_breathe)
 }
