@@ -6,6 +6,7 @@ import ./house { House }
 import ./walker { Reach, Walker, toward }
 
 const hands = 8
+const neighbours = hands + 3
 const run: F32 = 3
 const arms_reach: F32 = 0.75
 
@@ -15,7 +16,7 @@ pub type Doing = waiting | following | heaving | eating
 pub data Neighbour { feet: Walker, role: Role, doing: Doing = :waiting }
 
 pub fn gather(x: F32) -> List<Neighbour> {
-  List.filled_by(hands + 3, number => {
+  List.filled_by(neighbours, number => {
     role: Role = if number < hands { :hand } else if number == hands { :musician } else { :child }
     Neighbour {
       feet: Walker { x: x - behind(number), lane: 0.35 + F32(number * 2 % 5) * 0.07 },
@@ -26,6 +27,12 @@ pub fn gather(x: F32) -> List<Neighbour> {
 
 fn behind(number: Int) -> F32 { 1.6 + F32(number) * 0.85 + random(number) * 0.35 }
 
+// The children, and the dog that goes with them, are too small to wade or to outrun the flood.
+fn Neighbour.safe_place(self, reach: Reach, number: Int, x: F32) -> F32 {
+  inland = F32(neighbours - 1 - number) * 1.5
+  if @role == :child { reach.above_the_tide(x, inland) } else { reach.shallow(x) }
+}
+
 pub fn follow(edit folk: [Neighbour], load: House, reach: Reach, is_heaving: Bool) {
   claim every one in folk { one.doing != :heaving or (is_heaving and one.role == :hand) }
 
@@ -34,7 +41,8 @@ pub fn follow(edit folk: [Neighbour], load: House, reach: Reach, is_heaving: Boo
   for number, edit one in folk {
     heaves = is_heaving and one.role == :hand
     goal = load.stern() - (if heaves { 0.2 + F32(number) * 0.42 } else { behind(number) })
-    one.feet.walk(reach.shallow(goal), run, 1)
+    place = one.safe_place(reach, number, goal)
+    one.feet.walk(place, run, if place > load.x() { -1 } else { 1 })
     is_in_touch = one.feet.facing == 1 and last_back - one.feet.x < arms_reach
     one.doing = if not one.feet.is_at(goal) or (heaves and not is_in_touch) {
       :waiting
@@ -54,7 +62,8 @@ pub fn watch(edit folk: [Neighbour], reach: Reach, x: F32) {
 
   for number, edit one in folk {
     apart = behind(folk.size - 1 - number) - 1.6
-    one.feet.walk(reach.ashore(x, 0) - apart * reach.seaward(), run * 0.7, reach.seaward())
+    place = one.safe_place(reach, number, reach.ashore(x, 0) - apart * reach.seaward())
+    one.feet.walk(place, run * 0.7, reach.seaward())
     one.doing = :waiting
   }
 }

@@ -44,6 +44,11 @@ pub fn Reach.seaward(self) -> F32 {
   if @shore == :near { 1 } else { -1 }
 }
 
+// The nearest place to x that's at least this far up from where any tide can reach.
+pub fn Reach.above_the_tide(self, x: F32, inland: F32) -> F32 {
+  @short_of((if @shore == :near { 69 } else { 176 }) - inland * @seaward(), x)
+}
+
 fn Reach.short_of(self, limit: F32, x: F32) -> F32 {
   if @shore == :near { min(x, limit) } else { max(x, limit) }
 }
