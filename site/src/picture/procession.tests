@@ -1,9 +1,9 @@
 import ../minga/minga {
   Meddlings, Minga, Settings, Stage, meddled, run_for, run_until, watch_journey,
 }
-import ./camera { Camera }
+import ./camera { Camera, Gaze }
 import ./cast
-import ./sketch { covers, ends, joins, starts }
+import ./sketch { covers, ends, joins, starts, undersides }
 
 fn yoke_of(team: Team, scene: Scene) -> Vec2 {
   var sketch = Sketch()
@@ -151,4 +151,13 @@ test "whatever the viewer does, each dog has its head above the waves" (
 ) {
   set_time_limit(5m)
   watch_journey(seed, from, changes, expect_dogs_to_breathe)
+}
+
+test "at the curanto, a viewer who zooms out can see every team at its hay" {
+  var minga = meddled(1, :home, [])
+  run_for(edit minga, Settings {}, 25)
+  scene = Camera(minga).scene(minga, 1600, 900, Gaze { zoom: 0.4 })
+  var drawn = Sketch()
+  teams(edit drawn, scene, minga.far, true)
+  expect undersides(drawn).all(point => scene.shows(point.x, 0))
 }
