@@ -20,6 +20,9 @@ pub fn expect_all_well(minga: Minga) {
   expect minga.house.tilt.abs() < 0.35
   for feet in minga.near.walkers() + minga.far.walkers() {
     expect minga.sea.level - minga.land.height(feet.x) < 1.1
+
+    // The camera stops at the ends of the coast, and a team with its drover reaches this far.
+    expect 2.7 < feet.x < coast.length - 2.7
   }
 
   for one in minga.near.folk + minga.far.folk {
