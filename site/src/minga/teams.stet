@@ -77,7 +77,7 @@ fn resting_place(load: House, shore: Shore, number: Int) -> F32 {
 }
 
 // On the far shore, each team's hay is at the end of its pasture.
-pub fn manger(number: Int) -> F32 { 209 + F32(number) * 2.8 }
+pub fn manger(number: Int) -> F32 { 208 + F32(number) * 2.65 }
 
 pub fn tick(edit herd: [Team], load: House, reach: Reach, wanted: Teams) {
   claim herd.count(team => team.is_hitched) <= wanted
