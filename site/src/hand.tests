@@ -66,3 +66,46 @@ test "a second finger, or a touch that the browser cancels, ends the press on th
     expect share(tab, (54, 174), (66, 186), is_soil) > 60
   }
 }
+
+test "with a keyboard alone, the picture can be zoomed and moved about" {
+  set_time_limit(5m)
+  tab = open_world()
+  tab.press("tab")
+  expect tab.is_focused(css("canvas")) and tab.is_visible(css(".keys"))
+
+  tab.press_in("Pause", "enter")
+  expect not tab.is_visible(css(".keys"))
+  watch(tab, 5s)
+  (left, right) = wall(tab, 105)
+  tab.press_in(css("canvas"), "+")
+  watch(tab, 1s)
+  (near_left, near_right) = wall(tab, 105)
+  expect near_right - near_left > (right - left) * 1.2
+
+  // An arrow moves the view by a tenth of the window.
+  tab.press("left")
+  watch(tab, 1s)
+  expect wall(tab, 105).0.is_near(near_left + 48.0, 2.0)
+
+  tab.press("-")
+  watch(tab, 1s)
+  expect wall(tab, 105) == (left, right)
+}
+
+test "the space bar presses the ground where the arrows take it, until it's let go or left" {
+  set_time_limit(5m)
+  tab = open_world()
+  tab.click("Pause")
+  for is_let_go in [true, false] {
+    tab.focus(css("canvas"))
+    tab.key_down("space")
+    for _ in 0..7 { tab.press("left") }
+    tab.key_repeat("space")
+    watch(tab, 1s)
+    expect share(tab, (66, 174), (78, 186), is_soil) == 0
+
+    if is_let_go { tab.key_up("space") } else { tab.focus("Rain") }
+    watch(tab, 5s)
+    expect share(tab, (66, 174), (78, 186), is_soil) > 60
+  }
+}
