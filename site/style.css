@@ -18,6 +18,9 @@ header {
 h1 { margin: 0; font: 1.6rem/1.2 var(--font-heading); }
 header p { margin: 0.2rem 0 0; font-size: 0.95rem; }
 header small { color: #e6edf2; font-style: italic; }
+.keys { display: none; }
+canvas:focus-visible { outline-offset: -3px; }
+canvas:focus-visible ~ header .keys { display: block; }
 header b { margin-inline-end: 0.3em; color: #ffdf9a; }
 
 footer {

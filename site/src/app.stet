@@ -46,6 +46,7 @@ view Page() {
   <main class="dark">
     <canvas
       role="img"
+      tabindex="0"
       aria-label="Neighbours and oxen move a house over a coast that's cut open. Its weight shows as golden roots in the ground, and as a blue glow in the sea."
       on.mount={@screen = element}
       on.pointerdown={hand.press(event)}
@@ -53,6 +54,9 @@ view Page() {
       on.pointerup={hand.lift(event)}
       on.pointercancel={hand.lift(event)}
       on.wheel.prevent={hand.turn_wheel(event)}
+      on.keydown={hand.press_key(event)}
+      on.keyup={if event.key == " " { hand.lift_key() }}
+      on.blur={hand.lift_key()}
     ></canvas>
     if @has_gpu == false {
       <p class="no-gpu">"This page needs a browser that has WebGPU."</p>

@@ -18,6 +18,7 @@ pub view Heading() {
     if not hand.has_tried {
       <small>"Press the ground or the sea to stir it. Scroll or pinch to zoom."</small>
     }
+    <small class="keys">"Zoom with + and −, hold Space to press, and move with the arrows."</small>
   </header>
 }
 
