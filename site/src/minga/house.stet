@@ -71,12 +71,8 @@ pub fn House.tick(
   claim is_hauled(old self, self, help)
 
   // The rules are given the coast's own grade at each contact, and the sea's own current.
-  claim every contact in @contacts {
-    rise = land.height(contact.x + 0.5) - land.height(contact.x - 0.5)
-    contact.surface.grade == (rise * 1000).to_int_clamped(-300, 300)
-  }
-
-  claim if @footing is some(footing) { footing.flow == (sea.flow * 1000).to_int_clamped(-800, 800) }
+  claim every contact in @contacts { has_grade_of(contact, land) }
+  claim if @footing is some(footing) { has_flow_of(footing, sea) }
 
   // Nothing rolls but a log that isn't lashed.
   claim every contact in @contacts {
@@ -111,14 +107,25 @@ pub fn House.tick(
 // The house has gone just where one tick of the rules takes it, with its weight shared between the
 // water and the ground that it touches.
 pub spec fn is_hauled(before: House, after: House, help: Help) -> Bool {
-  footing = after.footing else return after.bearing is none and after.motion == before.motion
-  bearing = after.bearing else return false
+  shares = Bearing.of(after.contacts.map(contact => newtons(contact.push)), newtons(after.lift))
+  if after.bearing != shares { return false }
+
+  // It's let off the rules only if nothing at all holds it up.
+  bearing = shares else return after.footing is none and after.motion == before.motion
+  footing = after.footing else return false
   var motion = before.motion
   _ = haul.haul(edit motion, footing, help)
   after.motion == motion
-    and Bearing.of(after.contacts.map(contact => newtons(contact.push)), newtons(after.lift))
-      == bearing
     and footing == Footing.of(bearing, after.contacts.map(contact => contact.surface), footing.flow)
+}
+
+pub spec fn has_grade_of(contact: Contact, land: Coast) -> Bool {
+  rise = land.height(contact.x + 0.5) - land.height(contact.x - 0.5)
+  contact.surface.grade == (rise * 1000).to_int_clamped(-300, 300)
+}
+
+pub spec fn has_flow_of(footing: Footing, sea: Sea) -> Bool {
+  footing.flow == (sea.flow * 1000).to_int_clamped(-800, 800)
 }
 
 // Nobody can get a purchase on a house that touches nothing, as it might for an instant in a bump.

@@ -85,6 +85,16 @@ pub fn Minga.tick(edit self, settings: Settings) {
     house.is_hauled(old @house, @house, Help { ..@help(), pace })
   }
 
+  // The slope and the current are those of the coast and the sea that the viewer is shown.
+  claim every contact in @house.contacts { house.has_grade_of(contact, @land) }
+  claim if @house.footing is some(footing) { house.has_flow_of(footing, @sea) }
+
+  // Nothing rolls from the handover on the near beach until the far shore's porters can reach it.
+  claim if @stage is :launching | :crossing | :landing
+      or (@stage == :climbing and not @far.can_reach(old @house)) {
+    every contact in @house.contacts { contact.surface.friction == haul.dragging }
+  }
+
   // Nobody pulls who wasn't asked to.
   claim @help().teams <= settings.teams and @help().boats <= settings.boats
   claim if @help().neighbours > 0 { @heave_left > 0 }
