@@ -25,11 +25,17 @@ pub fn expect_all_well(minga: Minga) {
     expect 2.7 < feet.x < coast.length - 2.7
   }
 
+  // A pair of porters stand on each side of their place.
+  for pair in minga.near.crew + minga.far.crew {
+    lowest = min(minga.land.height(pair.feet.x - 0.7), minga.land.height(pair.feet.x + 0.7))
+    expect minga.sea.level - lowest < 1.1
+  }
+
   for one in minga.near.folk + minga.far.folk {
     if one.role == :child { expect minga.land.height(one.feet.x) > minga.sea.level }
   }
 
-  for boat in minga.fleet { expect minga.sea.level - minga.land.height(boat.x) > 0.3 }
+  for boat in minga.fleet { expect minga.sea.level - minga.land.height(boat.x) > 0.5 }
 
   // Short of the water and of the flat, the house is the oxen's to move, and on rolling logs.
   coming_level = max(minga.sea.level, minga.settings.tide else low_water)
