@@ -5,15 +5,22 @@ On Chiloé, neighbours gather for a *minga* to move a whole house. This is one, 
     stet run    # serves it at http://127.0.0.1:8080, for a browser that has WebGPU
     stet prove --thorough && stet test --thorough --scripts
 
+## Open questions
+The spec doesn't settle these, so they're left as they were built.
+- **Should anyone stay on the stern rope during Heave!?** On the steep hill all eight let go of it to push, and the rules go on holding the house to a walk with no rope in sight. Two could stay on the rope, or the shout could wait for easier ground. The chocks are never drawn either.
+- **Should a caption stay up for a least time?** Each is shown only while it's true, so while the house is moving one can flash by in under a second, as when the slope and the oxen take turns. Holding it would make it easier to read, and briefly false.
+- **Should a phone show all who pull?** A tall window keeps the house large, and shows only the first team or so until you zoom out.
+
 ## What you can do
 - Set the **rain**, the **ox teams**, the **log spacing** and the **boats**. Rain softens the ground. Close logs sink less, but the house may have to wait for the porters. If it sticks, the caption says what would free it.
 - Hold the **tide** where you like, or let it run. If you turn it against the flood or the ebb, the caption says which way it's going.
 - Call **Heave!**, and the neighbours put their shoulders to the house.
 - Press the ground, and the roots arch round your finger. Press the sea to stir it. Scroll or pinch to zoom.
+- With a keyboard, Tab to the picture. + and − zoom, and the arrows move a view that's zoomed in. Hold Space to press, and the arrows move your finger.
 - Pause, skip to the next chapter, or go to another coast. Skipping runs the same simulation, so it won't get you out of the mud.
 
 ## Its rules
-The proofs are of the whole numbers in site/src/rules, of how each tick of the minga calls those rules, and of what the caption says of the far shore's oxen. They cover calls that return. They stop short of the springs, the buoyancy, where anyone walks, the other captions and the picture.
+The proofs are of the whole numbers in site/src/rules, of how each tick of the minga calls those rules, and of three things that the caption says. They cover calls that return. They stop short of the springs, the buoyancy, where anyone walks, the other captions and the picture.
 
 A *generated journey* is a test on a random coast, in which the viewer changes every setting up to six times, and may call Heave! each time. Most are looked at six times a second.
 
@@ -29,12 +36,12 @@ A *generated journey* is a test on a random coast, in which the viewer changes e
 - Proved: it never jumps, and gains no more speed than those can give. Without them, a house at rest stays put. Going forward, it has the ground's whole grip against it. Adrift, it tends to the speed of the current.
 - Proved, on dry land: it never starts to roll back, and once it's halted it doesn't run away. It never speeds up to 1 mm/s above the helpers' pace, and if they slow down, the stern rope slows it too.
 - Proved: the slope and the grip are the sums of each load times the grade and the friction under it. The grade is the coast's own at that spot, up to 30%, and the current is the sea's, up to 0.8 m/s. No hill draws the house up itself. Lashed logs and bare skids drag with 40% of their load.
-- Proved: a tick of the minga moves the house by these rules and in no other way. Only those who are marked as hitched, towing or heaving count. That's never more teams or boats than you've set, and no neighbours unless a shout is still running.
-- Only tested: where the house touches the ground, when the logs are lashed, how hard a log rolls, the pace that's chosen, how long a shout lasts, and when a helper has come near enough to be marked. The rules take the stern rope and chocks for granted, whoever is drawn holding them.
+- Proved: a tick of the minga moves the house by these rules and in no other way, on its own coast and sea, whenever anything holds the house up. Nothing rolls from the handover on the near beach until the far shore's porters can reach the house. Only those who are marked as hitched, towing or heaving count. That's never more teams or boats than you've set, and no neighbours unless a shout is still running.
+- Only tested: where the house touches the ground, when that handover comes and how far the porters can wade, that the logs do roll at other times, how hard a log rolls, the pace that's chosen, how long a shout lasts, and when a helper has come near enough to be marked. The rules take the stern rope and chocks for granted, whoever is drawn holding them. A house that's afloat can drift back on the flood, at about 0.1 m/s.
 
 **More help can always free it.**
 - Proved: from rest, six teams that are asked to walk will start it, and so will three boats, on any grip up to that of bare skids, any grade up to 30% and any current up to 0.8 m/s. The number of teams that the rules call for is enough, and fewer wouldn't do alone. On dry land, any mix of helpers speeds it up toward their pace exactly when they can beat the grip and the slope.
-- Only tested: no coast is steeper than that, and the teams that the caption asks for do move the house. Its number allows for rain that has yet to soak in and a tide that has yet to fall, so fewer may do. After any generated series of settings, all the help gets the house the whole way home.
+- Only tested: no coast is steeper than that, and the teams that the caption asks for do move the house. Its number allows for rain that has yet to soak in and a tide that has yet to fall, and counts on no help from the waves, so fewer may do. After any generated series of settings, all the help gets the house the whole way home.
 
 **The oxen take the house to the water.** On the near shore they keep the ropes, and the porters keep laying logs, until one of these is true, however many teams there are:
 - The front of the house is within 5 m of the water's edge, or of where a rising tide will bring that edge.
@@ -42,7 +49,7 @@ A *generated journey* is a test on a random coast, in which the viewer changes e
 
 Until then every team can pull. One that's added has to walk up first, and the others don't stop for it. Where the beach is too short for one file, the fourth to sixth teams form a second behind it. A change of tide may send teams to new places, and each pulls again once it's there. If the tide falls away from a house that's more than 2 m short of its waiting place, the oxen take the ropes again, and follow the water until it stops. All this is only tested.
 
-**Everyone is looked after.** This is only tested. Nobody wades deeper than 1.1 m, no boat is stranded, and the far shore's oxen end the day at their hay. The tide is sped up hundreds of times, so it waits for stragglers.
+**Everyone is looked after.** This is only tested. No grown-up wades deeper than 1.1 m, and the children and the dogs stay above the reach of the tide. No boat has less than half a meter of water under its middle, though in a downpour a sudden ebb can make a keel brush the flat. The far shore's oxen end the day at their hay. The tide is sped up hundreds of times, so it waits for stragglers.
 
 **Each helper can be made out.** This is only tested, on the shapes that are drawn, in fixed and generated journeys.
 - On both shores, every team that pulls is drawn yoked and on a rope, clear of the others.
@@ -54,9 +61,12 @@ Until then every team can pull. One that's added has to walk up first, and the o
 
 **The caption is true.**
 - Proved: "Fresh oxen" are spoken of only on the far shore, and only while a team is marked as hitched. While teams are set there and none is hitched, the caption says that the oxen are on their way, unless it tells of a shout or of a house that's held fast.
-- Only tested: which way they're going, and every other caption. They're on their way down, unless a rising tide has sent them back up to shallower water. story.tests says what each caption has to mean, and fails on one that it doesn't know. That's checked in generated journeys, and at every tick while the oxen and boats are sent away and called back.
+- Proved: the house is said to be "held fast" only while it's going less than 2 cm/s, forward or back.
+- Proved: it's never said to be "up to the slope and the neighbours" while the logs are lashed, which is when Heave! is disabled on the way.
+- Only tested: the advice for a stalled house doesn't come and go with the waves. If no teams are set and the neighbours can't wade out to the house, the caption asks for oxen, and says how many once there's a team.
+- Only tested: which way the oxen are going, and every other caption. They're on their way down, unless a rising tide has sent them back up to shallower water. story.tests says what each caption has to mean, and fails on one that it doesn't know. That's checked in generated journeys, and at every tick while the oxen and boats are sent away and called back.
 
-The page's tests look in the picture for the house, logs, roots, glow, people, oxen, boats, dolphins, rain and feast, work each control, and pinch with two simulated fingers. They use a software GPU. It hasn't been run on a real one, or on a real touch screen.
+The page's tests look in the picture for the house, logs, roots, glow, people, oxen, boats, dolphins, rain and feast, work each control, use the keys, and pinch with two simulated fingers. They use a software GPU. It hasn't been run on a real one, or on a real touch screen.
 
 ## The code
 It's all in site/src.
@@ -66,4 +76,4 @@ It's all in site/src.
 - picture/ draws it, starting from picture.stet. The grains move on the GPU and show the load, but they don't push back: the house rests on a simpler ground of springs.
 - app.stet, session.stet, panel.stet and hand.stet are the page.
 
-The page uses Stet's look, icons, tooltips and extra/gestures. It leaves out extra/zoomable, which would enlarge the canvas's pixels and not move the camera. It has no toasts, since a caption should stay for as long as it's true, and no shortcuts, since its few controls are all a Tab away.
+The page uses Stet's look, icons, tooltips and extra/gestures. It leaves out extra/zoomable, which would enlarge the canvas's pixels and not move the camera. It has no toasts, since a caption should stay for as long as it's true, and no shortcuts, since its few controls are all a Tab away and the picture's keys come from extra/gestures.
