@@ -63,7 +63,7 @@ Until then every team can pull. One that's added has to walk up first, and the o
 - Proved: "Fresh oxen" are spoken of only on the far shore, and only while a team is marked as hitched. While teams are set there and none is hitched, the caption says that the oxen are on their way, unless it tells of a shout or of a house that's held fast.
 - Proved: the house is said to be "held fast" only while it's going less than 2 cm/s, forward or back.
 - Proved: it's never said to be "up to the slope and the neighbours" while the logs are lashed, which is when Heave! is disabled on the way.
-- Only tested: the advice for a stalled house doesn't come and go with the waves. If no teams are set and the neighbours can't wade out to the house, the caption asks for oxen, and says how many once there's a team.
+- Only tested: the advice for a stalled house doesn't come and go with the waves. If no teams are set and the house is too deep for the neighbours, or soon will be, the caption asks for oxen, and says how many once there's a team.
 - Only tested: which way the oxen are going, and every other caption. They're on their way down, unless a rising tide has sent them back up to shallower water. story.tests says what each caption has to mean, and fails on one that it doesn't know. That's checked in generated journeys, and at every tick while the oxen and boats are sent away and called back.
 
 The page's tests look in the picture for the house, logs, roots, glow, people, oxen, boats, dolphins, rain and feast, work each control, use the keys, and pinch with two simulated fingers. They use a software GPU. It hasn't been run on a real one, or on a real touch screen.

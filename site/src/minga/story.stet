@@ -107,7 +107,7 @@ fn is_out_of_all_reach(minga: Minga) -> Bool {
 fn awaiting_oxen(minga: Minga) -> Text {
   (wanted, hitched) = (minga.settings.teams, minga.help().teams)
   if is_out_of_all_reach(minga) {
-    return "The neighbours can't wade out to the house. It needs oxen."
+    return "The sea keeps the neighbours from the house. It needs oxen."
   }
 
   if wanted == 0 {

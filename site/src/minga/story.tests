@@ -217,7 +217,7 @@ fn is_true(words: Str, minga: Minga) -> Bool {
       and will(minga, 30, later => later.help().teams > 0 or later.stage != minga.stage)
     "With no oxen on the ropes, it's up to the slope and the neighbours." =>
       chosen.teams == 0 and help.teams == 0 and help.boats == 0 and is_rolling
-    "The neighbours can't wade out to the house. It needs oxen." => chosen.teams == 0
+    "The sea keeps the neighbours from the house. It needs oxen." => chosen.teams == 0
       and help.boats == 0
       and max(level, level + to_rise) - minga.land.height(house.stern() - 2) > 0.35
     "¡Tira! The neighbours put their shoulders to the house." => help.neighbours > 0
@@ -402,7 +402,7 @@ test "a house that the neighbours can't wade out to isn't said to be up to them"
   for _ in 0..30 * 60 {
     minga.tick(copy minga.settings)
     expect minga.are_logs_lashed()
-    expect caption(minga) == "The neighbours can't wade out to the house. It needs oxen."
+    expect caption(minga) == "The sea keeps the neighbours from the house. It needs oxen."
   }
 }
 
