@@ -149,6 +149,23 @@ test "one team sticks in the bog, and a second frees it" {
   expect run_until(edit minga, Settings { teams: 2 }, now => now.stage == :launching)
 }
 
+test "all eight push a house that's held fast in the bog, and it goes 3 m in one shout" {
+  settings = Settings { teams: 1 }
+  var minga = Minga(1, settings)
+  expect run_until(edit minga, settings, now => now.stalled > 5)
+  stuck_at = minga.house.x()
+  expect stuck_at.is_near(52, 1)
+
+  minga.call_heave()
+  run_for(edit minga, settings, 2)
+  for _ in 0..350 {
+    expect minga.help().neighbours == 8
+    minga.tick(settings)
+  }
+
+  expect minga.house.x() >= stuck_at + 3
+}
+
 test "with no oxen the house stays on its site, until the neighbours heave" {
   alone = Settings { teams: 0, rain: 0 }
   var minga = Minga(1, alone)

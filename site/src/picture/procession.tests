@@ -3,7 +3,7 @@ import ../minga/minga {
 }
 import ./camera { Camera, Gaze }
 import ./cast
-import ./sketch { covers, ends, joins, starts, undersides }
+import ./sketch { covers, ends, has_dot, joins, starts, undersides }
 
 fn yoke_of(team: Team, scene: Scene) -> Vec2 {
   var sketch = Sketch()
@@ -122,6 +122,67 @@ test "while the slope would run away with the house, a stern rope leads back to 
 
     now.stage == :launching
   })
+}
+
+// Those who are drawn with a hand on a rope that leads to the stern.
+fn seen_on_stern_rope(minga: Minga, scene: Scene) -> List<Neighbour> {
+  (drawn, ring) = (cast.behind_house(minga, scene), minga.house.point(vec2(-4.3, 0.4)))
+  var found = List<Neighbour>(), sketch = Sketch()
+  for party in [minga.near, minga.far] {
+    for number, one in party.folk {
+      if not scene.shows(one.feet.x, 0) { continue }
+
+      who = first_face(party) + number
+      pose = pose_of(one, who, minga.house, minga.sea.time)
+      stand(edit sketch, scene, one.feet, size: 0.97 + random(who) * 0.1)
+      hand = sketch.point(pose.shoulders() + pose.near_hand)
+      if joins(drawn, ring, hand, timber.hemp) and has_dot(drawn, hand) { found.push(one) }
+    }
+  }
+
+  found
+}
+
+fn does_slope_beat_grip(minga: Minga) -> Bool {
+  minga.house.footing is some(footing) and footing.slope > footing.grip
+}
+
+fn expect_house_held_back(minga: Minga) {
+  if not does_slope_beat_grip(minga) { return }
+
+  holders = seen_on_stern_rope(minga, Camera(minga).scene(minga, 1600, 900))
+  expect holders.size >= 2 and holders.size + minga.help().neighbours <= 8
+  for one in holders {
+    expect one.role == :hand and one.doing != :heaving and one.feet.x < minga.house.stern()
+  }
+}
+
+test "before, during and after a shout on the hill, two or more are seen on the stern rope" {
+  set_time_limit(2m)
+  var minga = Minga(1, Settings {}), most_pushing = 0
+  run_for(edit minga, Settings {}, 15)
+  expect_house_held_back(minga)
+  minga.call_heave()
+  for _ in 0..15 * 60 {
+    minga.tick(Settings {})
+    expect does_slope_beat_grip(minga)
+    expect_house_held_back(minga)
+    most_pushing = max(most_pushing, Int(minga.help().neighbours))
+  }
+
+  expect most_pushing == 6
+}
+
+test "with a shout every 7 s, the house is held back all the way down the hill and the beach" {
+  set_time_limit(5m)
+  var minga = Minga(1, Settings {}), ticks = 0
+  while minga.stage == :hauling {
+    if ticks % (7 * 60) == 5 * 60 { minga.call_heave() }
+    minga.tick(Settings {})
+    ticks += 1
+    expect_house_held_back(minga)
+    expect_heavers_in_touch(minga)
+  }
 }
 
 const dogs_nose_and_ear = shading.rgb(0.015, 0.012, 0.012)

@@ -41,6 +41,11 @@ pub fn covers(sketch: Sketch, point: Vec2, color: Rgb) -> Bool {
   sketch.shapes.any(shape => shape.color.rgb() == color and shape.distance(point) < 0)
 }
 
+// Whether a dot, such as a hand, is drawn just at this point.
+pub fn has_dot(sketch: Sketch, point: Vec2) -> Bool {
+  is_among(point, sketch.shapes.filter(shape => shape.a == shape.b).map(shape => shape.a))
+}
+
 // Where each shape of one color begins.
 pub fn starts(sketch: Sketch, color: Rgb) -> List<Vec2> {
   sketch.shapes.filter(shape => shape.color.rgb() == color).map(shape => shape.a)
