@@ -92,4 +92,8 @@ pub fn dine(edit folk: [Neighbour], time: F32) {
   }
 }
 
+pub fn Neighbour.has_rope(self) -> Bool { @role == :hand and @doing == :following }
+
+pub fn holding(folk: [Neighbour]) -> Size { folk.count(one => one.has_rope()) }
+
 pub fn heaving(folk: [Neighbour]) -> u8 { u8(folk.count(one => one.doing == :heaving)) }

@@ -99,6 +99,11 @@ pub fn Minga.tick(edit self, settings: Settings) {
   claim @help().teams <= settings.teams and @help().boats <= settings.boats
   claim if @help().neighbours > 0 { @heave_left > 0 }
 
+  // On the way, two or more grown-ups have the stern rope whenever the slope beats the grip.
+  claim if @stage != :home and @house.footing is some(footing) and footing.slope > footing.grip {
+    @rope_holders() >= 2
+  }
+
   @settings = settings
   @ticks += 1
   @heave_left = max(@heave_left - tick_seconds, 0)
@@ -222,6 +227,8 @@ pub fn Minga.help(self) -> Help {
     pace: @pace(),
   }
 }
+
+pub fn Minga.rope_holders(self) -> Int { crowd.holding(@near.folk) + crowd.holding(@far.folk) }
 
 // The house as it stands now, without the waves that keep lifting and dropping it.
 pub fn Minga.house_becalmed(self) -> House {

@@ -29,6 +29,7 @@ pub fn chapter(minga: Minga) -> Chapter {
   }
 }
 
+const slope_at_work = "The slope does the work here, and the stern rope holds the house to a walk."
 const last_climb = "Fresh oxen and new neighbours take the ropes for the last climb."
 
 pub fn caption(minga: Minga) -> Text {
@@ -46,6 +47,9 @@ pub fn caption(minga: Minga) -> Text {
   // The viewer is sent to the neighbours only when they can get at the house.
   claim if result.starts_with("With no oxen") { not minga.are_logs_lashed() }
 
+  // The stern rope is spoken of only while someone has it.
+  claim if result == slope_at_work { minga.rope_holders() > 0 }
+
   // A house that's on the move, whichever way, isn't said to be stuck.
   claim if result.starts_with("The house is held fast.") {
     -20 < minga.house.motion.millimeters_per_second() < 20
@@ -62,8 +66,7 @@ pub fn caption(minga: Minga) -> Text {
   }
 
   match chapter(minga) {
-    :hill | :beach if is_running_downhill(minga.house) =>
-      "The slope does the work here, and the stern rope holds the house to a walk."
+    :hill | :beach if is_running_downhill(minga.house) => slope_at_work
     :hill => "The golden light is the house's weight. Each log it leaves is carried to the front."
     :bog => "Logs sink in wet ground. Set them closer, and each has less to bear."
     :beach if minga.help().teams == 0 => awaiting_oxen(minga)

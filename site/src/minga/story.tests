@@ -207,7 +207,10 @@ fn is_true(words: Str, minga: Minga) -> Bool {
     "The golden light is the house's weight. Each log it leaves is carried to the front." =>
       afloat == 0 and is_rolling
     "The slope does the work here, and the stern rope holds the house to a walk." =>
-      house.forces.pull == 0 and footing.slope > footing.grip and house.speed() < 1.2
+      house.forces.pull == 0
+        and footing.slope > footing.grip
+        and house.speed() < 1.2
+        and minga.near.folk.any(one => one.role == :hand and one.doing == :following)
     "Logs sink in wet ground. Set them closer, and each has less to bear." =>
       minga.land.bog(x) > 0.3 and is_rolling
     "The oxen take the house out onto the sand, as far as the tide allows." =>

@@ -155,7 +155,7 @@ pub fn crowd(edit sketch: Sketch, scene: Scene, party: Party, load: House) {
       size: if one.role == :child { 0.66 } else { 0.97 + random(who) * 0.1 },
     )
     figure(edit sketch, one, who, pose, scene.sea.time)
-    if one.role == :hand and one.doing == :following {
+    if one.has_rope() {
       hand = sketch.point(pose.shoulders() + pose.near_hand)
       sketch.place(Vec2.zero())
       sketch.rope(replace(edit rope_end, hand), hand, 0.1 * (1 - holding_back(load)), timber.hemp)

@@ -185,6 +185,44 @@ test "with a shout every 7 s, the house is held back all the way down the hill a
   }
 }
 
+test "whatever the viewer does, people are seen holding back a house that would run away" (
+  seed: u16,
+  changes: Meddlings,
+) {
+  set_time_limit(5m)
+  watch_journey(seed, :hauling, changes, expect_house_held_back)
+}
+
+test "if the tide is lowered and the logs are unlashed on the beach, the rope is taken at once" {
+  set_time_limit(2m)
+  var minga = Minga(1, Settings {})
+  (place, seconds_lashed) = (each(F32(68), 74, 80), each(F32(0.5), 20))
+  expect run_until(edit minga, Settings {}, now => now.house.x() > place)
+  run_for(edit minga, Settings { boats: 0, tide: 1.3 }, seconds_lashed)
+  expect minga.are_logs_lashed()
+
+  var ticks_held = 0
+  while ticks_held < 120 {
+    expect minga.sea.time < 200
+    minga.tick(Settings { boats: 0, tide: -1.3 })
+    expect_house_held_back(minga)
+    if does_slope_beat_grip(minga) { ticks_held += 1 }
+  }
+}
+
+test "a viewer who has zoomed in on the stern still sees its rope, during a shout too" {
+  var minga = Minga(1, Settings {})
+  run_for(edit minga, Settings {}, 15)
+  minga.call_heave()
+  for _ in 0..10 * 6 {
+    run_for(edit minga, Settings {}, 0.1)
+    scene = Camera(minga).scene(minga, 1600, 900, Gaze { middle: vec2(0.45, 0.5), zoom: 4 })
+    ring = minga.house.point(vec2(-4.3, 0.4))
+    expect scene.shows(ring.x, 0) and does_slope_beat_grip(minga)
+    expect ends(cast.behind_house(minga, scene), ring, timber.hemp).size == 1
+  }
+}
+
 const dogs_nose_and_ear = shading.rgb(0.015, 0.012, 0.012)
 
 fn expect_dogs_to_breathe(minga: Minga) {
