@@ -1,11 +1,13 @@
 // The neighbours of one shore who walk with the house. The grown-ups tend the stern rope, and put
-// their shoulders to the house at a shout. An accordionist and two children come behind.
+// their shoulders to the house at a shout, except for two who stay on the rope if it's needed. An
+// accordionist and two children come behind.
 import shading { random }
 import ../land/coast
 import ./house { House }
 import ./walker { Reach, Walker, toward }
 
 const hands = 8
+const rope_keepers = 2
 const neighbours = hands + 3
 const run: F32 = 3
 const arms_reach: F32 = 0.75
@@ -33,12 +35,30 @@ fn Neighbour.safe_place(self, reach: Reach, number: Int, x: F32) -> F32 {
   if @role == :child { reach.above_the_tide(x, inland) } else { reach.shallow(x) }
 }
 
-pub fn follow(edit folk: [Neighbour], load: House, reach: Reach, is_heaving: Bool) {
+pub fn follow(
+  edit folk: [Neighbour],
+  load: House,
+  reach: Reach,
+  is_heaving: Bool,
+  is_rope_needed: Bool,
+) {
+  require folk.size >= hands and folk[..hands].all(one => one.role == :hand)
   claim every one in folk { one.doing != :heaving or (is_heaving and one.role == :hand) }
+  claim if is_rope_needed { holding(folk) >= 2 }
 
   // The first to heave pushes on the house, and each of the rest on the back of the one in front.
   var last_back = load.stern()
   for number, edit one in folk {
+    invariant every at in 0..hands { folk[at].role == :hand }
+    invariant if is_rope_needed {
+      holding(folk[..number]) >= min(number, hands) - (hands - rope_keepers)
+    }
+
+    if is_rope_needed and hands - rope_keepers <= number < hands {
+      one.keep_rope(load, reach, number, is_heaving)
+      continue
+    }
+
     heaves = is_heaving and one.role == :hand
     goal = load.stern() - (if heaves { 0.2 + F32(number) * 0.42 } else { behind(number) })
     place = one.safe_place(reach, number, goal)
@@ -54,6 +74,15 @@ pub fn follow(edit folk: [Neighbour], load: House, reach: Reach, is_heaving: Boo
 
     if one.doing == :heaving { last_back = min(last_back, one.feet.x) }
   }
+}
+
+// A keeper has the rope wherever they are. During a shout they close up behind those who push, and
+// afterward they drop back in short steps, so as not to turn their back on the house.
+fn Neighbour.keep_rope(edit self, load: House, reach: Reach, number: Int, is_heaving: Bool) {
+  goal =
+    load.stern() - (if is_heaving { 3.7 - F32(hands - 1 - number) * 0.7 } else { behind(number) })
+  @feet.walk(reach.shallow(max(goal, @feet.x - 0.2)), run, 1)
+  @doing = :following
 }
 
 // They line up along the water's edge, and give way to the tide.

@@ -3,10 +3,10 @@ import ../land/coast { Coast }
 test "at a shout the grown-ups run up to heave, and the children don't" {
   (load, reach) = (House(Coast(1)), Reach(Coast(1), :near, 0))
   var folk = gather(load.stern())
-  follow(edit folk, load, reach, true)
+  follow(edit folk, load, reach, true, false)
   expect heaving(folk) == 0
 
-  for _ in 0..180 { follow(edit folk, load, reach, true) }
+  for _ in 0..180 { follow(edit folk, load, reach, true, false) }
   expect heaving(folk) == 8
   expect folk.all(one => one.role == :hand or one.doing == :following)
 }

@@ -58,7 +58,12 @@ pub fn upturn(offset: F32) -> F32 { max(offset.abs() - half_length + 0.8, 0).pow
 
 pub fn House.underside(self, x: F32) -> F32 { @height + (x - @x()) * @tilt + upturn(x - @x()) }
 
-// `logs` has the place of each log that's under the house. Lashed logs can't roll.
+// Whether the slope would take the house on by itself, if nobody held it back.
+pub fn House.would_run_away(self) -> Bool {
+  @footing is some(footing) and footing.slope > footing.grip
+}
+
+// A whole tick, for when nobody needs to know the footing before they help.
 pub fn House.tick(
   edit self,
   land: Coast,
@@ -70,6 +75,22 @@ pub fn House.tick(
 ) {
   claim is_hauled(old self, self, help)
 
+  @find_footing(land, sea, wetness, logs, are_lashed)
+  @move_along(help)
+}
+
+// The first half of a tick, in which the house rises, falls and tilts. `logs` has the place of each
+// log that's under it. Lashed logs can't roll.
+pub fn House.find_footing(
+  edit self,
+  land: Coast,
+  sea: Sea,
+  wetness: F32,
+  logs: [F32],
+  are_lashed: Bool,
+) {
+  claim is_borne(self) and identical(@motion, old @motion)
+
   // The rules are given the coast's own grade at each contact, and the sea's own current.
   claim every contact in @contacts { has_grade_of(contact, land) }
   claim if @footing is some(footing) { has_flow_of(footing, sea) }
@@ -79,6 +100,8 @@ pub fn House.tick(
     contact.surface.friction == haul.dragging
       or (not are_lashed and any x in logs { identical(x, contact.x) })
   }
+
+  claim if are_lashed { not @would_run_away() }
 
   var contacts = List<Contact>(), lift: F32 = 0, twist: F32 = 0
   for x in logs {
@@ -101,22 +124,38 @@ pub fn House.tick(
   @height += @rising * tick_seconds
   @tilt += @turning * tick_seconds
   (@contacts, @lift) = (contacts, lift)
-  @move_along(sea, help)
+
+  flow = (sea.flow * 1000).to_int_clamped(-800, 800)
+  @bearing = Bearing.of(@contacts.map(contact => newtons(contact.push)), newtons(@lift))
+  @footing =
+    @bearing.map(shares => Footing.of(shares, @contacts.map(contact => contact.surface), flow))
 }
 
-// The house has gone just where one tick of the rules takes it, with its weight shared between the
-// water and the ground that it touches.
-pub spec fn is_hauled(before: House, after: House, help: Help) -> Bool {
-  shares = Bearing.of(after.contacts.map(contact => newtons(contact.push)), newtons(after.lift))
-  if after.bearing != shares { return false }
+// The second half. Nobody can get a purchase on a house that touches nothing, as it might for an
+// instant in a bump.
+pub fn House.move_along(edit self, help: Help) {
+  claim identical(self, House { ..old self, motion: @motion, forces: @forces })
+  claim if is_borne(old self) { is_hauled(old self, self, help) }
 
-  // It's let off the rules only if nothing at all holds it up.
-  bearing = shares else return after.footing is none and after.motion == before.motion
-  footing = after.footing else return false
+  if @footing is some(footing) { @forces = haul.haul(edit @motion, footing, help) }
+}
+
+// The house's weight is shared between the water and the ground that it touches.
+pub spec fn is_borne(load: House) -> Bool {
+  shares = Bearing.of(load.contacts.map(contact => newtons(contact.push)), newtons(load.lift))
+  if load.bearing != shares { return false }
+
+  // It has no footing only if nothing at all holds it up.
+  bearing = shares else return load.footing is none
+  footing = load.footing else return false
+  footing == Footing.of(bearing, load.contacts.map(contact => contact.surface), footing.flow)
+}
+
+// The house has gone just where one tick of the rules takes it, on that footing.
+pub spec fn is_hauled(before: House, after: House, help: Help) -> Bool {
   var motion = before.motion
-  _ = haul.haul(edit motion, footing, help)
-  after.motion == motion
-    and footing == Footing.of(bearing, after.contacts.map(contact => contact.surface), footing.flow)
+  if after.footing is some(footing) { _ = haul.haul(edit motion, footing, help) }
+  is_borne(after) and after.motion == motion
 }
 
 pub spec fn has_grade_of(contact: Contact, land: Coast) -> Bool {
@@ -126,15 +165,6 @@ pub spec fn has_grade_of(contact: Contact, land: Coast) -> Bool {
 
 pub spec fn has_flow_of(footing: Footing, sea: Sea) -> Bool {
   footing.flow == (sea.flow * 1000).to_int_clamped(-800, 800)
-}
-
-// Nobody can get a purchase on a house that touches nothing, as it might for an instant in a bump.
-fn House.move_along(edit self, sea: Sea, help: Help) {
-  flow = (sea.flow * 1000).to_int_clamped(-800, 800)
-  @bearing = Bearing.of(@contacts.map(contact => newtons(contact.push)), newtons(@lift))
-  @footing =
-    @bearing.map(shares => Footing.of(shares, @contacts.map(contact => contact.surface), flow))
-  if @footing is some(footing) { @forces = haul.haul(edit @motion, footing, help) }
 }
 
 fn newtons(push: F32) -> Push { u32(push.to_int_clamped(0, 1_000_000_000)) }

@@ -30,6 +30,10 @@ const deepest_wading: F32 = 0.9
 const shallowest_boating: F32 = 0.6
 
 const heave_seconds: F32 = 8
+
+// Where the slope and the grip are close they take turns, so the rope is kept a little longer.
+const rope_seconds: F32 = 1.5
+
 const settling_ticks = 90
 
 // `wetness` follows the rain slowly. `stalled` is how long the house has been wanted to move, and
@@ -49,6 +53,7 @@ pub type Minga {
   pub readonly stalled: F32 = 0,
   pub readonly seconds_home: F32 = 0,
   heave_left: F32 = 0,
+  rope_left: F32 = 0,
   ticks: Int = 0,
 }
   // A house that's going 2 cm a second, in either direction, isn't stalled.
@@ -113,11 +118,23 @@ pub fn Minga.tick(edit self, settings: Settings) {
   if @stage == :home { @seconds_home += tick_seconds }
   @move_helpers()
 
-  (help, are_lashed) = (@help(), @are_logs_lashed())
-  @house.tick(@land, @sea, @wetness, rollers.under_house(@logs), are_lashed, help)
+  // The neighbours go by this tick's footing, so the house is never left unheld for an instant.
+  (pace, are_lashed) = (@pace(), @are_logs_lashed())
+  @house.find_footing(@land, @sea, @wetness, rollers.under_house(@logs), are_lashed)
+  @rope_left = if @house.would_run_away() {
+    rope_seconds
+  } else {
+    max(@rope_left - tick_seconds, 0)
+  }
+
+  @move_crowds()
+
+  help = Help { ..@help(), pace }
+  @house.move_along(help)
   rollers.tick(edit @logs, @house, @land, are_lashed)
   is_still = @house.motion.millimeters_per_second().abs() < 20
   @stalled = if help.pace > 0 and is_still { @stalled + tick_seconds } else { 0 }
+  prove help == Help { ..@help(), pace }
 }
 
 // ## The tide
@@ -186,32 +203,60 @@ pub fn Minga.are_logs_lashed(self) -> Bool {
   }
 }
 
+// The stage in which one shore's party has the ropes.
+fn stage_on(shore: coast.Shore) -> Stage {
+  if shore == :near { :hauling } else { :climbing }
+}
+
+// Where those who have nothing to do would like to stand.
+fn nearby(load: House, reach: Reach) -> F32 { load.x() - 7 * reach.seaward() }
+
 fn Minga.move_helpers(edit self) {
   claim identical(self, Minga { ..old self, near: @near, far: @far, logs: @logs, fleet: @fleet })
   claim teams.hitched(@near.herd) <= @settings.teams and teams.hitched(@far.herd) <= @settings.teams
   claim boats.towing(@fleet) <= @settings.boats
-  claim crowd.heaving(@near.folk) + crowd.heaving(@far.folk) == 0 or @heave_left > 0
 
   are_lashed = @are_logs_lashed()
   for shore in coast.Shore.all {
     edit party = if shore == :near { @near } else { @far }
-    has_ropes = @stage == (if shore == :near { Stage.hauling } else { Stage.climbing })
+    has_ropes = @stage == stage_on(shore)
     teams.tick(edit party.herd, @house, party.reach, if has_ropes { @settings.teams } else { 0 })
     if has_ropes and not are_lashed {
       porters.work(edit party.crew, edit @logs, @house, @land, @settings.spacing)
-      crowd.follow(edit party.folk, @house, party.reach, @heave_left > 0)
     } else if @stage == :home and shore == :far {
       porters.rest(edit party.crew, edit @logs, party.reach, coast.new_site - 1)
-      crowd.dine(edit party.folk, @sea.time)
     } else {
-      nearby = @house.x() - 7 * party.reach.seaward()
-      porters.rest(edit party.crew, edit @logs, party.reach, nearby)
-      crowd.watch(edit party.folk, party.reach, nearby)
+      porters.rest(edit party.crew, edit @logs, party.reach, nearby(@house, party.reach))
     }
   }
 
   wanted = if @stage is :launching | :crossing { @settings.boats } else { 0 }
   boats.tick(edit @fleet, @house, Fairway(@land, min(@sea.level, @tide_goal())), wanted)
+}
+
+fn Minga.move_crowds(edit self) {
+  claim identical(self, Minga {
+    ..old self,
+    near: Party { ..old @near, folk: @near.folk },
+    far: Party { ..old @far, folk: @far.folk },
+  })
+
+  claim crowd.heaving(@near.folk) + crowd.heaving(@far.folk) == 0 or @heave_left > 0
+  claim if @rope_left > 0 and @stage != :home and not old @are_logs_lashed() {
+    @rope_holders() >= 2
+  }
+
+  are_lashed = @are_logs_lashed()
+  for shore in coast.Shore.all {
+    edit party = if shore == :near { @near } else { @far }
+    if @stage == stage_on(shore) and not are_lashed {
+      crowd.follow(edit party.folk, @house, party.reach, @heave_left > 0, @rope_left > 0)
+    } else if @stage == :home and shore == :far {
+      crowd.dine(edit party.folk, @sea.time)
+    } else {
+      crowd.watch(edit party.folk, party.reach, nearby(@house, party.reach))
+    }
+  }
 }
 
 pub fn Minga.help(self) -> Help {

@@ -178,13 +178,29 @@ test "with no oxen the house stays on its site, until the neighbours heave" {
 }
 
 test "the neighbours heave for eight seconds after a shout, on either shore" {
-  var minga = meddled(1, each(Stage.hauling, :climbing), [])
+  // On the hill, two of the eight stay on the stern rope.
+  (stage, pushing, holding) = each((Stage.hauling, 6, 2), (Stage.climbing, 8, 0))
+  var minga = meddled(1, stage, [])
   run_for(edit minga, Settings {}, 20)
   minga.call_heave()
   run_for(edit minga, Settings {}, 7.5)
-  expect minga.help().neighbours == 8
+  expect minga.help().neighbours == pushing and minga.rope_holders() == holding
   run_for(edit minga, Settings {}, 0.6)
   expect minga.help().neighbours == 0
+}
+
+test "where the slope and the grip take turns, nobody keeps dropping the rope to push" {
+  settings = Settings { teams: 6, spacing: 2.8 }
+  var minga = Minga(u16(each(1, 4)), settings), taken_at: List<F32> = [-9]
+  while minga.stage == :hauling {
+    was_held = minga.near.folk[7].has_rope()
+    minga.call_heave()
+    minga.tick(settings)
+    if minga.near.folk[7].has_rope() and not was_held { taken_at.push(minga.sea.time) }
+  }
+
+  expect taken_at.size >= 3
+  for at in 1..taken_at.size { expect taken_at[at] - taken_at[at - 1] > 1.5 }
 }
 
 test "a viewer who never stops calling Heave! gets the house home, and nobody into deep water" {

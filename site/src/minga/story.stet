@@ -66,7 +66,7 @@ pub fn caption(minga: Minga) -> Text {
   }
 
   match chapter(minga) {
-    :hill | :beach if is_running_downhill(minga.house) => slope_at_work
+    :hill | :beach if is_running_downhill(minga.house) and minga.rope_holders() > 0 => slope_at_work
     :hill => "The golden light is the house's weight. Each log it leaves is carried to the front."
     :bog => "Logs sink in wet ground. Set them closer, and each has less to bear."
     :beach if minga.help().teams == 0 => awaiting_oxen(minga)

@@ -142,9 +142,10 @@ fn lifting(legs: Pose, raised: F32) -> Pose {
 }
 
 pub fn crowd(edit sketch: Sketch, scene: Scene, party: Party, load: House) {
-  var rope_end = load.point(timber.bow_ring * vec2(-1, 1))
+  var grips = List<Vec2>()
   for number, one in party.folk {
-    if not scene.shows(one.feet.x, 3) { continue }
+    // The rope may be in view though whoever has it isn't.
+    if not scene.shows(one.feet.x, 3) and not one.has_rope() { continue }
 
     who = first_face(party) + number
     pose = pose_of(one, who, load, scene.sea.time)
@@ -155,13 +156,10 @@ pub fn crowd(edit sketch: Sketch, scene: Scene, party: Party, load: House) {
       size: if one.role == :child { 0.66 } else { 0.97 + random(who) * 0.1 },
     )
     figure(edit sketch, one, who, pose, scene.sea.time)
-    if one.has_rope() {
-      hand = sketch.point(pose.shoulders() + pose.near_hand)
-      sketch.place(Vec2.zero())
-      sketch.rope(replace(edit rope_end, hand), hand, 0.1 * (1 - holding_back(load)), timber.hemp)
-    }
+    if one.has_rope() { grips.push(sketch.point(pose.shoulders() + pose.near_hand)) }
   }
 
+  stern_rope(edit sketch, load, grips)
   if party.folk.last() is some(last) {
     stand(edit sketch, scene, Walker {
       ..last.feet,
@@ -170,6 +168,18 @@ pub fn crowd(edit sketch: Sketch, scene: Scene, party: Party, load: House) {
     })
 
     animals.dog(edit sketch, last.feet, scene.sea.time)
+  }
+}
+
+// It goes from hand to hand, nearest first, since people pass each other on the way to their
+// places.
+fn stern_rope(edit sketch: Sketch, load: House, take grips: List<Vec2>) {
+  grips.sort_with((one, other) => one.x > other.x)
+  var from = load.point(timber.bow_ring * vec2(-1, 1))
+  sketch.place(Vec2.zero())
+  for to in grips {
+    sketch.rope(from, to, 0.1 * (1 - holding_back(load)), timber.hemp)
+    from = to
   }
 }
 

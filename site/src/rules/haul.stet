@@ -58,6 +58,11 @@ pub fn Footing.of(bearing: Bearing, surfaces: [Surface], flow: Flow) -> Footing 
     result.grip >= bearing.ground_kg() / 100
   }
 
+  // No hill is steep enough to run away with a house that's being dragged.
+  claim if every surface in surfaces { surface.friction == dragging } {
+    result.slope <= result.grip
+  }
+
   var grip = 0, slope = 0
   for at, load in bearing.on_ground {
     invariant 0 <= grip <= dragging * bearing.on_ground[..at].sum()
@@ -66,6 +71,8 @@ pub fn Footing.of(bearing: Bearing, surfaces: [Surface], flow: Flow) -> Footing 
     invariant if every each in surfaces { each.friction > 0 } {
       grip >= bearing.on_ground[..at].sum()
     }
+
+    invariant if every each in surfaces { each.friction == dragging } { slope <= grip }
 
     grip += load * surfaces[at].friction
     slope -= load * surfaces[at].grade
