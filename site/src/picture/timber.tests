@@ -1,0 +1,50 @@
+import ../minga/minga { Minga, Settings, run_for, run_until }
+import ./camera { Camera }
+import ./cast
+import ./sketch { covers, extent, starts }
+
+const chock_color = rgb(0.95, 0.8, 0.5)
+
+fn drawn(minga: Minga) -> Sketch {
+  cast.before_house(minga, Camera(minga).scene(minga, 1600, 900))
+}
+
+fn expect_no_chock(minga: Minga) { expect starts(drawn(minga), chock_color).is_empty() }
+
+// One chock lies on the ground, and touches the downhill side of a log that bears the house.
+fn expect_chock(minga: Minga) {
+  sketch = drawn(minga)
+  expect starts(sketch, chock_color).size == 1
+  (low, high) = extent(sketch, chock_color)
+  expect high.x - low.x > 0.5 and high.y - low.y > 0.25
+  expect low.y.is_near(minga.land.height(low.x), 0.06)
+  expect minga.logs.any(log => {
+    log.place == :under
+      and minga.house.contacts.any(
+        contact => contact.push > 0 and contact.x.is_near(log.at.x, 0.01)
+      )
+      and minga.land.grade(log.at.x) > 0
+      and high.x < log.at.x
+      and covers(sketch, log.at - vec2(log_radius + 0.02, 0), chock_color)
+  })
+}
+
+test "a house that's left on the far climb has a chock on the seaward side, until it walks again" {
+  var minga = Minga(1, Settings {})
+  run_for(edit minga, Settings {}, 240)
+  expect_no_chock(minga)
+
+  run_for(edit minga, Settings { teams: 0 }, 10)
+  expect minga.house.speed() == 0
+  expect_chock(minga)
+
+  expect run_until(edit minga, Settings { teams: 4 }, now => now.house.speed() > 0.1)
+  expect_no_chock(minga)
+}
+
+test "a house that the grip alone holds on its old site has no chock" {
+  var minga = Minga(1, Settings { teams: 0 })
+  run_for(edit minga, Settings { teams: 0 }, 10)
+  expect minga.house.speed() == 0
+  expect_no_chock(minga)
+}
