@@ -1,4 +1,6 @@
-import ../minga/minga { Minga, Settings, run_for, run_until }
+import ../minga/minga {
+  Meddling, Meddlings, Minga, Settings, meddled, run_for, run_until, watch_journey,
+}
 import ./camera { Camera }
 import ./cast
 import ./sketch { covers, extent, starts }
@@ -47,4 +49,43 @@ test "a house that the grip alone holds on its old site has no chock" {
   run_for(edit minga, Settings { teams: 0 }, 10)
   expect minga.house.speed() == 0
   expect_no_chock(minga)
+}
+
+fn expect_chock_just_if_needed(minga: Minga) {
+  footing = minga.house.footing else panic("it's held up")
+  is_still = minga.house.speed().abs() < 0.02
+  if is_still and -footing.slope > footing.grip {
+    expect_chock(minga)
+  } else {
+    expect_no_chock(minga)
+  }
+}
+
+test "whatever the viewer does, a chock is drawn just when a standing house would roll back" (
+  seed: u16,
+  is_across: Bool,
+  changes: Meddlings,
+) {
+  set_time_limit(5m)
+  watch_journey(
+    seed,
+    if is_across { :climbing } else { :hauling },
+    changes,
+    expect_chock_just_if_needed,
+  )
+}
+
+test "wherever the oxen leave the house on the far shore, it's chocked if it would roll back" (
+  seed: u16,
+  chosen: Meddling,
+) {
+  set_time_limit(5m)
+  var minga = meddled(seed, :climbing, [])
+  while minga.stage != :home {
+    var left = copy minga
+    run_for(edit left, Settings { ..chosen.settings(), teams: 0 }, 3)
+    expect_chock_just_if_needed(left)
+    run_for(edit minga, Settings { ..chosen.settings(), teams: 6 }, 3)
+    expect minga.sea.time < 600
+  }
 }
