@@ -212,3 +212,14 @@ test "when the tide is dragged down at the beach, the dolphins turn in the water
   expect share(tab, (428, 154), (435, 155), is_slate) > 70
   expect share(tab, (378, 160), (392, 170), is_slate) == 0
 }
+
+test "a red chock can be made out on the sand, under a house that's left on the far climb" {
+  set_time_limit(5m)
+  tab = open_world()
+  skip(tab, 6)
+  watch(tab, 21500ms)
+  tab.type("Ox teams", "0")
+  watch(tab, 10s)
+  expect share(tab, (178, 157), (181, 158), c => c.r > 150 and c.r > c.g + 70) > 60
+  expect share(tab, (204, 153), (207, 154), c => c.r > 150 and c.r > c.g + 70) == 0
+}

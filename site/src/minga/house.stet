@@ -63,6 +63,23 @@ pub fn House.would_run_away(self) -> Bool {
   @footing is some(footing) and footing.slope > footing.grip
 }
 
+// Whether it's going less than 2 cm a second, which can't be seen.
+pub fn House.is_still(self) -> Bool { @motion.millimeters_per_second().abs() < 20 }
+
+// Where the log is that needs a chock, if the house is standing and the slope would roll it back.
+// They choose one toward the stern, away from the porters who wait at the bow.
+pub fn House.log_to_chock(self) -> F32? {
+  footing = try @footing
+  if not @is_still() or -footing.slope <= footing.grip { return none }
+
+  @contacts
+    .filter(
+      each => each.push > 0 and each.surface.friction < haul.dragging and each.surface.grade > 0
+    )
+    .map(each => each.x)
+    .min_by(x => ((x - @stern() - 1.5).abs() * 100).to_int_clamped(0, 1000))
+}
+
 // A whole tick, for when nobody needs to know the footing before they help.
 pub fn House.tick(
   edit self,

@@ -132,8 +132,7 @@ pub fn Minga.tick(edit self, settings: Settings) {
   help = Help { ..@help(), pace }
   @house.move_along(help)
   rollers.tick(edit @logs, @house, @land, are_lashed)
-  is_still = @house.motion.millimeters_per_second().abs() < 20
-  @stalled = if help.pace > 0 and is_still { @stalled + tick_seconds } else { 0 }
+  @stalled = if help.pace > 0 and @house.is_still() { @stalled + tick_seconds } else { 0 }
   prove help == Help { ..@help(), pace }
 }
 

@@ -32,6 +32,7 @@ pub fn behind_house(minga: Minga, scene: Scene) -> Sketch {
 pub fn before_house(minga: Minga, scene: Scene) -> Sketch {
   var sketch = Sketch()
   timber.sledge(edit sketch, minga.house)
+  if minga.house.log_to_chock() is some(x) { timber.chock(edit sketch, minga.land, x) }
   for log in minga.logs {
     if log.place != :carried { timber.log(edit sketch, log, 0, 0) }
     if log.place == :under and minga.are_logs_lashed() { timber.lashing(edit sketch, log) }

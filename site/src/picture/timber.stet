@@ -1,5 +1,6 @@
-// The sledge that the house rides on, with its barrels, and the logs.
+// The sledge that the house rides on, with its barrels, the logs and their chock.
 import shading { Vec2, direction, mix, rgb, vec2 }
+import ../land/coast { Coast }
 import ../minga/house { House, half_length, log_radius }
 import ../minga/rollers { Roller }
 import ./shingles { floor_height }
@@ -8,6 +9,7 @@ import ./sketch { Sketch }
 pub const wood = rgb(0.25, 0.13, 0.055)
 pub const bark = rgb(0.085, 0.045, 0.025)
 pub const sawn = rgb(0.62, 0.4, 0.19)
+const alerce = rgb(0.66, 0.17, 0.04)
 pub const hemp = rgb(0.78, 0.66, 0.42)
 
 // Where the ropes are made fast to the sledge.
@@ -60,4 +62,13 @@ pub fn lashing(edit sketch: Sketch, roller: Roller) {
   for side in [F32(-0.1), 0.1] {
     sketch.line(vec2(side, -log_radius * 0.9), vec2(-side, log_radius + 0.26), 0.022, hemp)
   }
+}
+
+// A wedge with its thick end against the back of the log at x. Its red wood shows up on the sand.
+pub fn chock(edit sketch: Sketch, land: Coast, x: F32) {
+  (tip, foot) = (land.ground_at(x - 0.9), land.ground_at(x - 0.15))
+  corners = [tip, tip + vec2(0, 0.07), foot + vec2(-0.1, 0.38), foot]
+  sketch.place(Vec2.zero())
+  for at, corner in corners { sketch.line(corner, corners[(at + 1) % 4], 0.035, bark) }
+  sketch.plate(corners[0], corners[1], corners[2], corners[3], alerce)
 }

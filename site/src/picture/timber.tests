@@ -5,7 +5,7 @@ import ./camera { Camera }
 import ./cast
 import ./sketch { covers, extent, starts }
 
-const chock_color = rgb(0.95, 0.8, 0.5)
+const chock_color = rgb(0.66, 0.17, 0.04)
 
 fn drawn(minga: Minga) -> Sketch {
   cast.before_house(minga, Camera(minga).scene(minga, 1600, 900))
@@ -29,6 +29,9 @@ fn expect_chock(minga: Minga) {
       and high.x < log.at.x
       and covers(sketch, log.at - vec2(log_radius + 0.02, 0), chock_color)
   })
+
+  // No log hides its thick end, however close they're laid.
+  expect minga.logs.all(log => (log.at - vec2(high.x - 0.3, low.y + 0.15)).length() > log_radius)
 }
 
 test "a house that's left on the far climb has a chock on the seaward side, until it walks again" {
