@@ -38,13 +38,17 @@ test "with the tide high, the four teams that the caption asks for free the hous
 }
 
 test "left alone, each chapter comes once, and the curanto begins after about 268 seconds" {
-  var minga = Minga(1, Settings {}), chapters: List<Chapter> = [:hill]
+  var minga = Minga(1, Settings {}), chapters: List<Chapter> = [:hill], seconds: List<F32> = [0]
   while minga.stage != :home and minga.sea.time < 300 {
     minga.tick(Settings {})
-    if chapters.last() != chapter(minga) { chapters.push(chapter(minga)) }
+    if chapters.last() != chapter(minga) {
+      chapters.push(chapter(minga))
+      seconds.push(minga.sea.time.round())
+    }
   }
 
   expect chapters == Chapter.all
+  expect seconds == [0, 38, 62, 95, 134, 184, 218, 268]
   expect minga.sea.time.is_near(268, 0.5)
 }
 
@@ -446,4 +450,32 @@ test "on any far beach and in any swell, the caption of a stalled house holds st
   })
 
   expect told.size <= 2
+}
+
+fn is_of_the_slope(minga: Minga) -> Bool { caption(minga).starts_with("The slope does the work") }
+
+// Reads the caption at every tick. `ticks_gone` counts from when it was last the slope's.
+fn watch_slope_caption(edit minga: Minga, settings: Settings, ticks: Int, edit ticks_gone: Int) {
+  for _ in 0..ticks {
+    minga.tick(settings)
+    if is_of_the_slope(minga) {
+      expect ticks_gone == 0 or ticks_gone >= 3 * 60
+      ticks_gone = 0
+    } else {
+      ticks_gone += 1
+    }
+
+    if ticks_gone <= 3 * 60 { expect_true_caption(minga) }
+  }
+}
+
+test "the slope's caption is shown on the hill, and never comes back within 3 s of going" {
+  (seed, settings) = each((u16(4), Settings {}), (u16(1), Settings { teams: 6, spacing: 2.8 }))
+  var minga = Minga(seed, settings), ticks_gone = 1000, shown_on_hill = 0
+  while minga.stage == :hauling {
+    watch_slope_caption(edit minga, settings, 1, edit ticks_gone)
+    if chapter(minga) == :hill and ticks_gone == 0 { shown_on_hill += 1 }
+  }
+
+  expect shown_on_hill > 5 * 60
 }
