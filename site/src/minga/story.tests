@@ -479,3 +479,15 @@ test "the slope's caption is shown on the hill, and never comes back within 3 s 
 
   expect shown_on_hill > 5 * 60
 }
+
+test "whatever the viewer does, the slope's caption stays away for 3 s, with a true one in its place" (
+  seed: u16,
+  changes: Meddlings,
+) {
+  set_time_limit(5m)
+  var minga = Minga(seed, Settings {}), ticks_gone = 1000
+  for change in changes {
+    settings = change.begin(edit minga)
+    watch_slope_caption(edit minga, settings, (change.wait + 1) * 4 * 60, edit ticks_gone)
+  }
+}
