@@ -3,12 +3,14 @@ import shading { mix, saturate }
 import ../land/coast { Coast }
 import ../land/sea { Sea, high_water, low_water }
 import ../rules/haul { Boats, Help, Pace, Teams }
+import ../rules/motion
 import ./boats { Boat, Fairway }
 import ./crowd
 import ./house { House, tick_seconds }
 import ./party { Party }
 import ./porters
 import ./rollers { Roller }
+import ./story
 import ./teams
 import ./walker { Reach }
 
@@ -34,10 +36,11 @@ const heave_seconds: F32 = 8
 // Where the slope and the grip are close they take turns, so the rope is kept a little longer.
 const rope_seconds: F32 = 1.5
 
+const hush_ticks = 3 * motion.ticks_per_second
 const settling_ticks = 90
 
 // `wetness` follows the rain slowly. `stalled` is how long the house has been wanted to move, and
-// hasn't.
+// hasn't. `slope_hushed` is how many more ticks the slope's caption has to stay away.
 pub type Minga {
   pub readonly seed: u16,
   pub readonly land: Coast,
@@ -52,6 +55,7 @@ pub type Minga {
   pub readonly fleet: List<Boat> = boats.moored(),
   pub readonly stalled: F32 = 0,
   pub readonly seconds_home: F32 = 0,
+  pub readonly slope_hushed: Int = 0,
   heave_left: F32 = 0,
   rope_left: F32 = 0,
   ticks: Int = 0,
@@ -109,6 +113,14 @@ pub fn Minga.tick(edit self, settings: Settings) {
     @rope_holders() >= 2
   }
 
+  // Whatever makes the slope's caption go, it's hushed for the next 180 ticks, which are 3 s.
+  claim if story.tells_of_slope(old self) and not story.tells_of_slope(self) {
+    @slope_hushed == 180
+  }
+
+  claim @slope_hushed >= old @slope_hushed - 1
+
+  told_of_slope = story.tells_of_slope(self)
   @settings = settings
   @ticks += 1
   @heave_left = max(@heave_left - tick_seconds, 0)
@@ -133,6 +145,8 @@ pub fn Minga.tick(edit self, settings: Settings) {
   @house.move_along(help)
   rollers.tick(edit @logs, @house, @land, are_lashed)
   @stalled = if help.pace > 0 and @house.is_still() { @stalled + tick_seconds } else { 0 }
+  @slope_hushed = max(@slope_hushed - 1, 0)
+  if told_of_slope and not story.tells_of_slope(self) { @slope_hushed = hush_ticks }
   prove help == Help { ..@help(), pace }
 }
 

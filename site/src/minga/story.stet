@@ -47,14 +47,16 @@ pub fn caption(minga: Minga) -> Text {
   // The viewer is sent to the neighbours only when they can get at the house.
   claim if result.starts_with("With no oxen") { not minga.are_logs_lashed() }
 
-  // The stern rope is spoken of only while someone has it.
-  claim if result == slope_at_work { minga.rope_holders() > 0 }
+  // The stern rope is spoken of only while someone has it, and not so soon as to blink.
+  claim if result == slope_at_work { minga.rope_holders() > 0 and minga.slope_hushed == 0 }
+  claim (result == slope_at_work) == tells_of_slope(minga)
 
   // A house that's on the move, whichever way, isn't said to be stuck.
   claim if result.starts_with("The house is held fast.") {
     -20 < minga.house.motion.millimeters_per_second() < 20
   }
 
+  if tells_of_slope(minga) { return slope_at_work }
   if minga.stage == :crossing and minga.settings.boats == 0 {
     if minga.house.speed() == 0 and minga.house.water_share() < 1 { return advice(minga) }
     return "With no boat to tow it, the house drifts on the current."
@@ -66,7 +68,6 @@ pub fn caption(minga: Minga) -> Text {
   }
 
   match chapter(minga) {
-    :hill | :beach if is_running_downhill(minga.house) and minga.rope_holders() > 0 => slope_at_work
     :hill => "The golden light is the house's weight. Each log it leaves is carried to the front."
     :bog => "Logs sink in wet ground. Set them closer, and each has less to bear."
     :beach if minga.help().teams == 0 => awaiting_oxen(minga)
@@ -87,6 +88,15 @@ pub fn caption(minga: Minga) -> Text {
     :far_shore => last_climb
     :feast => "Nobody is paid for a minga. The hosts serve mussels and potatoes from hot stones."
   }
+}
+
+// Whether the caption is the slope's. A stall or a shout is bigger news.
+pub fn tells_of_slope(minga: Minga) -> Bool {
+  is_running_downhill(minga.house)
+    and chapter(minga) is :hill | :beach
+    and minga.rope_holders() > 0
+    and minga.slope_hushed == 0
+    and not (minga.stalled > 2 or minga.help().neighbours > 0)
 }
 
 // Whether the ground is losing its hold on the house, even if that has yet to gather speed.
