@@ -109,3 +109,14 @@ test "the space bar presses the ground where the arrows take it, until it's let 
     expect share(tab, (66, 174), (78, 186), is_soil) > 60
   }
 }
+
+test "a right-click leaves the hint up, and a click with the main button takes it away" {
+  set_time_limit(5m)
+  tab = open_world()
+  tab.set_gpu_drawing(false)
+  hint = "Press the ground or the sea to stir it. Scroll or pinch to zoom."
+  tab.right_click(css("canvas"))
+  expect tab.is_visible(hint) and not tab.is_visible(css(".keys"))
+  tab.click(css("canvas"))
+  expect not tab.is_visible(hint)
+}
