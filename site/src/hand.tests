@@ -120,3 +120,15 @@ test "a right-click leaves the hint up, and a click with the main button takes i
   tab.click(css("canvas"))
   expect not tab.is_visible(hint)
 }
+
+test "a right-click doesn't move or end a press that a finger is making" {
+  set_time_limit(5m)
+  tab = open_world(has_touch_screen: true)
+  tab.click("Pause")
+  tab.finger_down(css("canvas"), 60.0, 100.0)
+  tab.finger_move(css("canvas"), 60.0, 180.0)
+  tab.right_click(css("canvas"))
+  watch(tab, 3s)
+  expect share(tab, (54, 174), (66, 186), is_soil) == 0
+  expect share(tab, (100, 174), (112, 186), is_soil) > 60
+}
