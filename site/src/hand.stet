@@ -9,6 +9,11 @@ pub var has_tried = false
 var pointers = Pointers.new()
 var pressed_at: Vec2? = none
 
+// A finger and a pen's tip are given the number of a mouse's main button. `down` has the id of each
+// pointer that's pressing with that, and the others are ignored.
+const main_button = 0
+var down = Set<Int>()
+
 // The space bar puts a finger down here, just under the surface, and then the arrows move it.
 const below_the_house = vec2(0.5, 0.67)
 var keyed_at: Vec2? = none
@@ -23,17 +28,25 @@ pub fn gaze() -> Gaze {
 }
 
 pub fn press(event: PointerEvent) {
+  if event.button != main_button { return }
+
   @has_tried = true
+  @down.add(event.id)
   @pointers.press(event)
   track(event)
 }
 
 pub fn move(event: PointerEvent) {
+  if not @down.has(event.id) { return }
+
   if @pointers.move(event) is some(motion) and motion.pointer_count > 1 { zoom(motion, event) }
   track(event)
 }
 
 pub fn lift(event: PointerEvent) {
+  if not @down.has(event.id) { return }
+
+  @down.swap_remove(event.id)
   @pointers.cancel(event)
   @pressed_at = none
 }
