@@ -116,9 +116,9 @@ pub fn Minga.tick(edit self, settings: Settings) {
   // Whatever makes the slope's caption go, it's hushed for the next 180 ticks, which are 3 s.
   claim if story.tells_of_slope(old self) and not story.tells_of_slope(self) {
     @slope_hushed == 180
+  } else {
+    @slope_hushed == max(old @slope_hushed - 1, 0)
   }
-
-  claim @slope_hushed >= old @slope_hushed - 1
 
   told_of_slope = story.tells_of_slope(self)
   @settings = settings
@@ -141,12 +141,15 @@ pub fn Minga.tick(edit self, settings: Settings) {
 
   @move_crowds()
 
+  // The pace was set before the house bobbed, and is kept.
   help = Help { ..@help(), pace }
   @house.move_along(help)
   rollers.tick(edit @logs, @house, @land, are_lashed)
   @stalled = if help.pace > 0 and @house.is_still() { @stalled + tick_seconds } else { 0 }
   @slope_hushed = max(@slope_hushed - 1, 0)
   if told_of_slope and not story.tells_of_slope(self) { @slope_hushed = hush_ticks }
+
+  // Moving the house hasn't changed who has hold of it.
   prove help == Help { ..@help(), pace }
 }
 

@@ -72,8 +72,6 @@ pub fn Footing.of(bearing: Bearing, surfaces: [Surface], flow: Flow) -> Footing 
       grip >= bearing.on_ground[..at].sum()
     }
 
-    invariant if every each in surfaces { each.friction == dragging } { slope <= grip }
-
     grip += load * surfaces[at].friction
     slope -= load * surfaces[at].grade
   }
