@@ -5,22 +5,17 @@ On Chiloé, neighbours gather for a *minga* to move a whole house. This is one, 
     stet run    # serves it at http://127.0.0.1:8080, for a browser that has WebGPU
     stet prove --thorough && stet test --thorough --scripts
 
-## Open questions
-The spec doesn't settle these, so they're left as they were built.
-- **Should anyone stay on the stern rope during Heave!?** On the steep hill all eight let go of it to push, and the rules go on holding the house to a walk with no rope in sight. Two could stay on the rope, or the shout could wait for easier ground. The chocks are never drawn either.
-- **Should a caption stay up for a least time?** Each is shown only while it's true, so while the house is moving one can flash by in under a second, as when the slope and the oxen take turns. Holding it would make it easier to read, and briefly false.
-- **Should a phone show all who pull?** A tall window keeps the house large, and shows only the first team or so until you zoom out.
-
 ## What you can do
 - Set the **rain**, the **ox teams**, the **log spacing** and the **boats**. Rain softens the ground. Close logs sink less, but the house may have to wait for the porters. If it sticks, the caption says what would free it.
 - Hold the **tide** where you like, or let it run. If you turn it against the flood or the ebb, the caption says which way it's going.
-- Call **Heave!**, and the neighbours put their shoulders to the house.
-- Press the ground, and the roots arch round your finger. Press the sea to stir it. Scroll or pinch to zoom.
+- Call **Heave!**, and the neighbours put their shoulders to the house. Where it would run away, two stay on the stern rope.
+- Press the ground, and the roots arch round your finger. Press the sea to stir it. A mouse's main button, a finger or a pen will do, and other buttons leave the picture and the hint alone.
+- Scroll or pinch to zoom. A tall window, such as a phone's, keeps the house large, and needn't show all who pull.
 - With a keyboard, Tab to the picture. + and − zoom, and the arrows move a view that's zoomed in. Hold Space to press, and the arrows move your finger.
 - Pause, skip to the next chapter, or go to another coast. Skipping runs the same simulation, so it won't get you out of the mud.
 
 ## Its rules
-The proofs are of the whole numbers in site/src/rules, of how each tick of the minga calls those rules, and of three things that the caption says. They cover calls that return. They stop short of the springs, the buoyancy, where anyone walks, the other captions and the picture.
+The proofs are of the whole numbers in site/src/rules, of how each tick of the minga calls those rules, and of a few things that the caption says. They cover calls that return. They stop short of the springs, the buoyancy, where anyone walks, the other captions and the picture.
 
 A *generated journey* is a test on a random coast, in which the viewer changes every setting up to six times, and may call Heave! each time. Most are looked at six times a second.
 
@@ -37,7 +32,12 @@ A *generated journey* is a test on a random coast, in which the viewer changes e
 - Proved, on dry land: it never starts to roll back, and once it's halted it doesn't run away. It never speeds up to 1 mm/s above the helpers' pace, and if they slow down, the stern rope slows it too.
 - Proved: the slope and the grip are the sums of each load times the grade and the friction under it. The grade is the coast's own at that spot, up to 30%, and the current is the sea's, up to 0.8 m/s. No hill draws the house up itself. Lashed logs and bare skids drag with 40% of their load.
 - Proved: a tick of the minga moves the house by these rules and in no other way, on its own coast and sea, whenever anything holds the house up. Nothing rolls from the handover on the near beach until the far shore's porters can reach the house. Only those who are marked as hitched, towing or heaving count. That's never more teams or boats than you've set, and no neighbours unless a shout is still running.
-- Only tested: where the house touches the ground, when that handover comes and how far the porters can wade, that the logs do roll at other times, how hard a log rolls, the pace that's chosen, how long a shout lasts, and when a helper has come near enough to be marked. The rules take the stern rope and chocks for granted, whoever is drawn holding them. A house that's afloat can drift back on the flood, at about 0.1 m/s.
+- Only tested: where the house touches the ground, when that handover comes and how far the porters can wade, that the logs do roll at other times, how hard a log rolls, the pace that's chosen, how long a shout lasts, and when a helper has come near enough to be marked. The stern rope and the chock hold as well as the ground does, however many have the rope. A house that's afloat can drift back on the flood, at about 0.1 m/s.
+
+**What holds the house back can be seen.** Whenever the slope would run away with it, at least two grown-ups have the stern rope, before, during and after a shout. They keep it for 1.5 s longer, so as not to drop it each time that the slope and the grip take turns. Otherwise all eight push at a shout, as they do for a house that's held fast.
+- Proved: until the house is home, two or more grown-ups are marked as having the rope in every tick in which the slope beats the grip. Only those who are marked as heaving count as pushing, and nobody can have both marks.
+- Only tested: they're behind the stern and in view in a wide window, and the rope is drawn from the stern to their hands, even if you've zoomed in and can't see them. The 1.5 s and the eight are only tested too.
+- Only tested: while the house stands on loose logs and the slope would roll it back, one wooden chock lies against the downhill side of a log that bears it, and at other times there's none. Standing means going less than 2 cm/s.
 
 **More help can always free it.**
 - Proved: from rest, six teams that are asked to walk will start it, and so will three boats, on any grip up to that of bare skids, any grade up to 30% and any current up to 0.8 m/s. The number of teams that the rules call for is enough, and fewer wouldn't do alone. On dry land, any mix of helpers speeds it up toward their pace exactly when they can beat the grip and the slope.
@@ -59,14 +59,15 @@ Until then every team can pull. One that's added has to walk up first, and the o
 
 **The dolphins keep clear of the sea bed.** No part of one is drawn in the ground, on any coast or at any tide. The three swim laps of the channel, and come up in turn. As the tide falls their laps draw in, from 30 m long to 18 m, and they dive only as far as there's room. They never jump or vanish, and they keep the tow company. This is only tested, on the shapes that are drawn, in fixed journeys and on generated coasts, times and tides. They take no notice of loose grains that your finger pushes up.
 
-**The caption is true.**
+**The caption is true.** It has no least time, and goes as soon as it stops being true.
+- Proved: the slope's caption speaks of the stern rope only while someone is marked as having it. Once it has gone, for whatever reason, it doesn't come back for 3 s. That the one in its place is true, and that it's shown on the hill at all, are only tested.
 - Proved: "Fresh oxen" are spoken of only on the far shore, and only while a team is marked as hitched. While teams are set there and none is hitched, the caption says that the oxen are on their way, unless it tells of a shout or of a house that's held fast.
 - Proved: the house is said to be "held fast" only while it's going less than 2 cm/s, forward or back.
 - Proved: it's never said to be "up to the slope and the neighbours" while the logs are lashed, which is when Heave! is disabled on the way.
 - Only tested: the advice for a stalled house doesn't come and go with the waves. If no teams are set and the house is too deep for the neighbours, or soon will be, the caption asks for oxen, and says how many once there's a team.
 - Only tested: which way the oxen are going, and every other caption. They're on their way down, unless a rising tide has sent them back up to shallower water. story.tests says what each caption has to mean, and fails on one that it doesn't know. That's checked in generated journeys, and at every tick while the oxen and boats are sent away and called back.
 
-The page's tests look in the picture for the house, logs, roots, glow, people, oxen, boats, dolphins, rain and feast, work each control, use the keys, and pinch with two simulated fingers. They use a software GPU. It hasn't been run on a real one, or on a real touch screen.
+The page's tests look in the picture for the house, logs, chock, roots, glow, people, oxen, boats, dolphins, rain and feast, work each control, use the keys, right-click, and pinch with two simulated fingers. They use a software GPU. It hasn't been run on a real one, or on a real touch screen.
 
 ## The code
 It's all in site/src.
