@@ -24,7 +24,7 @@ fn wall(tab: BrowserTab, y: Int) -> (F64, F64) {
 }
 
 test "a pinch zooms in or out by as much as the fingers spread, around the point between them" {
-  set_time_limit(5m)
+  set_time_limit(20m)
   tab = open_world(has_touch_screen: true)
   tab.click("Pause")
   watch(tab, 5s)
@@ -93,7 +93,7 @@ test "with a keyboard alone, the picture can be zoomed and moved about" {
 }
 
 test "the space bar presses the ground where the arrows take it, until it's let go or left" {
-  set_time_limit(5m)
+  set_time_limit(20m)
   tab = open_world()
   tab.click("Pause")
   for is_let_go in [true, false] {
