@@ -7,6 +7,7 @@ On Chiloé, neighbours gather for a *minga* to move a whole house. This is one, 
 
 ## What you can do
 - Set the **rain**, the **ox teams**, the **log spacing** and the **boats**. Rain softens the ground. Close logs sink less, but the house may have to wait for the porters. If it sticks, the caption says what would free it.
+- Watch the oxen's **effort** and **breath**, and spare them with more teams or closer logs. If a team runs out of breath, they all halt to drink.
 - Hold the **tide** where you like, or let it run. If you turn it against the flood or the ebb, the caption says which way it's going.
 - Call **Heave!**, and the neighbours put their shoulders to the house. Where it would run away, two stay on the stern rope.
 - Press the ground, and the roots arch round your finger. Press the sea to stir it. A mouse's main button, a finger or a pen will do, and other buttons leave the picture and the hint alone.
@@ -42,6 +43,15 @@ A *generated journey* is a test on a random coast, in which the viewer changes e
 **More help can always free it.**
 - Proved: from rest, six teams that are asked to walk will start it, and so will three boats, on any grip up to that of bare skids, any grade up to 30% and any current up to 0.8 m/s. The number of teams that the rules call for is enough, and fewer wouldn't do alone. On dry land, any mix of helpers speeds it up toward their pace exactly when they can beat the grip and the slope.
 - Only tested: no coast is steeper than that, and the teams that the caption asks for do move the house. Its number allows for rain that has yet to soak in and a tide that has yet to fall, and counts on no help from the waves, so fewer may do. After any generated series of settings, all the help gets the house the whole way home.
+
+**The oxen tire.** Every team on the ropes has the same *effort*: the pull that's being given, as a percentage of the most that all who pull or push could give. Any other team's is 0. Each team has its own *breath*, from 0 to 100, and starts with 100. It loses one a second for every five points of effort over 40, and gains one for every five under. Nothing else changes it, and a team with any left is as strong as ever.
+
+**The oxen are rested.** No team pulls without breath, and resting oxen give no pull.
+- When a team on the ropes has no breath left, all are *halted*. A shout ends, and Heave! is disabled. The halt ends when every team that's set has its full breath, when none is set, or when the oxen hand the house over.
+- When they've pulled for 4 s at a house that stays still, they *stand easy* for 10 s. They try again at once if another team takes the ropes or Heave! is called, and keep trying while a shout lasts. A halt overrides this.
+- The advice for a house that's held fast stays up through both, until the house moves or enough teams are set. A house that's only halted is never said to be held fast.
+
+**Their work can be seen.** Below 50, a team hangs its heads and its breath steams, more so as it tires. Resting oxen are on slack ropes, and in a halt they stay yoked, and drink from pails that the drovers hold. While any team is on the ropes, the panel shows the effort, averaged over the last second, and the lowest breath among them. No control moves when those come or go.
 
 **The oxen take the house to the water.** On the near shore they keep the ropes, and the porters keep laying logs, until one of these is true, however many teams there are:
 - The front of the house is within 5 m of the water's edge, or of where a rising tide will bring that edge.
