@@ -2,6 +2,7 @@
 import shading { mix, saturate }
 import ../land/coast { Coast }
 import ../land/sea { Sea, high_water, low_water }
+import ../rules/breath { Breath, Effort }
 import ../rules/haul { Boats, Help, Pace, Teams }
 import ../rules/motion
 import ./boats { Boat, Fairway }
@@ -144,6 +145,7 @@ pub fn Minga.tick(edit self, settings: Settings) {
   // The pace was set before the house bobbed, and is kept.
   help = Help { ..@help(), pace }
   @house.move_along(help)
+  @breathe()
   rollers.tick(edit @logs, @house, @land, are_lashed)
   @stalled = if help.pace > 0 and @house.is_still() { @stalled + tick_seconds } else { 0 }
   @slope_hushed = max(@slope_hushed - 1, 0)
@@ -290,6 +292,27 @@ pub fn Minga.help(self) -> Help {
 }
 
 pub fn Minga.rope_holders(self) -> Int { crowd.holding(@near.folk) + crowd.holding(@far.folk) }
+
+// ## The oxen's breath
+
+// That of every team on the ropes.
+pub fn Minga.effort(self) -> Effort {
+  help = @help()
+  if help.teams == 0 { 0 } else { breath.effort(@house.forces.pull, help.strength()) }
+}
+
+// Among the teams on the ropes, if there are any.
+pub fn Minga.lowest_breath(self) -> Breath? {
+  (@near.herd + @far.herd).filter(team => team.is_hitched).map(team => team.breath).min()
+}
+
+fn Minga.breathe(edit self) {
+  effort = @effort()
+  teams.breathe(edit @near.herd, effort)
+  teams.breathe(edit @far.herd, effort)
+}
+
+// ## The house's footing and pace
 
 // The house as it stands now, without the waves that keep lifting and dropping it.
 pub fn Minga.house_becalmed(self) -> House {

@@ -1,5 +1,6 @@
 // The ox teams of one shore. Those that aren't needed follow along at the back, or graze.
 import ../land/coast { Shore }
+import ../rules/breath { Breath, Effort }
 import ../rules/haul { Teams, most_teams }
 import ./house { House }
 import ./walker { Reach, Walker, toward }
@@ -17,7 +18,7 @@ pub const handover_leeway: F32 = 0.05
 const teams_per_file = 3
 const closing_pace: F32 = 0.4
 
-pub data Team { feet: Walker, is_hitched: Bool = false }
+pub data Team { feet: Walker, is_hitched: Bool = false, breath: Breath = breath.full }
 
 pub fn gather(load: House, reach: Reach, wanted: Teams) -> List<Team> {
   List.filled_by(most_teams, number => if number < wanted {
@@ -108,6 +109,13 @@ pub fn tick(edit herd: [Team], load: House, reach: Reach, wanted: Teams) {
 fn are_clear(one: Walker, other: Walker) -> Bool {
   across = (one.lane - other.lane).abs()
   across == 2 or (one.x - other.x).abs() > 2.15 + across * 0.2
+}
+
+// `effort` is that of the teams on the ropes.
+pub fn breathe(edit herd: [Team], effort: Effort) {
+  for edit team in herd {
+    team.breath = breath.after_tick(team.breath, if team.is_hitched { effort } else { 0 })
+  }
 }
 
 pub fn hitched(herd: [Team]) -> Teams { Teams(herd.count(team => team.is_hitched)) }
