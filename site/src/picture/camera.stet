@@ -33,7 +33,8 @@ fn room_needed(minga: Minga) -> (F32, F32) {
 // Boats that only wait for the flood don't count, so that it's seen from close by.
 fn farthest_helper(minga: Minga) -> F32 {
   oxen = minga.far.herd.filter(team => team.is_hitched).map(team => team.feet.x)
-  boats = minga.fleet.filter(boat => boat.is_towing and minga.help().pace > 0).map(boat => boat.x)
+  are_under_way = minga.help().pace > 0 or minga.house.forces.pull > 0
+  boats = minga.fleet.filter(boat => boat.is_towing and are_under_way).map(boat => boat.x)
   (oxen + boats).max() else minga.house.x()
 }
 

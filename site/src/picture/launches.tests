@@ -1,7 +1,9 @@
 import ../land/coast { Coast }
 import ../land/sea { Sea }
 import ../minga/house { tick_seconds }
-import ../minga/minga { Meddlings, Minga, Settings, Stage, meddled, run_until, watch_journey }
+import ../minga/minga {
+  Meddlings, Minga, Settings, Stage, meddled, run_for, run_until, watch_journey,
+}
 import ./camera { Camera }
 import ./cast
 import ./sketch { covers, ends, extent, starts, undersides }
@@ -79,6 +81,16 @@ test "a boat that a sudden ebb sends back alongside the house lets go of its tow
   })
 
   expect minga.help().boats == 1
+}
+
+test "boats that pull are in view, even as a wave's trough tells them to wait for the flood" {
+  var minga = meddled(1505, :launching, [])
+  run_for(edit minga, Settings { rain: 1, teams: 0, spacing: 1, tide: 0.65 }, 42)
+  run_for(edit minga, Settings { rain: 0.625, teams: 0, boats: 3, spacing: 1, tide: -0.65 }, 28)
+  for _ in 0..28 * 60 {
+    minga.tick(Settings { rain: 0.5, teams: 0, boats: 3, spacing: 1 })
+    expect_boats_on_ropes(minga)
+  }
 }
 
 test "whatever the viewer does, each boat that counts is on a towline, and no other is" (
