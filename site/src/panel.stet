@@ -128,7 +128,7 @@ view Buttons() {
   <div class="buttons">
     <button
       class="primary"
-      disabled={@is_home or session.current.are_logs_lashed()}
+      disabled={@is_home or session.current.are_logs_lashed() or session.current.is_halted()}
       on.click={session.heave()}
     >
       "Heave!"

@@ -154,7 +154,11 @@ pub fn House.move_along(edit self, help: Help) {
   claim identical(self, House { ..old self, motion: @motion, forces: @forces })
   claim if is_borne(old self) { is_hauled(old self, self, help) }
 
-  @forces = if @footing is some(footing) { haul.haul(edit @motion, footing, help) } else { Forces {} }
+  @forces = if @footing is some(footing) {
+    haul.haul(edit @motion, footing, help)
+  } else {
+    Forces {}
+  }
 }
 
 // The house's weight is shared between the water and the ground that it touches.

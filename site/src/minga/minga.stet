@@ -3,6 +3,7 @@ import shading { mix, saturate }
 import ../land/coast { Coast }
 import ../land/sea { Sea, high_water, low_water }
 import ../rules/breath { Breath, Effort }
+import ../rules/drovers { Order, Signs }
 import ../rules/haul { Boats, Help, Pace, Teams }
 import ../rules/motion
 import ./boats { Boat, Fairway }
@@ -41,7 +42,8 @@ const hush_ticks = 3 * motion.ticks_per_second
 const settling_ticks = 90
 
 // `wetness` follows the rain slowly. `stalled` is how long the house has been wanted to move, and
-// hasn't. `slope_hushed` is how many more ticks the slope's caption has to stay away.
+// hasn't, leaving out the oxen's rests. `slope_hushed` is how many more ticks the slope's caption
+// has to stay away.
 pub type Minga {
   pub readonly seed: u16,
   pub readonly land: Coast,
@@ -54,6 +56,7 @@ pub type Minga {
   pub readonly near: Party,
   pub readonly far: Party,
   pub readonly fleet: List<Boat> = boats.moored(),
+  pub readonly order: Order = :pull(0),
   pub readonly stalled: F32 = 0,
   pub readonly seconds_home: F32 = 0,
   pub readonly slope_hushed: Int = 0,
@@ -87,7 +90,9 @@ pub fn Minga.progress(self) -> F32 {
   saturate((@house.x() - coast.old_site) / (coast.new_site - coast.old_site))
 }
 
-pub fn Minga.call_heave(edit self) { @heave_left = heave_seconds }
+pub fn Minga.call_heave(edit self) {
+  if not @is_halted() { @heave_left = heave_seconds }
+}
 
 pub fn Minga.tick(edit self, settings: Settings) {
   // No stage, setting or shout moves the house by any other means.
@@ -129,7 +134,9 @@ pub fn Minga.tick(edit self, settings: Settings) {
   @move_tide()
   @stage = @next_stage()
   if @stage == :home { @seconds_home += tick_seconds }
+  were_hitched = @teams_hitched()
   @move_helpers()
+  @give_order(were_hitched)
 
   // The neighbours go by this tick's footing, so the house is never left unheld for an instant.
   (pace, are_lashed) = (@pace(), @are_logs_lashed())
@@ -147,7 +154,16 @@ pub fn Minga.tick(edit self, settings: Settings) {
   @house.move_along(help)
   @breathe()
   rollers.tick(edit @logs, @house, @land, are_lashed)
-  @stalled = if help.pace > 0 and @house.is_still() { @stalled + tick_seconds } else { 0 }
+  @stalled = if not @house.is_still() {
+    0
+  } else if @is_resting() {
+    @stalled
+  } else if help.pace > 0 {
+    @stalled + tick_seconds
+  } else {
+    0
+  }
+
   @slope_hushed = max(@slope_hushed - 1, 0)
   if told_of_slope and not story.tells_of_slope(self) { @slope_hushed = hush_ticks }
 
@@ -226,6 +242,10 @@ fn stage_on(shore: coast.Shore) -> Stage {
   if shore == :near { :hauling } else { :climbing }
 }
 
+fn Minga.teams_wanted(self, shore: coast.Shore) -> Teams {
+  if @stage == stage_on(shore) { @settings.teams } else { 0 }
+}
+
 // Where those who have nothing to do would like to stand.
 fn nearby(load: House, reach: Reach) -> F32 { load.x() - 7 * reach.seaward() }
 
@@ -236,10 +256,10 @@ fn Minga.move_helpers(edit self) {
 
   are_lashed = @are_logs_lashed()
   for shore in coast.Shore.all {
+    teams_wanted = @teams_wanted(shore)
     edit party = if shore == :near { @near } else { @far }
-    has_ropes = @stage == stage_on(shore)
-    teams.tick(edit party.herd, @house, party.reach, if has_ropes { @settings.teams } else { 0 })
-    if has_ropes and not are_lashed {
+    teams.tick(edit party.herd, @house, party.reach, teams_wanted)
+    if @stage == stage_on(shore) and not are_lashed {
       porters.work(edit party.crew, edit @logs, @house, @land, @settings.spacing)
     } else if @stage == :home and shore == :far {
       porters.rest(edit party.crew, edit @logs, party.reach, coast.new_site - 1)
@@ -284,12 +304,14 @@ pub fn Minga.help(self) -> Help {
   claim result.neighbours == (@near.folk + @far.folk).count(one => one.doing == :heaving)
 
   Help {
-    teams: max(teams.hitched(@near.herd), teams.hitched(@far.herd)),
+    teams: @teams_hitched(),
     boats: boats.towing(@fleet),
     neighbours: crowd.heaving(@near.folk) + crowd.heaving(@far.folk),
     pace: @pace(),
   }
 }
+
+fn Minga.teams_hitched(self) -> Teams { max(teams.hitched(@near.herd), teams.hitched(@far.herd)) }
 
 pub fn Minga.rope_holders(self) -> Int { crowd.holding(@near.folk) + crowd.holding(@far.folk) }
 
@@ -310,6 +332,23 @@ fn Minga.breathe(edit self) {
   effort = @effort()
   teams.breathe(edit @near.herd, effort)
   teams.breathe(edit @far.herd, effort)
+}
+
+pub fn Minga.is_halted(self) -> Bool { @order == :halt }
+pub fn Minga.is_resting(self) -> Bool { @order is not :pull(_) }
+
+fn Minga.give_order(edit self, were_hitched: Teams) {
+  @order = drovers.next(@order, Signs {
+    is_any_hitched: @teams_hitched() > 0,
+    is_any_newly_hitched: @teams_hitched() > were_hitched,
+    is_any_spent: teams.is_any_spent(@near.herd) or teams.is_any_spent(@far.herd),
+    are_rested: teams.are_rested(@near.herd, @teams_wanted(:near))
+      and teams.are_rested(@far.herd, @teams_wanted(:far)),
+    have_strained: @house.forces.pull > 0 and @house.is_still(),
+    is_shout_running: @heave_left > 0,
+  })
+
+  if @is_halted() { @heave_left = 0 }
 }
 
 // ## The house's footing and pace
@@ -336,6 +375,8 @@ fn Minga.house_settled(self, level: F32, wetness: F32) -> House {
 }
 
 fn Minga.pace(self) -> Pace {
+  if @is_resting() { return 0 }
+
   meters_per_second: F32 = match @stage {
     :hauling | :climbing => @walking_pace()
     // The boats start just before it lifts off, or the flood would nudge it back up the beach.

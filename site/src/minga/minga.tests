@@ -152,7 +152,11 @@ test "one team sticks in the bog, and a second frees it" {
 test "all eight push a house that's held fast in the bog, and it goes 3 m in one shout" {
   settings = Settings { teams: 1 }
   var minga = Minga(1, settings)
-  expect run_until(edit minga, settings, now => now.stalled > 5)
+  expect run_until(
+    edit minga,
+    settings,
+    now => now.stalled > 5 and now.lowest_breath() == breath.full,
+  )
   stuck_at = minga.house.x()
   expect stuck_at.is_near(52, 1)
 

@@ -40,7 +40,7 @@ pub fn caption(minga: Minga) -> Text {
   claim if minga.stage == :climbing and minga.settings.teams > 0 and minga.help().teams == 0 {
     result.starts_with("The oxen are on their way down")
       or (result.starts_with("The oxen are on their way up") and are_oxen_going_up(minga))
-      or (result.starts_with("¡Tira!") and minga.help().neighbours > 0)
+      or (result.starts_with("¡Tira!") and minga.help().neighbours > 0 or minga.is_resting())
       or (result.starts_with("The house is held fast.") and minga.stalled > 2)
   }
 
@@ -62,6 +62,7 @@ pub fn caption(minga: Minga) -> Text {
     return "With no boat to tow it, the house drifts on the current."
   }
 
+  if minga.is_halted() { return resting(minga) }
   if minga.stalled > 2 { return advice(minga) }
   if minga.help().neighbours > 0 {
     return "¡Tira! The neighbours put their shoulders to the house."
@@ -90,7 +91,7 @@ pub fn caption(minga: Minga) -> Text {
   }
 }
 
-// Whether the caption is the slope's. A stall or a shout is bigger news.
+// Whether the caption is the slope's. A stall, a shout or a rest is bigger news.
 pub fn tells_of_slope(minga: Minga) -> Bool {
   is_running_downhill(minga.house)
     and chapter(minga) is :hill | :beach
@@ -131,6 +132,8 @@ fn awaiting_oxen(minga: Minga) -> Text {
     :climbing if hitched == 0 and are_oxen_going_up(minga) =>
       "The oxen are on their way up to shallower water, to pull from there."
     :climbing if hitched == 0 => "The oxen are on their way down to take the ropes."
+    _ if hitched == wanted and minga.is_resting() =>
+      "The oxen stand easy for a moment, and then they'll try again."
     // They're all here, though the house has yet to gather speed.
     :climbing if hitched == wanted => last_climb
     else => "The oxen are taking up the ropes."
@@ -147,8 +150,27 @@ fn advice(minga: Minga) -> Text {
     return "The house is going nowhere. It needs more boats."
   }
 
+  held_fast(minga) else awaiting_oxen(minga)
+}
+
+// A halt doesn't hide the advice for a house that had already stalled.
+fn resting(minga: Minga) -> Text {
+  if minga.stalled > 2 and held_fast(minga) is some(words) {
+    return "{words} The oxen are resting."
+  }
+
+  // A change of tide can send them to new places in the middle of it.
+  if minga.stage == :climbing and minga.help().teams == 0 {
+    return "{awaiting_oxen(minga)} They'll finish resting first."
+  }
+
+  "The oxen are resting. The drovers water them while they get their breath back."
+}
+
+// What would free a stalled house, unless the teams that are set are enough.
+fn held_fast(minga: Minga) -> Text? {
   needed = teams_needed(minga.house_becalmed())
-  if needed <= minga.settings.teams or is_out_of_all_reach(minga) { return awaiting_oxen(minga) }
+  if needed <= minga.settings.teams or is_out_of_all_reach(minga) { return none }
 
   // New teams take a while to walk up, and have to be enough when they get there.
   enough = max(needed, teams_needed(minga.house_at_worst()))

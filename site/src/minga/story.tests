@@ -37,7 +37,7 @@ test "with the tide high, the four teams that the caption asks for free the hous
   expect minga.house.x() > stuck_at + 1
 }
 
-test "left alone, each chapter comes once, and the curanto begins after about 268 seconds" {
+test "left alone, each chapter comes once, and the curanto begins after about 281 seconds" {
   var minga = Minga(1, Settings {}), chapters: List<Chapter> = [:hill], seconds: List<F32> = [0]
   while minga.stage != :home and minga.sea.time < 300 {
     minga.tick(Settings {})
@@ -48,8 +48,8 @@ test "left alone, each chapter comes once, and the curanto begins after about 26
   }
 
   expect chapters == Chapter.all
-  expect seconds == [0, 38, 62, 95, 134, 184, 218, 268]
-  expect minga.sea.time.is_near(268, 0.5)
+  expect seconds == [0, 38, 62, 95, 134, 184, 218, 281]
+  expect minga.sea.time.is_near(281, 0.5)
 }
 
 fn teams_asked_for(minga: Minga) -> Int? {
@@ -79,14 +79,13 @@ fn expect_advice_to_work(edit minga: Minga, settings: Settings, at_least: Teams)
   }
 }
 
-test "the caption's teams move a house that a heave has left just short of the water" {
-  var minga = Minga(0, Settings {})
-  wait_for_advice(edit minga, Settings { rain: 0.25, teams: 1, boats: 0, spacing: 1.225 })
-  changed = Settings { rain: 0.5, teams: 1, boats: 0, spacing: 1.9, tide: 1.3 }
-  minga.call_heave()
-  run_for(edit minga, changed, 1)
+test "the caption's teams move a house that's stuck just short of the water" {
+  settings = Settings { rain: 1, teams: 4, boats: 0 }
+  var minga = Minga(3, settings)
+  expect run_until(edit minga, settings, now => now.is_halted() and now.house.speed() == 0)
+  changed = Settings { ..settings, teams: 1, tide: minga.land.height(minga.house.bow() + 4.905) }
   wait_for_advice(edit minga, changed)
-  expect teams_asked_for(minga) == 2 and minga.near.reach.waters_edge - minga.house.bow() < 4.91
+  expect teams_asked_for(minga) == 3 and minga.near.reach.waters_edge - minga.house.bow() < 4.91
   expect_advice_to_work(edit minga, changed, 0)
 }
 
@@ -207,7 +206,16 @@ fn is_true(words: Str, minga: Minga) -> Bool {
     return is_stopped and teams_asked_for(minga) is some(asked) and asked > chosen.teams
   }
 
+  if words.strip_suffix(" They'll finish resting first.") is some(rest) {
+    return minga.is_halted() and is_true(rest, minga)
+  }
+
   match words {
+    "The oxen are resting. The drovers water them while they get their breath back." =>
+      house.forces.pull == 0 and chosen.teams > 0 and minga.is_halted()
+    "The oxen stand easy for a moment, and then they'll try again." => help.teams > 0
+      and house.forces.pull == 0
+      and will(minga, 11, later => later.help().pace > 0 or later.stage != minga.stage)
     "The golden light is the house's weight. Each log it leaves is carried to the front." =>
       afloat == 0 and is_rolling
     "The slope does the work here, and the stern rope holds the house to a walk." =>
@@ -266,6 +274,7 @@ fn is_true(words: Str, minga: Minga) -> Bool {
 fn expect_true_caption(minga: Minga) {
   words = caption(minga)
   expect (words, is_true(words, minga)) == (words, true)
+  expect words.contains("resting") == minga.is_halted()
 }
 
 test "whatever the viewer does, every caption is true" (
@@ -331,7 +340,7 @@ test "left alone, a minga is told in these words" {
   expect told == [
     "The golden light is", "The slope does the", "Logs sink in wet", "The oxen take the",
     "The oxen go up", "The water takes up", "The sea carries the", "The tide goes out,",
-    "The oxen are on", "Fresh oxen and new", "Nobody is paid for",
+    "The oxen are on", "Fresh oxen and new", "The oxen are resting.", "Nobody is paid for",
   ]
 }
 
@@ -424,10 +433,22 @@ fn hauled_in(seed: u16, settings: Settings) -> Minga {
 test "the advice for a house that's aground in a swell doesn't come and go with the waves" {
   settings = Settings { rain: 1, teams: 1, tide: 0 }
   var minga = hauled_in(1, settings)
+
+  // With the oxen's rests, the crests go on inching it along for about four minutes.
+  run_for(edit minga, settings, 210)
   for _ in 0..30 * 60 {
     minga.tick(settings)
     expect caption(minga) == "The house is held fast. 2 ox teams would free it."
   }
+}
+
+// What the caption would say if the oxen were pulling.
+fn without_rests(words: Str) -> Text {
+  if words.starts_with("The oxen are resting.") or words.starts_with("The oxen stand easy") {
+    return fresh_oxen
+  }
+
+  words.replace(" The oxen are resting.", "")
 }
 
 // A house that the crests inch along may come to need one more team, but only once.
@@ -442,7 +463,7 @@ test "on any far beach and in any swell, the caption of a stalled house holds st
   end = minga.sea.time + 15
   expect run_until(edit minga, settings, now => {
     if now.stalled > 2 {
-      words = caption(now)
+      words = without_rests(caption(now))
       if told.last() != words { told.push(words) }
     }
 

@@ -118,4 +118,10 @@ pub fn breathe(edit herd: [Team], effort: Effort) {
   }
 }
 
+pub fn is_any_spent(herd: [Team]) -> Bool { herd.any(team => team.is_hitched and team.breath == 0) }
+
+pub fn are_rested(herd: [Team], wanted: Teams) -> Bool {
+  herd[..wanted].all(team => team.breath == breath.full)
+}
+
 pub fn hitched(herd: [Team]) -> Teams { Teams(herd.count(team => team.is_hitched)) }

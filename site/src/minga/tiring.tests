@@ -1,6 +1,7 @@
-// The oxen's breath, over whole journeys.
+// The oxen's breath and their rests, over whole journeys.
 import ../rules/breath
-import ./minga { Meddlings, Minga, Settings, Stage, meddled }
+import ./minga { Meddlings, Minga, Settings, Stage, meddled, run_for }
+import ./story { caption }
 
 fn breaths(minga: Minga) -> List<F32> {
   (minga.near.herd + minga.far.herd).map(team => breath.points(team.breath))
@@ -67,4 +68,228 @@ test "whatever the viewer does, each team's breath follows its effort at every t
       expect_breath_by_the_rule(before, minga)
     }
   }
+}
+
+// ## Halts
+
+// Goes on a tick at a time, and returns how many that took.
+pub fn ticks_until(edit minga: Minga, settings: Settings, is_done: fn(Minga) -> Bool) -> Int {
+  var ticks = 0
+  while not is_done(minga) {
+    expect ticks < 600 * 60
+    minga.tick(settings)
+    ticks += 1
+  }
+
+  ticks
+}
+
+// The first coast, in the first tick of its first halt.
+pub fn halted(settings: Settings) -> Minga {
+  var minga = Minga(1, settings)
+  _ = ticks_until(edit minga, settings, now => now.is_halted())
+  minga
+}
+
+fn two_seconds_into_the_halt() -> Minga {
+  var minga = halted(Settings {})
+  for _ in 1..120 { minga.tick(Settings {}) }
+  minga
+}
+
+const at_rest = "The oxen are resting. The drovers water them while they get their breath back."
+
+test "left alone, there's one halt of 12.5 s, at about 248 s and 174 m" {
+  var minga = halted(Settings {})
+  expect minga.sea.time.is_near(248, 0.5) and minga.house.x().is_near(174, 0.5)
+  stopped_at = minga.house.x()
+  ticks = ticks_until(edit minga, Settings {}, now => {
+    if not now.is_halted() { return true }
+
+    expect now.house.forces.pull == 0 and now.help().teams == 3 and caption(now) == at_rest
+    expect now.house.x().is_near(stopped_at, 0.05)
+    false
+  })
+
+  expect ticks == 750
+  _ = ticks_until(edit minga, Settings {}, now => now.is_resting() or now.stage == :home)
+  expect minga.stage == :home
+}
+
+test "in showers there's a halt in the bog, at about 57 s and 58 m" {
+  minga = halted(Settings { rain: 0.7 })
+  expect minga.sea.time.is_near(57, 0.5) and minga.house.x().is_near(58, 0.5)
+  expect story.chapter(minga) == :bog
+}
+
+test "with no teams set a halt ends, and those that are called back have only what they've regained" {
+  var minga = two_seconds_into_the_halt()
+  minga.tick(Settings { teams: 0 })
+  expect not minga.is_halted()
+
+  for _ in 1..180 { minga.tick(Settings { teams: 0 }) }
+  minga.tick(Settings {})
+  expect not minga.is_halted()
+  expect breaths(minga)[6..9].all(left => left.is_near(40, 1))
+  expect breaths(minga)[9..] == [100, 100, 100]
+}
+
+test "teams that are added in a halt walk up, and nobody pulls until it has lasted 12.5 s" {
+  var minga = two_seconds_into_the_halt()
+  for _ in 120..750 {
+    minga.tick(Settings { teams: 6 })
+    expect minga.is_halted() and minga.house.forces.pull == 0
+  }
+
+  expect minga.help().teams == 6
+  stopped_at = minga.house.x()
+  minga.tick(Settings { teams: 6 })
+  expect minga.house.forces.pull > 0
+  run_for(edit minga, Settings { teams: 6 }, 3)
+  expect minga.house.x() > stopped_at + 1
+}
+
+test "a halt ends a shout, and no other can be called until it's over" {
+  var minga = Minga(1, Settings {})
+  _ = ticks_until(
+    edit minga,
+    Settings {},
+    now => now.lowest_breath() is some(left) and left < 3 * breath.point,
+  )
+  minga.call_heave()
+  expect ticks_until(edit minga, Settings {}, now => now.is_halted()) < 4 * 60
+  while minga.is_halted() {
+    expect minga.help().neighbours == 0
+    minga.call_heave()
+    minga.tick(Settings {})
+  }
+
+  run_for(edit minga, Settings {}, 2)
+  expect minga.help().neighbours == 0
+}
+
+test "a halt ends when a rising tide hands the house to the boats" {
+  settings = Settings { rain: 1, teams: 4 }
+  var minga = Minga(3, settings)
+  _ = ticks_until(edit minga, settings, now => now.is_halted())
+  expect minga.stage == :hauling
+  minga.tick(Settings { ..settings, tide: 1.3 })
+  expect minga.stage == :launching and not minga.is_halted()
+}
+
+// ## Standing easy
+
+const one_team = Settings { teams: 1 }
+const two_would_free_it = "The house is held fast. 2 ox teams would free it."
+
+fn is_pulling(minga: Minga) -> Bool { minga.house.forces.pull > 0 }
+
+// One team is stuck in the bog, and has just begun to stand easy.
+pub fn standing_easy() -> Minga {
+  var minga = Minga(1, one_team)
+  run_for(edit minga, one_team, 100)
+  _ = ticks_until(edit minga, one_team, is_pulling)
+  _ = ticks_until(edit minga, one_team, now => not is_pulling(now))
+  minga
+}
+
+fn easy_with_full_breath() -> Minga {
+  var minga = standing_easy()
+  run_for(edit minga, one_team, 7)
+  expect breaths(minga)[0] == 100 and not is_pulling(minga)
+  minga
+}
+
+test "one team in the bog pulls for 4 s and stands easy for 10 s, and the advice stays up" {
+  var minga = Minga(1, one_team), turns: List<Int> = [0], left = List<F32>()
+  run_for(edit minga, one_team, 100)
+  expect minga.house.x().is_near(52, 0.5) and not is_pulling(minga)
+  for _ in 0..100 * 60 {
+    was_pulling = is_pulling(minga)
+    minga.tick(one_team)
+    if is_pulling(minga) != was_pulling { turns.push(0) }
+    turns[turns.size - 1] += 1
+    left.push(breaths(minga)[0])
+    expect caption(minga) == two_would_free_it
+  }
+
+  expect turns.size >= 14
+  for at in 1..turns.size - 1 {
+    expect turns[at] == (if at % 2 == 1 { 240 } else { 600 })
+  }
+
+  expect left.min() == 52 and left.max() == 100
+}
+
+test "at Heave! a team that stands easy pulls at once, eight push, and the house goes 3 m" {
+  var minga = easy_with_full_breath()
+  stuck_at = minga.house.x()
+  minga.call_heave()
+  for tick in 0..8 * 60 - 1 {
+    minga.tick(one_team)
+    expect is_pulling(minga)
+    if tick >= 120 { expect minga.help().neighbours == 8 }
+  }
+
+  expect minga.house.x() >= stuck_at + 3
+}
+
+test "a team that stands easy pulls as soon as a second has the ropes, and the house moves" {
+  var minga = standing_easy()
+  stuck_at = minga.house.x()
+  ticks = ticks_until(edit minga, Settings { teams: 2 }, now => {
+    expect is_pulling(now) == (now.help().teams == 2)
+    is_pulling(now)
+  })
+
+  expect ticks < 5 * 60
+  run_for(edit minga, Settings { teams: 2 }, 4)
+  expect minga.house.x() > stuck_at + 1
+}
+
+test "they keep trying while a shout lasts, and stand easy once it's over" {
+  var minga = standing_easy()
+  soaked = Settings { teams: 1, rain: 1 }
+  run_for(edit minga, soaked, 35)
+  expect breaths(minga)[0] == 100 and not is_pulling(minga)
+  minga.call_heave()
+  minga.tick(soaked)
+  expect 479 <= ticks_until(edit minga, soaked, now => not is_pulling(now)) <= 480
+  expect minga.stalled > 8 and not minga.is_halted()
+  expect ticks_until(edit minga, soaked, is_pulling) == 600
+}
+
+test "a shout can run a stuck team into a halt, and the advice stays up through that too" {
+  var minga = standing_easy()
+  soaked = Settings { teams: 1, rain: 1 }
+  run_for(edit minga, soaked, 29)
+  minga.call_heave()
+  _ = ticks_until(edit minga, soaked, now => now.is_halted())
+  advice = "The house is held fast. 3 ox teams would free it."
+  ticks = ticks_until(edit minga, soaked, now => {
+    expect caption(now) == advice + (if now.is_halted() { " The oxen are resting." } else { "" })
+    is_pulling(now)
+  })
+
+  expect ticks == 750
+  expect ticks_until(edit minga, soaked, now => not is_pulling(now)) == 240
+}
+
+test "a house that's only halted isn't said to be held fast, even if too few teams are left" {
+  var minga = two_seconds_into_the_halt()
+  while minga.is_halted() {
+    expect caption(minga) == at_rest
+    minga.tick(one_team)
+  }
+
+  run_for(edit minga, one_team, 2.5)
+  expect caption(minga) == two_would_free_it
+}
+
+test "if the teams that stand easy have become enough, the caption says that they'll try again" {
+  settings = Settings { teams: 2, spacing: 2.8, rain: 0.5 }
+  var minga = Minga(1, settings)
+  _ = ticks_until(edit minga, settings, now => now.is_resting() and not now.is_halted())
+  run_for(edit minga, Settings { ..settings, rain: 0 }, 9)
+  expect caption(minga) == "The oxen stand easy for a moment, and then they'll try again."
 }
