@@ -50,6 +50,24 @@ footer, footer label { font-size: 0.8rem; font-weight: 400; white-space: nowrap;
 .bar { width: 100%; height: 0.6rem; border-radius: 1rem; overflow: hidden; background: var(--gold); }
 .blue { height: 100%; margin-left: auto; background: var(--blue); }
 
+/* The gauges sit above the panel and take no room in it, so nothing moves when they come or go. */
+.oxen {
+  position: absolute;
+  inset: auto 0 calc(100% - 1.2rem);
+  display: flex;
+  gap: 1rem;
+  width: min(26rem, 100% - 1.6rem);
+  margin-inline: auto;
+  padding: 0.25rem 0.7rem;
+  border-radius: 1rem;
+  background: #121014c0;
+  font-weight: 600;
+}
+.gauge { flex: 1; display: grid; grid-template-columns: 6em 1fr; align-items: center; color: #ff9d6e; }
+.gauge + .gauge { color: #a5e0b0; }
+.gauge > div { height: 0.5rem; border-radius: 1rem; overflow: hidden; background: #fff8ea30; }
+.gauge > div > div { height: 100%; background: currentColor; }
+
 .sliders {
   flex: 4 1 44rem;
   max-width: 56rem;

@@ -5,6 +5,7 @@ import ./land/sea
 import ./minga/minga { Settings }
 import ./minga/story
 import ./rules/bearing { Bearing }
+import ./rules/breath
 import ./rules/haul
 import ./session
 
@@ -24,6 +25,16 @@ pub view Heading() {
 
 pub view Panel() {
   <footer>
+    if session.current.lowest_breath() is some(lowest) {
+      <section class="oxen" aria-label="The oxen on the ropes">
+        <Gauge
+          label="Effort"
+          amount={breath.whole_percent(session.current.average_effort())}
+          unit="%"
+        />
+        <Gauge label="Breath" amount={breath.whole_points(lowest)}/>
+      </section>
+    }
     if session.current.house.bearing is some(shares) { <Band shares={shares}/> }
     <Sliders settings={session.settings}/>
     <Buttons/>
@@ -38,6 +49,15 @@ view Band(shares: Bearing) {
       <div class="blue" style.width="{F64(shares.water_share()) * 100.0}%"></div>
     </div>
   </section>
+}
+
+view Gauge(label: Str, amount: Int, unit: Str = "") {
+  <div class="gauge">
+    <span>"{label} {amount}{unit}"</span>
+    <div role="meter" aria-label={label} aria-valuenow={amount}>
+      <div style.width="{amount}%"></div>
+    </div>
+  </div>
 }
 
 view Slider(label: Str, reading: Str, low: Int, high: Int, at: Int, on.slide: Int) {

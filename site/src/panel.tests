@@ -107,3 +107,61 @@ test "on the far shore, the caption has the oxen on their way until they have th
   expect caption(tab)
     == "The far shore Fresh oxen and new neighbours take the ropes for the last climb."
 }
+
+fn gauges(tab: BrowserTab) -> List<Text> { tab.texts(css(".gauge span")) }
+
+// How much of a gauge's bar is filled, in percent.
+fn filled(tab: BrowserTab, number: Int) -> F64 {
+  bar = ".gauge:nth-child({number}) [role=meter]"
+  100.0 * tab.bounding_box(css("{bar} div")).width / tab.bounding_box(css(bar)).width
+}
+
+test "the gauges show the far climb's work, stand still in a pause, and follow the halt" {
+  set_time_limit(5m)
+  tab = open_undrawn()
+  for _ in 0..6 { tab.click("Skip ahead") }
+  wait(25s)
+  tab.click("Pause")
+  expect gauges(tab) == ["Effort 71%", "Breath 29"]
+  expect filled(tab, 1).is_near(71.0, 1.0) and filled(tab, 2).is_near(29.0, 1.0)
+  wait(20s)
+  expect gauges(tab) == ["Effort 71%", "Breath 29"]
+  expect not tab.is_disabled("Heave!")
+
+  tab.click("Play")
+
+  // The halt begins 5 s later, and 2 s of it give back 16.
+  wait(7s)
+  expect gauges(tab) == ["Effort 0%", "Breath 16"]
+  expect tab.is_disabled("Heave!")
+  expect caption(tab)
+    == "The far shore The oxen are resting. The drovers water them while they get their breath back."
+
+  tab.type("Ox teams", "0")
+  wait(250ms)
+  expect gauges(tab).is_empty() and not tab.is_disabled("Heave!")
+}
+
+const controls: List<Text> = [
+  "Rain", "Ox teams", "Log spacing", "Boats", "Tide", "Let the tide run", "Heave!", "Pause",
+  "Skip ahead", "Another coast",
+]
+
+test "the gauges fit above the panel, and no control moves when they go in the channel" {
+  set_time_limit(5m)
+  tab = open_undrawn()
+  width = each(1280, 390)
+  tab.resize(width, 720)
+  expect gauges(tab).size == 2
+  box = tab.bounding_box(css(".oxen"))
+  expect box.x >= 0.0 and box.x + box.width <= F64(width)
+  expect tab.bounding_box(css(".gauge:first-child [role=meter]")).width > 60.0
+  on_the_hill = controls.map(control => tab.bounding_box(control))
+  for other in on_the_hill + [tab.bounding_box(css(".band"))] {
+    expect box.y + box.height <= other.y
+  }
+
+  for _ in 0..4 { tab.click("Skip ahead") }
+  expect caption(tab).starts_with("The channel") and gauges(tab).is_empty()
+  expect controls.map(control => tab.bounding_box(control)) == on_the_hill
+}

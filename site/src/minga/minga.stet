@@ -60,6 +60,7 @@ pub type Minga {
   pub readonly stalled: F32 = 0,
   pub readonly seconds_home: F32 = 0,
   pub readonly slope_hushed: Int = 0,
+  recent_efforts: List<Effort> = [],
   heave_left: F32 = 0,
   rope_left: F32 = 0,
   ticks: Int = 0,
@@ -323,6 +324,11 @@ pub fn Minga.effort(self) -> Effort {
   if help.teams == 0 { 0 } else { breath.effort(@house.forces.pull, help.strength()) }
 }
 
+// The effort over the last second, or for as much of it as there have been teams on the ropes.
+pub fn Minga.average_effort(self) -> Effort {
+  if @recent_efforts.is_empty() { 0 } else { @recent_efforts.sum() / @recent_efforts.size }
+}
+
 // Among the teams on the ropes, if there are any.
 pub fn Minga.lowest_breath(self) -> Breath? {
   (@near.herd + @far.herd).filter(team => team.is_hitched).map(team => team.breath).min()
@@ -332,6 +338,8 @@ fn Minga.breathe(edit self) {
   effort = @effort()
   teams.breathe(edit @near.herd, effort)
   teams.breathe(edit @far.herd, effort)
+  if @teams_hitched() == 0 { @recent_efforts.clear() } else { @recent_efforts.push(effort) }
+  if @recent_efforts.size > motion.ticks_per_second { _ = @recent_efforts.remove(0) }
 }
 
 pub fn Minga.is_halted(self) -> Bool { @order == :halt }

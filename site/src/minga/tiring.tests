@@ -293,3 +293,20 @@ test "if the teams that stand easy have become enough, the caption says that the
   run_for(edit minga, Settings { ..settings, rain: 0 }, 9)
   expect caption(minga) == "The oxen stand easy for a moment, and then they'll try again."
 }
+
+// ## What the panel is given
+
+test "the effort that's shown is the last second's, and the breath is the lowest on the ropes" {
+  var minga = standing_easy()
+  for _ in 1..30 { minga.tick(one_team) }
+  expect minga.average_effort() == breath.flat_out / 2
+  for _ in 0..30 { minga.tick(one_team) }
+  expect minga.average_effort() == 0
+
+  _ = ticks_until(edit minga, Settings { teams: 2 }, now => now.help().teams == 2)
+  expect minga.lowest_breath() == minga.near.herd[0].breath
+  expect breaths(minga)[0] < breaths(minga)[1]
+
+  minga.tick(Settings { teams: 0 })
+  expect minga.lowest_breath() is none and minga.average_effort() == 0
+}

@@ -40,3 +40,7 @@ pub fn after_tick(before: Breath, given: Effort) -> Breath {
 
 // From 0 to 100.
 pub fn points(left: Breath) -> F32 { F32(left) / F32(point) }
+
+// These two are for the panel, to the nearest whole number from 0 to 100.
+pub fn whole_points(left: Breath) -> Int { (left + point / 2) / point }
+pub fn whole_percent(given: Effort) -> Int { (given + percent / 2) / percent }

@@ -20,3 +20,5 @@ test "breath stays between 0 and 100" {
 expect effort(0, 0) == 0
 expect effort(15_000, 37_500) == 40 * percent
 expect effort(18_900, 18_900) == flat_out
+expect [0, 49, 50, 6449, flat_out].map(given => whole_percent(given)) == [0, 0, 1, 64, 100]
+expect [0, point * 3 / 4, full - 1].map(left => whole_points(left)) == [0, 1, 100]
