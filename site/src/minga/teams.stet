@@ -20,6 +20,9 @@ const closing_pace: F32 = 0.4
 
 pub data Team { feet: Walker, is_hitched: Bool = false, breath: Breath = breath.full }
 
+// From 0 at a breath of 50 or more, to 1 with none. It rises quickly at first, so that it shows.
+pub fn Team.weariness(self) -> F32 { max(1 - breath.points(@breath) / 50, 0).sqrt() }
+
 pub fn gather(load: House, reach: Reach, wanted: Teams) -> List<Team> {
   List.filled_by(most_teams, number => if number < wanted {
     Team { feet: Walker { x: place_in_line(load, reach, number) }, is_hitched: true }

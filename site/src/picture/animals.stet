@@ -10,18 +10,35 @@ const coats: [Rgb; _] = [
 ]
 
 const cream = rgb(0.85, 0.8, 0.68)
+const vapor = rgb(1.15, 1.2, 1.25)
 const dark = rgb(0.015, 0.012, 0.012)
 
-// Where the rope is made fast to a working team.
-pub const yoke = vec2(1.12, 1.5)
+const farther_ox = vec2(0.38, 0.13)
 
-// Two oxen side by side. They wear the yoke, with its flowers, only while they work. `grazing` runs
-// from 0 to 1 as their heads go down.
-pub fn team(edit sketch: Sketch, who: Int, feet: Walker, is_yoked: Bool, grazing: F32, time: F32) {
-  ox(edit sketch, who * 2 + 1, vec2(0.38, 0.13), feet, grazing * 0.3, time)
-  ox(edit sketch, who * 2, Vec2.zero(), feet, grazing, time)
+// `stoop` runs from 0 to 1 as a head goes down to the ground.
+fn poll_at(stoop: F32) -> Vec2 { vec2(1.24, 1.36).mix(vec2(1.22, 0.62), stoop) }
+fn face(stoop: F32) -> Vec2 { vec2(0.32, -0.28).mix(vec2(0.16, -0.42), stoop) }
+pub fn muzzle_at(stoop: F32) -> Vec2 { poll_at(stoop) + face(stoop) * 1.08 }
+
+// Where the rope is made fast to a working team.
+pub fn yoke_at(stoop: F32) -> Vec2 { vec2(1.12, 1.5 - stoop * 0.6) }
+
+// Two oxen side by side. They wear the yoke, with its flowers, only while they work. Both heads and
+// the yoke go down by `stoop`, and it's mostly the nearer ox that goes on `grazing`.
+pub fn team(
+  edit sketch: Sketch,
+  who: Int,
+  feet: Walker,
+  is_yoked: Bool,
+  stoop: F32,
+  grazing: F32,
+  time: F32,
+) {
+  ox(edit sketch, who * 2 + 1, farther_ox, feet, max(stoop, grazing * 0.3), time)
+  ox(edit sketch, who * 2, Vec2.zero(), feet, max(stoop, grazing), time)
   if not is_yoked { return }
 
+  yoke = yoke_at(stoop)
   sketch.line(yoke - vec2(0.1, 0.04), yoke + vec2(0.42, 0.15), 0.075, timber.sawn)
   for flower in 0..6 {
     along = F32(flower) / 5
@@ -33,8 +50,19 @@ pub fn team(edit sketch: Sketch, who: Int, feet: Walker, is_yoked: Bool, grazing
   }
 }
 
+// A team's breath, in puffs that swell and fade as they rise. `weariness` runs from 0 to 1.
+pub fn steam(edit sketch: Sketch, who: Int, stoop: F32, weariness: F32, time: F32) {
+  for puff in 0..8 {
+    age = shading.fract(time * 0.8 + F32(puff) / 8 + random(who))
+    drift = vec2(age.sqrt() * 0.45, age * (0.4 + age * 0.8)) * (0.5 + weariness * 0.5)
+    at = muzzle_at(stoop) + farther_ox * F32(puff % 2) + vec2(0.1, 0) + drift
+    radius = (0.09 + age * 0.26) * (0.65 + weariness * 0.35)
+    sketch.limb(at, at, radius, radius, vapor, alpha: weariness.sqrt() * (1 - age) * 0.8)
+  }
+}
+
 // An odd `who` is the farther ox, which is in its partner's shade.
-fn ox(edit sketch: Sketch, who: Int, at: Vec2, feet: Walker, grazing: F32, time: F32) {
+fn ox(edit sketch: Sketch, who: Int, at: Vec2, feet: Walker, stoop: F32, time: F32) {
   shade = 1 - F32(who % 2) * 0.4
   (coat, patch) = (coats[(who / 2 + who % 2) % coats.size] * shade, cream * shade)
   (stride, pace) = (feet.walked * 4.4 + F32(who) * 1.3, saturate(feet.speed.abs() * 2))
@@ -54,10 +82,9 @@ fn ox(edit sketch: Sketch, who: Int, at: Vec2, feet: Walker, grazing: F32, time:
     sketch.dot(at + vec2(-0.7, 0.92) + chance * vec2(1.2, 0.4), 0.22 - F32(spot) * 0.025, patch)
   }
 
-  poll =
-    at + vec2(1.24, 1.36).mix(vec2(1.22, 0.62), grazing) + vec2(0, sin(stride * 2) * pace * 0.02)
+  poll = at + poll_at(stoop) + vec2(0, sin(stride * 2) * pace * 0.02)
   sketch.limb(at + vec2(0.62, 1.14), poll - vec2(0.08, 0.04), 0.38, 0.21, coat)
-  head(edit sketch, poll, vec2(0.32, -0.28).mix(vec2(0.16, -0.42), grazing), coat, patch)
+  head(edit sketch, poll, face(stoop), coat, patch)
 }
 
 fn leg(edit sketch: Sketch, top: Vec2, stride: F32, pace: F32, bend: F32, coat: Rgb, sock: Rgb) {

@@ -33,20 +33,36 @@ fn first_face(party: Party) -> Int { Int(party.reach.shore) * 101 }
 
 fn is_at_back(team: Team) -> Bool { team.feet.lane > 0.5 }
 
+// How far a team's heads hang. In the shallows they keep their muzzles above the water.
+fn stoop_of(team: Team, scene: Scene) -> F32 {
+  depth = scene.sea.level - scene.coast.height(team.feet.x + team.feet.facing * 1.5)
+  min(team.weariness() * 0.65, saturate(0.9 - depth * 1.1))
+}
+
 pub fn teams(edit sketch: Sketch, scene: Scene, party: Party, at_back: Bool) {
   farthest_first = List
     .filled_by(party.herd.size, number => number)
+    .filter(number => is_at_back(party.herd[number]) == at_back)
+    .filter(number => scene.shows(party.herd[number].feet.x, 3))
     .sorted_by(number => -party.herd[number].feet.lane)
   for number in farthest_first {
     team = party.herd[number]
-    if is_at_back(team) != at_back or not scene.shows(team.feet.x, 3) { continue }
-
     (who, feet) = (first_face(party) + number, team.feet)
     if number % 2 == 0 { drover(edit sketch, scene, who / 2 + 40, feet) }
     appetite = smoothstep(-0.6, -0.2, sin(scene.sea.time * 0.35 + F32(who) * 2))
     grazing = saturate(1 - (feet.lane - 1).abs()) * saturate(1 - feet.speed.abs() * 3) * appetite
     stand(edit sketch, scene, feet, tilt: scene.coast.grade(feet.x))
-    animals.team(edit sketch, who, feet, team.is_hitched or not at_back, grazing, scene.sea.time)
+    is_yoked = team.is_hitched or not at_back
+    animals.team(edit sketch, who, feet, is_yoked, stoop_of(team, scene), grazing, scene.sea.time)
+  }
+
+  // This comes afterward, or the next team's rumps would hide it.
+  for number in farthest_first {
+    team = party.herd[number]
+    if team.weariness() > 0 {
+      stand(edit sketch, scene, team.feet, tilt: scene.coast.grade(team.feet.x))
+      animals.steam(edit sketch, number, stoop_of(team, scene), team.weariness(), scene.sea.time)
+    }
   }
 }
 
@@ -76,7 +92,7 @@ pub fn traces(edit sketch: Sketch, scene: Scene, herd: [Team], load: House, at_b
   var from = load.point(timber.bow_ring)
   for team in herd.filter(each => each.is_hitched and is_at_back(each) == at_back) {
     stand(edit sketch, scene, team.feet, tilt: scene.coast.grade(team.feet.x))
-    to = sketch.point(animals.yoke)
+    to = sketch.point(animals.yoke_at(stoop_of(team, scene)))
     sketch.place(Vec2.zero())
     sketch.rope(from, to, timber.slack(load), timber.hemp)
     from = to

@@ -8,7 +8,7 @@ import ./sketch { covers, ends, has_dot, joins, starts, undersides }
 fn yoke_of(team: Team, scene: Scene) -> Vec2 {
   var sketch = Sketch()
   stand(edit sketch, scene, team.feet, tilt: scene.coast.grade(team.feet.x))
-  sketch.point(animals.yoke)
+  sketch.point(animals.yoke_at(stoop_of(team, scene)))
 }
 
 fn expect_teams_in_order(minga: Minga) {

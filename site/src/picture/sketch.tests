@@ -64,3 +64,9 @@ pub fn undersides(sketch: Sketch) -> List<Vec2> {
 
   points
 }
+
+// The area of all the dots of one color, each counted by how opaque it is.
+pub fn amount_of(sketch: Sketch, color: Rgb) -> F32 {
+  dots = sketch.shapes.filter(shape => shape.color.rgb() == color and shape.a == shape.b)
+  dots.sum(dot => 3.14 * dot.radius * dot.radius * dot.color.a)
+}
