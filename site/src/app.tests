@@ -1,7 +1,7 @@
 import test_tabs { css, wait }
 import ./looking {
-  band, caption, skip, watch, is_sea, is_glow, is_cream, is_dark, is_gold, is_grass, is_red, is_sky,
-  is_brown, is_slate, is_soil, is_teal, is_wood, open_world, row, share,
+  Color, band, caption, skip, watch, is_sea, is_glow, is_cream, is_dark, is_gold, is_grass, is_red,
+  is_sky, is_brown, is_slate, is_soil, is_teal, is_wood, open_world, row, share,
 }
 
 with test_tabs
@@ -222,4 +222,23 @@ test "a red chock can be made out on the sand, under a house that's left on the 
   watch(tab, 10s)
   expect share(tab, (178, 157), (181, 158), c => c.r > 150 and c.r > c.g + 70) > 60
   expect share(tab, (204, 153), (207, 154), c => c.r > 150 and c.r > c.g + 70) == 0
+}
+
+fn is_pail(c: Color) -> Bool { c.b > 170 and c.b > c.r + 100 }
+fn is_steam(c: Color) -> Bool { c.r > 170 and c.g > 170 and c.b > 150 }
+
+test "on the far climb the oxen's steam can be made out, and then their three pails" {
+  set_time_limit(5m)
+  tab = open_world()
+  skip(tab, 6)
+  watch(tab, 28s)
+  expect share(tab, (352, 122), (362, 130), is_steam) > 40
+  expect share(tab, (442, 120), (452, 128), is_steam) > 40
+  expect share(tab, (320, 130), (479, 135), is_pail) == 0
+
+  watch(tab, 10s)
+  expect share(tab, (442, 120), (452, 128), is_steam) < 15
+  for left in [351, 396, 440] {
+    expect share(tab, (left, 132), (left + 6, 134), is_pail) > 70
+  }
 }

@@ -335,9 +335,9 @@ pub fn Minga.lowest_breath(self) -> Breath? {
 }
 
 fn Minga.breathe(edit self) {
-  effort = @effort()
-  teams.breathe(edit @near.herd, effort)
-  teams.breathe(edit @far.herd, effort)
+  (effort, is_halted) = (@effort(), @is_halted())
+  teams.breathe(edit @near.herd, effort, is_halted)
+  teams.breathe(edit @far.herd, effort, is_halted)
   if @teams_hitched() == 0 { @recent_efforts.clear() } else { @recent_efforts.push(effort) }
   if @recent_efforts.size > motion.ticks_per_second { _ = @recent_efforts.remove(0) }
 }

@@ -18,7 +18,13 @@ pub const handover_leeway: F32 = 0.05
 const teams_per_file = 3
 const closing_pace: F32 = 0.4
 
-pub data Team { feet: Walker, is_hitched: Bool = false, breath: Breath = breath.full }
+// `drinking` runs from 0 to 1 as a drover brings the pail.
+pub data Team {
+  feet: Walker,
+  is_hitched: Bool = false,
+  breath: Breath = breath.full,
+  drinking: F32 = 0,
+}
 
 // From 0 at a breath of 50 or more, to 1 with none. It rises quickly at first, so that it shows.
 pub fn Team.weariness(self) -> F32 { max(1 - breath.points(@breath) / 50, 0).sqrt() }
@@ -115,9 +121,10 @@ fn are_clear(one: Walker, other: Walker) -> Bool {
 }
 
 // `effort` is that of the teams on the ropes.
-pub fn breathe(edit herd: [Team], effort: Effort) {
+pub fn breathe(edit herd: [Team], effort: Effort, is_halted: Bool) {
   for edit team in herd {
     team.breath = breath.after_tick(team.breath, if team.is_hitched { effort } else { 0 })
+    team.drinking = toward(team.drinking, if is_halted and team.is_hitched { 1 } else { 0 }, 1)
   }
 }
 

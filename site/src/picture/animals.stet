@@ -10,6 +10,7 @@ const coats: [Rgb; _] = [
 ]
 
 const cream = rgb(0.85, 0.8, 0.68)
+const enamel = rgb(0.03, 0.3, 0.95)
 const vapor = rgb(1.15, 1.2, 1.25)
 const dark = rgb(0.015, 0.012, 0.012)
 
@@ -59,6 +60,18 @@ pub fn steam(edit sketch: Sketch, who: Int, stoop: F32, weariness: F32, time: F3
     radius = (0.09 + age * 0.26) * (0.65 + weariness * 0.35)
     sketch.limb(at, at, radius, radius, vapor, alpha: weariness.sqrt() * (1 - age) * 0.8)
   }
+}
+
+// A pail is wide enough for both muzzles. This is half its width.
+pub const pail_radius: F32 = 0.38
+
+// Where the middle of its rim has to be, for a team to drink.
+pub fn pail_at(stoop: F32) -> Vec2 { muzzle_at(stoop) + farther_ox / 2 + vec2(0, 0.02) }
+
+pub fn pail(edit sketch: Sketch) {
+  (rim, foot) = (vec2(pail_radius, 0), vec2(pail_radius * 0.72, -0.5))
+  sketch.plate(-rim, rim, foot, foot * vec2(-1, 1), enamel)
+  sketch.line(-rim, rim, 0.04, shading.white)
 }
 
 // An odd `who` is the farther ox, which is in its partner's shade.

@@ -1,10 +1,12 @@
-import ../minga/minga { Meddlings, Minga, Settings, meddled, watch_journey }
+import ../minga/minga { Meddlings, Minga, Settings, meddled, run_for, watch_journey }
 import ../minga/party { Party }
 import ../minga/teams { Team }
+import ../minga/tiring { halted, standing_easy }
 import ../rules/breath
 import ./camera { Camera }
+import ./cast
 import ./procession
-import ./sketch { amount_of, starts }
+import ./sketch { amount_of, covers, has_dot, sag, starts }
 
 // One team of a party, drawn by itself.
 fn drawn_alone(minga: Minga, party: Party, team: Team) -> Sketch {
@@ -54,4 +56,88 @@ test "wherever the viewer has led them, even spent oxen would keep their muzzles
 ) {
   set_time_limit(5m)
   watch_journey(seed, if is_across { :landing } else { :hauling }, changes, expect_oxen_to_breathe)
+}
+
+fn layers(minga: Minga) -> List<Sketch> {
+  scene = Camera(minga).scene(minga, 1600, 900)
+  [cast.behind_house(minga, scene), cast.before_house(minga, scene)]
+}
+
+// The corner of each pail's rim that's nearer to the house.
+fn pails(minga: Minga) -> List<Vec2> { layers(minga).flat_map(layer => starts(layer, enamel)) }
+
+// Each team on the ropes has both muzzles in a pail, and there's a hand on its rim.
+fn expect_drinking(minga: Minga) {
+  (drawn, rims) = (layers(minga), pails(minga))
+  for party in [minga.near, minga.far] {
+    for team in party.herd.filter(each => each.is_hitched and each.drinking == 1) {
+      both = muzzles(drawn_alone(minga, party, team))
+      expect both.size == 2
+      for muzzle in both {
+        expect drawn.any(layer => covers(layer, muzzle - vec2(0, 0.17), enamel))
+      }
+
+      expect rims.any(rim => {
+        (rim - both[0]).length() < 0.4
+          and drawn.any(layer => has_dot(layer, rim) or has_dot(layer, rim + vec2(0.76, 0)))
+      })
+    }
+  }
+}
+
+// How far the rope from the bow to the first yoke of each file hangs below a straight line.
+fn sags(minga: Minga) -> List<F32> {
+  layers(minga).filter_map(layer => sag(layer, minga.house.point(timber.bow_ring), timber.hemp))
+}
+
+fn expect_slack_ropes(minga: Minga) {
+  expect sags(minga).is_empty() == (minga.help().teams == 0)
+  expect sags(minga).all(drop => drop > 0.3)
+}
+
+test "in the far climb's halt the ropes are slack and all three teams drink, and not before or after" {
+  var minga = Minga(1, Settings {})
+  run_for(edit minga, Settings {}, 247)
+  expect pails(minga).is_empty() and sags(minga)[0] < 0.05
+  run_for(edit minga, Settings {}, 2)
+  while minga.is_halted() {
+    expect pails(minga).size == 3 and minga.far.herd[..3].all(team => team.drinking == 1)
+    expect_drinking(minga)
+    expect_slack_ropes(minga)
+    run_for(edit minga, Settings {}, 0.5)
+  }
+
+  run_for(edit minga, Settings {}, 1)
+  expect pails(minga).is_empty() and sags(minga)[0] < 0.05
+}
+
+test "teams that are added in a halt are watered too, once they've walked up" {
+  var minga = halted(Settings { rain: 0.7 })
+  run_for(edit minga, Settings { rain: 0.7, teams: 6 }, 2)
+  expect pails(minga).size == 3
+  run_for(edit minga, Settings { rain: 0.7, teams: 4 }, 10)
+  expect pails(minga).size == 4
+  expect_drinking(minga)
+}
+
+test "a team that stands easy is on a slack rope, and has no pail" {
+  var minga = standing_easy()
+  expect_slack_ropes(minga)
+  run_for(edit minga, copy minga.settings, 9)
+  expect_slack_ropes(minga)
+  expect pails(minga).is_empty()
+  run_for(edit minga, copy minga.settings, 2)
+  expect sags(minga)[0] < 0.05
+}
+
+test "whatever the viewer does, resting oxen are on slack ropes, and halted ones drink" (
+  seed: u16,
+  is_across: Bool,
+  changes: Meddlings,
+) {
+  set_time_limit(5m)
+  watch_journey(seed, if is_across { :climbing } else { :hauling }, changes, now => {
+    if now.is_resting() { expect_slack_ropes(now) }
+    if now.is_halted() { expect_drinking(now) }
+  })
 }

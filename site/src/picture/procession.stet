@@ -36,7 +36,7 @@ fn is_at_back(team: Team) -> Bool { team.feet.lane > 0.5 }
 // How far a team's heads hang. In the shallows they keep their muzzles above the water.
 fn stoop_of(team: Team, scene: Scene) -> F32 {
   depth = scene.sea.level - scene.coast.height(team.feet.x + team.feet.facing * 1.5)
-  min(team.weariness() * 0.65, saturate(0.9 - depth * 1.1))
+  min(mix(team.weariness() * 0.65, 0.45, team.drinking), saturate(0.9 - depth * 1.1))
 }
 
 pub fn teams(edit sketch: Sketch, scene: Scene, party: Party, at_back: Bool) {
@@ -48,7 +48,7 @@ pub fn teams(edit sketch: Sketch, scene: Scene, party: Party, at_back: Bool) {
   for number in farthest_first {
     team = party.herd[number]
     (who, feet) = (first_face(party) + number, team.feet)
-    if number % 2 == 0 { drover(edit sketch, scene, who / 2 + 40, feet) }
+    if not is_drover_in_front(team) { drover(edit sketch, scene, party, number) }
     appetite = smoothstep(-0.6, -0.2, sin(scene.sea.time * 0.35 + F32(who) * 2))
     grazing = saturate(1 - (feet.lane - 1).abs()) * saturate(1 - feet.speed.abs() * 3) * appetite
     stand(edit sketch, scene, feet, tilt: scene.coast.grade(feet.x))
@@ -56,28 +56,67 @@ pub fn teams(edit sketch: Sketch, scene: Scene, party: Party, at_back: Bool) {
     animals.team(edit sketch, who, feet, is_yoked, stoop_of(team, scene), grazing, scene.sea.time)
   }
 
-  // This comes afterward, or the next team's rumps would hide it.
+  // These come afterward, or the next team's rumps would hide them.
   for number in farthest_first {
     team = party.herd[number]
     if team.weariness() > 0 {
       stand(edit sketch, scene, team.feet, tilt: scene.coast.grade(team.feet.x))
       animals.steam(edit sketch, number, stoop_of(team, scene), team.weariness(), scene.sea.time)
     }
+
+    if is_drover_in_front(team) { drover(edit sketch, scene, party, number) }
   }
 }
 
-// A drover walks at the oxen's heads, and shows them the way with a long cane.
-fn drover(edit sketch: Sketch, scene: Scene, who: Int, team: Walker) {
+fn is_drover_in_front(team: Team) -> Bool { team.drinking > 0.75 }
+
+// A drover walks at the heads of every other team, and shows the way with a long cane. At a halt
+// they come round with a pail, and another steps out from behind each of the teams between.
+fn drover(edit sketch: Sketch, scene: Scene, party: Party, number: Int) {
+  (team, leads) = (party.herd[number], number % 2 == 0)
+  if not leads and team.drinking == 0 { return }
+
+  (feet, come) = (team.feet, smoothstep(0, 1, team.drinking))
+  stand(edit sketch, scene, feet, tilt: scene.coast.grade(feet.x))
+  rim = sketch.point(animals.pail_at(stoop_of(team, scene)))
+  place = watering_place(scene, feet)
+  side = F32(1).copysign(place - rim.x)
+  from = if leads { drovers_place(scene, feet) } else { feet.x }
   stand(edit sketch, scene, Walker {
-    ..team,
-    x: drovers_place(scene, team),
-    lane: team.lane * 0.5 + 0.7,
+    x: mix(from, place, come),
+    lane: mix(if leads { feet.lane * 0.5 + 0.7 } else { feet.lane }, feet.lane, come),
+    facing: mix(feet.facing, -side, smoothstep(0.5, 1, team.drinking)),
   })
 
-  pose = Pose { ..people.walking(team.walked + F32(who), team.speed), near_hand: vec2(0.36, -0.15) }
+  who = (first_face(party) + number) / 2 + (if leads { 40 } else { 45 })
+  steps = sin(team.drinking * 3.14)
+  legs = people.walking(feet.walked + F32(who) + come * 2, feet.speed.abs() + steps)
+  var pose = Pose {
+    ..legs,
+    lean: mix(legs.lean, 0.3, come),
+    crouch: mix(if leads { 0 } else { 1 }, 0.35, come),
+    near_hand: vec2(0.36, -0.15),
+  }
+
+  // The pail is held by the nearer edge of its rim.
+  to_edge = vec2(side * animals.pail_radius, 0)
+  held = sketch.part_at(rim + to_edge) - pose.shoulders()
+  pose.near_hand = pose.near_hand.mix(held, smoothstep(0.8, 1, team.drinking))
   people.person(edit sketch, who, pose)
   hand = pose.shoulders() + pose.near_hand
-  sketch.line(hand - vec2(0.12, 0.6), hand + vec2(0.3, 1.5), 0.018, timber.hemp)
+  if leads {
+    cane = hand.mix(vec2(-0.3, 0.7), come)
+    sketch.line(cane - vec2(0.12, 0.6), cane + vec2(0.3, 1.5), 0.018, timber.hemp)
+  }
+
+  if come > 0 {
+    sketch.place(sketch.point(hand) - to_edge * come, scale: come)
+    animals.pail(edit sketch)
+  }
+}
+
+fn watering_place(scene: Scene, team: Walker) -> F32 {
+  mix(team.x, drovers_place(scene, team), 1.2)
 }
 
 // Where the water is deep ahead of the oxen, the drover drops back to their shoulders.

@@ -29,7 +29,9 @@ fn expect_teams_in_order(minga: Minga) {
   }
 
   for team in herd {
-    expect minga.sea.level - minga.land.height(drovers_place(scene, team.feet)) < 1.1
+    for x in [drovers_place(scene, team.feet), watering_place(scene, team.feet)] {
+      expect minga.sea.level - minga.land.height(x) < 1.1
+    }
   }
 }
 

@@ -54,6 +54,12 @@ pub fn Sketch.shift(edit self, by: Vec2) { @origin = @point(by) }
 // Where a point of the present figure is in the world.
 pub fn Sketch.point(self, at: Vec2) -> Vec2 { @origin + @forward * at.x + @up * at.y }
 
+// The reverse: which point of the present figure is at this place.
+pub fn Sketch.part_at(self, place: Vec2) -> Vec2 {
+  away = place - @origin
+  vec2(away.dot(@forward) / @forward.length_squared(), away.dot(@up) / @up.length_squared())
+}
+
 pub fn Sketch.limb(
   edit self,
   from: Vec2,

@@ -70,3 +70,9 @@ pub fn amount_of(sketch: Sketch, color: Rgb) -> F32 {
   dots = sketch.shapes.filter(shape => shape.color.rgb() == color and shape.a == shape.b)
   dots.sum(dot => 3.14 * dot.radius * dot.radius * dot.color.a)
 }
+
+// How far the middle of a rope that begins at this point is below a straight line, if one does.
+pub fn sag(sketch: Sketch, from: Vec2, color: Rgb) -> F32? {
+  points = follow(sketch, from, color)
+  (from.y + (try points.get(10)).y) / 2 - points[5].y
+}

@@ -47,6 +47,16 @@ test "a house that's left on the far climb has a chock on the seaward side, unti
   expect_no_chock(minga)
 }
 
+test "a chock holds the house all through the halt on the far climb" {
+  var minga = Minga(1, Settings {})
+  expect run_until(edit minga, Settings {}, now => now.is_halted())
+  run_for(edit minga, Settings {}, 0.2)
+  expect run_until(edit minga, Settings {}, now => {
+    if now.is_halted() { expect_chock(now) }
+    not now.is_halted()
+  })
+}
+
 test "a house that the grip alone holds on its old site has no chock" {
   var minga = Minga(1, Settings { teams: 0 })
   run_for(edit minga, Settings { teams: 0 }, 10)
