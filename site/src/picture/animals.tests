@@ -141,3 +141,17 @@ test "whatever the viewer does, resting oxen are on slack ropes, and halted ones
     if now.is_halted() { expect_drinking(now) }
   })
 }
+
+test "a phone makes room for the first team's steam and pail, and loses nothing behind the house" {
+  var minga = Minga(1, Settings {})
+  run_for(edit minga, Settings {}, 235)
+  behind = minga.house.x() - Camera(minga).scene(minga, 390, 800).left()
+  for seconds in [F32(10), 13] {
+    run_for(edit minga, Settings {}, seconds)
+    scene = Camera(minga).scene(minga, 390, 800)
+    expect scene.shows(minga.far.herd[0].feet.x + 2.9, 0)
+    expect (minga.house.x() - scene.left()).is_near(behind, 0.01)
+  }
+
+  expect minga.is_halted()
+}

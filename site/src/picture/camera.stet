@@ -9,14 +9,21 @@ import ./scene { Scene }
 pub data Gaze { middle: Vec2 = vec2(0.5, 0.5), zoom: F32 = 1, finger: Vec2? = none }
 
 // It shows at least `span` meters of the coast, around a point that's `lead` ahead of the house.
-// `level` is the height of what the house stands on.
-pub type Camera { lead: F32, span: F32, level: F32 }
+// `level` is the height of what the house stands on. `concern` runs from 0 to 1 as it makes room
+// for tired oxen.
+pub type Camera { lead: F32, span: F32, level: F32, concern: F32 }
+
+// How far ahead of the house the first team's steam, pail and drover reach.
+const first_drover: F32 = 12
 
 pub fn Camera.new(minga: Minga) -> Camera {
   (behind, usually_ahead) = room_needed(minga)
   ahead = max(usually_ahead, farthest_helper(minga) + 4 - minga.house.x())
   level = max(minga.land.height(minga.house.x() + 1), minga.sea.level)
-  Camera { lead: (ahead - behind) / 2, span: ahead + behind, level }
+  are_tired =
+    (minga.near.herd + minga.far.herd).any(team => team.is_hitched and team.weariness() > 0)
+  concern: F32 = if are_tired or minga.is_halted() { 1 } else { 0 }
+  Camera { lead: (ahead - behind) / 2, span: ahead + behind, level, concern }
 }
 
 fn room_needed(minga: Minga) -> (F32, F32) {
@@ -42,14 +49,20 @@ pub fn Camera.follow(edit self, minga: Minga, seconds: F32) {
   (goal, lag) = (Camera(minga), exp(-seconds * 0.6))
   @lead = mix(goal.lead, @lead, lag)
   @span = mix(goal.span, @span, lag)
+  @concern = mix(goal.concern, @concern, lag)
   @level = mix(goal.level, @level, lag.powi(3))
 }
 
 pub fn Camera.scene(self, minga: Minga, width: F32, height: F32, gaze: Gaze = Gaze {}) -> Scene {
   // A narrow window gives up some of the procession, so that the house isn't tiny.
   aspect = width / height
-  across = max(@span * clamp(aspect, 0.55, 1), 20 * aspect)
-  usual = vec2(minga.house.x() + @lead * min(across / @span, 1), @level + 1.2)
+  narrowed = max(@span * clamp(aspect, 0.55, 1), 20 * aspect)
+  lead = @lead * min(narrowed / @span, 1)
+
+  // But it keeps the first team's heads in view while they're tired or drinking.
+  extra = max(first_drover - lead - narrowed / 2, 0) * @concern
+  across = narrowed + extra
+  usual = vec2(minga.house.x() + lead + extra / 2, @level + 1.2)
   size = vec2(1, 1 / aspect) * min(across / gaze.zoom, coast.length)
 
   // Zooming out adds more sky than bedrock.
