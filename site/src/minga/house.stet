@@ -153,6 +153,7 @@ pub fn House.find_footing(
 pub fn House.move_along(edit self, help: Help) {
   claim identical(self, House { ..old self, motion: @motion, forces: @forces })
   claim if is_borne(old self) { is_hauled(old self, self, help) }
+  claim @forces.pull <= help.strength() and (help.pace > 0 or @forces.pull == 0)
 
   @forces = if @footing is some(footing) {
     haul.haul(edit @motion, footing, help)

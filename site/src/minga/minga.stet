@@ -67,6 +67,8 @@ pub type Minga {
 }
   // A house that's going 2 cm a second, in either direction, isn't stalled.
   claim @stalled == 0 or -20 < @house.motion.millimeters_per_second() < 20
+  // No shout runs in a halt.
+  claim if @order == :halt { @heave_left == 0 }
 
 pub fn Minga.new(seed: u16, settings: Settings) -> Minga {
   land = Coast(seed)
@@ -127,6 +129,23 @@ pub fn Minga.tick(edit self, settings: Settings) {
     @slope_hushed == max(old @slope_hushed - 1, 0)
   }
 
+  // Oxen that are halted or standing easy give no pull, and nobody else does for them.
+  claim if @order is :halt | :stand_easy(_) { @house.forces.pull == 0 }
+
+  // Each team's breath follows its effort, and none pulls without any.
+  claim teams.has_breathed(old @near.herd, @near.herd, @effort())
+  claim teams.has_breathed(old @far.herd, @far.herd, @effort())
+  claim if is_any_spent(old self, self) { @house.forces.pull == 0 }
+
+  // A halt begins just when a team on the ropes is spent, and lasts while one that's set is short.
+  claim (@order == :halt)
+    == (is_any_spent(old self, self) or (old @order == :halt and is_any_short(old self, self)))
+
+  // A rest doesn't count toward a stall, and doesn't end one unless the house moves.
+  claim if @is_resting() {
+    identical(@stalled, if @house.is_still() { old @stalled } else { 0 })
+  }
+
   told_of_slope = story.tells_of_slope(self)
   @settings = settings
   @ticks += 1
@@ -140,7 +159,7 @@ pub fn Minga.tick(edit self, settings: Settings) {
   @give_order(were_hitched)
 
   // The neighbours go by this tick's footing, so the house is never left unheld for an instant.
-  (pace, are_lashed) = (@pace(), @are_logs_lashed())
+  (pace, are_lashed, is_resting) = (@pace(), @are_logs_lashed(), @is_resting())
   @house.find_footing(@land, @sea, @wetness, rollers.under_house(@logs), are_lashed)
   @rope_left = if @house.would_run_away() {
     rope_seconds
@@ -153,11 +172,10 @@ pub fn Minga.tick(edit self, settings: Settings) {
   // The pace was set before the house bobbed, and is kept.
   help = Help { ..@help(), pace }
   @house.move_along(help)
-  @breathe()
   rollers.tick(edit @logs, @house, @land, are_lashed)
   @stalled = if not @house.is_still() {
     0
-  } else if @is_resting() {
+  } else if is_resting {
     @stalled
   } else if help.pace > 0 {
     @stalled + tick_seconds
@@ -165,6 +183,7 @@ pub fn Minga.tick(edit self, settings: Settings) {
     0
   }
 
+  @breathe()
   @slope_hushed = max(@slope_hushed - 1, 0)
   if told_of_slope and not story.tells_of_slope(self) { @slope_hushed = hush_ticks }
 
@@ -254,6 +273,8 @@ fn Minga.move_helpers(edit self) {
   claim identical(self, Minga { ..old self, near: @near, far: @far, logs: @logs, fleet: @fleet })
   claim teams.hitched(@near.herd) <= @settings.teams and teams.hitched(@far.herd) <= @settings.teams
   claim boats.towing(@fleet) <= @settings.boats
+  claim teams.have_same_breath(old @near.herd, @near.herd)
+    and teams.have_same_breath(old @far.herd, @far.herd)
 
   are_lashed = @are_logs_lashed()
   for shore in coast.Shore.all {
@@ -335,6 +356,19 @@ pub fn Minga.lowest_breath(self) -> Breath? {
 }
 
 fn Minga.breathe(edit self) {
+  claim identical(self, Minga {
+    ..old self,
+    near: Party { ..old @near, herd: @near.herd },
+    far: Party { ..old @far, herd: @far.herd },
+    recent_efforts: @recent_efforts,
+  })
+
+  claim @help() == old @help()
+  claim teams.has_breathed(old @near.herd, @near.herd, @effort())
+  claim teams.has_breathed(old @far.herd, @far.herd, @effort())
+  claim teams.are_hitched_alike(old @near.herd, @near.herd)
+    and teams.are_hitched_alike(old @far.herd, @far.herd)
+
   (effort, is_halted) = (@effort(), @is_halted())
   teams.breathe(edit @near.herd, effort, is_halted)
   teams.breathe(edit @far.herd, effort, is_halted)
@@ -346,6 +380,10 @@ pub fn Minga.is_halted(self) -> Bool { @order == :halt }
 pub fn Minga.is_resting(self) -> Bool { @order is not :pull(_) }
 
 fn Minga.give_order(edit self, were_hitched: Teams) {
+  claim identical(self, Minga { ..old self, order: @order, heave_left: @heave_left })
+  claim (@order == :halt)
+    == (is_any_spent(self, self) or (old @order == :halt and is_any_short(self, self)))
+
   @order = drovers.next(@order, Signs {
     is_any_hitched: @teams_hitched() > 0,
     is_any_newly_hitched: @teams_hitched() > were_hitched,
@@ -356,7 +394,19 @@ fn Minga.give_order(edit self, were_hitched: Teams) {
     is_shout_running: @heave_left > 0,
   })
 
-  if @is_halted() { @heave_left = 0 }
+  if @order == :halt { @heave_left = 0 }
+}
+
+// Whether a team that has the ropes in this tick began it with no breath.
+spec fn is_any_spent(before: Minga, after: Minga) -> Bool {
+  teams.was_any_spent(before.near.herd, after.near.herd)
+    or teams.was_any_spent(before.far.herd, after.far.herd)
+}
+
+// Whether a team that's set to haul in this tick began it with less than its full breath.
+spec fn is_any_short(before: Minga, after: Minga) -> Bool {
+  (after.stage == :hauling and teams.is_any_short(before.near.herd, after.settings.teams))
+    or (after.stage == :climbing and teams.is_any_short(before.far.herd, after.settings.teams))
 }
 
 // ## The house's footing and pace

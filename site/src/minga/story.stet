@@ -56,6 +56,9 @@ pub fn caption(minga: Minga) -> Text {
     -20 < minga.house.motion.millimeters_per_second() < 20
   }
 
+  // Nor is one that hasn't stalled, such as one that's only halted.
+  claim if result.starts_with("The house is held fast.") { minga.stalled > 2 }
+
   if tells_of_slope(minga) { return slope_at_work }
   if minga.stage == :crossing and minga.settings.boats == 0 {
     if minga.house.speed() == 0 and minga.house.water_share() < 1 { return advice(minga) }

@@ -91,6 +91,7 @@ pub fn manger(number: Int) -> F32 { 208 + F32(number) * 2.65 }
 
 pub fn tick(edit herd: [Team], load: House, reach: Reach, wanted: Teams) {
   claim herd.count(team => team.is_hitched) <= wanted
+  claim have_same_breath(old herd, herd)
 
   var pulling = List<Walker>()
   for number, edit team in herd {
@@ -122,6 +123,10 @@ fn are_clear(one: Walker, other: Walker) -> Bool {
 
 // `effort` is that of the teams on the ropes.
 pub fn breathe(edit herd: [Team], effort: Effort, is_halted: Bool) {
+  claim has_breathed(old herd, herd, effort)
+  claim are_hitched_alike(old herd, herd)
+  claim herd.count(team => team.is_hitched) == (old herd).count(team => team.is_hitched)
+
   for edit team in herd {
     team.breath = breath.after_tick(team.breath, if team.is_hitched { effort } else { 0 })
     team.drinking = toward(team.drinking, if is_halted and team.is_hitched { 1 } else { 0 }, 1)
@@ -135,3 +140,30 @@ pub fn are_rested(herd: [Team], wanted: Teams) -> Bool {
 }
 
 pub fn hitched(herd: [Team]) -> Teams { Teams(herd.count(team => team.is_hitched)) }
+
+// Over one tick, the teams on the ropes have given this effort and the rest none. No team's breath
+// has come back faster than 8 a second.
+pub spec fn has_breathed(before: [Team], after: [Team], effort: Effort) -> Bool {
+  after.size == before.size and every at, team in after {
+    team.breath == breath.after_tick(before[at].breath, if team.is_hitched { effort } else { 0 })
+      and (team.breath - before[at].breath) * 60 <= 8 * breath.point
+  }
+}
+
+// Whether a team that has the ropes after a tick began it with no breath.
+pub spec fn was_any_spent(before: [Team], after: [Team]) -> Bool {
+  any at in 0..min(before.size, after.size) { after[at].is_hitched and before[at].breath == 0 }
+}
+
+// Whether any of the first so many has less than its full breath.
+pub spec fn is_any_short(herd: [Team], count: Teams) -> Bool {
+  any at, team in herd { at < count and team.breath < 100 * breath.point }
+}
+
+pub spec fn have_same_breath(before: [Team], after: [Team]) -> Bool {
+  after.size == before.size and every at, team in after { team.breath == before[at].breath }
+}
+
+pub spec fn are_hitched_alike(before: [Team], after: [Team]) -> Bool {
+  after.size == before.size and every at, team in after { team.is_hitched == before[at].is_hitched }
+}

@@ -22,6 +22,31 @@ pub data Signs {
 
 // The order for the coming tick.
 pub fn next(order: Order, signs: Signs) -> Order {
+  // A halt overrides all else.
+  claim (result == :halt) == (signs.is_any_spent or (order == :halt and not signs.are_rested))
+
+  // Nobody stands easy during a shout, when another team has just come, or with no team there.
+  spec may_stand_easy = result != :halt
+    and signs.is_any_hitched
+    and not (signs.is_shout_running or signs.is_any_newly_hitched)
+  claim if result is :stand_easy(_) { may_stand_easy }
+
+  // Otherwise they do after 240 ticks of straining, which are 4 s, and for 600, which are 10 s.
+  claim if may_stand_easy and order is :pull(strained) {
+    result
+      == (if not signs.have_strained {
+        Order.pull(0)
+      } else if strained >= 239 {
+        Order.stand_easy(600)
+      } else {
+        Order.pull(strained + 1)
+      })
+  }
+
+  claim if may_stand_easy and order is :stand_easy(left) {
+    result == (if left > 1 { Order.stand_easy(left - 1) } else { Order.pull(0) })
+  }
+
   if signs.is_any_spent or (order == :halt and not signs.are_rested) { return :halt }
   if signs.is_any_newly_hitched or not signs.is_any_hitched { return :pull(0) }
 
