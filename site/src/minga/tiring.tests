@@ -310,3 +310,64 @@ test "the effort that's shown is the last second's, and the breath is the lowest
   minga.tick(Settings { teams: 0 })
   expect minga.lowest_breath() is none and minga.average_effort() == 0
 }
+
+// ## Any journey
+
+// Stopwatches, in ticks, that someone might keep by looking on.
+data Onlooker { strained: Int = 0, easy: Int = 0, halted: Int = 0, shout_left: Int = 0 }
+
+fn Onlooker.expect_rests_on_time(edit self, before: Minga, after: Minga) {
+  @halted = if after.is_halted() { @halted + 1 } else { 0 }
+  expect @halted <= 750
+
+  // A shout's last tick is left open, since its length is counted in seconds.
+  @shout_left = if after.is_halted() { 0 } else { max(@shout_left - 1, -1) }
+  is_easy = after.is_resting() and not after.is_halted()
+  is_cut_short =
+    after.is_halted() or after.help().teams == 0 or after.help().teams > before.help().teams
+  if is_cut_short or @shout_left > 0 {
+    expect not is_easy
+  } else if @shout_left < 0 {
+    expect is_easy == (@strained >= 4 * 60 or 0 < @easy < 10 * 60)
+  }
+
+  @easy = if is_easy { @easy + 1 } else { 0 }
+  if is_cut_short { @strained = 0 }
+  is_straining = after.help().teams > 0 and is_pulling(after) and after.house.speed().abs() < 0.02
+  @strained = if is_straining { @strained + 1 } else { 0 }
+}
+
+fn is_held_fast(minga: Minga) -> Bool { caption(minga).starts_with("The house is held fast.") }
+
+// The advice may also go because the ground has dried or the flood has come, so it's only followed
+// into a rest and out of it.
+fn expect_advice_to_carry_over(before: Minga, after: Minga) {
+  if before.is_resting() == after.is_resting() or before.settings != after.settings { return }
+
+  if is_held_fast(before) and after.house.is_still() and after.house.lift == 0 {
+    expect is_held_fast(after)
+  }
+
+  if after.is_halted() and not before.house.is_still() { expect not is_held_fast(after) }
+}
+
+test "whatever the viewer does, rests come and go on time, and the advice carries over them" (
+  seed: u16,
+  is_across: Bool,
+  changes: Meddlings,
+) {
+  set_time_limit(5m)
+  var minga = meddled(seed, if is_across { :climbing } else { :hauling }, [])
+  var onlooker = Onlooker {}
+  for change in changes {
+    // Few teams make for many rests.
+    settings = Settings { ..change.begin(edit minga), teams: change.teams % 4 }
+    if change.heaves and not minga.is_halted() { onlooker.shout_left = 8 * 60 }
+    for _ in 0..(change.wait + 1) * 7 * 60 {
+      before = copy minga
+      minga.tick(settings)
+      onlooker.expect_rests_on_time(before, minga)
+      expect_advice_to_carry_over(before, minga)
+    }
+  }
+}
