@@ -13,7 +13,7 @@ On Chiloé, neighbours gather for a *minga* to move a whole house. This is one, 
 - Press the ground, and the roots arch round your finger. Press the sea to stir it. A mouse's main button, a finger or a pen will do, and other buttons leave the picture and the hint alone.
 - Scroll or pinch to zoom. A tall window, such as a phone's, keeps the house large, and needn't show all who pull.
 - With a keyboard, Tab to the picture. + and − zoom, and the arrows move a view that's zoomed in. Hold Space to press, and the arrows move your finger.
-- Pause, skip to the next chapter, or go to another coast. Skipping runs the same simulation, so it won't get you out of the mud.
+- Pause, skip to the next chapter, or go to another coast. Skipping runs the same simulation, rests and all, so it won't get you out of the mud.
 
 ## Its rules
 The proofs are of the whole numbers in site/src/rules, of how each tick of the minga calls those rules, and of a few things that the caption says. They cover calls that return. They stop short of the springs, the buoyancy, where anyone walks, the other captions and the picture.
@@ -45,19 +45,27 @@ A *generated journey* is a test on a random coast, in which the viewer changes e
 - Only tested: no coast is steeper than that, and the teams that the caption asks for do move the house. Its number allows for rain that has yet to soak in and a tide that has yet to fall, and counts on no help from the waves, so fewer may do. After any generated series of settings, all the help gets the house the whole way home.
 
 **The oxen tire.** Every team on the ropes has the same *effort*: the pull that's being given, as a percentage of the most that all who pull or push could give. Any other team's is 0. Each team has its own *breath*, from 0 to 100, and starts with 100. It loses one a second for every five points of effort over 40, and gains one for every five under. Nothing else changes it, and a team with any left is as strong as ever.
+- Proved: each tick changes every team's breath by that rule, on both shores, so it never comes back faster than 8 a second. Effort is counted to a hundredth of a percent.
+- Only tested: every team starts with 100.
 
-**The oxen are rested.** No team pulls without breath, and resting oxen give no pull.
-- When a team on the ropes has no breath left, all are *halted*. A shout ends, and Heave! is disabled. The halt ends when every team that's set has its full breath, when none is set, or when the oxen hand the house over.
-- When they've pulled for 4 s at a house that stays still, they *stand easy* for 10 s. They try again at once if another team takes the ropes or Heave! is called, and keep trying while a shout lasts. A halt overrides this.
-- The advice for a house that's held fast stays up through both, until the house moves or enough teams are set. A house that's only halted is never said to be held fast.
+**The oxen are rested.** When a team on the ropes has no breath left, all are *halted*, for 12.5 s at most. When they've pulled for 4 s at a house that stays still, they *stand easy* for 10 s. They try again at once if another team takes the ropes or Heave! is called, and keep trying while a shout lasts. If the house is still stuck when the shout ends, they stand easy then. A rest costs the house its speed, so it may need more help afterward.
+- Proved: nothing is pulled in a tick that a team on the ropes began with no breath, or while the oxen are halted or standing easy.
+- Proved: a halt begins just when a team on the ropes has no breath, and overrides standing easy. It ends just when every team that's set has its full breath, none is set, or the house is handed to the boats or is home. No shout runs in it.
+- Proved: the drovers' rule counts out the 4 s and the 10 s, and lets nobody stand easy during a shout or when a team has just come. That it's told rightly of the strain, the shout and the new team is only tested, at every tick of generated journeys.
+- Proved: a rest doesn't count toward the 2 s of stalling after which a house may be said to be held fast, so one that's only halted never is. Nor does a rest end a stall, unless the house moves.
+- Only tested: the 12.5 s, that Heave! is disabled in a halt, and the captions. The advice for a house that's held fast stays up through both kinds of rest, and in a halt it adds that the oxen are resting. It goes when the house moves or enough teams are set, which may be because the ground has dried.
 
-**Their work can be seen.** Below 50, a team hangs its heads and its breath steams, more so as it tires. Resting oxen are on slack ropes, and in a halt they stay yoked, and drink from pails that the drovers hold. While any team is on the ropes, the panel shows the effort, averaged over the last second, and the lowest breath among them. No control moves when those come or go.
+**Their work can be seen.** This is only tested.
+- Below 50, a team hangs its heads and its breath steams, more so as it tires. In the shallows it keeps its muzzles above the water.
+- Resting oxen are on slack ropes. In a halt they stay yoked, and each team on the ropes drinks from a pail that a drover holds. The pails take a second to come and to go.
+- A phone's view widens a little for the first team's steam and pail, unless that team is out on a long rope.
+- While any team is on the ropes, the panel shows the effort, averaged over the last second, and the lowest breath among them. No control moves when those come or go.
 
 **The oxen take the house to the water.** On the near shore they keep the ropes, and the porters keep laying logs, until one of these is true, however many teams there are:
 - The front of the house is within 5 m of the water's edge, or of where a rising tide will bring that edge.
 - The house has reached its waiting place on the flat. If the tide is held low, the boats fetch it from there.
 
-Until then every team can pull. One that's added has to walk up first, and the others don't stop for it. Where the beach is too short for one file, the fourth to sixth teams form a second behind it. A change of tide may send teams to new places, and each pulls again once it's there. If the tide falls away from a house that's more than 2 m short of its waiting place, the oxen take the ropes again, and follow the water until it stops. All this is only tested.
+Until then every team can pull, between rests. One that's added has to walk up first, and the others don't stop for it. Where the beach is too short for one file, the fourth to sixth teams form a second behind it. A change of tide may send teams to new places, and each pulls again once it's there. If the tide falls away from a house that's more than 2 m short of its waiting place, the oxen take the ropes again, and follow the water until it stops. All this is only tested.
 
 **Everyone is looked after.** This is only tested. No grown-up wades deeper than 1.1 m, and the children and the dogs stay above the reach of the tide. No boat has less than half a meter of water under its middle, though in a downpour a sudden ebb can make a keel brush the flat. The far shore's oxen end the day at their hay. The tide is sped up hundreds of times, so it waits for stragglers.
 
@@ -73,15 +81,15 @@ Until then every team can pull. One that's added has to walk up first, and the o
 - Proved: the slope's caption speaks of the stern rope only while someone is marked as having it. Once it has gone, for whatever reason, it doesn't come back for 3 s. That the one in its place is true, and that it's shown on the hill at all, are only tested.
 - Proved: "Fresh oxen" are spoken of only on the far shore, and only while a team is marked as hitched. While teams are set there and none is hitched, the caption says that the oxen are on their way, unless it tells of a shout or of a house that's held fast.
 - Proved: the house is said to be "held fast" only while it's going less than 2 cm/s, forward or back.
-- Proved: it's never said to be "up to the slope and the neighbours" while the logs are lashed, which is when Heave! is disabled on the way.
+- Proved: it's never said to be "up to the slope and the neighbours" while the logs are lashed, when Heave! is disabled.
 - Only tested: the advice for a stalled house doesn't come and go with the waves. If no teams are set and the house is too deep for the neighbours, or soon will be, the caption asks for oxen, and says how many once there's a team.
 - Only tested: which way the oxen are going, and every other caption. They're on their way down, unless a rising tide has sent them back up to shallower water. story.tests says what each caption has to mean, and fails on one that it doesn't know. That's checked in generated journeys, and at every tick while the oxen and boats are sent away and called back.
 
-The page's tests look in the picture for the house, logs, chock, roots, glow, people, oxen, boats, dolphins, rain and feast, work each control, use the keys, right-click, and pinch with two simulated fingers. They use a software GPU. It hasn't been run on a real one, or on a real touch screen.
+The page's tests look in the picture for the house, logs, chock, roots, glow, people, oxen, steam, pails, boats, dolphins, rain and feast, work each control, use the keys, right-click, and pinch with two simulated fingers. They use a software GPU. It hasn't been run on a real one, or on a real touch screen.
 
 ## The code
 It's all in site/src.
-- rules/ has the weight and the motion, in whole numbers, and most of what's proved.
+- rules/ has the weight, the motion, and the oxen's breath and rests, in whole numbers, and most of what's proved.
 - land/ has the seeded coast and the tide.
 - minga/ has the simulation, which needs no GPU. Start with minga.stet.
 - picture/ draws it, starting from picture.stet. The grains move on the GPU and show the load, but they don't push back: the house rests on a simpler ground of springs.

@@ -341,6 +341,13 @@ pub fn Minga.rope_holders(self) -> Int { crowd.holding(@near.folk) + crowd.holdi
 
 // That of every team on the ropes.
 pub fn Minga.effort(self) -> Effort {
+  // It's the pull over the strength of all who pull or push, in hundredths of a percent.
+  claim if @help().teams == 0 or @house.forces.pull == 0 {
+    result == 0
+  } else {
+    result == @house.forces.pull * 10_000 / @help().strength()
+  }
+
   help = @help()
   if help.teams == 0 { 0 } else { breath.effort(@house.forces.pull, help.strength()) }
 }
