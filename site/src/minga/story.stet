@@ -40,7 +40,7 @@ pub fn caption(minga: Minga) -> Text {
   claim if minga.stage == :climbing and minga.settings.teams > 0 and minga.help().teams == 0 {
     result.starts_with("The oxen are on their way down")
       or (result.starts_with("The oxen are on their way up") and are_oxen_going_up(minga))
-      or (result.starts_with("¡Tira!") and minga.help().neighbours > 0 or minga.is_resting())
+      or (result.starts_with("¡Tira!") and minga.help().neighbours > 0)
       or (result.starts_with("The house is held fast.") and minga.stalled > 2)
   }
 
@@ -50,6 +50,9 @@ pub fn caption(minga: Minga) -> Text {
   // The stern rope is spoken of only while someone has it, and not so soon as to blink.
   claim if result == slope_at_work { minga.rope_holders() > 0 and minga.slope_hushed == 0 }
   claim (result == slope_at_work) == tells_of_slope(minga)
+
+  // The slope isn't said to do the work while the house is stopped for a rest.
+  claim if minga.is_resting() { result != slope_at_work }
 
   // A house that's on the move, whichever way, isn't said to be stuck.
   claim if result.starts_with("The house is held fast.") {
@@ -100,7 +103,7 @@ pub fn tells_of_slope(minga: Minga) -> Bool {
     and chapter(minga) is :hill | :beach
     and minga.rope_holders() > 0
     and minga.slope_hushed == 0
-    and not (minga.stalled > 2 or minga.help().neighbours > 0)
+    and not (minga.stalled > 2 or minga.help().neighbours > 0 or minga.is_resting())
 }
 
 // Whether the ground is losing its hold on the house, even if that has yet to gather speed.
