@@ -8,6 +8,7 @@ On Chiloé, neighbours gather for a *minga* to move a whole house. This is one, 
 ## What you can do
 - Set the **rain**, the **ox teams**, the **log spacing** and the **boats**. Rain softens the ground. Close logs sink less, but the house may have to wait for the porters. If it sticks, the caption says what would free it.
 - Watch the oxen's **effort** and **breath**, and spare them with more teams or closer logs. If a team runs out of breath, they all halt to drink.
+- Read **what each log bears** in the band, and see how closer logs share the weight.
 - Hold the **tide** where you like, or let it run. If you turn it against the flood or the ebb, the caption says which way it's going.
 - Call **Heave!**, and the neighbours put their shoulders to the house. Where it would run away, two stay on the stern rope.
 - Press the ground, and the roots arch round your finger. Press the sea to stir it. A mouse's main button, a finger or a pen will do, and other buttons leave the picture and the hint alone.
@@ -23,6 +24,10 @@ A *generated journey* is a test on a random coast, in which the viewer changes e
 **Ground and water together carry one house.**
 - Proved: whenever anything holds the house up, the two shares add up to exactly 10,000 kg. Each log's share and the water's are in proportion to their pushes, to within a kilogram, and what doesn't push carries nothing. The shares are scaled to that sum, so this says nothing of how large the pushes are.
 - Only tested: at rest, the pushes themselves come to one house within 2 kg, and each share is within 3 kg of its push. That's tried by halting the house every two seconds from the hill to its new site, on rolling and lashed logs, and in generated journeys. The lift is compared with the water that's displaced, and the page's band is read back. While the house bobs, the band shows just the proportions.
+
+**The band shows what each log bears.** Its gold has a piece for each log that bears weight, from stern to bow, as wide as that log's share. A row beside it gives their loads in the same order. A lashed log counts like any other, and one that bears nothing has no piece and no figure. What the bare skids bear is no log's, so it's a hatched piece after the logs', with no figure of its own.
+
+Figures are to the nearest 100 kg, except that a load of under 50 kg is given as 100, since 0 would say that there's none. Water is what Ground leaves of 10,000 kg. Each log's figure is rounded by itself, so the row needn't add up to Ground exactly.
 
 **No weight is lost on the way down.**
 - Proved: each layer of grains carries just what the one above it does.
@@ -53,7 +58,7 @@ A *generated journey* is a test on a random coast, in which the viewer changes e
 - Proved: a halt begins just when a team on the ropes has no breath, and overrides standing easy. It ends just when every team that's set has its full breath, none is set, or the house is handed to the boats or is home. No shout runs in it.
 - Proved: the drovers' rule counts out the 4 s and the 10 s, and lets nobody stand easy during a shout or when a team has just come. That it's told rightly of the strain, the shout and the new team is only tested, at every tick of generated journeys.
 - Proved: a rest doesn't count toward the 2 s of stalling after which a house may be said to be held fast, so one that's only halted never is. Nor does a rest end a stall, unless the house moves.
-- Only tested: the 12.5 s, that Heave! is disabled in a halt, and the captions. The advice for a house that's held fast stays up through both kinds of rest, and in a halt it adds that the oxen are resting. It goes when the house moves or enough teams are set, which may be because the ground has dried.
+- Only tested: the 12.5 s, that Heave! is disabled in a halt, and the captions. The advice for a house that's held fast stays up through both kinds of rest, and in a halt it adds that the oxen are resting. It goes when the house moves or enough teams are set, which may be because the ground has dried. In a swell, a crest that really moves a stuck house may take the advice down for a few seconds.
 
 **Their work can be seen.** This is only tested.
 - Below 50, a team hangs its heads and its breath steams, more so as it tires. In the shallows it keeps its muzzles above the water.
@@ -79,10 +84,10 @@ Until then every team can pull, between rests. One that's added has to walk up f
 
 **The caption is true.** It has no least time, and goes as soon as it stops being true.
 - Proved: the slope's caption speaks of the stern rope only while someone is marked as having it. Once it has gone, for whatever reason, it doesn't come back for 3 s. That the one in its place is true, and that it's shown on the hill at all, are only tested.
-- Proved: "Fresh oxen" are spoken of only on the far shore, and only while a team is marked as hitched. While teams are set there and none is hitched, the caption says that the oxen are on their way, unless it tells of a shout or of a house that's held fast.
+- Proved: "The far shore's oxen and neighbours" are said to take the ropes only on the far shore, and only while a team is marked as hitched. While teams are set there and none is hitched, the caption says that the oxen are on their way, unless it tells of a shout or of a house that's held fast.
 - Proved: the house is said to be "held fast" only while it's going less than 2 cm/s, forward or back.
 - Proved: it's never said to be "up to the slope and the neighbours" while the logs are lashed, when Heave! is disabled.
-- Only tested: the advice for a stalled house doesn't come and go with the waves. If no teams are set and the house is too deep for the neighbours, or soon will be, the caption asks for oxen, and says how many once there's a team.
+- Only tested: the advice for a stalled house doesn't come and go with the waves, unless a crest really moves the house. If no teams are set and the house is too deep for the neighbours, or soon will be, the caption asks for oxen, and says how many once there's a team.
 - Only tested: which way the oxen are going, and every other caption. They're on their way down, unless a rising tide has sent them back up to shallower water. story.tests says what each caption has to mean, and fails on one that it doesn't know. That's checked in generated journeys, and at every tick while the oxen and boats are sent away and called back.
 
 The page's tests look in the picture for the house, logs, chock, roots, glow, people, oxen, steam, pails, boats, dolphins, rain and feast, work each control, use the keys, right-click, and pinch with two simulated fingers. They use a software GPU. It hasn't been run on a real one, or on a real touch screen.
