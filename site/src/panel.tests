@@ -105,7 +105,7 @@ test "on the far shore, the caption has the oxen on their way until they have th
   expect caption(tab) == "The far shore The oxen are on their way down to take the ropes."
   wait(2s)
   expect caption(tab)
-    == "The far shore Fresh oxen and new neighbours take the ropes for the last climb."
+    == "The far shore The far shore's oxen and neighbours take the ropes for the last climb."
 }
 
 fn gauges(tab: BrowserTab) -> List<Text> { tab.texts(css(".gauge span")) }

@@ -30,11 +30,13 @@ pub fn chapter(minga: Minga) -> Chapter {
 }
 
 const slope_at_work = "The slope does the work here, and the stern rope holds the house to a walk."
-const last_climb = "Fresh oxen and new neighbours take the ropes for the last climb."
+const last_climb = "The far shore's oxen and neighbours take the ropes for the last climb."
 
 pub fn caption(minga: Minga) -> Text {
   // Oxen aren't said to take the house up the far shore unless a team has the ropes.
-  claim if result.starts_with("Fresh oxen") { minga.stage == :climbing and minga.help().teams > 0 }
+  claim if result.starts_with("The far shore's oxen") {
+    minga.stage == :climbing and minga.help().teams > 0
+  }
 
   // Until one has, the viewer is told that they're on their way, unless there's other news.
   claim if minga.stage == :climbing and minga.settings.teams > 0 and minga.help().teams == 0 {

@@ -263,7 +263,7 @@ fn is_true(words: Str, minga: Minga) -> Bool {
       not is_far_team_hitched and leaders_walk(minga) is some(uphill) and uphill < 1
     "The oxen are on their way up to shallower water, to pull from there." =>
       not is_far_team_hitched and leaders_walk(minga) is some(uphill) and uphill > 0
-    "Fresh oxen and new neighbours take the ropes for the last climb." =>
+    "The far shore's oxen and neighbours take the ropes for the last climb." =>
       is_far_team_hitched and x > coast.mid_channel and help.boats == 0
     "Nobody is paid for a minga. The hosts serve mussels and potatoes from hot stones." =>
       x.is_near(coast.new_site, 0.5)
@@ -340,14 +340,25 @@ test "left alone, a minga is told in these words" {
   expect told == [
     "The golden light is", "The slope does the", "Logs sink in wet", "The oxen take the",
     "The oxen go up", "The water takes up", "The sea carries the", "The tide goes out,",
-    "The oxen are on", "Fresh oxen and new", "The oxen are resting.", "Nobody is paid for",
+    "The oxen are on", "The far shore's oxen", "The oxen are resting.", "Nobody is paid for",
   ]
 }
 
-const on_their_way = "The oxen are on their way down to take the ropes."
-const fresh_oxen = "Fresh oxen and new neighbours take the ropes for the last climb."
+test "at 245 s the far shore's oxen have the last climb, and no caption ever calls them fresh" {
+  var minga = Minga(1, Settings {})
+  for tick in 1..=290 * 60 {
+    minga.tick(Settings {})
+    expect not caption(minga).lower_ascii().contains("fresh")
+    if tick == 245 * 60 { expect caption(minga) == taking_the_ropes }
+  }
 
-test "the far shore opens with the oxen on their way, and they're fresh oxen once they have ropes" {
+  expect minga.stage == :home
+}
+
+const on_their_way = "The oxen are on their way down to take the ropes."
+const taking_the_ropes = "The far shore's oxen and neighbours take the ropes for the last climb."
+
+test "the far shore opens with the oxen on their way, and tells of the climb once they have ropes" {
   tide: F32? = each(-1.3, none)
   seconds_to_arrive: F32 = if tide is none { 6 } else { 15.4 }
   var minga = Minga(1, Settings {})
@@ -362,7 +373,7 @@ test "the far shore opens with the oxen on their way, and they're fresh oxen onc
 
   expect (minga.sea.time - opened).is_near(seconds_to_arrive, 0.1)
   for _ in 0..10 * 60 {
-    expect caption(minga) == fresh_oxen
+    expect caption(minga) == taking_the_ropes
     minga.tick(Settings { tide })
   }
 }
@@ -377,7 +388,7 @@ test "oxen that a rising tide sends back up the far beach aren't said to be comi
     minga.tick(Settings { tide: 1.3 })
   }
 
-  expect minga.far.herd[0].feet.x > from + 15 and caption(minga) == fresh_oxen
+  expect minga.far.herd[0].feet.x > from + 15 and caption(minga) == taking_the_ropes
 }
 
 test "whenever and wherever the tide is moved under the far shore's oxen, the caption is true" {
@@ -445,7 +456,7 @@ test "the advice for a house that's aground in a swell doesn't come and go with 
 // What the caption would say if the oxen were pulling.
 fn without_rests(words: Str) -> Text {
   if words.starts_with("The oxen are resting.") or words.starts_with("The oxen stand easy") {
-    return fresh_oxen
+    return taking_the_ropes
   }
 
   words.replace(" The oxen are resting.", "")
