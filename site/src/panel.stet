@@ -6,6 +6,7 @@ import ./minga/minga { Settings }
 import ./minga/story
 import ./rules/bearing { Bearing }
 import ./rules/breath
+import ./rules/figures
 import ./rules/haul
 import ./session
 
@@ -42,9 +43,11 @@ pub view Panel() {
 }
 
 view Band(shares: Bearing) {
+  (ground, water) = figures.ground_and_water(shares)
+
   <section class="band" aria-label="Who carries the house">
-    <span class="ground">"Ground {shares.ground_kg().with_commas()} kg"</span>
-    <span class="water">"Water {shares.on_water.with_commas()} kg"</span>
+    <span class="ground">"Ground {ground.with_commas()} kg"</span>
+    <span class="water">"Water {water.with_commas()} kg"</span>
     <div class="bar">
       <div class="blue" style.width="{F64(shares.water_share()) * 100.0}%"></div>
     </div>

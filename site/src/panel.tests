@@ -165,3 +165,13 @@ test "the gauges fit above the panel, and no control moves when they go in the c
   expect caption(tab).starts_with("The channel") and gauges(tab).is_empty()
   expect controls.map(control => tab.bounding_box(control)) == on_the_hill
 }
+
+test "in the flood, Ground and Water are round hundreds that come to one house" {
+  set_time_limit(5m)
+  tab = open_undrawn()
+  for _ in 0..3 { tab.click("Skip ahead") }
+
+  // The flood begins at 95.4 s, so this is the last frame before 115 s.
+  wait(19500ms)
+  expect band(tab) == ["Ground 7,300 kg", "Water 2,700 kg"]
+}
