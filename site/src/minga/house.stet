@@ -3,7 +3,7 @@
 import shading { Vec2, clamp, direction, mix, smoothstep, vec2 }
 import ../land/coast { Coast }
 import ../land/sea { Sea }
-import ../rules/bearing { Bearing, Push, house_kg }
+import ../rules/bearing { Bearing, Kilograms, Push, house_kg }
 import ../rules/haul { Footing, Help, Surface }
 import ../rules/motion { Forces, Motion }
 
@@ -22,8 +22,12 @@ const turning_mass: F32 = mass * 9
 // The skids feel the ground and the water at this many points.
 const skid_points = 9
 
-// A place where the house presses on the ground, through a log or by its bare skids.
-pub data Contact { x: F32, sinking: F32, push: F32, surface: Surface }
+pub type Support = log | bare_skids
+
+// A place where the house presses on the ground.
+pub data Contact { x: F32, through: Support, sinking: F32, push: F32, surface: Surface }
+
+pub data LogLoad { x: F32, kg: Kilograms }
 
 // `height` is that of the middle of the skids' underside. `lift` is the water's push, and
 // `bearing.on_ground` has the load at each of the `contacts`.
@@ -49,6 +53,18 @@ pub fn House.bow(self) -> F32 { @x() + half_length }
 pub fn House.stern(self) -> F32 { @x() - half_length }
 pub fn House.speed(self) -> F32 { @motion.meters_per_second() }
 pub fn House.water_share(self) -> F32 { @bearing?.water_share() else 0 }
+
+// The logs that bear weight, from stern to bow.
+pub fn House.log_loads(self) -> List<LogLoad> {
+  shares = @bearing else return []
+  var loads = List<LogLoad>()
+  for number, contact in @contacts {
+    kg = shares.on_ground[number]
+    if contact.through == :log and kg > 0 { loads.push(LogLoad { x: contact.x, kg }) }
+  }
+
+  loads.sorted_by(load => load.x)
+}
 
 // Where a part of the house is, given its place from the middle of the skids.
 pub fn House.point(self, part: Vec2) -> Vec2 { vec2(@x(), @height) + part.rotate(direction(@tilt)) }
@@ -122,14 +138,14 @@ pub fn House.find_footing(
 
   var contacts = List<Contact>(), lift: F32 = 0, twist: F32 = 0
   for x in logs {
-    if @contact(land, wetness, x, log_radius * 2, not are_lashed) is some(found) {
+    if @contact(land, wetness, x, :log, not are_lashed) is some(found) {
       contacts.push(found)
     }
   }
 
   for point in 0..skid_points {
     x = mix(@stern(), @bow(), F32(point) / F32(skid_points - 1))
-    if @contact(land, wetness, x, 0, false) is some(found) { contacts.push(found) }
+    if @contact(land, wetness, x, :bare_skids, false) is some(found) { contacts.push(found) }
     buoyancy = @buoyancy(sea, x)
     lift += buoyancy
     twist += buoyancy * (x - @x())
@@ -195,7 +211,15 @@ fn House.rising_at(self, x: F32) -> F32 { @rising + (x - @x()) * @turning }
 
 // The ground is a damped spring. The deeper a log sinks in soft ground, the worse it rolls, which
 // is why more logs make lighter work.
-fn House.contact(self, land: Coast, wetness: F32, x: F32, thickness: F32, rolls: Bool) -> Contact? {
+fn House.contact(
+  self,
+  land: Coast,
+  wetness: F32,
+  x: F32,
+  through: Support,
+  rolls: Bool,
+) -> Contact? {
+  thickness: F32 = if through == :log { log_radius * 2 } else { 0 }
   sinking = land.height(x) + thickness - @underside(x)
   if sinking <= 0 { return none }
 
@@ -204,6 +228,7 @@ fn House.contact(self, land: Coast, wetness: F32, x: F32, thickness: F32, rolls:
   rolling = (35 + softness * sinking * 1700).to_int_clamped(0, haul.dragging)
   Contact {
     x,
+    through,
     sinking,
     push: max(stiffness * sinking * (1 - @rising_at(x) * 1.2), 0),
     surface: Surface {

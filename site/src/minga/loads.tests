@@ -1,0 +1,103 @@
+// What each log bears.
+import ../rules/figures
+import ./minga { Meddlings, Minga, Settings, Stage, meddled }
+import ./rollers
+
+fn after(seconds: Int, settings: Settings) -> Minga {
+  var minga = Minga(1, settings)
+  for _ in 0..seconds * 60 { minga.tick(settings) }
+  minga
+}
+
+fn loads(minga: Minga) -> List<Int> { minga.house.log_loads().map(load => Int(load.kg)) }
+
+fn ground_and_water(minga: Minga) -> (Int, Int) {
+  (ground, water) = figures.ground_and_water(minga.house.bearing else panic("it's held up"))
+  (ground, water)
+}
+
+test "on its old site the house rests on five logs, and the one at the bow bears least" {
+  minga = after(10, Settings { teams: 0 })
+  expect loads(minga) == [2311, 2089, 2088, 2080, 1432]
+  expect ground_and_water(minga) == (10_000, 0)
+}
+
+test "with the logs at their closest, eight share the house" {
+  minga = after(10, Settings { teams: 0, spacing: 1 })
+  expect loads(minga) == [1438, 1278, 1237, 1269, 1324, 1357, 1323, 774]
+}
+
+test "in the bog, the log that lies ahead of the bow has no load" {
+  minga = after(150, Settings { teams: 1 })
+  expect loads(minga) == [791, 2035, 2007, 2407, 2760]
+  expect rollers.under_house(minga.logs).count(x => x > minga.house.bow()) == 1
+}
+
+test "lashed logs have their loads while the flood lifts the house" {
+  minga = after(115, Settings {})
+  expect minga.are_logs_lashed() and loads(minga) == [1745, 2078, 416, 597, 2457]
+  expect minga.house.bearing?.on_water == 2707 and ground_and_water(minga) == (7300, 2700)
+}
+
+test "afloat, no log has a load" {
+  minga = after(150, Settings {})
+  expect loads(minga).is_empty() and ground_and_water(minga) == (0, 10_000)
+}
+
+test "in the halt on the far climb, four logs bear the house" {
+  minga = after(255, Settings {})
+  expect minga.is_halted() and loads(minga) == [2198, 2699, 2813, 2290]
+}
+
+// A slow model, which goes by where the logs lay and not by how the contacts are marked. It sweeps
+// from stern to bow, and takes the first contact at each log, since the skids' come after them.
+fn loads_at(places: [F32], minga: Minga) -> List<Int> {
+  shares = minga.house.bearing else panic("it's held up")
+  var left: List<F32> = places, found = List<Int>()
+  while left.min() is some(x) {
+    left.retain(other => other > x)
+    number = minga.house.contacts.find_where(contact => contact.x == x) else continue
+    if shares.on_ground[number] > 0 { found.push(shares.on_ground[number]) }
+  }
+
+  found
+}
+
+fn tick_and_expect_own_loads(edit minga: Minga, settings: Settings) {
+  before = copy minga.logs
+  minga.tick(settings)
+
+  // A log bears where it lay when the tick began, even if it was only let go of in this one.
+  var places = List<F32>()
+  for number, log in before {
+    if log.place == :under or minga.logs[number].place == :under { places.push(log.at.x) }
+  }
+
+  expect loads(minga) == loads_at(places, minga)
+}
+
+test "what the bare skids bear isn't given to a log" {
+  settings = Settings { rain: 1, teams: 6, spacing: 2.8 }
+  var minga = Minga(1, settings), most_on_skids = 0
+  while minga.stage != :home {
+    expect minga.sea.time < 600
+    tick_and_expect_own_loads(edit minga, settings)
+    on_ground = minga.house.bearing?.ground_kg() else panic("it's held up")
+    most_on_skids = max(most_on_skids, on_ground - loads(minga).sum())
+  }
+
+  expect most_on_skids == 1328
+}
+
+test "whatever the viewer does, each log that bears has its own load, at every tick" (
+  seed: u16,
+  from: Stage,
+  changes: Meddlings,
+) {
+  set_time_limit(5m)
+  var minga = meddled(seed, from, [])
+  for change in changes {
+    settings = change.begin(edit minga)
+    for _ in 0..(change.wait + 1) * 4 * 60 { tick_and_expect_own_loads(edit minga, settings) }
+  }
+}
