@@ -25,7 +25,7 @@ A *generated journey* is a test on a random coast, in which the viewer changes e
 - Proved: whenever anything holds the house up, the two shares add up to exactly 10,000 kg. Each log's share and the water's are in proportion to their pushes, to within a kilogram, and what doesn't push carries nothing. The shares are scaled to that sum, so this says nothing of how large the pushes are.
 - Only tested: at rest, the pushes themselves come to one house within 2 kg, and each share is within 3 kg of its push. That's tried by halting the house every two seconds from the hill to its new site, on rolling and lashed logs, and in generated journeys. The lift is compared with the water that's displaced, and the page's band is read back. While the house bobs, the band shows just the proportions.
 
-**The band shows what each log bears.** Its gold has a piece for each log that bears weight, from stern to bow, as wide as that log's share. A row beside it gives their loads in the same order. A lashed log counts like any other, and one that bears nothing has no piece and no figure. What the bare skids bear is no log's, so it's a hatched piece after the logs', with no figure of its own.
+**The band shows what each log bears.** Its gold has a piece for each log that bears weight, from stern to bow, as wide as that log's share. A row beside it gives their loads in the same order. A lashed log counts like any other, and one that bears nothing has no piece and no figure. What the bare skids bear is no log's, so it's a hatched piece after the logs', and its figure is given apart from theirs.
 
 Figures are to the nearest 100 kg, except that a load of under 50 kg is given as 100, since 0 would say that there's none. Water is what Ground leaves of 10,000 kg. Each log's figure is rounded by itself, so the row needn't add up to Ground exactly.
 

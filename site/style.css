@@ -31,24 +31,42 @@ footer {
   justify-content: center;
   gap: 0.5rem 1.8rem;
   padding: 1.6rem 1.4rem 0.7rem;
-  background: linear-gradient(transparent, #121014e6 45%);
+  background: linear-gradient(transparent, #121014e6 35%);
   font-variant-numeric: tabular-nums;
 }
 footer, footer label { font-size: 0.8rem; font-weight: 400; white-space: nowrap; }
 
 .band {
-  flex: 1 1 15rem;
+  flex: 1 1 18rem;
   max-width: 26rem;
   display: flex;
   flex-wrap: wrap;
   justify-content: space-between;
-  gap: 0.35rem;
+  gap: 0.25rem 0.35rem;
   font-weight: 600;
 }
 .ground { color: var(--gold); }
 .water { color: var(--blue); }
-.bar { width: 100%; height: 0.6rem; border-radius: 1rem; overflow: hidden; background: var(--gold); }
-.blue { height: 100%; margin-left: auto; background: var(--blue); }
+.bar { display: flex; width: 100%; height: 0.6rem; border-radius: 1rem; overflow: hidden; }
+.gold { background: var(--gold); }
+.skids { background: repeating-linear-gradient(135deg, var(--gold) 0 2px, #6b5020 2px 4px); }
+.blue { background: var(--blue); }
+
+/* The line between two pieces takes no room, so that each is as wide as its share. */
+.gold + :is(.gold, .skids) { box-shadow: inset 2px 0 #121014; }
+
+/* The row keeps its size however many logs there are, and its figures shrink if they have to. */
+.loads { container-type: inline-size; display: flex; flex-wrap: wrap; justify-content: space-between; width: 100%; }
+.loads small { color: #bfb4a0; font-size: 0.7rem; font-weight: 400; line-height: 0.9rem; }
+.loads ol { display: flex; width: 100%; height: 1rem; margin: 0; padding: 0; list-style: none; }
+.loads li {
+  flex: 1;
+  margin: 0;
+  color: var(--gold);
+  font-size: min(0.8rem, 100cqw / var(--count) / 3.1);
+  line-height: 1rem;
+  text-align: center;
+}
 
 /* The gauges sit above the panel and take no room in it, so nothing moves when they come or go. */
 .oxen {
@@ -69,7 +87,7 @@ footer, footer label { font-size: 0.8rem; font-weight: 400; white-space: nowrap;
 .gauge > div > div { height: 100%; background: currentColor; }
 
 .sliders {
-  flex: 4 1 44rem;
+  flex: 4 1 42rem;
   max-width: 56rem;
   display: grid;
   grid-template-columns: repeat(6, minmax(0, 1fr));

@@ -2,9 +2,10 @@
 import icons { Icon }
 import ./hand
 import ./land/sea
+import ./minga/house { LogLoad }
 import ./minga/minga { Settings }
 import ./minga/story
-import ./rules/bearing { Bearing }
+import ./rules/bearing { Bearing, Kilograms }
 import ./rules/breath
 import ./rules/figures
 import ./rules/haul
@@ -36,23 +37,46 @@ pub view Panel() {
         <Gauge label="Breath" amount={breath.whole_points(lowest)}/>
       </section>
     }
-    if session.current.house.bearing is some(shares) { <Band shares={shares}/> }
+    if session.current.house.bearing is some(shares) {
+      <Band
+        shares={shares}
+        logs={session.current.house.log_loads()}
+        on_skids={session.current.house.skid_load()}
+      />
+    }
     <Sliders settings={session.settings}/>
     <Buttons/>
   </footer>
 }
 
-view Band(shares: Bearing) {
+view Band(shares: Bearing, logs: List<LogLoad>, on_skids: Kilograms) {
   (ground, water) = figures.ground_and_water(shares)
 
   <section class="band" aria-label="Who carries the house">
     <span class="ground">"Ground {ground.with_commas()} kg"</span>
     <span class="water">"Water {water.with_commas()} kg"</span>
     <div class="bar">
-      <div class="blue" style.width="{F64(shares.water_share()) * 100.0}%"></div>
+      for number, log in logs key number {
+        <div class="gold" style.width="{percent_of_house(log.kg)}%"></div>
+      }
+      if on_skids > 0 {
+        <div class="skids" style.width="{percent_of_house(on_skids)}%"></div>
+      }
+      <div class="blue" style.width="{percent_of_house(shares.on_water)}%"></div>
+    </div>
+    <div class="loads">
+      <small id="logs-label">"Logs, stern to bow, in kg"</small>
+      if on_skids > 0 {
+        <small>"Bare skids {figures.rounded(on_skids).with_commas()} kg"</small>
+      }
+      <ol aria-labelledby="logs-label" style.--count="{max(logs.size, 1)}">
+        for number, log in logs key number { <li>{figures.rounded(log.kg).with_commas()}</li> }
+      </ol>
     </div>
   </section>
 }
+
+fn percent_of_house(kg: Int) -> F64 { F64(kg) * 100.0 / F64(bearing.house_kg) }
 
 view Gauge(label: Str, amount: Int, unit: Str = "") {
   <div class="gauge">

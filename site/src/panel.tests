@@ -1,4 +1,4 @@
-import test_tabs { BrowserTab, css, open_tab, wait }
+import test_tabs { BrowserTab, css, open_blank_tab, open_tab, wait }
 import ./looking { band, caption, open_world }
 
 with test_tabs
@@ -147,7 +147,7 @@ const controls: List<Text> = [
   "Skip ahead", "Another coast",
 ]
 
-test "the gauges fit above the panel, and no control moves when they go in the channel" {
+test "the gauges fit above the panel, and no control moves when they and the logs' figures go" {
   set_time_limit(5m)
   tab = open_undrawn()
   width = each(1280, 390)
@@ -163,15 +163,100 @@ test "the gauges fit above the panel, and no control moves when they go in the c
 
   for _ in 0..4 { tab.click("Skip ahead") }
   expect caption(tab).starts_with("The channel") and gauges(tab).is_empty()
+  expect log_figures(tab).is_empty()
   expect controls.map(control => tab.bounding_box(control)) == on_the_hill
 }
 
-test "in the flood, Ground and Water are round hundreds that come to one house" {
+fn log_figures(tab: BrowserTab) -> List<Text> { tab.texts(css(".loads li")) }
+
+// The bar is filled from left to right by the logs' pieces and then the rest, each as wide as its
+// load to within 50 kg.
+fn expect_pieces(tab: BrowserTab, logs: [Int], rest: [Int]) {
+  (bar, pieces) = (tab.bounding_box(css(".bar")), tab.bounding_boxes(css(".bar > div")))
+  expect tab.count(css(".gold")) == logs.size and pieces.size == logs.size + rest.size
+  var left = bar.x
+  for number, kg in logs + rest {
+    expect pieces[number].x.is_near(left, 0.1)
+    expect (pieces[number].width / bar.width * 10_000.0).is_near(F64(kg), 50.0)
+    left += pieces[number].width
+  }
+
+  expect left.is_near(bar.x + bar.width, 0.5)
+}
+
+test "on the old site, five logs each have a piece of the gold and a figure" {
+  set_time_limit(5m)
+  tab = open_blank_tab()
+  tab.add_gpu()
+  tab.set_gpu_drawing(false)
+  tab.set_frame_rate(4)
+  tab.visit("/")
+  tab.type("Ox teams", "0")
+  wait(10s)
+  expect band(tab) == ["Ground 10,000 kg", "Water 0 kg"]
+  expect tab.texts(css(".loads small")) == ["Logs, stern to bow, in kg"]
+  expect log_figures(tab) == ["2,300", "2,100", "2,100", "2,100", "1,400"]
+  expect_pieces(tab, [2311, 2089, 2088, 2080, 1432], [0])
+}
+
+test "the flood takes the lashed logs' loads, until there's no gold and no figure" {
   set_time_limit(5m)
   tab = open_undrawn()
   for _ in 0..3 { tab.click("Skip ahead") }
 
-  // The flood begins at 95.4 s, so this is the last frame before 115 s.
-  wait(19500ms)
+  // The flood begins at 95.42 s, and the last few frames are short enough to stop at 115 s.
+  wait(19s)
+  tab.set_frame_rate(60)
+  wait(584ms)
+  tab.set_frame_rate(4)
   expect band(tab) == ["Ground 7,300 kg", "Water 2,700 kg"]
+  expect log_figures(tab) == ["1,700", "2,100", "400", "600", "2,500"]
+  expect_pieces(tab, [1745, 2078, 416, 597, 2457], [2707])
+
+  wait(35s)
+  expect band(tab) == ["Ground 0 kg", "Water 10,000 kg"] and log_figures(tab).is_empty()
+  expect_pieces(tab, [], [10_000])
+}
+
+test "a house that's sunk to its skids has their load shown apart from the logs'" {
+  set_time_limit(5m)
+  tab = open_undrawn()
+  tab.type("Rain", "10")
+  tab.type("Ox teams", "2")
+  tab.type("Log spacing", "28")
+  for _ in 0..2 { tab.click("Skip ahead") }
+  expect band(tab) == ["Ground 10,000 kg", "Water 0 kg"]
+  expect tab.texts(css(".loads small")) == ["Logs, stern to bow, in kg", "Bare skids 500 kg"]
+  expect log_figures(tab) == ["4,800", "2,200", "2,500"]
+  expect_pieces(tab, [4772, 2219, 2545], [464, 0])
+}
+
+// Only a new coast has its logs laid out by the viewer's spacing.
+test "with the logs at their closest, all eight figures fit, and no control has moved" {
+  set_time_limit(5m)
+  tab = open_undrawn()
+  width = each(1280, 390, 320)
+  tab.resize(width, 720)
+  with_five = controls.map(control => tab.bounding_box(control))
+  tab.type("Ox teams", "0")
+  tab.type("Log spacing", "10")
+  tab.click("Another coast")
+  wait(10s)
+  expect controls.map(control => tab.bounding_box(control)) == with_five
+
+  cells = tab.bounding_boxes(css(".loads li"))
+  others = with_five + tab.bounding_boxes(css(".band span, .bar, .loads small, .sliders label"))
+  expect cells.size == 8 and not tab.overflows_horizontally(css(".loads ol"))
+  var left = 0.0
+  for number, cell in cells {
+    expect left - 0.1 <= cell.x and cell.y + cell.height <= 720.0
+    expect not tab.overflows_horizontally(css(".loads li:nth-child({number + 1})"))
+    expect not others.any(other => other.overlaps(cell))
+
+    // A figure's type is sized by its cell, and this much room makes it 11 pixels high.
+    expect cell.width > 35.0
+    left = cell.x + cell.width
+  }
+
+  expect left <= F64(width)
 }

@@ -66,6 +66,12 @@ pub fn House.log_loads(self) -> List<LogLoad> {
   loads.sorted_by(load => load.x)
 }
 
+// What the ground bears where no log is between it and the house.
+pub fn House.skid_load(self) -> Kilograms {
+  shares = @bearing else return 0
+  shares.ground_kg() - @log_loads().sum(load => Int(load.kg))
+}
+
 // Where a part of the house is, given its place from the middle of the skids.
 pub fn House.point(self, part: Vec2) -> Vec2 { vec2(@x(), @height) + part.rotate(direction(@tilt)) }
 
@@ -138,9 +144,7 @@ pub fn House.find_footing(
 
   var contacts = List<Contact>(), lift: F32 = 0, twist: F32 = 0
   for x in logs {
-    if @contact(land, wetness, x, :log, not are_lashed) is some(found) {
-      contacts.push(found)
-    }
+    if @contact(land, wetness, x, :log, not are_lashed) is some(found) { contacts.push(found) }
   }
 
   for point in 0..skid_points {

@@ -82,8 +82,7 @@ test "what the bare skids bear isn't given to a log" {
   while minga.stage != :home {
     expect minga.sea.time < 600
     tick_and_expect_own_loads(edit minga, settings)
-    on_ground = minga.house.bearing?.ground_kg() else panic("it's held up")
-    most_on_skids = max(most_on_skids, on_ground - loads(minga).sum())
+    most_on_skids = max(most_on_skids, minga.house.skid_load())
   }
 
   expect most_on_skids == 1328
