@@ -56,14 +56,40 @@ pub fn House.water_share(self) -> F32 { @bearing?.water_share() else 0 }
 
 // The logs that bear weight, from stern to bow.
 pub fn House.log_loads(self) -> List<LogLoad> {
+  // Each is there once, at its own place and with its own share, and nothing else is.
+  claim if @bearing is some(shares) {
+    is_permutation(result, loads_on_logs(@contacts, shares, @contacts.size))
+  } else {
+    result.is_empty()
+  }
+
+  claim every i in 1..result.size { not (result[i].x < result[i - 1].x) }
+
+  // No log is shown that bears nothing, and together they never bear more than the ground does.
+  claim every load in result { load.kg > 0 }
+  claim result.sum(load => Int(load.kg)) <= (@bearing?.ground_kg() else 0)
+
   shares = @bearing else return []
   var loads = List<LogLoad>()
   for number, contact in @contacts {
+    invariant identical(loads, loads_on_logs(@contacts, shares, number))
+    invariant loads.sum(load => Int(load.kg)) <= shares.on_ground[..number].sum()
+
     kg = shares.on_ground[number]
     if contact.through == :log and kg > 0 { loads.push(LogLoad { x: contact.x, kg }) }
   }
 
   loads.sorted_by(load => load.x)
+}
+
+// Of the first `count` contacts, those that are through a log and have a share of the weight.
+spec fn loads_on_logs(contacts: [Contact], shares: Bearing, count: Size) -> List<LogLoad> {
+  require count <= contacts.size and count <= shares.on_ground.size
+  claim result.size <= count
+
+  range_list(0, count)
+    .filter(i => contacts[i].through == :log and shares.on_ground[i] > 0)
+    .map(i => LogLoad { x: contacts[i].x, kg: shares.on_ground[i] })
 }
 
 // What the ground bears where no log is between it and the house.
@@ -133,6 +159,11 @@ pub fn House.find_footing(
   // The rules are given the coast's own grade at each contact, and the sea's own current.
   claim every contact in @contacts { has_grade_of(contact, land) }
   claim if @footing is some(footing) { has_flow_of(footing, sea) }
+
+  // The skids are never taken for a log.
+  claim every contact in @contacts {
+    contact.through == :bare_skids or any x in logs { identical(x, contact.x) }
+  }
 
   // Nothing rolls but a log that isn't lashed.
   claim every contact in @contacts {
