@@ -133,6 +133,7 @@ test "the gauges show the far climb's work, stand still in a pause, and follow t
   // The halt begins 5 s later, and 2 s of it give back 16.
   wait(7s)
   expect gauges(tab) == ["Effort 0%", "Breath 16"]
+  expect log_figures(tab) == ["2,200", "2,700", "2,800", "2,300"]
   expect tab.is_disabled("Heave!")
   expect caption(tab)
     == "The far shore The oxen are resting. The drovers water them while they get their breath back."
