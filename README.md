@@ -17,7 +17,7 @@ On Chiloé, neighbours gather for a *minga* to move a whole house. This is one, 
 - Pause, skip to the next chapter, or go to another coast. Skipping runs the same simulation, rests and all, so it won't get you out of the mud.
 
 ## Its rules
-The proofs are of the whole numbers in site/src/rules, of how each tick of the minga calls those rules, and of a few things that the caption says. They cover calls that return. They stop short of the springs, the buoyancy, where anyone walks, the other captions and the picture.
+The proofs are of the whole numbers in site/src/rules, of how each tick of the minga calls those rules, of the list of the logs' loads, and of a few things that the caption says. They cover calls that return. They stop short of the springs, the buoyancy, where anyone walks, the other captions and the picture.
 
 A *generated journey* is a test on a random coast, in which the viewer changes every setting up to six times, and may call Heave! each time. Most are looked at six times a second.
 
@@ -27,7 +27,10 @@ A *generated journey* is a test on a random coast, in which the viewer changes e
 
 **The band shows what each log bears.** Its gold has a piece for each log that bears weight, from stern to bow, as wide as that log's share. A row beside it gives their loads in the same order. A lashed log counts like any other, and one that bears nothing has no piece and no figure. What the bare skids bear is no log's, so it's a hatched piece after the logs', and its figure is given apart from theirs.
 
-Figures are to the nearest 100 kg, except that a load of under 50 kg is given as 100, since 0 would say that there's none. Water is what Ground leaves of 10,000 kg. Each log's figure is rounded by itself, so the row needn't add up to Ground exactly.
+Figures are to the nearest 100 kg, except that a load of under 50 kg is given as 100, since 0 would say that there's none. Water is what Ground leaves of 10,000 kg, so nearly all of the house is given as 9,900. Each log's figure is rounded by itself, so the row needn't add up to Ground exactly.
+- Proved: a figure is a round hundred that's less than 100 kg from its load, and is 0 only for no load. Those for Ground and Water add up to 10,000 kg.
+- Proved: the list of loads has each contact with the ground that's marked as a log's and has a share, once, with that share, from stern to bow. It has nothing else, and never comes to more than the ground bears. A contact is only marked as a log's at one of the places that the house was given for its logs.
+- Only tested: every log that bears is so marked, at every tick of generated journeys. The pieces, the row and the skids' figure are read back from the page. Eight figures fit windows 320, 390 and 1280 wide, and no control moves as logs come and go. No more than eight logs have been seen to bear at once, and more would get smaller figures.
 
 **No weight is lost on the way down.**
 - Proved: each layer of grains carries just what the one above it does.
@@ -94,10 +97,10 @@ The page's tests look in the picture for the house, logs, chock, roots, glow, pe
 
 ## The code
 It's all in site/src.
-- rules/ has the weight, the motion, and the oxen's breath and rests, in whole numbers, and most of what's proved.
+- rules/ has the weight and its figures, the motion, and the oxen's breath and rests, in whole numbers, and most of what's proved.
 - land/ has the seeded coast and the tide.
 - minga/ has the simulation, which needs no GPU. Start with minga.stet.
 - picture/ draws it, starting from picture.stet. The grains move on the GPU and show the load, but they don't push back: the house rests on a simpler ground of springs.
 - app.stet, session.stet, panel.stet and hand.stet are the page.
 
-The page uses Stet's look, icons, tooltips and extra/gestures. It leaves out extra/zoomable, which would enlarge the canvas's pixels and not move the camera. It has no toasts, since a caption should stay for as long as it's true, and no shortcuts, since its few controls are all a Tab away and the picture's keys come from extra/gestures.
+The page uses Stet's look, icons, tooltips and extra/gestures. It leaves out extra/zoomable, which would enlarge the canvas's pixels and not move the camera, and extra/data_table, since the logs' loads are one line of figures with nothing to sort or select. It has no toasts, since a caption should stay for as long as it's true, and no shortcuts, since its few controls are all a Tab away and the picture's keys come from extra/gestures.
