@@ -17,7 +17,9 @@ On Chiloé, neighbours gather for a *minga* to move a whole house. This is one, 
 - Pause, skip to the next chapter, or go to another coast. Skipping runs the same simulation, rests and all, so it won't get you out of the mud.
 
 ## Its rules
-The proofs are of the whole numbers in site/src/rules, of how each tick of the minga calls those rules, of the list of the logs' loads, and of a few things that the caption says. They cover calls that return. They stop short of the springs, the buoyancy, where anyone walks, the other captions and the picture.
+The proofs are of the whole numbers in site/src/rules, of how each tick of the minga calls those rules, of the list of the logs' loads, and of a few things that the caption says. They don't rule out a crash. They stop short of how hard the ground and the water push, where the logs lie, where anyone walks, the other captions and the picture. REVIEWS.md has the cases in which a rule is known to fail.
+
+The simulation *marks* who is hitched, towing, heaving or holding the stern rope, and chooses a *pace* for them, which is zero when they're to wait. The proofs take the marks and the pace as they find them. So it's only tested that the helpers whom you set do come, are marked and are counted, and that they walk and stop when they should.
 
 A *generated journey* is a test on a random coast, in which the viewer changes every setting up to six times, and may call Heave! each time. Most are looked at six times a second.
 
@@ -29,8 +31,8 @@ A *generated journey* is a test on a random coast, in which the viewer changes e
 
 Figures are to the nearest 100 kg, except that a load of under 50 kg is given as 100, since 0 would say that there's none. Water is what Ground leaves of 10,000 kg, so nearly all of the house is given as 9,900. Each log's figure is rounded by itself, so the row needn't add up to Ground exactly.
 - Proved: a figure is a round hundred that's less than 100 kg from its load, and is 0 only for no load. Those for Ground and Water add up to 10,000 kg.
-- Proved: the list of loads has each contact with the ground that's marked as a log's and has a share, once, with that share, from stern to bow. It has nothing else, and never comes to more than the ground bears. A contact is only marked as a log's at one of the places that the house was given for its logs.
-- Only tested: every log that bears is so marked, at every tick of generated journeys. The pieces, the row and the skids' figure are read back from the page. Eight figures fit windows 320, 390 and 1280 wide, and no control moves as logs come and go. No more than eight logs have been seen to bear at once, and more would get smaller figures.
+- Proved: each log that's found to bear weight is listed once, with its own share, from stern to bow. Nothing else is listed, and the loads never come to more than the ground bears.
+- Only tested: finding which logs bear, at every tick of generated journeys. One that's laid up to 30 cm ahead of the bow may already bear, and then it has a figure. The pieces, the row and the skids' figure are read back from the page. Eight figures fit windows 320, 390 and 1280 wide, and no control moves as logs come and go. No more than eight logs have been seen to bear at once, and more would get smaller figures.
 
 **No weight is lost on the way down.**
 - Proved: each layer of grains carries just what the one above it does.
@@ -38,10 +40,10 @@ Figures are to the nearest 100 kg, except that a load of under 50 kg is given as
 
 **The house moves only by pulling, slope or current.**
 - Proved: it never jumps, and gains no more speed than those can give. Without them, a house at rest stays put. Going forward, it has the ground's whole grip against it. Adrift, it tends to the speed of the current.
-- Proved, on dry land: it never starts to roll back, and once it's halted it doesn't run away. It never speeds up to 1 mm/s above the helpers' pace, and if they slow down, the stern rope slows it too.
+- Proved, on dry land: it never starts to roll back, and once it's at rest it stays put while the pace is zero. It never speeds up past the pace, to within 1 mm/s, and if the pace drops, it slows too.
 - Proved: the slope and the grip are the sums of each load times the grade and the friction under it. The grade is the coast's own at that spot, up to 30%, and the current is the sea's, up to 0.8 m/s. No hill draws the house up itself. Lashed logs and bare skids drag with 40% of their load.
 - Proved: a tick of the minga moves the house by these rules and in no other way, on its own coast and sea, whenever anything holds the house up. Nothing rolls from the handover on the near beach until the far shore's porters can reach the house. Only those who are marked as hitched, towing or heaving count. That's never more teams or boats than you've set, and no neighbours unless a shout is still running.
-- Only tested: where the house touches the ground, when that handover comes and how far the porters can wade, that the logs do roll at other times, how hard a log rolls, the pace that's chosen, how long a shout lasts, and when a helper has come near enough to be marked. The stern rope and the chock hold as well as the ground does, however many have the rope. A house that's afloat can drift back on the flood, at about 0.1 m/s.
+- Only tested: where the house touches the ground, when that handover comes and how far the porters can wade, that the logs do roll at other times, how hard a log rolls, and how long a shout lasts. The rules let the stern rope and the chock hold with up to 40% of what the ground bears, whether or not anyone has the rope. A house that's afloat can drift back on the flood, at about 0.1 m/s.
 
 **What holds the house back can be seen.** Whenever the slope would run away with it, at least two grown-ups have the stern rope, before, during and after a shout. They keep it for 1.5 s longer, so as not to drop it each time that the slope and the grip take turns. Otherwise all eight push at a shout, as they do for a house that's held fast.
 - Proved: until the house is home, two or more grown-ups are marked as having the rope in every tick in which the slope beats the grip. Only those who are marked as heaving count as pushing, and nobody can have both marks.
@@ -49,8 +51,8 @@ Figures are to the nearest 100 kg, except that a load of under 50 kg is given as
 - Only tested: while the house stands on loose logs and the slope would roll it back, one wooden chock lies against the downhill side of a log that bears it, and at other times there's none. Standing means going less than 2 cm/s.
 
 **More help can always free it.**
-- Proved: from rest, six teams that are asked to walk will start it, and so will three boats, on any grip up to that of bare skids, any grade up to 30% and any current up to 0.8 m/s. The number of teams that the rules call for is enough, and fewer wouldn't do alone. On dry land, any mix of helpers speeds it up toward their pace exactly when they can beat the grip and the slope.
-- Only tested: no coast is steeper than that, and the teams that the caption asks for do move the house. Its number allows for rain that has yet to soak in and a tide that has yet to fall, and counts on no help from the waves, so fewer may do. After any generated series of settings, all the help gets the house the whole way home.
+- Proved: six teams that are on the ropes and walking will start it from rest, and so will three boats, on any grip up to that of bare skids, any grade up to 30% and any current up to 0.8 m/s. The number of teams that the rules call for is enough to start it, and fewer wouldn't do alone. On dry land, any mix of helpers speeds it up toward their pace exactly when they can beat the grip and the slope.
+- Only tested: it goes on once it has started, though the oxen tire. No coast is steeper than 30%, and the teams that the caption asks for do move the house. Its number allows for rain that has yet to soak in and a tide that has yet to fall, and counts on no help from the waves, so fewer may do. After any generated series of settings, all the help gets the house the whole way home.
 
 **The oxen tire.** Every team on the ropes has the same *effort*: the pull that's being given, as a percentage of the most that all who pull or push could give. Any other team's is 0. Each team has its own *breath*, from 0 to 100, and starts with 100. It loses one a second for every five points of effort over 40, and gains one for every five under. Nothing else changes it, and a team with any left is as strong as ever.
 - Proved: each tick changes every team's breath by that rule, on both shores, so it never comes back faster than 8 a second. Effort is counted to a hundredth of a percent.
@@ -59,9 +61,9 @@ Figures are to the nearest 100 kg, except that a load of under 50 kg is given as
 **The oxen are rested.** When a team on the ropes has no breath left, all are *halted*, for 12.5 s at most. When they've pulled for 4 s at a house that stays still, they *stand easy* for 10 s. They try again at once if another team takes the ropes or Heave! is called, and keep trying while a shout lasts. If the house is still stuck when the shout ends, they stand easy then. A rest costs the house its speed, so it may need more help afterward.
 - Proved: nothing is pulled in a tick that a team on the ropes began with no breath, or while the oxen are halted or standing easy.
 - Proved: a halt begins just when a team on the ropes has no breath, and overrides standing easy. It ends just when every team that's set has its full breath, none is set, or the house is handed to the boats or is home. No shout runs in it.
-- Proved: the drovers' rule counts out the 4 s and the 10 s, and lets nobody stand easy during a shout or when a team has just come. That it's told rightly of the strain, the shout and the new team is only tested, at every tick of generated journeys.
-- Proved: a rest doesn't count toward the 2 s of stalling after which a house may be said to be held fast, so one that's only halted never is. Nor does a rest end a stall, unless the house moves.
-- Only tested: the 12.5 s, that Heave! is disabled in a halt, and the captions. The advice for a house that's held fast stays up through both kinds of rest, and in a halt it adds that the oxen are resting. It goes when the house moves or enough teams are set, which may be because the ground has dried. In a swell, a crest that really moves a stuck house may take the advice down for a few seconds.
+- Proved: the rule for standing easy counts out the 4 s and the 10 s, and lets nobody stand easy during a shout or when a team has just come. That a journey follows this rule is only tested, at every tick of generated journeys.
+- Proved: a house is said to be held fast only once it has stalled. A rest doesn't count toward a stall, and doesn't end one unless the house moves. A stall takes 2 s, but that timing isn't proved.
+- Only tested: the 12.5 s, that a halt stops a house on dry land, that Heave! is disabled in a halt, and the captions. The advice for a house that's held fast stays up through both kinds of rest, and in a halt it adds that the oxen are resting. It goes when the house moves or enough teams are set, which may be because the ground has dried. In a swell, a crest that really moves a stuck house may take the advice down for a few seconds.
 
 **Their work can be seen.** This is only tested.
 - Below 50, a team hangs its heads and its breath steams, more so as it tires. In the shallows it keeps its muzzles above the water.
