@@ -19,7 +19,7 @@ On Chiloé, neighbours gather for a *minga* to move a whole house. This is one, 
 ## Its rules
 The proofs are of the whole numbers in site/src/rules, of how each tick of the minga calls those rules, of the list of the logs' loads, and of a few things that the caption says. They don't rule out a crash. They stop short of how hard the ground and the water push, where the logs lie, where anyone walks, the other captions and the picture. REVIEWS.md has the cases in which a rule is known to fail.
 
-The simulation *marks* who is hitched, towing, heaving or holding the stern rope, and chooses a *pace* for them, which is zero when they're to wait. The proofs take the marks and the pace as they find them. So it's only tested that the helpers whom you set do come, are marked and are counted, and that they walk and stop when they should.
+The simulation *marks* who is hitched, towing, heaving or holding the stern rope, and chooses a *pace* for them, which is zero when they're to wait. It's only tested that the teams and boats that you set do come, are marked and are counted, and that they go and stop when they should.
 
 A *generated journey* is a test on a random coast, in which the viewer changes every setting up to six times, and may call Heave! each time. Most are looked at six times a second.
 
