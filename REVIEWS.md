@@ -32,3 +32,31 @@ Each case below is on the first coast, with the usual settings unless it says ot
 - **A log that's ahead of the bow can bear weight, and not just briefly.** With Rain 9, Ox teams 1 and Log spacing 2.8 m, the house sticks at 47 s. A log whose middle is 28 cm past the bow then reads 1,600 kg for good, and has its own roots, though the skids' tip only grazes its side. The untouched journey has one at 1,890 kg, at 44.7 s. The ticket counts a log that's laid ahead as bearing nothing. But the figure is the simulation's true load, and the ticket also says that no journey may change.
 - **The flood's caption can change too fast to read.** With the tide held at −0.6 m, it swaps between "The sea will come no closer" and "The water takes up the load" nine times from 97 s to 122 s, twice within 0.6 s. In another journey one stood for 0.05 s. README.md gives a caption no least time, and only the slope's is kept from coming straight back.
 - **The logs' figures often miss Ground by 100 kg,** as README.md allows. Untouched, at 10.5 s, they add up to 9,900 under "Ground 10,000 kg". A viewer who checks the sum isn't told that they're rounded.
+
+## 2027-01-08, at bdcf93b
+A second look at the same code, so all of the above still stands. I ran the first 1,000 coasts untouched, 4,000 journeys with up to three changes of settings, and about 4,000 on five coasts with every rain and log spacing and one to four teams. I measured the real gaps between the logs, how long a house stands with no advice, how long each caption lasts, how long the tide and the helpers take to come, and the grade of all 65,536 coasts. On the page I looked closely at the feast, and tried windows from 737 to 3440 wide, zooming out, a hidden tab, the tide's switch, and using the buttons in a pause, all on the software GPU.
+
+Nothing panicked. Every untouched journey got home, in 263 to 287 s, and the tide always arrived. I didn't try the proved rules again.
+
+Each case is on the first coast, with the usual settings unless it says otherwise. Settings hold from the start, and all three bugs were seen on the page.
+
+### Bugs, worst first
+**5. A house can be stuck for over two minutes with no advice.**
+- Input: Rain 2, Ox teams 2, Log spacing 1.4 m. Watch from 293 s, when the house stops on the far climb at 170.2 m.
+- Right: a few seconds after the oxen try again at 306 s, "The house is held fast. 3 ox teams would free it." comes up and stays. README.md says that if the house sticks, the caption says what would free it. A third team does free it as soon as it has the ropes.
+- Seen: the house goes 5 cm in 139 s, and the oxen strain at it and stand easy nine times. The caption takes turns between "The far shore's oxen and neighbours take the ropes for the last climb" and "The oxen stand easy for a moment, and then they'll try again", so the viewer is led to wait. The advice first comes at 432 s, and then blinks off twice in half a second, though the house goes less than a millimeter.
+- It depends on just where the house stops. Rain 4 and Ox teams 2 give 86 s. Of the 4,000 or so fixed settings, 13 gave 45 s or more, all with two teams on the far climb, and the longest was 166 s.
+
+**6. At the curanto, the children and the dog run through the fire.**
+- Input: skip ahead seven times, and look at the pit 29 s later. It's plainer zoomed in, and shows in the untouched journey at 310 s too.
+- Right: they pass in front of the pit or behind it. SPEC.md asks for capable people and well-tended animals.
+- Seen: their feet are on the ground in front of the pit, but the embers, the stones and the food are drawn over their bodies. A child's legs stick out under the fire and its hat above the mussels, and only the legs of the dog can be seen. Their run takes them back and forth across the pit all through the feast.
+
+**7. Close logs aren't laid at the spacing that's set.**
+- Input: Log spacing 1.0 m. Look at 40 s.
+- Right: the logs are about 1.0 m apart, as the slider reads, and the house waits for the porters if it has to. That's what README.md says of close logs. At this spacing eight bear the house on its old site.
+- Seen: the house does wait, but every other gap is half as wide again. From stern to bow they're 1.03, 1.55, 1.03, 1.56, 1.03, 1.56 and 1.03 m, so the logs and their roots come in pairs. Six logs bear 1,500 to 1,800 kg each. With six teams, four gaps in five can be over 1.5 m. The usual 1.7 m has some of 2.2 m, and 2.4 m is kept with three teams.
+
+### For the owner to decide
+- **28 of the 65,536 coasts are just over 30% steep,** though README.md says that none is. The first is the 534th, with 30.1% in the channel at 141.5 m, and the steepest has 30.3%. No viewer would notice. But the test "no coast is steeper than the rules allow for" fails when it's given seed 534, so it could turn the gate red if it ever draws such a seed.
+- **A halt takes the keyboard's focus off Heave!,** since it disables the button, and doesn't give it back. Someone who was pressing it from the keyboard has to find it again after each halt.
