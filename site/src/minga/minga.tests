@@ -15,6 +15,13 @@ pub fn run_for(edit minga: Minga, settings: Settings, seconds: F32) {
   expect run_until(edit minga, settings, now => now.sea.time >= end)
 }
 
+// The page opens on the first coast with the usual settings, and the viewer sets others at once.
+pub fn opened_and_set(settings: Settings, seconds: F32) -> Minga {
+  var minga = Minga(1, Settings {})
+  while minga.sea.time < seconds { minga.tick(settings) }
+  minga
+}
+
 pub fn expect_all_well(minga: Minga) {
   expect minga.house.bearing is not none
   expect minga.house.tilt.abs() < 0.35
