@@ -34,6 +34,8 @@ Figures are to the nearest 100 kg, except that a load of under 50 kg is given as
 - Proved: each log that's found to bear weight is listed once, with its own share, from stern to bow. Nothing else is listed, and the loads never come to more than the ground bears.
 - Only tested: finding which logs bear, at every tick of generated journeys. One that's laid up to 30 cm ahead of the bow may already bear, and then it has a figure. The pieces, the row and the skids' figure are read back from the page. Eight figures fit windows 320, 390 and 1280 wide, and no control moves as logs come and go. No more than eight logs have been seen to bear at once, and more would get smaller figures.
 
+**A log lies on the ground,** or is sunk in it, unless it's carried, racked or lashed. There's no more than 5 cm of air under it, though one that's just been let go has half a second to get there. This is only tested, at every tick of generated journeys.
+
 **No weight is lost on the way down.**
 - Proved: each layer of grains carries just what the one above it does.
 - Only tested: the top layer gets the ground's share, under the logs, and in the loads that are sent to the GPU each grain passes on what it's given.

@@ -40,7 +40,7 @@ pub fn tick(edit logs: [Roller], load: House, land: Coast, are_lashed: Bool) {
   var slot = 0
   for edit log in logs {
     match log.place {
-      :under => log.roll(load, are_lashed)
+      :under => log.roll(load, land, are_lashed)
       :loose if are_lashed => log.place = :stowed
       :loose => log.at = log.at.mix(land.ground_at(log.at.x) + vec2(0, log_radius * 0.8), 0.1)
       :carried => {}
@@ -52,13 +52,16 @@ pub fn tick(edit logs: [Roller], load: House, land: Coast, are_lashed: Bool) {
   }
 }
 
-fn Roller.roll(edit self, load: House, are_lashed: Bool) {
+fn Roller.roll(edit self, load: House, land: Coast, are_lashed: Bool) {
   moved = load.speed() * tick_seconds
   x = @at.x + (if are_lashed { moved } else { moved / 2 })
   if not are_lashed { @turn -= moved / 2 / log_radius }
 
   // Past the flat of the skids, a log keeps to their line and not to their upturned ends.
-  y = load.underside(x) - min(house.upturn(x - load.x()), 0.08) - log_radius
+  against_skids = load.underside(x) - min(house.upturn(x - load.x()), 0.08) - log_radius
+
+  // The skids can press it into the ground, but only a lashing can lift it off.
+  y = if are_lashed { against_skids } else { min(against_skids, land.height(x) + log_radius) }
   @at = vec2(x, shading.mix(@at.y, y, 0.4))
   if x < load.stern() - 0.2 { @place = :loose }
 }
