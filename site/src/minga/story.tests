@@ -1,7 +1,8 @@
 import ../land/coast
 import ../rules/haul { Teams }
 import ./minga {
-  Meddling, Meddlings, Notch, Stage, expect_all_well, meddled, run_for, run_until, watch_journey,
+  Meddling, Meddlings, Notch, Stage, expect_all_well, meddled, opened_and_set, run_for, run_until,
+  watch_journey,
 }
 
 test "skipping ahead visits every chapter, and ends up just where watching would" {
@@ -522,4 +523,50 @@ test "whatever the viewer does, the slope's caption stays away for 3 s, with a t
     settings = change.begin(edit minga)
     watch_slope_caption(edit minga, settings, (change.wait + 1) * 4 * 60, edit ticks_gone)
   }
+}
+
+// ## A house that's aground on the tow
+
+const boats_coming = "The boats are coming to take the ropes."
+const more_boats = "The house is going nowhere. It needs more boats."
+const aground_in_showers = Settings { rain: 0.7, boats: 1, tide: -0.3 }
+
+test "one boat that can't move the house is never said to be coming, and more are asked for" {
+  var minga = opened_and_set(aground_in_showers, 122)
+  expect minga.house.x().is_near(84.6, 0.1)
+  while minga.sea.time < 190 {
+    expect caption(minga) == more_boats
+    minga.tick(aground_in_showers)
+  }
+}
+
+test "a second boat is coming until it has its line, and then no more are asked for" {
+  var minga = opened_and_set(aground_in_showers, 140)
+  two = Settings { ..aground_in_showers, boats: 2 }
+  minga.tick(two)
+  while minga.help().boats < 2 {
+    expect caption(minga) == boats_coming
+    minga.tick(two)
+  }
+
+  expect minga.sea.time.is_near(143, 0.5)
+  while minga.sea.time < 190 {
+    expect caption(minga) != boats_coming and caption(minga) != more_boats
+    minga.tick(two)
+  }
+
+  expect minga.house.x() > 100
+}
+
+test "where the crests inch the house along, more boats are asked for whenever it's been still 2 s" {
+  settings = Settings { rain: 1, teams: 4, boats: 1, tide: -0.2 }
+  var minga = opened_and_set(settings, 120), ticks_still = 0
+  while minga.sea.time < 190 {
+    minga.tick(settings)
+    ticks_still = if minga.house.speed().abs() < 0.02 { ticks_still + 1 } else { 0 }
+    expect caption(minga) != boats_coming
+    if ticks_still > 2 * 60 { expect caption(minga) == more_boats }
+  }
+
+  expect minga.house.x().is_near(88.8, 0.2)
 }
