@@ -46,6 +46,16 @@ pub fn caption(minga: Minga) -> Text {
       or (result.starts_with("The house is held fast.") and minga.stalled > 2)
   }
 
+  // Nobody is told to wait for boats or oxen when all that are set already have hold.
+  claim if result.starts_with("The boats are coming") { minga.help().boats < minga.settings.boats }
+  claim if result.starts_with("The oxen are taking up")
+      or result.starts_with("The oxen are on their") {
+    minga.help().teams < minga.settings.teams
+  }
+
+  // More boats are asked for only when none that's set is still to come.
+  claim if result.ends_with("It needs more boats.") { minga.help().boats >= minga.settings.boats }
+
   // The viewer is sent to the neighbours only when they can get at the house.
   claim if result.starts_with("With no oxen") { not minga.are_logs_lashed() }
 

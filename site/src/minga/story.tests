@@ -194,6 +194,16 @@ fn leaders_walk(minga: Minga) -> F32? {
   if is_coming { reached - minga.far.herd[0].feet.x } else { none }
 }
 
+// Whether the boats that are set would have the house moving in half a second, with no waves.
+fn would_boats_do_in_a_calm(minga: Minga) -> Bool {
+  var load = minga.house_becalmed()
+  for _ in 0..30 {
+    load.move_along(haul.Help { boats: minga.settings.boats, pace: 600 })
+  }
+
+  load.speed() >= 0.02
+}
+
 // What a viewer takes each caption to mean. One that isn't listed here is never true.
 fn is_true(words: Str, minga: Minga) -> Bool {
   (house, chosen, help) = (minga.house, minga.settings, minga.help())
@@ -228,7 +238,7 @@ fn is_true(words: Str, minga: Minga) -> Bool {
       minga.land.bog(x) > 0.3 and is_rolling
     "The oxen take the house out onto the sand, as far as the tide allows." =>
       help.teams > 0 and minga.land.bog_at < x < coast.launching_place + 1
-    "The oxen are taking up the ropes." => chosen.teams > 0
+    "The oxen are taking up the ropes." => chosen.teams > help.teams
       and (x < coast.mid_channel or is_far_team_hitched)
       and will(minga, 30, later => later.help().teams > 0 or later.stage != minga.stage)
     "With no oxen on the ropes, it's up to the slope and the neighbours." =>
@@ -243,12 +253,12 @@ fn is_true(words: Str, minga: Minga) -> Bool {
       afloat > 0 and to_rise > -0.06
     "The sea will come no closer, so the boats have to fetch the house." =>
       to_rise < 0.06 and help.teams == 0 and afloat < 1
-    "The boats are coming to take the ropes." => chosen.boats > 0
+    "The boats are coming to take the ropes." => chosen.boats > help.boats
       and will(minga, 30, later => later.help().boats > 0 or later.stage != minga.stage)
     "The house is going nowhere. It needs more boats." => is_stopped
       and help.boats == chosen.boats
       and chosen.boats < 3
-      and (chosen.boats == 0 or afloat < 1)
+      and (chosen.boats == 0 or (afloat < 1 and not would_boats_do_in_a_calm(minga)))
     "The sea carries the house. More neighbours are waiting across the channel." => afloat > 0.5
     "With no boat to tow it, the house drifts on the current." =>
       help.boats == 0 and (house.speed() != 0 or afloat == 1)
@@ -525,6 +535,17 @@ test "whatever the viewer does, the slope's caption stays away for 3 s, with a t
   }
 }
 
+test "oxen that are all on the ropes, and straining in the bog, aren't said to be taking them up" {
+  settings = Settings { rain: 0.7, teams: 2, spacing: 1 }
+  var minga = Minga(1, settings)
+  expect run_until(edit minga, settings, now => {
+    expect now.help().teams == 2 and caption(now) != "The oxen are taking up the ropes."
+    now.order is :stand_easy(_)
+  })
+
+  expect chapter(minga) == :bog
+}
+
 // ## A house that's aground on the tow
 
 const boats_coming = "The boats are coming to take the ropes."
@@ -569,4 +590,27 @@ test "where the crests inch the house along, more boats are asked for whenever i
   }
 
   expect minga.house.x().is_near(88.8, 0.2)
+}
+
+test "wherever a tow grounds, in any swell, the caption is true and holds while the house is still" (
+  seed: u16,
+  chosen: Meddling,
+  tide_tenths: Notch,
+) {
+  set_time_limit(5m)
+  settings = Settings { ..chosen.settings(), boats: 1, tide: -F32(tide_tenths) / 10 }
+  var minga = Minga(seed, settings), told = List<Text>()
+  expect run_until(edit minga, Settings { ..settings, teams: 6 }, now => now.stage == :launching)
+  end = minga.sea.time + 60
+  expect run_until(edit minga, settings, now => {
+    expect_true_caption(now)
+    if now.stalled <= 2 {
+      told.clear()
+    } else if now.help().boats == 1 and told.last() != caption(now) {
+      told.push(caption(now))
+    }
+
+    expect told.size <= 1
+    now.sea.time > end or now.house.water_share() == 1
+  })
 }
