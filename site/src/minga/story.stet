@@ -30,7 +30,7 @@ pub fn chapter(minga: Minga) -> Chapter {
 }
 
 const slope_at_work = "The slope does the work here, and the stern rope holds the house to a walk."
-const last_climb = "The far shore's oxen and neighbours take the ropes for the last climb."
+const more_boats = "The house is going nowhere. It needs more boats."
 
 pub fn caption(minga: Minga) -> Text {
   // Oxen aren't said to take the house up the far shore unless a team has the ropes.
@@ -76,12 +76,12 @@ pub fn caption(minga: Minga) -> Text {
 
   if tells_of_slope(minga) { return slope_at_work }
   if minga.stage == :crossing and minga.settings.boats == 0 {
-    if minga.house.speed() == 0 and minga.house.water_share() < 1 { return advice(minga) }
+    if minga.house.speed() == 0 and minga.house.water_share() < 1 { return more_boats }
     return "With no boat to tow it, the house drifts on the current."
   }
 
   if minga.is_halted() { return resting(minga) }
-  if minga.stalled > 2 { return advice(minga) }
+  if minga.stalled > 2 and advice(minga) is some(words) { return words }
   if minga.help().neighbours > 0 {
     return "¡Tira! The neighbours put their shoulders to the house."
   }
@@ -104,7 +104,7 @@ pub fn caption(minga: Minga) -> Text {
     :ebb if minga.is_tide_turning() => "The tide is coming in, and lifts the house again."
     :ebb => "The sea will go no lower, so the oxen have to fetch the house."
     :far_shore if minga.help().teams == 0 => awaiting_oxen(minga)
-    :far_shore => last_climb
+    :far_shore => "The far shore's oxen and neighbours take the ropes for the last climb."
     :feast => "Nobody is paid for a minga. The hosts serve mussels and potatoes from hot stones."
   }
 }
@@ -150,25 +150,28 @@ fn awaiting_oxen(minga: Minga) -> Text {
     :climbing if hitched == 0 and are_oxen_going_up(minga) =>
       "The oxen are on their way up to shallower water, to pull from there."
     :climbing if hitched == 0 => "The oxen are on their way down to take the ropes."
-    _ if hitched == wanted and minga.is_resting() =>
-      "The oxen stand easy for a moment, and then they'll try again."
-    // They're all here, though the house has yet to gather speed.
-    :climbing if hitched == wanted => last_climb
     else => "The oxen are taking up the ropes."
   }
 }
 
-fn advice(minga: Minga) -> Text {
+// What a stalled house needs or is waiting for. There's nothing to say if all who are set are
+// pulling and are enough, since it's only gathering speed.
+fn advice(minga: Minga) -> Text? {
+  (chosen, help) = (minga.settings, minga.help())
   if minga.stage is :launching | :crossing {
-    are_taking_strain = minga.help().boats > 0 and is_driven(minga.house)
-    if minga.help().boats < minga.settings.boats or are_taking_strain {
-      return "The boats are coming to take the ropes."
-    }
+    if help.boats < chosen.boats { return "The boats are coming to take the ropes." }
 
-    return "The house is going nowhere. It needs more boats."
+    needed = minga.house_becalmed().footing.map(haul.boats_to_free) else 0
+    return if needed > chosen.boats { more_boats } else { none }
   }
 
-  held_fast(minga) else awaiting_oxen(minga)
+  if held_fast(minga) is some(words) { return words }
+  if chosen.teams == 0 or help.teams < chosen.teams { return awaiting_oxen(minga) }
+  if minga.is_resting() {
+    return "The oxen stand easy for a moment, and then they'll try again."
+  }
+
+  none
 }
 
 // A halt doesn't hide the advice for a house that had already stalled.

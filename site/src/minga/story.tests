@@ -549,14 +549,14 @@ test "oxen that are all on the ropes, and straining in the bog, aren't said to b
 // ## A house that's aground on the tow
 
 const boats_coming = "The boats are coming to take the ropes."
-const more_boats = "The house is going nowhere. It needs more boats."
+const needing_boats = "The house is going nowhere. It needs more boats."
 const aground_in_showers = Settings { rain: 0.7, boats: 1, tide: -0.3 }
 
 test "one boat that can't move the house is never said to be coming, and more are asked for" {
   var minga = opened_and_set(aground_in_showers, 122)
   expect minga.house.x().is_near(84.6, 0.1)
   while minga.sea.time < 190 {
-    expect caption(minga) == more_boats
+    expect caption(minga) == needing_boats
     minga.tick(aground_in_showers)
   }
 }
@@ -572,7 +572,7 @@ test "a second boat is coming until it has its line, and then no more are asked 
 
   expect minga.sea.time.is_near(143, 0.5)
   while minga.sea.time < 190 {
-    expect caption(minga) != boats_coming and caption(minga) != more_boats
+    expect caption(minga) != boats_coming and caption(minga) != needing_boats
     minga.tick(two)
   }
 
@@ -586,7 +586,7 @@ test "where the crests inch the house along, more boats are asked for whenever i
     minga.tick(settings)
     ticks_still = if minga.house.speed().abs() < 0.02 { ticks_still + 1 } else { 0 }
     expect caption(minga) != boats_coming
-    if ticks_still > 2 * 60 { expect caption(minga) == more_boats }
+    if ticks_still > 2 * 60 { expect caption(minga) == needing_boats }
   }
 
   expect minga.house.x().is_near(88.8, 0.2)

@@ -25,6 +25,10 @@ const newtons_per_neighbour = 800
 // The sea's drag on the floating house, in newtons for each millimeter a second.
 const drag = 5
 
+// A pull that only just beats the grip makes the house creep, until a few millimeters on it meets a
+// little more. With this many newtons to spare, it's going 2 cm a second within a second or so.
+const to_spare = 250
+
 // The ground at one place where the house touches it. A positive grade is uphill.
 pub data Surface { friction: Friction, grade: Grade }
 
@@ -117,9 +121,18 @@ pub fn teams_needed(footing: Footing) -> Teams {
   // So the answer is never more than the teams that there are.
   claim never panics
 
-  current = drag * footing.flow * footing.afloat / house_kg
-  max(footing.grip - footing.slope - current + 1, 0).ceil_div(newtons_per_team)
+  max(footing.hold() + 1, 0).ceil_div(newtons_per_team)
 }
+
+// The fewest boats that would get it going, and not just creeping.
+pub fn boats_to_free(footing: Footing) -> Boats {
+  claim never panics
+
+  max(footing.hold() + to_spare, 0).ceil_div(newtons_per_boat)
+}
+
+// The most pull that a house at rest can take without starting.
+fn Footing.hold(self) -> Int { @grip - @slope - drag * @flow * @afloat / house_kg }
 
 // Moves the house on by one tick, and returns the forces that did it.
 pub fn haul(edit motion: Motion, footing: Footing, help: Help) -> Forces {
@@ -156,6 +169,13 @@ pub fn haul(edit motion: Motion, footing: Footing, help: Help) -> Forces {
       and help.neighbours == 0
       and help.teams < teams_needed(footing) {
     motion.travel <= old motion.travel
+  }
+
+  // The boats that the page counts as enough don't leave it creeping. While it's under 2 cm a
+  // second, it gains a millimeter a second in every four ticks.
+  spec is_creeping = 0 <= old motion.momentum < momentum_at(20) and help.pace >= 50
+  claim if is_creeping and help.boats >= boats_to_free(footing) {
+    (motion.momentum - old motion.momentum) * 4 >= momentum_at(1)
   }
 
   // On dry land, a house that's been halted never runs away down the hill.
