@@ -546,6 +546,63 @@ test "oxen that are all on the ropes, and straining in the bog, aren't said to b
   expect chapter(minga) == :bog
 }
 
+// ## Oxen that have strained in vain
+
+const three_would_free_it = "The house is held fast. 3 ox teams would free it."
+const creeping = Settings { rain: 0.2, teams: 2, spacing: 1.4 }
+
+test "two teams that only make the house creep stand easy, and from then on three are asked for" {
+  (settings, first_easy, place, end) = each(
+    (creeping, F32(309.6), F32(170.2), F32(450)),
+    (Settings { rain: 0.4, teams: 2 }, F32(333.8), F32(170.5), F32(420)),
+  )
+
+  var minga = opened_and_set(settings, 0)
+  while minga.order is not :stand_easy(_) { minga.tick(settings) }
+  expect minga.sea.time.is_near(first_easy, 0.05) and minga.house.x().is_near(place, 0.05)
+  while minga.sea.time < end {
+    expect caption(minga) == three_would_free_it
+    minga.tick(settings)
+  }
+}
+
+test "the third team that's asked for has the ropes in 6 s, and the house is home at 364 s" {
+  var minga = opened_and_set(creeping, 330)
+  expect caption(minga) == three_would_free_it
+  three = Settings { ..creeping, teams: 3 }
+  minga.tick(three)
+  while minga.help().teams < 3 {
+    expect caption(minga) == "The oxen are taking up the ropes."
+    minga.tick(three)
+  }
+
+  expect minga.sea.time.is_near(336, 0.5)
+  while minga.stage != :home {
+    expect teams_asked_for(minga) is none
+    minga.tick(three)
+  }
+
+  expect minga.sea.time.is_near(364, 0.5)
+}
+
+test "the advice for a creeping house outlasts each change of settings that doesn't free it" {
+  var minga = opened_and_set(creeping, 311)
+  changed = each(
+    Settings { ..creeping, teams: 1 },
+    Settings { ..creeping, teams: 0 },
+    Settings { ..creeping, boats: 3 },
+    Settings { ..creeping, spacing: 1 },
+    Settings { ..creeping, spacing: 2.8 },
+    Settings { ..creeping, tide: -0.5 },
+    Settings { ..creeping, rain: 0.3 },
+  )
+
+  for tick in 0..40 * 60 {
+    minga.tick(if tick < 25 * 60 { changed } else { creeping })
+    expect caption(minga) == three_would_free_it
+  }
+}
+
 // ## A house that's aground on the tow
 
 const boats_coming = "The boats are coming to take the ropes."
