@@ -71,12 +71,17 @@ fn expect_advice_to_work(edit minga: Minga, settings: Settings, at_least: Teams)
   asked = teams_asked_for(minga) else return
   (stuck_at, since) = (minga.house.x(), copy minga.sea.time)
 
-  // This looks at every tick, since the oxen may have only a few millimeters left to go.
+  // This looks at every tick, since the oxen may have only a few millimeters left to go. Short of
+  // that, creeping won't do.
+  var has_started = false
   loop {
     minga.tick(Settings { ..settings, teams: max(asked, at_least) })
     expect_all_well(minga)
     expect minga.sea.time - since < 30
-    if minga.house.x() > stuck_at and minga.house.speed() > 0 and minga.help().teams > 0 { return }
+    is_drawn = minga.house.x() > stuck_at and minga.house.speed() > 0 and minga.help().teams > 0
+    has_started = has_started or is_drawn
+    if is_drawn and minga.house.speed() >= 0.02 { return }
+    if has_started and minga.stage is not :hauling | :climbing { return }
   }
 }
 
@@ -601,6 +606,62 @@ test "the advice for a creeping house outlasts each change of settings that does
     minga.tick(if tick < 25 * 60 { changed } else { creeping })
     expect caption(minga) == three_would_free_it
   }
+}
+
+fn has_moved_on(minga: Minga) -> Bool {
+  minga.house.speed().abs() >= 0.02 or minga.stage is not :hauling | :climbing
+}
+
+// With no more changes, the advice stays up for 15 s, which is a strain and a rest. It can only go
+// sooner if the house moves, or if the viewer has done something that's about to move it.
+fn expect_advice_to_stay(edit minga: Minga, settings: Settings) {
+  is_changed = settings != minga.settings
+  for tick in 0..15 * 60 {
+    minga.tick(settings)
+    if has_moved_on(minga) { return }
+    if tick % 10 != 0 or is_out_of_all_reach(minga) { continue }
+
+    asked = teams_asked_for(minga) else {
+      expect is_changed and will(minga, 30, has_moved_on)
+      return
+    }
+
+    expect settings.teams < asked <= 6
+  }
+}
+
+test "wherever the oxen strain in vain, enough teams are asked for until the house can move" (
+  seed: u16,
+  is_across: Bool,
+  before: Meddling,
+  after: Meddling,
+) {
+  set_time_limit(5m)
+
+  // It's most often two teams that only just fail.
+  settings = Settings { ..before.settings(), teams: if before.teams < 2 { 1 } else { 2 } }
+  var minga = Minga(seed, settings)
+  if is_across {
+    ferrying = Settings { ..settings, teams: 6, boats: 3 }
+    expect run_until(edit minga, ferrying, now => now.stage == :climbing)
+  }
+
+  while minga.order is not :stand_easy(_) or minga.help().teams < settings.teams {
+    minga.tick(settings)
+    if minga.stage is not :hauling | :climbing { return }
+    expect minga.sea.time < 900
+  }
+
+  expect_advice_to_stay(edit minga, settings)
+  if has_moved_on(minga) { return }
+
+  var changed = copy minga
+  expect_advice_to_stay(edit changed, Settings {
+    ..after.settings(),
+    teams: min(after.teams, settings.teams),
+  })
+
+  expect_advice_to_work(edit minga, Settings { ..settings, teams: after.teams % 2 }, 0)
 }
 
 // ## A house that's aground on the tow
