@@ -41,9 +41,12 @@ const rope_seconds: F32 = 1.5
 const hush_ticks = 3 * motion.ticks_per_second
 const settling_ticks = 90
 
+// How things stood when some teams strained at the house in vain. `level` is the sea's.
+pub data Attempt { teams: Teams, wetness: F32, level: F32, spacing: F32, are_lashed: Bool }
+
 // `wetness` follows the rain slowly. `stalled` is how long the house has been wanted to move, and
-// hasn't, leaving out the oxen's rests. `slope_hushed` is how many more ticks the slope's caption
-// has to stay away.
+// hasn't, leaving out the oxen's rests. `failed_attempt` is their latest, if the house hasn't moved
+// since. `slope_hushed` is how many more ticks the slope's caption has to stay away.
 pub type Minga {
   pub readonly seed: u16,
   pub readonly land: Coast,
@@ -58,6 +61,7 @@ pub type Minga {
   pub readonly fleet: List<Boat> = boats.moored(),
   pub readonly order: Order = :pull(0),
   pub readonly stalled: F32 = 0,
+  pub readonly failed_attempt: Attempt? = none,
   pub readonly seconds_home: F32 = 0,
   pub readonly slope_hushed: Int = 0,
   recent_efforts: List<Effort> = [],
@@ -67,6 +71,8 @@ pub type Minga {
 }
   // A house that's going 2 cm a second, in either direction, isn't stalled.
   claim @stalled == 0 or -20 < @house.motion.millimeters_per_second() < 20
+  // A failed attempt is only kept for a stalled house that's the oxen's to move.
+  claim @failed_attempt is none or (@stalled > 2 and @stage is :hauling | :climbing)
   // No shout runs in a halt.
   claim if @order == :halt { @heave_left == 0 }
 
@@ -146,17 +152,29 @@ pub fn Minga.tick(edit self, settings: Settings) {
     identical(@stalled, if @house.is_still() { old @stalled } else { 0 })
   }
 
+  // Teams that begin to stand easy at a stalled house are known to be too few. That attempt is
+  // kept until the house moves, is no longer theirs to move, or they fail again.
+  claim if @house.is_still() and @stage is :hauling | :climbing {
+    if old @order is :pull(_) and @order is :stand_easy(_) and @stalled > 2 {
+      @teams_too_few() == @help().teams
+    } else {
+      identical(@failed_attempt, old @failed_attempt)
+    }
+  }
+
   told_of_slope = story.tells_of_slope(self)
   @settings = settings
   @ticks += 1
   @heave_left = max(@heave_left - tick_seconds, 0)
   @wetness = mix(@wetness, settings.rain, tick_seconds / 4)
   @move_tide()
-  @stage = @next_stage()
-  if @stage == :home { @seconds_home += tick_seconds }
-  were_hitched = @teams_hitched()
+  @move_stage()
+  (were_hitched, were_resting) = (@teams_hitched(), @is_resting())
   @move_helpers()
   @give_order(were_hitched)
+  spec ordered = self
+  prove (@order == :halt)
+    == (is_any_spent(old self, self) or (old @order == :halt and is_any_short(old self, self)))
 
   // The neighbours go by this tick's footing, so the house is never left unheld for an instant.
   (pace, are_lashed, is_resting) = (@pace(), @are_logs_lashed(), @is_resting())
@@ -178,17 +196,30 @@ pub fn Minga.tick(edit self, settings: Settings) {
   } else if is_resting {
     @stalled
   } else if help.pace > 0 {
-    @stalled + tick_seconds
+    a_tick_longer(@stalled)
+  } else if @failed_attempt is not none {
+    @stalled  // Waiting for a log doesn't free it.
   } else {
     0
   }
 
+  if not @house.is_still() { @failed_attempt = none }
+  @note_attempt(were_resting)
   @breathe()
   @slope_hushed = max(@slope_hushed - 1, 0)
   if told_of_slope and not story.tells_of_slope(self) { @slope_hushed = hush_ticks }
 
   // Moving the house hasn't changed who has hold of it.
   prove help == Help { ..@help(), pace }
+  prove house.is_hauled(old @house, @house, Help { ..@help(), pace })
+  prove is_any_spent(old self, self) == is_any_spent(old self, ordered)
+  prove is_any_short(old self, self) == is_any_short(old self, ordered)
+}
+
+fn a_tick_longer(seconds: F32) -> F32 {
+  claim if seconds > 2 { result > 2 }
+
+  seconds + tick_seconds
 }
 
 // ## The tide
@@ -209,6 +240,13 @@ pub fn Minga.is_tide_turning(self) -> Bool { (@tide_goal() - @sea.level).abs() >
 pub fn Minga.is_tide_falling(self) -> Bool { @is_tide_turning() and @tide_goal() < @sea.level }
 
 fn Minga.move_tide(edit self) {
+  claim identical(self, Minga {
+    ..old self,
+    sea: @sea,
+    near: Party { ..old @near, reach: @near.reach },
+    far: Party { ..old @far, reach: @far.reach },
+  })
+
   goal = @tide_goal()
   lowest_feet = (@near.walkers() + @far.walkers()).map(feet => @land.height(feet.x)).min() else goal
   highest_bed = @fleet.map(boat => @land.height(boat.x)).max() else goal
@@ -226,6 +264,21 @@ fn Minga.move_tide(edit self) {
 }
 
 // ## Who has the ropes
+
+fn Minga.move_stage(edit self) {
+  claim identical(self, Minga {
+    ..old self,
+    stage: @stage,
+    failed_attempt: @failed_attempt,
+    seconds_home: @seconds_home,
+  })
+
+  claim if @stage is :hauling | :climbing { identical(@failed_attempt, old @failed_attempt) }
+
+  @stage = @next_stage()
+  if @stage is not :hauling | :climbing { @failed_attempt = none }
+  if @stage == :home { @seconds_home += tick_seconds }
+}
 
 fn Minga.next_stage(self) -> Stage {
   (x, afloat) = (@house.x(), @house.water_share())
@@ -385,6 +438,41 @@ fn Minga.breathe(edit self) {
 
 pub fn Minga.is_halted(self) -> Bool { @order == :halt }
 pub fn Minga.is_resting(self) -> Bool { @order is not :pull(_) }
+
+// Whether the oxen stand easy at a house that has stalled.
+fn Minga.have_oxen_given_up(self) -> Bool {
+  @order is :stand_easy(_) and @stalled > 2 and @stage is :hauling | :climbing
+}
+
+fn Minga.note_attempt(edit self, were_resting: Bool) {
+  claim identical(self, Minga { ..old self, failed_attempt: @failed_attempt })
+  claim if @have_oxen_given_up() and not were_resting {
+    @teams_too_few() == @teams_hitched()
+  } else {
+    identical(@failed_attempt, old @failed_attempt)
+  }
+
+  if were_resting or not @have_oxen_given_up() { return }
+
+  @failed_attempt = Attempt {
+    teams: @teams_hitched(),
+    wetness: @wetness,
+    level: @sea.level,
+    spacing: @settings.spacing,
+    are_lashed: @are_logs_lashed(),
+  }
+}
+
+// How many teams have strained at the house in vain. That shows nothing once the ground is drier,
+// the sea higher, or the logs closer or unlashed, and then it's 0.
+pub fn Minga.teams_too_few(self) -> Teams {
+  then = @failed_attempt else return 0
+  is_easier = @wetness < then.wetness - 0.01
+    or @sea.level > then.level + 0.01
+    or @settings.spacing < then.spacing
+    or (then.are_lashed and not @are_logs_lashed())
+  if is_easier { 0 } else { then.teams }
+}
 
 fn Minga.give_order(edit self, were_hitched: Teams) {
   claim identical(self, Minga { ..old self, order: @order, heave_left: @heave_left })

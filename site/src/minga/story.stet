@@ -54,7 +54,7 @@ pub fn caption(minga: Minga) -> Text {
   }
 
   // More boats are asked for only when none that's set is still to come.
-  claim if result.ends_with("It needs more boats.") { minga.help().boats >= minga.settings.boats }
+  claim if result == more_boats { minga.help().boats >= minga.settings.boats }
 
   // The viewer is sent to the neighbours only when they can get at the house.
   claim if result.starts_with("With no oxen") { not minga.are_logs_lashed() }
@@ -74,6 +74,11 @@ pub fn caption(minga: Minga) -> Text {
   // Nor is one that hasn't stalled, such as one that's only halted.
   claim if result.starts_with("The house is held fast.") { minga.stalled > 2 }
 
+  // No other news hides the advice while the teams that are set are known to be too few.
+  claim if 0 < minga.settings.teams <= minga.teams_too_few() {
+    result.starts_with("The house is held fast.")
+  }
+
   if tells_of_slope(minga) { return slope_at_work }
   if minga.stage == :crossing and minga.settings.boats == 0 {
     if minga.house.speed() == 0 and minga.house.water_share() < 1 { return more_boats }
@@ -81,7 +86,11 @@ pub fn caption(minga: Minga) -> Text {
   }
 
   if minga.is_halted() { return resting(minga) }
-  if minga.stalled > 2 and advice(minga) is some(words) { return words }
+  if minga.stalled > 2 { advice(minga) } else { goings_on(minga) }
+}
+
+// What there is to tell when nothing is keeping the house.
+fn goings_on(minga: Minga) -> Text {
   if minga.help().neighbours > 0 {
     return "¡Tira! The neighbours put their shoulders to the house."
   }
@@ -154,30 +163,28 @@ fn awaiting_oxen(minga: Minga) -> Text {
   }
 }
 
-// What a stalled house needs or is waiting for. There's nothing to say if all who are set are
-// pulling and are enough, since it's only gathering speed.
-fn advice(minga: Minga) -> Text? {
+// What a stalled house needs or is waiting for. If all who are set are pulling and are enough, it's
+// only gathering speed.
+fn advice(minga: Minga) -> Text {
   (chosen, help) = (minga.settings, minga.help())
   if minga.stage is :launching | :crossing {
     if help.boats < chosen.boats { return "The boats are coming to take the ropes." }
-
-    needed = minga.house_becalmed().footing.map(haul.boats_to_free) else 0
-    return if needed > chosen.boats { more_boats } else { none }
+    if boats_to_free(minga.house_becalmed()) > chosen.boats { return more_boats }
+  } else {
+    if teams_to_advise(minga) is some(enough) { return held_fast(enough) }
+    if chosen.teams == 0 or help.teams < chosen.teams { return awaiting_oxen(minga) }
+    if minga.is_resting() {
+      return "The oxen stand easy for a moment, and then they'll try again."
+    }
   }
 
-  if held_fast(minga) is some(words) { return words }
-  if chosen.teams == 0 or help.teams < chosen.teams { return awaiting_oxen(minga) }
-  if minga.is_resting() {
-    return "The oxen stand easy for a moment, and then they'll try again."
-  }
-
-  none
+  goings_on(minga)
 }
 
 // A halt doesn't hide the advice for a house that had already stalled.
 fn resting(minga: Minga) -> Text {
-  if minga.stalled > 2 and held_fast(minga) is some(words) {
-    return "{words} The oxen are resting."
+  if minga.stalled > 2 and teams_to_advise(minga) is some(enough) {
+    return "{held_fast(enough)} The oxen are resting."
   }
 
   // A change of tide can send them to new places in the middle of it.
@@ -188,17 +195,33 @@ fn resting(minga: Minga) -> Text {
   "The oxen are resting. The drovers water them while they get their breath back."
 }
 
-// What would free a stalled house, unless the teams that are set are enough.
-fn held_fast(minga: Minga) -> Text? {
-  needed = teams_needed(minga.house_becalmed())
-  if needed <= minga.settings.teams or is_out_of_all_reach(minga) { return none }
-
-  // New teams take a while to walk up, and have to be enough when they get there.
-  enough = max(needed, teams_needed(minga.house_at_worst()))
+fn held_fast(enough: Int) -> Text {
   "The house is held fast. {enough.with_noun("ox team", "ox teams")} would free it."
 }
 
-fn teams_needed(load: House) -> haul.Teams { load.footing.map(haul.teams_needed) else 0 }
+// How many teams would free a stalled house, unless those that are set are enough.
+fn teams_to_advise(minga: Minga) -> Int? {
+  // It's never a number that's already set, or that has just been tried in vain.
+  claim if result is some(count) {
+    count > minga.settings.teams and count > minga.teams_too_few()
+  }
+
+  // Teams that can only just start it are given one try.
+  calm = minga.house_becalmed()
+  needed = if minga.failed_attempt is none {
+    calm.footing.map(haul.teams_needed) else 0
+  } else {
+    max(teams_to_free(calm), minga.teams_too_few() + 1)
+  }
+
+  if needed <= minga.settings.teams or is_out_of_all_reach(minga) { return none }
+
+  // New teams take a while to walk up, and have to be enough when they get there.
+  max(needed, max(teams_to_free(calm), teams_to_free(minga.house_at_worst())))
+}
+
+fn teams_to_free(load: House) -> haul.Teams { load.footing.map(haul.teams_to_free) else 0 }
+fn boats_to_free(load: House) -> haul.Boats { load.footing.map(haul.boats_to_free) else 0 }
 
 // Two minutes, in ticks.
 const longest_skip = 7200

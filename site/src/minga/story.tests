@@ -608,6 +608,17 @@ test "the advice for a creeping house outlasts each change of settings that does
   }
 }
 
+test "the advice goes when an ebb lets the porters unlash the logs, and the teams are then enough" {
+  var minga = meddled(1, :crossing, [])
+  expect run_until(edit minga, Settings { tide: 0.4 }, now => now.order is :stand_easy(_))
+  expect minga.are_logs_lashed() and teams_asked_for(minga) == 4
+
+  expect run_until(edit minga, Settings { tide: -1.3 }, now => not now.are_logs_lashed())
+  expect minga.is_resting() and minga.house.speed() == 0
+  expect caption(minga) == "The oxen stand easy for a moment, and then they'll try again."
+  expect will(minga, 11, has_moved_on)
+}
+
 fn has_moved_on(minga: Minga) -> Bool {
   minga.house.speed().abs() >= 0.02 or minga.stage is not :hauling | :climbing
 }

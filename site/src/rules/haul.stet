@@ -124,7 +124,14 @@ pub fn teams_needed(footing: Footing) -> Teams {
   max(footing.hold() + 1, 0).ceil_div(newtons_per_team)
 }
 
-// The fewest boats that would get it going, and not just creeping.
+// The fewest teams that would get it going, and not just creeping.
+pub fn teams_to_free(footing: Footing) -> Teams {
+  claim never panics
+
+  max(footing.hold() + to_spare, 0).ceil_div(newtons_per_team)
+}
+
+// The same for boats.
 pub fn boats_to_free(footing: Footing) -> Boats {
   claim never panics
 
@@ -159,7 +166,7 @@ pub fn haul(edit motion: Motion, footing: Footing, help: Help) -> Forces {
     motion.travel > old motion.travel
   }
 
-  // The number of teams that the page asks for is enough, and fewer wouldn't do by themselves.
+  // The number of teams that's needed will start it, and fewer wouldn't do by themselves.
   claim if was_still and help.pace > 0 and help.teams >= teams_needed(footing) {
     motion.travel > old motion.travel
   }
@@ -171,10 +178,11 @@ pub fn haul(edit motion: Motion, footing: Footing, help: Help) -> Forces {
     motion.travel <= old motion.travel
   }
 
-  // The boats that the page counts as enough don't leave it creeping. While it's under 2 cm a
-  // second, it gains a millimeter a second in every four ticks.
+  // The teams that the page asks for don't leave it creeping, and nor do the boats that it counts
+  // as enough. While it's under 2 cm a second, it gains a millimeter a second in every four ticks.
   spec is_creeping = 0 <= old motion.momentum < momentum_at(20) and help.pace >= 50
-  claim if is_creeping and help.boats >= boats_to_free(footing) {
+  claim if is_creeping
+      and (help.teams >= teams_to_free(footing) or help.boats >= boats_to_free(footing)) {
     (motion.momentum - old motion.momentum) * 4 >= momentum_at(1)
   }
 

@@ -27,6 +27,12 @@ test "two teams stick in mud that three get through" {
   expect settled_speed(mud, Help { teams: 2, neighbours: 8, pace: 600 }) == 600
 }
 
+test "helpers that would only make the house creep aren't enough to free it" {
+  (creeps, goes) = (on_land(249, 0), on_land(247, 0))
+  expect (teams_needed(creeps), teams_to_free(creeps), boats_to_free(creeps)) == (2, 3, 2)
+  expect (teams_needed(goes), teams_to_free(goes), boats_to_free(goes)) == (2, 2, 1)
+}
+
 test "a slope moves the house with nobody pulling, and the stern rope holds it to a walk" {
   expect settled_speed(on_land(50, -200), Help { pace: 400 }) == 400
 }
