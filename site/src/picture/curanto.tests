@@ -1,4 +1,4 @@
-import ../minga/minga { Minga, Settings, run_for }
+import ../minga/minga { Meddlings, Minga, Settings, meddled, run_for, run_until }
 import ../minga/story
 import ./camera { Camera }
 import ./cast
@@ -12,9 +12,12 @@ const to_edge: F32 = 0.72
 
 // Whoever is level with a thing is in front of it and drawn over it, or behind it and drawn under
 // it. This returns how many footprints are in front.
-fn expect_passing(minga: Minga, drawn: Sketch, thing: Sketch, x: F32, reach: F32) -> Int {
+fn expect_passing(minga: Minga, x: F32, reach: F32, draw: fn(edit Sketch, Scene)) -> Int {
+  scene = Camera(minga).scene(minga, 1600, 900)
+  drawn = layered(cast.behind_house(minga, scene), cast.before_house(minga, scene))
+  var thing = Sketch(), in_front = 0
+  draw(edit thing, scene)
   turn = turn_of(drawn, thing) else return 0
-  var in_front = 0
   for foot in footprints(drawn, dogs_legs).filter(each => (each.at.x - x).abs() < reach) {
     back = foot.at.y - minga.land.height(foot.at.x)
     expect back < from_edge or back > to_edge
@@ -25,16 +28,8 @@ fn expect_passing(minga: Minga, drawn: Sketch, thing: Sketch, x: F32, reach: F32
   in_front
 }
 
-fn seen(minga: Minga) -> (Scene, Sketch) {
-  scene = Camera(minga).scene(minga, 1600, 900)
-  (scene, layered(cast.behind_house(minga, scene), cast.before_house(minga, scene)))
-}
-
 fn expect_pit_passed(minga: Minga) -> Int {
-  (scene, drawn) = seen(minga)
-  var alone = Sketch()
-  pit(edit alone, scene, 0)
-  expect_passing(minga, drawn, alone, coast.hearth, 1.25)
+  expect_passing(minga, coast.hearth, 1.25, (edit sketch, scene) => pit(edit sketch, scene, 0))
 }
 
 test "29 s into the feast, a child and the dog are drawn over the pit as they pass in front" {
@@ -42,4 +37,38 @@ test "29 s into the feast, a child and the dog are drawn over the pit as they pa
   for _ in 0..7 { story.skip_ahead(edit minga, Settings {}) }
   run_for(edit minga, Settings {}, 29)
   expect expect_pit_passed(minga) >= 4
+}
+
+test "all through the feast, everyone passes in front of the pit and the table, or behind them" {
+  set_time_limit(5m)
+  settings = Settings { teams: each(3, 6) }
+  var minga = meddled(1, :climbing, [])
+  expect run_until(edit minga, settings, now => {
+    _ = expect_pit_passed(now)
+    _ = expect_passing(now, coast.dining_table, 2.4, long_table)
+    now.seconds_home > 75
+  })
+}
+
+test "however the house comes home, nobody stands in the pit or is drawn through it" (
+  seed: u16,
+  changes: Meddlings,
+) {
+  set_time_limit(5m)
+  var minga = meddled(seed, :climbing, [])
+  expect run_until(edit minga, Settings {}, now => now.house.x() > 178)
+
+  // Teams are called and sent away beside the pit, and may be halted there.
+  for change in changes {
+    (settings, end) = (change.begin(edit minga), minga.sea.time + F32(change.wait + 1))
+    expect run_until(edit minga, settings, now => {
+      _ = expect_pit_passed(now)
+      now.sea.time > end
+    })
+  }
+
+  expect run_until(edit minga, Settings { teams: 4 }, now => {
+    _ = expect_pit_passed(now)
+    now.seconds_home > 12
+  })
 }
