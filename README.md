@@ -86,6 +86,8 @@ Until then every team can pull, between rests. One that's added has to walk up f
 
 **Everyone is looked after.** This is only tested. No grown-up wades deeper than 1.1 m, and the children and the dogs stay above the reach of the tide. No boat has less than half a meter of water under its middle, though in a downpour a sudden ebb can make a keel brush the flat. The far shore's oxen end the day at their hay. The tide is sped up hundreds of times, so it waits for stragglers.
 
+**Nobody walks through the fire.** Whoever passes the curanto's pit is in front of it and drawn over it, or behind it and drawn under it. The children and the dog play in front, and the grown-ups eat behind. A team and its drover keep to the side that they're on until they're past the table, so one that's called up there pulls from behind. This is only tested, on the shapes that are drawn, in fixed and generated journeys, and for the table just in fixed ones.
+
 **Each helper can be made out.** This is only tested, on the shapes that are drawn, in fixed and generated journeys.
 - On both shores, every team that pulls is drawn yoked and on a rope, clear of the others.
 - Every boat that pulls is on a towline that leads forward, and no other is. Each has a lane of its own, so when two pass, one is smaller and farther off.

@@ -17,6 +17,11 @@ pub const mid_channel: F32 = 129
 pub const hearth: F32 = 198.5
 pub const dining_table: F32 = 204
 
+// The pit and the table are in the middle of the strip of land. From here to there, a team and its
+// drover couldn't cross the strip without walking into them.
+pub const feast_from: F32 = hearth - 6
+pub const feast_to: F32 = dining_table + 3.6
+
 pub type Shore = near | far
 
 pub data Coast {

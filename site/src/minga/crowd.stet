@@ -97,14 +97,14 @@ pub fn watch(edit folk: [Neighbour], reach: Reach, x: F32) {
   }
 }
 
-// Four go to the pit and four to the table, and the children chase each other about.
+// Four go behind the pit and four behind the table, and the children chase each other in front.
 pub fn dine(edit folk: [Neighbour], time: F32) {
   claim every one in folk { one.doing != :heaving }
 
   for number, edit one in folk {
     turn = F32(number)
     (goal, lane) = match one.role {
-      :hand if number < 4 => (coast.hearth - 2.3 + turn * 0.7 + F32(number / 2) * 2.5, F32(0.75))
+      :hand if number < 4 => (coast.hearth - 2.3 + turn * 0.7 + F32(number / 2) * 2.5, F32(0.9))
       :hand => (coast.dining_table + (turn - 5.5) * 1.15, F32(0.9))
       :musician => (coast.new_site + 6, F32(0.8))
       :child => (coast.hearth + 3 + shading.sin(time * 0.35 + turn * 0.4) * 5, F32(0.05))

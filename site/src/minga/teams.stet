@@ -108,7 +108,15 @@ pub fn tick(edit herd: [Team], load: House, reach: Reach, wanted: Teams) {
     // They keep out of the files until they're nearly there, so as to pass the others.
     is_near = is_wanted and (goal - team.feet.x).abs() < 3
     file_lane: F32 = if is_in_back_file(load, reach, number) { 2 } else { 0 }
-    team.feet.lane = toward(team.feet.lane, if is_near { file_lane } else { 1 }, 0.7)
+    lane = if coast.feast_from < team.feet.x < coast.feast_to {
+      team.feet.lane.round()  // They pass the feast on the side that they're on.
+    } else if is_near {
+      file_lane
+    } else {
+      1
+    }
+
+    team.feet.lane = toward(team.feet.lane, lane, 0.7)
     is_ready = is_wanted and team.feet.is_at(goal) and team.feet.facing == 1
     team.is_hitched = is_ready and pulling.all(other => are_clear(team.feet, other))
     if team.is_hitched { pulling.push(team.feet) }

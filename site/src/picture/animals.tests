@@ -120,6 +120,21 @@ test "teams that are added in a halt are watered too, once they've walked up" {
   expect_drinking(minga)
 }
 
+test "a team that has the ropes behind the feast drinks in a halt, and doesn't graze" {
+  var minga = meddled(1, :climbing, [])
+  minga.call_heave()
+  run_for(edit minga, Settings { rain: 0.875, teams: 4, spacing: 1, tide: 0.975 }, 35)
+  var seen_behind = false
+  for _ in 0..28 {
+    run_for(edit minga, Settings { rain: 0, teams: 5, spacing: 1 }, 0.5)
+    expect_drinking(minga)
+    seen_behind =
+      seen_behind or minga.far.herd.any(team => team.drinking == 1 and team.feet.lane == 1)
+  }
+
+  expect seen_behind
+}
+
 test "a team that stands easy is on a slack rope, and has no pail" {
   var minga = standing_easy()
   expect_slack_ropes(minga)

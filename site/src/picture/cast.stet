@@ -18,10 +18,14 @@ pub fn behind_house(minga: Minga, scene: Scene) -> Sketch {
   for party in [minga.near, minga.far] {
     procession.teams(edit sketch, scene, party, true)
     procession.traces(edit sketch, scene, party.herd, minga.house, true)
-    procession.crowd(edit sketch, scene, party, minga.house)
+    procession.crowd(edit sketch, scene, party, minga.house, true)
   }
 
   if scene.shows(coast.dining_table, 20) { feast(edit sketch, minga, scene) }
+  for party in [minga.near, minga.far] {
+    procession.crowd(edit sketch, scene, party, minga.house, false)
+  }
+
   launches.dolphins(edit sketch, scene)
   launches.fleet(edit sketch, scene, minga.fleet, minga.house)
   sketch.place(minga.house.point(Vec2.zero()), tilt: minga.house.tilt)

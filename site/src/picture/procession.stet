@@ -1,5 +1,6 @@
 // Poses one shore's neighbours and oxen by what each is doing.
 import shading { Vec2, mix, random, saturate, sin, smoothstep, vec2 }
+import ../land/coast
 import ../minga/crowd { Neighbour }
 import ../minga/house { House }
 import ../minga/party { Party }
@@ -49,7 +50,8 @@ pub fn teams(edit sketch: Sketch, scene: Scene, party: Party, at_back: Bool) {
     team = party.herd[number]
     (who, feet) = (first_face(party) + number, team.feet)
     if not is_drover_in_front(team) { drover(edit sketch, scene, party, number) }
-    appetite = smoothstep(-0.6, -0.2, sin(scene.sea.time * 0.35 + F32(who) * 2))
+    hunger = sin(scene.sea.time * 0.35 + F32(who) * 2)
+    appetite = if team.is_hitched { 0 } else { smoothstep(-0.6, -0.2, hunger) }
     grazing = saturate(1 - (feet.lane - 1).abs()) * saturate(1 - feet.speed.abs() * 3) * appetite
     stand(edit sketch, scene, feet, tilt: scene.coast.grade(feet.x))
     is_yoked = team.is_hitched or not at_back
@@ -84,7 +86,7 @@ fn drover(edit sketch: Sketch, scene: Scene, party: Party, number: Int) {
   from = if leads { drovers_place(scene, feet) } else { feet.x }
   stand(edit sketch, scene, Walker {
     x: mix(from, place, come),
-    lane: mix(if leads { feet.lane * 0.5 + 0.7 } else { feet.lane }, feet.lane, come),
+    lane: mix(if leads { drovers_lane(feet) } else { feet.lane }, feet.lane, come),
     facing: mix(feet.facing, -side, smoothstep(0.5, 1, team.drinking)),
   })
 
@@ -113,6 +115,12 @@ fn drover(edit sketch: Sketch, scene: Scene, party: Party, number: Int) {
     sketch.place(sketch.point(hand) - to_edge * come, scale: come)
     animals.pail(edit sketch)
   }
+}
+
+// A drover walks on the far side of the team, and closes in to pass the feast on the same side.
+fn drovers_lane(team: Walker) -> F32 {
+  closeness = smoothstep(coast.feast_from - 3, coast.feast_from, team.x)
+  mix(mix(0.7, 0.2, closeness), 1.2, team.lane)
 }
 
 fn watering_place(scene: Scene, team: Walker) -> F32 {
@@ -196,9 +204,12 @@ fn lifting(legs: Pose, raised: F32) -> Pose {
   }
 }
 
-pub fn crowd(edit sketch: Sketch, scene: Scene, party: Party, load: House) {
+// Only the dog, and the children when they play, keep to the front of the strip.
+pub fn crowd(edit sketch: Sketch, scene: Scene, party: Party, load: House, at_back: Bool) {
   var grips = List<Vec2>()
   for number, one in party.folk {
+    if (one.feet.lane > 0.3) != at_back { continue }
+
     // The rope may be in view though whoever has it isn't.
     if not scene.shows(one.feet.x, 3) and not one.has_rope() { continue }
 
@@ -215,7 +226,7 @@ pub fn crowd(edit sketch: Sketch, scene: Scene, party: Party, load: House) {
   }
 
   stern_rope(edit sketch, load, grips)
-  if party.folk.last() is some(last) {
+  if not at_back and party.folk.last() is some(last) {
     stand(edit sketch, scene, Walker {
       ..last.feet,
       x: last.feet.x - party.reach.seaward() * 0.7,

@@ -230,7 +230,7 @@ const dogs_nose_and_ear = shading.rgb(0.015, 0.012, 0.012)
 fn expect_dogs_to_breathe(minga: Minga) {
   for party in [minga.near, minga.far] {
     var drawn = Sketch()
-    crowd(edit drawn, Camera(minga).scene(minga, 1600, 900), party, minga.house)
+    crowd(edit drawn, Camera(minga).scene(minga, 1600, 900), party, minga.house, false)
     head = starts(drawn, dogs_nose_and_ear)
     expect head.size == 2
     for part in head { expect part.y > minga.sea.surface(part.x) }

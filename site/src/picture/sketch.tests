@@ -78,7 +78,9 @@ pub fn sag(sketch: Sketch, from: Vec2, color: Rgb) -> F32? {
 }
 
 // One sketch drawn over another.
-pub fn layered(under: Sketch, over: Sketch) -> Sketch { Sketch { shapes: under.shapes + over.shapes } }
+pub fn layered(under: Sketch, over: Sketch) -> Sketch {
+  Sketch { shapes: under.shapes + over.shapes }
+}
 
 // How many shapes are drawn before a thing that's also been sketched alone, if it's there.
 pub fn turn_of(sketch: Sketch, thing: Sketch) -> Int? { sketch.shapes.find(thing.shapes[0]) }
