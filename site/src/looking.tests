@@ -60,6 +60,21 @@ pub fn skip(tab: BrowserTab, chapters: Int) {
   watch(tab, 1s)
 }
 
+pub const controls: List<Text> = [
+  "Rain", "Ox teams", "Log spacing", "Boats", "Tide", "Let the tide run", "Heave!", "Pause",
+  "Skip ahead", "Another coast",
+]
+
+// In a small window, they may be a tap away.
+pub fn show_sliders(tab: BrowserTab) {
+  if not tab.is_visible(css(".sliders")) { tab.click("Settings") }
+}
+
+pub fn choose(tab: BrowserTab, slider: Str, value: Str) {
+  show_sliders(tab)
+  tab.type(slider, value)
+}
+
 pub fn band(tab: BrowserTab) -> List<Text> { tab.texts(css(".band span")) }
 pub fn caption(tab: BrowserTab) -> Text { tab.texts(css("header p")).join("") }
 

@@ -1,5 +1,5 @@
 import test_tabs { BrowserTab, css, open_blank_tab, open_tab, wait }
-import ./looking { band, caption, open_world }
+import ./looking { band, caption, controls, open_world }
 
 with test_tabs
 
@@ -142,11 +142,6 @@ test "the gauges show the far climb's work, stand still in a pause, and follow t
   wait(250ms)
   expect gauges(tab).is_empty() and not tab.is_disabled("Heave!")
 }
-
-const controls: List<Text> = [
-  "Rain", "Ox teams", "Log spacing", "Boats", "Tide", "Let the tide run", "Heave!", "Pause",
-  "Skip ahead", "Another coast",
-]
 
 test "the gauges fit above the panel, and no control moves when they and the logs' figures go" {
   set_time_limit(5m)

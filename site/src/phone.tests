@@ -1,9 +1,10 @@
 // What can be seen in a small window.
 import shading { vec2 }
 import test_tabs { BoundingBox, BrowserTab, css, open_blank_tab, wait }
-import ./looking { Color, is_gold, share }
+import ./looking { Color, choose, controls, is_gold, share, show_sliders }
 import ./minga/house { half_length, log_radius }
 import ./minga/minga { Minga, Settings, opened_and_set }
+import ./minga/story { Chapter }
 import ./picture/camera { Camera }
 import ./picture/shingles
 
@@ -94,6 +95,69 @@ test "in a window 320 wide, all of Log spacing 1.0 m can be read" {
   window = Window { width: 320, height: each(568, 720) }
   tab = open_in(window)
   wait(250ms)
-  tab.type("Log spacing", "10")
+  choose(tab, "Log spacing", "10")
   expect is_within(window, tab.bounding_box(css(".reading", text: "1.0 m")))
+}
+
+const phones: List<Window> = [
+  Window { width: 568, height: 320 },
+  Window { width: 640, height: 360 },
+  Window { width: 667, height: 375 },
+  Window { width: 740, height: 360 },
+  Window { width: 844, height: 390 },
+  Window { width: 932, height: 430 },
+  Window { width: 320, height: 568 },
+  Window { width: 360, height: 600 },
+]
+
+test "in every chapter, on any small phone, nothing hides the house or the top of its roots" {
+  set_time_limit(10m)
+  tab = open_in(phones[0])
+  var minga = Minga(1, Settings {})
+  for _ in Chapter.all {
+    for window in phones {
+      tab.resize(window.width, window.height)
+      expect_cutaway_clear(tab, window, minga)
+    }
+
+    if minga.stage == :home { break }
+    tab.click("Skip ahead")
+    story.skip_ahead(edit minga, Settings {})
+  }
+}
+
+const words = "header > *, .band span, .loads small, .loads li, .gauge span, .sliders label > span"
+
+test "in any window, no words are cut off or overlap, and every control is in reach" {
+  set_time_limit(10m)
+  tab = open_in(phones[0])
+  wait(250ms)
+  choose(tab, "Rain", "10")
+  choose(tab, "Log spacing", "10")
+  others = [
+    Window { width: 320, height: 720 },
+    Window { width: 390, height: 800 },
+    Window { width: 1280, height: 720 },
+  ]
+  for window in phones + others {
+    tab.resize(window.width, window.height)
+    show_sliders(tab)
+    boxes = tab.bounding_boxes(css("{words}, .sliders input, footer button"))
+    for number, box in boxes {
+      expect is_within(window, box)
+      expect not boxes[..number].any(other => other.overlaps(BoundingBox {
+        ..box,
+        x: box.x + 0.1,
+        y: box.y + 0.1,
+      }))
+    }
+
+    // A reading may stick out of its label, so long as it's still clear of the next.
+    for reading in tab.bounding_boxes(css(".reading")) {
+      expect is_within(window, reading) and boxes.count(box => box.overlaps(reading)) == 1
+    }
+
+    expect tab.texts(css(".reading")) == ["downpour", "3", "1.0 m", "2", "-1.3 m"]
+    for control in controls { expect is_within(window, tab.bounding_box(control)) }
+  }
 }
