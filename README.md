@@ -13,6 +13,7 @@ On Chiloé, neighbours gather for a *minga* to move a whole house. This is one, 
 - Call **Heave!**, and the neighbours put their shoulders to the house. Where it would run away, two stay on the stern rope.
 - Press the ground, and the roots arch round your finger. Press the sea to stir it. A mouse's main button, a finger or a pen will do, and other buttons leave the picture and the hint alone.
 - Scroll or pinch to zoom. A tall window, such as a phone's, keeps the house large, and needn't show all who pull.
+- On a small phone the sliders are behind the **Settings** button. That's any window up to 480 px high, or up to 624 px if it's no more than 736 px wide.
 - With a keyboard, Tab to the picture. + and − zoom, and the arrows move a view that's zoomed in. Hold Space to press, and the arrows move your finger.
 - Pause, skip to the next chapter, or go to another coast. Skipping runs the same simulation, rests and all, so it won't get you out of the mud.
 
@@ -96,6 +97,8 @@ Until then every team can pull, between rests. One that's added has to walk up f
 
 **The dolphins keep clear of the sea bed.** No part of one is drawn in the ground, on any coast or at any tide. The three swim laps of the channel, and come up in turn. As the tide falls their laps draw in, from 30 m long to 18 m, and they dive only as far as there's room. They never jump or vanish, and they keep the tow company. This is only tested, on the shapes that are drawn, in fixed journeys and on generated coasts, times and tides. They take no notice of loose grains that your finger pushes up.
 
+**A phone shows the cutaway.** The house, its logs and 40 px of the roots or glow under them are clear of the words, the panel and its shade, until you open Settings or zoom. The caption and the band stay in view, and no words are cut off. This is only tested, as each chapter begins, in eight windows from 320 by 568 to 932 by 430. Taller windows have the whole panel, which in one of about 360 by 640 can leave less than 40 px.
+
 **The caption is true.** It has no least time, and goes as soon as it stops being true.
 - Proved: the slope's caption speaks of the stern rope only while someone is marked as having it. Once it has gone, for whatever reason, it doesn't come back for 3 s. That the one in its place is true, and that it's shown on the hill at all, are only tested.
 - Proved: "The far shore's oxen and neighbours" are said to take the ropes only on the far shore, and only while a team is marked as hitched. While teams are set there and none is hitched, the caption says that the oxen are on their way, unless it tells of a shout or of a house that's held fast.
@@ -116,4 +119,4 @@ It's all in site/src.
 - picture/ draws it, starting from picture.stet. The grains move on the GPU and show the load, but they don't push back: the house rests on a simpler ground of springs.
 - app.stet, session.stet, panel.stet and hand.stet are the page.
 
-The page uses Stet's look, icons, tooltips and extra/gestures. It leaves out extra/zoomable, which would enlarge the canvas's pixels and not move the camera, and extra/data_table, since the logs' loads are one line of figures with nothing to sort or select. It has no toasts, since a caption should stay for as long as it's true, and no shortcuts, since its few controls are all a Tab away and the picture's keys come from extra/gestures.
+The page uses Stet's look, icons, tooltips, popover and extra/gestures. It leaves out extra/zoomable, which would enlarge the canvas's pixels and not move the camera, and extra/data_table, since the logs' loads are one line of figures with nothing to sort or select. Settings isn't a dialog's sheet, which would keep you from Heave! and the picture while it's open. It has no toasts, since a caption should stay for as long as it's true, and no shortcuts, since its few controls are all a Tab away and the picture's keys come from extra/gestures.

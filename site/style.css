@@ -2,6 +2,7 @@
 @palette { color: #f2b63c; gray: warm }
 
 :root { --gold: #ffc552; --blue: #58bdff; --font-heading: Georgia, "Times New Roman", serif; }
+:root { --tight-columns: minmax(0, 6fr) minmax(0, 5fr) minmax(0, 7.5fr); }
 html, body { margin: 0; height: 100%; overflow: hidden; background: #121014; }
 canvas { position: fixed; inset: 0; width: 100%; height: 100%; touch-action: none; }
 
@@ -99,6 +100,9 @@ footer, footer label { font-size: 0.8rem; font-weight: 400; white-space: nowrap;
 input[type="range"] { width: 100%; min-width: 0; height: 1.4rem; margin: 0; }
 .reading { color: #bfb4a0; }
 .buttons { display: flex; gap: 0.2rem; }
+.tucked { display: none; }
+.settings { --popover-width: 19.3rem; pointer-events: auto; }
+.settings > * { padding: 0.5rem; }
 
 .no-gpu { position: fixed; inset: 45% 1rem auto; color: #fff8ea; text-align: center; }
 
@@ -110,4 +114,38 @@ input[type="range"] { width: 100%; min-width: 0; height: 1.4rem; margin: 0; }
   header, footer { padding-inline: 0.8rem; }
   h1 { font-size: 1.25rem; }
   .sliders { order: 0; grid-template-columns: repeat(3, minmax(0, 1fr)); }
+}
+
+/* At their narrowest, each column of sliders is as wide as its longest words. */
+.settings .sliders { grid-template-columns: var(--tight-columns); column-gap: 0.5rem; }
+@media (max-width: 22rem) {
+  .sliders { grid-template-columns: var(--tight-columns); column-gap: 0.5rem; }
+}
+
+/* On a small phone the sliders would hide the roots, so they're a tap away. */
+@media (max-height: 30rem), (max-width: 46rem) and (max-height: 39rem) {
+  header { padding-bottom: 1.5rem; background: linear-gradient(#0b2a48c0, #0b2a4880 60%, transparent); }
+  header p { font-size: 0.85rem; }
+  footer > .sliders { display: none; }
+  .tucked { display: block; }
+  .band { order: 1; }
+}
+
+/* Held sideways, it has one low row at each edge, with the gauges over the buttons. */
+@media (max-height: 30rem) and (orientation: landscape) {
+  header { display: flex; flex-wrap: wrap; align-items: baseline; column-gap: 0.8rem; padding: 0.3rem 0.8rem 1.5rem; }
+  h1 { font-size: 1rem; }
+  header p { order: 1; width: 100%; margin: 0; line-height: 1.2; }
+  header small { font-size: 0.7rem; }
+
+  footer {
+    display: grid;
+    grid-template: "band oxen" 1.7rem "band buttons" / minmax(13.5rem, 26rem) minmax(13.5rem, 20rem);
+    gap: 0.2rem 1rem;
+    padding: 0.4rem 0.8rem 0.2rem;
+    background: linear-gradient(transparent, #121014e6 20%);
+  }
+  .band { grid-area: band; }
+  .oxen { grid-area: oxen; position: static; width: 100%; gap: 0.5rem; padding-inline: 0; background: none; }
+  .buttons { grid-area: buttons; justify-content: end; }
 }

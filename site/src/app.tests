@@ -1,7 +1,7 @@
 import test_tabs { css, wait }
 import ./looking {
-  Color, band, caption, skip, watch, is_sea, is_glow, is_cream, is_dark, is_gold, is_grass, is_red,
-  is_sky, is_brown, is_slate, is_soil, is_teal, is_wood, open_world, row, share,
+  Color, band, caption, choose, skip, watch, is_sea, is_glow, is_cream, is_dark, is_gold, is_grass,
+  is_red, is_sky, is_brown, is_slate, is_soil, is_teal, is_wood, open_world, row, share,
 }
 
 with test_tabs
@@ -35,8 +35,8 @@ test "oxen go ahead of the house, and neighbours in dark trousers come behind it
 test "near a high tide, six teams can be seen in two files" {
   set_time_limit(5m)
   tab = open_world()
-  tab.type("Tide", "13")
-  tab.type("Ox teams", "6")
+  choose(tab, "Tide", "13")
+  choose(tab, "Ox teams", "6")
   skip(tab, 1)
   watch(tab, 15s)
   expect share(tab, (250, 138), (264, 144), is_brown) > 30
@@ -141,13 +141,13 @@ test "the wheel zooms in on what's under the pointer" {
 test "a downpour darkens the sky, and turns the track to mud" {
   set_time_limit(5m)
   tab = open_world()
-  tab.type("Ox teams", "0")
-  tab.type("Rain", "0")
+  choose(tab, "Ox teams", "0")
+  choose(tab, "Rain", "0")
   skip(tab, 1)
   expect share(tab, (0, 5), (479, 40), is_sky) > 90
   expect share(tab, (0, 146), (160, 150), is_grass) > 60
 
-  tab.type("Rain", "10")
+  choose(tab, "Rain", "10")
   skip(tab, 1)
   expect share(tab, (0, 5), (479, 40), is_sky) < 30
   expect share(tab, (0, 146), (160, 150), is_grass) < 30
@@ -177,9 +177,9 @@ test "a porter in red waits at the front, with a log on her shoulder" {
 test "drops cross the roof of a standing house only when it rains" {
   set_time_limit(5m)
   tab = open_world()
-  tab.type("Ox teams", "0")
+  choose(tab, "Ox teams", "0")
   for rain in ["0", "10"] {
-    tab.type("Rain", rain)
+    choose(tab, "Rain", rain)
     skip(tab, 1)
     before = row(tab, 180, 255, 85)
     watch(tab, 1s)
@@ -207,7 +207,7 @@ test "when the tide is dragged down at the beach, the dolphins turn in the water
   tab = open_world()
   skip(tab, 3)
   watch(tab, 3s)
-  tab.type("Tide", "-13")
+  choose(tab, "Tide", "-13")
   watch(tab, 8500ms)
   expect share(tab, (428, 154), (435, 155), is_slate) > 70
   expect share(tab, (378, 160), (392, 170), is_slate) == 0
@@ -218,7 +218,7 @@ test "a red chock can be made out on the sand, under a house that's left on the 
   tab = open_world()
   skip(tab, 6)
   watch(tab, 21500ms)
-  tab.type("Ox teams", "0")
+  choose(tab, "Ox teams", "0")
   watch(tab, 10s)
   expect share(tab, (178, 157), (181, 158), c => c.r > 150 and c.r > c.g + 70) > 60
   expect share(tab, (204, 153), (207, 154), c => c.r > 150 and c.r > c.g + 70) == 0

@@ -104,7 +104,7 @@ test "the space bar presses the ground where the arrows take it, until it's let 
     watch(tab, 1s)
     expect share(tab, (66, 174), (78, 186), is_soil) == 0
 
-    if is_let_go { tab.key_up("space") } else { tab.focus("Rain") }
+    if is_let_go { tab.key_up("space") } else { tab.focus("Heave!") }
     watch(tab, 5s)
     expect share(tab, (66, 174), (78, 186), is_soil) > 60
   }

@@ -1,5 +1,7 @@
 // The words, the band of weight and the controls that lie over the picture.
 import icons { Icon }
+import widgets/floating { Placement }
+import widgets/menus { Popover }
 import ./hand
 import ./land/sea
 import ./minga/house { LogLoad }
@@ -192,6 +194,25 @@ view Buttons() {
       on.press={session.skip_ahead()}
     />
     <Tool label="Another coast" icon={icons.refresh_cw} on.press={session.next_coast()}/>
+    <TuckedSliders/>
+  </div>
+}
+
+// The styles show this in place of the panel's own sliders, in a window that has no room for them.
+// It opens above the gauges.
+view TuckedSliders() {
+  <div class="tucked">
+    <Popover
+      class="ghost icon"
+      aria-label="Settings"
+      data-tip="Settings"
+      popup_label="The minga's settings"
+      popup_class="settings"
+      placement={Placement { side: :top, align: :end, gap: 36 }}
+    >
+      view label() { <Icon name={icons.sliders_horizontal}/> }
+      <Sliders settings={session.settings}/>
+    </Popover>
   </div>
 }
 

@@ -3,9 +3,11 @@ import ./looking { band, caption, controls, open_world }
 
 with test_tabs
 
+// The window is large enough to show the whole panel.
 fn open_undrawn() -> BrowserTab {
   tab = open_world()
   tab.set_gpu_drawing(false)
+  tab.resize(960, 600)
   tab
 }
 

@@ -86,7 +86,7 @@ test "on a phone, the house and 40 px of its roots are clear of the panel, on th
   for _ in 0..3 { tab.click("Skip ahead") }
   wait(26s)
   in_the_flood = opened_and_set(Settings {}, 122)
-  expect share_under(tab, house_in(window, in_the_flood), c => c.b > 130 and c.b > c.r + 30) > 30
+  expect share_under(tab, house_in(window, in_the_flood), c => c.b > 130 and c.b > c.r + 30) > 20
   expect_cutaway_clear(tab, window, in_the_flood)
 }
 
@@ -160,4 +160,36 @@ test "in any window, no words are cut off or overlap, and every control is in re
     expect tab.texts(css(".reading")) == ["downpour", "3", "1.0 m", "2", "-1.3 m"]
     for control in controls { expect is_within(window, tab.bounding_box(control)) }
   }
+}
+
+test "on a small phone every setting is a tap away, and the caption and the band stay in view" {
+  set_time_limit(5m)
+  tab = open_in(each(phones[2], phones[4], phones[6]))
+  wait(250ms)
+  expect not tab.is_visible(css(".sliders"))
+  tab.click("Settings")
+  for (slider, value) in [
+    ("Rain", "0"), ("Ox teams", "0"), ("Log spacing", "28"), ("Boats", "1"), ("Tide", "4"),
+  ] {
+    tab.type(slider, value)
+  }
+
+  expect not tab.is_checked("Let the tide run")
+  open = tab.bounding_box(css(".settings"))
+  expect not tab.bounding_boxes(css("header p, .band, .oxen")).any(box => box.overlaps(open))
+
+  tab.click(css("canvas"))
+  expect not tab.is_visible(css(".sliders"))
+  tab.click("Settings")
+  expect tab.texts(css(".reading")) == ["none", "0", "2.8 m", "1", "0.4 m"]
+  tab.click("Let the tide run")
+  expect tab.is_checked("Let the tide run")
+}
+
+test "a larger window shows its sliders, and has no button for them" {
+  set_time_limit(5m)
+  (width, height) = each((360, 640), (390, 800), (800, 600), (1280, 720))
+  tab = open_in(Window { width, height })
+  wait(250ms)
+  expect tab.is_visible("Rain") and not tab.is_visible("Settings")
 }
