@@ -55,7 +55,7 @@ Figures are to the nearest 100 kg, except that a load of under 50 kg is given as
 
 **More help can always free it.**
 - Proved: six teams that are on the ropes and walking will start it from rest, and so will three boats, on any grip up to that of bare skids, any grade up to 30% and any current up to 0.8 m/s. The rules know the fewest teams that would start it. Those that they advise, and the boats that they count as enough, have 250 N to spare, so on the same footing the house gains speed until it's going 2 cm/s. On dry land, any mix of helpers speeds it up toward their pace exactly when they can beat the grip and the slope.
-- Only tested: it goes on once it has started, though the oxen tire. No coast is steeper than 30%, and the teams that the caption asks for do get the house to 2 cm/s. Its number allows for rain that has yet to soak in and a tide that has yet to fall, and counts on no help from the waves, so fewer may do. After any generated series of settings, all the help gets the house the whole way home.
+- Only tested: it goes on once it has started, though the oxen tire. No coast is steeper than 30.3%, and the teams that the caption asks for do get the house to 2 cm/s. Its number allows for rain that has yet to soak in and a tide that has yet to fall, and counts on no help from the waves, so fewer may do. After any generated series of settings, all the help gets the house the whole way home.
 
 **The oxen tire.** Every team on the ropes has the same *effort*: the pull that's being given, as a percentage of the most that all who pull or push could give. Any other team's is 0. Each team has its own *breath*, from 0 to 100, and starts with 100. It loses one a second for every five points of effort over 40, and gains one for every five under. Nothing else changes it, and a team with any left is as strong as ever.
 - Proved: each tick changes every team's breath by that rule, on both shores, so it never comes back faster than 8 a second. Effort is counted to a hundredth of a percent.

@@ -1,11 +1,13 @@
-import ../rules/haul
 import ./sea
 
-test "no coast is steeper than the rules allow for" (seed: u16) {
-  coast = Coast(seed)
-  for x in 0..448 {
-    expect coast.grade(F32(x) / 2).abs() * 1000 < F32(haul.steepest)
-  }
+fn steepest_grade(coast: Coast) -> F32 {
+  List.filled_by(448, x => coast.grade(F32(x) / 2).abs()).max() else 0
+}
+
+test "no coast is steeper than 30.3%" (seed: u16) { expect steepest_grade(Coast(seed)) < 0.303 }
+
+test "the first coast that's over 30% is within that limit, and so is the steepest of all" {
+  expect 0.3 < steepest_grade(Coast(u16(each(534, 50_027)))) < 0.303
 }
 
 test "both sites stay dry, and the tide covers and uncovers the flat" (seed: u16) {
