@@ -18,7 +18,7 @@ On Chiloé, neighbours gather for a *minga* to move a whole house. This is one, 
 - Pause, skip to the next chapter, or go to another coast. Skipping runs the same simulation, rests and all, so it won't get you out of the mud.
 
 ## Its rules
-The proofs are of the whole numbers in site/src/rules, of how each tick of the minga calls those rules, of the list of the logs' loads, and of a few things that the caption says. They don't rule out a crash. They stop short of how hard the ground and the water push, where the logs lie, where anyone walks, the other captions and the picture. REVIEWS.md has the cases in which a rule is known to fail.
+The proofs are of the whole numbers in site/src/rules, of how each tick of the minga calls those rules, of the list of the logs' loads, and of a few things that the caption says. They don't rule out a crash. They stop short of how hard the ground and the water push, where the logs lie, where anyone walks, the other captions and the picture. The known limits are listed below.
 
 The simulation *marks* who is hitched, towing, heaving or holding the stern rope, and chooses a *pace* for them, which is zero when they're to wait. It's only tested that the teams and boats that you set do come, are marked and are counted, and that they go and stop when they should.
 
@@ -68,7 +68,7 @@ Figures are to the nearest 100 kg, except that a load of under 50 kg is given as
 - Proved: a house is said to be held fast only once it has stalled. A rest doesn't count toward a stall, and doesn't end one unless the house moves. A stall takes 2 s, but that timing isn't proved.
 - Only tested: the 12.5 s, that a halt stops a house on dry land, that Heave! is disabled in a halt, and the captions.
 
-**A stuck house's caption says what would free it.** Creeping at under 2 cm/s isn't moving. Once all the teams that are set have strained in vain and stand easy, the house is said to be held fast, and more teams are named. That comes after 2 s if they can't start it at all. It stays up through both kinds of rest, and in a halt it adds that the oxen are resting. It goes when the house moves, or when the teams that are set have become enough, because you've added some, dried the ground, moved the tide or closed up the logs. In a swell, a crest that really moves the house may take it down for a few seconds.
+**A stuck house's caption says what would free it.** Creeping at under 2 cm/s isn't moving. Once all the teams that are set have strained in vain and stand easy, the house is said to be held fast, and more teams are named. That comes after 2 s if they can't start it at all. It stays up through both kinds of rest, and in a halt it adds that the oxen are resting. It goes when the house moves, or when the teams that are set have become enough, because you've added some, dried the ground, moved the tide or closed up the logs. If the going eases just as a try ends, it stays until the next. In a swell, a crest that really moves the house may take it down for a few seconds.
 - Proved: teams that begin to stand easy at a stalled house are remembered as too few, until the house moves, is no longer theirs to move, or they fail again. While you've set from one team up to that many, the caption is the advice, unless the ground has since dried, the sea has risen, the spacing has been closed or the logs have been unlashed.
 - Proved: the number that's advised is more than you've set.
 - Only tested: the house has always stalled by the time that they stand easy, the number is never over six, and after a change of settings the advice stays unless the teams are enough.
@@ -99,7 +99,7 @@ Until then every team can pull, between rests. One that's added has to walk up f
 
 **A phone shows the cutaway.** The house, its logs and 40 px of the roots or glow under them are clear of the words, the panel and its shade, until you open Settings or zoom. The caption and the band stay in view, and no words are cut off. This is only tested, as each chapter begins, in eight windows from 320 by 568 to 932 by 430. Taller windows have the whole panel, which in one of about 360 by 640 can leave less than 40 px.
 
-**The caption is true.** It has no least time, and goes as soon as it stops being true.
+**The caption is true.** It goes as soon as it stops being true, and never tells you to wait for help that's already at a stuck house.
 - Proved: the slope's caption speaks of the stern rope only while someone is marked as having it. Once it has gone, for whatever reason, it doesn't come back for 3 s. That the one in its place is true, and that it's shown on the hill at all, are only tested.
 - Proved: "The far shore's oxen and neighbours" are said to take the ropes only on the far shore, and only while a team is marked as hitched. While teams are set there and none is hitched, the caption says that the oxen are on their way, unless it tells of a shout or of a house that's held fast.
 - Proved: the house is said to be "held fast" only while it's going less than 2 cm/s, forward or back.
@@ -110,6 +110,15 @@ Until then every team can pull, between rests. One that's added has to walk up f
 - Only tested: which way the oxen are going, and every other caption. They're on their way down, unless a rising tide has sent them back up to shallower water. story.tests says what each caption has to mean, and fails on one that it doesn't know. That's checked in generated journeys, and at every tick while the oxen and boats are sent away and called back.
 
 The page's tests look in the picture for the house, logs, chock, roots, glow, people, oxen, steam, pails, boats, dolphins, rain and feast, work each control, use the keys, right-click, and pinch with two simulated fingers. They use a software GPU. It hasn't been run on a real one, or on a real touch screen.
+
+## Known limits
+- Gaps between logs can be about 0.6 m wider than the setting.
+- The number of teams that's advised can change with the waves.
+- A log just ahead of the bow may bear weight.
+- The logs' figures needn't add up to Ground.
+- A caption has no least time, so it can change too fast to read.
+- A halt takes the keyboard's focus off Heave!, and doesn't give it back.
+- A few coasts reach 30.3%, where the rules count the grade as 30%.
 
 ## The code
 It's all in site/src.

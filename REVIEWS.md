@@ -1,4 +1,5 @@
 # Reviews
+Of the bugs below, 1, 2, 4, 5 and 6 have been fixed. README.md gives all the rest as known limits.
 
 ## 2027-01-08, at 47b97ad
 I ran about 2,000 journeys on up to 30 coasts, with fixed settings or with a control changed every few seconds, and about 2,400 more on the first coast with fixed settings. I watched the loads, the logs, wading, the boats, the stern rope, the chock, the rests and the captions. On the page I tried windows from 320 to 1280 wide, pausing, skipping, changing coast twice, losing the GPU, zooming, the end of the feast and random clicks, all on the software GPU.
