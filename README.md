@@ -54,7 +54,7 @@ Figures are to the nearest 100 kg, except that a load of under 50 kg is given as
 - Only tested: while the house stands on loose logs and the slope would roll it back, one wooden chock lies against the downhill side of a log that bears it, and at other times there's none. Standing means going less than 2 cm/s.
 
 **More help can always free it.**
-- Proved: six teams that are on the ropes and walking will start it from rest, and so will three boats, on any grip up to that of bare skids, any grade up to 30% and any current up to 0.8 m/s. The rules know the fewest teams that would start it. Those that they advise, and the boats that they count as enough, have 250 N to spare, so on the same footing the house gains speed until it's going 2 cm/s. On dry land, any mix of helpers speeds it up toward their pace exactly when they can beat the grip and the slope.
+- Proved: six teams that are on the ropes and walking will start it from rest, and so will three boats, on any grip up to that of bare skids, any grade up to 30% and any current up to 0.8 m/s. The rules know the fewest teams that would start it. The teams that they advise, and the boats that they count as enough, bring it up to 2 cm/s if they're to walk and its footing stays the same. On dry land, any mix of helpers speeds it up toward their pace exactly when they can beat the grip and the slope.
 - Only tested: it goes on once it has started, though the oxen tire. No coast is steeper than 30.3%, and the teams that the caption asks for do get the house to 2 cm/s. Its number allows for rain that has yet to soak in and a tide that has yet to fall, and counts on no help from the waves, so fewer may do. After any generated series of settings, all the help gets the house the whole way home.
 
 **The oxen tire.** Every team on the ropes has the same *effort*: the pull that's being given, as a percentage of the most that all who pull or push could give. Any other team's is 0. Each team has its own *breath*, from 0 to 100, and starts with 100. It loses one a second for every five points of effort over 40, and gains one for every five under. Nothing else changes it, and a team with any left is as strong as ever.
@@ -69,9 +69,9 @@ Figures are to the nearest 100 kg, except that a load of under 50 kg is given as
 - Only tested: the 12.5 s, that a halt stops a house on dry land, that Heave! is disabled in a halt, and the captions.
 
 **A stuck house's caption says what would free it.** Creeping at under 2 cm/s isn't moving. Once all the teams that are set have strained in vain and stand easy, the house is said to be held fast, and more teams are named. That comes after 2 s if they can't start it at all. It stays up through both kinds of rest, and in a halt it adds that the oxen are resting. It goes when the house moves, or when the teams that are set have become enough, because you've added some, dried the ground, moved the tide or closed up the logs. If the going eases just as a try ends, it stays until the next. In a swell, a crest that really moves the house may take it down for a few seconds.
-- Proved: teams that begin to stand easy at a stalled house are remembered as too few, until the house moves, is no longer theirs to move, or they fail again. While you've set from one team up to that many, the caption is the advice, unless the ground has since dried, the sea has risen, the spacing has been closed or the logs have been unlashed.
+- Proved: teams that begin to stand easy at a stalled house are remembered as too few, until the house moves, is no longer theirs to move, or they fail again. While you've set from one team up to that many, the caption is the advice, unless the going is judged to have eased since.
 - Proved: the number that's advised is more than you've set.
-- Only tested: the house has always stalled by the time that they stand easy, the number is never over six, and after a change of settings the advice stays unless the teams are enough.
+- Only tested: that judgment, which looks for drier ground, a higher sea, and closer or unlashed logs. The house has always stalled by the time that they stand easy, the number is never over six, and after a change of settings the advice stays unless the teams are enough.
 
 **Their work can be seen.** This is only tested.
 - Below 50, a team hangs its heads and its breath steams, more so as it tires. In the shallows it keeps its muzzles above the water.
