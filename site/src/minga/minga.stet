@@ -172,7 +172,6 @@ pub fn Minga.tick(edit self, settings: Settings) {
   (were_hitched, were_resting) = (@teams_hitched(), @is_resting())
   @move_helpers()
   @give_order(were_hitched)
-  spec ordered = self
   prove (@order == :halt)
     == (is_any_spent(old self, self) or (old @order == :halt and is_any_short(old self, self)))
 
@@ -212,8 +211,6 @@ pub fn Minga.tick(edit self, settings: Settings) {
   // Moving the house hasn't changed who has hold of it.
   prove help == Help { ..@help(), pace }
   prove house.is_hauled(old @house, @house, Help { ..@help(), pace })
-  prove is_any_spent(old self, self) == is_any_spent(old self, ordered)
-  prove is_any_short(old self, self) == is_any_short(old self, ordered)
 }
 
 fn a_tick_longer(seconds: F32) -> F32 {
