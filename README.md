@@ -104,7 +104,7 @@ Until then every team can pull, between rests. One that's added has to walk up f
 - Proved: "The far shore's oxen and neighbours" are said to take the ropes only on the far shore, and only while a team is marked as hitched. While teams are set there and none is hitched, the caption says that the oxen are on their way, unless it tells of a shout or of a house that's held fast.
 - Proved: the house is said to be "held fast" only while it's going less than 2 cm/s, forward or back.
 - Proved: boats are said to be coming only while fewer are marked as towing than you've set, and more are asked for only when none is still to come. Oxen are said to be on their way, or taking up the ropes, only while fewer teams are marked as hitched than you've set.
-- Only tested: when a house has been still for 2 s with all its boats towing, more are asked for if those couldn't get it past 2 cm/s in a calm. That stays up until it moves, as it may on a crest.
+- Only tested: when a house has been still for 2 s with all its boats towing, more are asked for if those couldn't get it to 2 cm/s within 2 s in a calm. A crest only takes that down by really moving the house.
 - Proved: it's never said to be "up to the slope and the neighbours" while the logs are lashed, when Heave! is disabled.
 - Only tested: the advice for a stalled house doesn't come and go with the waves, unless a crest really moves the house. If no teams are set and the house is too deep for the neighbours, or soon will be, the caption asks for oxen, and says how many once there's a team.
 - Only tested: which way the oxen are going, and every other caption. They're on their way down, unless a rising tide has sent them back up to shallower water. story.tests says what each caption has to mean, and fails on one that it doesn't know. That's checked in generated journeys, and at every tick while the oxen and boats are sent away and called back.

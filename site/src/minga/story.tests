@@ -1,5 +1,6 @@
 import ../land/coast
 import ../rules/haul { Teams }
+import ../rules/motion { Motion }
 import ./minga {
   Meddling, Meddlings, Notch, Stage, expect_all_well, meddled, opened_and_set, run_for, run_until,
   watch_journey,
@@ -199,14 +200,15 @@ fn leaders_walk(minga: Minga) -> F32? {
   if is_coming { reached - minga.far.herd[0].feet.x } else { none }
 }
 
-// Whether the boats that are set would have the house moving in half a second, with no waves.
+// Whether the boats that are set would get the house moving from rest in 2 s, with no waves.
 fn would_boats_do_in_a_calm(minga: Minga) -> Bool {
-  var load = minga.house_becalmed()
-  for _ in 0..30 {
-    load.move_along(haul.Help { boats: minga.settings.boats, pace: 600 })
+  footing = minga.house_becalmed().footing else panic("it's held up")
+  var going = Motion()
+  for _ in 0..2 * 60 {
+    _ = haul.haul(edit going, footing, haul.Help { boats: minga.settings.boats, pace: 600 })
   }
 
-  load.speed() >= 0.02
+  going.millimeters_per_second() >= 20
 }
 
 // What a viewer takes each caption to mean. One that isn't listed here is never true.
@@ -719,6 +721,17 @@ test "where the crests inch the house along, more boats are asked for whenever i
   }
 
   expect minga.house.x().is_near(88.8, 0.2)
+}
+
+test "no more boats are asked for while one that's only just enough gets the house going" {
+  settings = Settings { rain: 0, teams: 6, boats: 1, spacing: 1, tide: 0 }
+  var minga = Minga(47_513, settings)
+  expect run_until(edit minga, settings, now => now.help().boats == 1)
+  expect minga.stalled > 2
+  while minga.house.is_still() {
+    expect caption(minga) == "The sea will come no closer, so the boats have to fetch the house."
+    minga.tick(settings)
+  }
 }
 
 test "wherever a tow grounds, in any swell, the caption is true and holds while the house is still" (

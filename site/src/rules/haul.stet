@@ -26,8 +26,10 @@ const newtons_per_neighbour = 800
 const drag = 5
 
 // A pull that only just beats the grip makes the house creep, until a few millimeters on it meets a
-// little more. With this many newtons to spare, it's going 2 cm a second within a second or so.
-const to_spare = 250
+// little more. So it takes this many newtons to spare to free it. Boats need fewer, since they
+// don't stop trying, and theirs are enough to have it going 2 cm a second in 2 s.
+const spare_for_teams = 250
+const spare_for_boats = 100
 
 // The ground at one place where the house touches it. A positive grade is uphill.
 pub data Surface { friction: Friction, grade: Grade }
@@ -128,14 +130,14 @@ pub fn teams_needed(footing: Footing) -> Teams {
 pub fn teams_to_free(footing: Footing) -> Teams {
   claim never panics
 
-  max(footing.hold() + to_spare, 0).ceil_div(newtons_per_team)
+  max(footing.hold() + spare_for_teams, 0).ceil_div(newtons_per_team)
 }
 
 // The same for boats.
 pub fn boats_to_free(footing: Footing) -> Boats {
   claim never panics
 
-  max(footing.hold() + to_spare, 0).ceil_div(newtons_per_boat)
+  max(footing.hold() + spare_for_boats, 0).ceil_div(newtons_per_boat)
 }
 
 // The most pull that a house at rest can take without starting.
@@ -178,12 +180,16 @@ pub fn haul(edit motion: Motion, footing: Footing, help: Help) -> Forces {
     motion.travel <= old motion.travel
   }
 
-  // The teams that the page asks for don't leave it creeping, and nor do the boats that it counts
-  // as enough. While it's under 2 cm a second, it gains a millimeter a second in every four ticks.
+  // The teams that the page asks for don't leave it creeping. While it's under 2 cm a second, it
+  // gains a millimeter a second in every four ticks.
   spec is_creeping = 0 <= old motion.momentum < momentum_at(20) and help.pace >= 50
-  claim if is_creeping
-      and (help.teams >= teams_to_free(footing) or help.boats >= boats_to_free(footing)) {
+  claim if is_creeping and help.teams >= teams_to_free(footing) {
     (motion.momentum - old motion.momentum) * 4 >= momentum_at(1)
+  }
+
+  // Nor do the boats that it counts as enough, though they may take longer.
+  claim if is_creeping and help.boats >= boats_to_free(footing) {
+    motion.momentum > old motion.momentum
   }
 
   // On dry land, a house that's been halted never runs away down the hill.

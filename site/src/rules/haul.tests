@@ -28,9 +28,9 @@ test "two teams stick in mud that three get through" {
 }
 
 test "helpers that would only make the house creep aren't enough to free it" {
-  (creeps, goes) = (on_land(249, 0), on_land(247, 0))
-  expect (teams_needed(creeps), teams_to_free(creeps), boats_to_free(creeps)) == (2, 3, 2)
-  expect (teams_needed(goes), teams_to_free(goes), boats_to_free(goes)) == (2, 2, 1)
+  expect teams_needed(on_land(248, 0)) == 2
+  expect teams_to_free(on_land(248, 0)) == 3 and teams_to_free(on_land(247, 0)) == 2
+  expect boats_to_free(on_land(250, 0)) == 2 and boats_to_free(on_land(249, 0)) == 1
 }
 
 test "a slope moves the house with nobody pulling, and the stern rope holds it to a walk" {
