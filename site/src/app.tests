@@ -1,7 +1,7 @@
 import test_tabs { css, wait }
 import ./looking {
   Color, band, caption, choose, skip, watch, is_sea, is_glow, is_cream, is_dark, is_gold, is_grass,
-  is_red, is_sky, is_brown, is_slate, is_soil, is_teal, is_wood, open_world, row, share,
+  is_red, is_sky, is_brown, is_slate, is_soil, is_teal, is_wood, kilograms, open_world, row, share,
 }
 
 with test_tabs
@@ -59,10 +59,10 @@ test "at the beach, the flood turns the roots to a blue glow, and the band follo
   watch(tab, 28s)
   expect caption(tab)
     == "The flood The water takes up the load, and the golden roots melt into blue."
-  kilograms = band(tab).filter_map(text => text.split(' ').list()[1].replace(",", "").to_int())
-  expect kilograms.sum() == 10_000 and 5500 < kilograms[1] < 8000
+  shares = kilograms(tab)
+  expect shares.sum() == 10_000 and 5500 < shares[1] < 8000
   blue_part = tab.bounding_box(css(".blue")).width / tab.bounding_box(css(".bar")).width
-  expect blue_part.is_near(F64(kilograms[1]) / 10_000.0, 0.01)
+  expect blue_part.is_near(F64(shares[1]) / 10_000.0, 0.01)
 
   watch(tab, 10s)
   expect band(tab) == ["Ground 0 kg", "Water 10,000 kg"]

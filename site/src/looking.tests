@@ -78,6 +78,11 @@ pub fn choose(tab: BrowserTab, slider: Str, value: Str) {
 pub fn band(tab: BrowserTab) -> List<Text> { tab.texts(css(".band span")) }
 pub fn caption(tab: BrowserTab) -> Text { tab.texts(css("header p")).join("") }
 
+// The band's figures for the ground and the water.
+pub fn kilograms(tab: BrowserTab) -> List<Int> {
+  band(tab).filter_map(text => text.split(' ').list()[1].replace(",", "").to_int())
+}
+
 pub fn row(tab: BrowserTab, from: Int, to: Int, y: Int) -> List<Color> {
   List.filled_by(to - from, x => color(tab, from + x, y))
 }

@@ -1,5 +1,5 @@
 import test_tabs { BrowserTab, css, open_blank_tab, open_tab, wait }
-import ./looking { band, caption, controls, open_world }
+import ./looking { band, caption, controls, kilograms, open_world }
 
 with test_tabs
 
@@ -60,6 +60,72 @@ test "pausing stops the tide, and playing starts it again" {
   tab.click("Play")
   wait(3500ms)
   expect readings(tab)[4] == "-1.0 m"
+}
+
+test "a skip in a pause goes to the next chapter, and stays paused there" {
+  set_time_limit(5m)
+  tab = open_undrawn()
+  tab.click("Pause")
+  tab.click("Skip ahead")
+  said = caption(tab)
+  expect said.starts_with("The bog") and tab.is_visible("Play")
+  expect log_figures(tab) == ["2,600", "2,200", "1,800", "2,300", "1,100"]
+  wait(20s)
+  expect log_figures(tab) == ["2,600", "2,200", "1,800", "2,300", "1,100"]
+  expect caption(tab) == said
+}
+
+test "each amount of rain has its word" {
+  set_time_limit(5m)
+  tab = open_undrawn()
+  for (from, to, word) in [
+    (0, 0, "none"), (1, 3, "drizzle"), (4, 7, "showers"), (8, 10, "downpour"),
+  ] {
+    for rain in from..=to {
+      tab.type("Rain", "{rain}")
+      expect readings(tab)[0] == word
+    }
+  }
+}
+
+test "Heave! is enabled as the bog, the beach and the far shore begin, and not as the others do" {
+  set_time_limit(5m)
+  tab = open_undrawn()
+  for (chapter, is_enabled) in [
+    ("The bog", true), ("The beach", true), ("The flood", false), ("The channel", false),
+    ("The ebb", false), ("The far shore", true), ("The curanto", false),
+  ] {
+    tab.click("Skip ahead")
+    expect caption(tab).starts_with(chapter) and tab.is_enabled("Heave!") == is_enabled
+  }
+}
+
+test "a tide that's switched off in the flood stays where it is, and shares the house with the ground" {
+  set_time_limit(5m)
+  tab = open_undrawn()
+  for _ in 0..3 { tab.click("Skip ahead") }
+  wait(22s)
+  tab.click("Let the tide run")
+  expect readings(tab)[4] == "-0.1 m"
+  wait(20s)
+  expect readings(tab)[4] == "-0.1 m" and caption(tab).starts_with("The flood")
+  expect kilograms(tab).size == 2 and kilograms(tab).all(kg => kg > 3000)
+}
+
+test "another coast keeps all the settings" {
+  set_time_limit(5m)
+  tab = open_undrawn()
+  for (slider, value) in [
+    ("Rain", "5"), ("Ox teams", "4"), ("Log spacing", "24"), ("Boats", "3"), ("Tide", "5"),
+  ] {
+    tab.type(slider, value)
+  }
+
+  tab.click("Skip ahead")
+  tab.click("Another coast")
+  expect caption(tab).starts_with("The hill")
+  expect readings(tab) == ["showers", "4", "2.4 m", "3", "0.5 m"]
+  expect not tab.is_checked("Let the tide run")
 }
 
 test "a browser with no GPU is told so" {

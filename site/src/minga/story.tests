@@ -28,6 +28,18 @@ test "skipping can't get a house out of the mud, but the teams that the caption 
   expect minga.house.x() > stuck_at + 1
 }
 
+test "with one team a skip stops as the bog begins, and the next gives up after two minutes" {
+  settings = Settings { teams: 1 }
+  var minga = Minga(1, Settings {})
+  skip_ahead(edit minga, settings)
+  expect chapter(minga) == :bog and minga.sea.time.is_near(44.2, 0.05)
+
+  from = copy minga.sea.time
+  skip_ahead(edit minga, settings)
+  expect (minga.sea.time - from).is_near(120, 0.001) and minga.house.x().is_near(52, 0.05)
+  expect caption(minga) == "The house is held fast. 2 ox teams would free it."
+}
+
 test "with the tide high, the four teams that the caption asks for free the house" {
   settings = Settings { rain: 1, tide: 1.3, boats: 0 }
   var minga = Minga(3, settings)
@@ -173,6 +185,45 @@ test "whatever the viewer does, the caption has the tide going the way that it i
       }
     }
   }
+}
+
+// From the next tick on, the captions are these and no others, each from its time to within 0.1 s.
+// The last is followed for a second.
+fn expect_captions(edit minga: Minga, settings: Settings, expected: [(F32, Str)]) {
+  var told = List<(F32, Text)>()
+  while minga.sea.time < expected[expected.size - 1].0 + 1 {
+    minga.tick(settings)
+    words = caption(minga)
+    if told.is_empty() or told[told.size - 1].1 != words { told.push((minga.sea.time, words)) }
+  }
+
+  expect told.size == expected.size
+  for at, (time, words) in expected { expect told[at].1 == words and told[at].0.is_near(time, 0.1) }
+}
+
+test "a tide that's dragged down in the flood hands the house back, and leaves it to the boats" {
+  var minga = opened_and_set(Settings {}, 105)
+  expect_captions(edit minga, Settings { tide: -1.3 }, [
+    (105, "The tide goes out, and hands the house back to the ground."),
+    (107.5, "The tide goes out, and leaves the house on the sand."),
+    (113.8, "The sea will come no closer, so the boats have to fetch the house."),
+  ])
+}
+
+test "oxen that a rising tide sends up the far beach in a halt finish resting before they pull" {
+  var minga = opened_and_set(Settings {}, 100)
+  while minga.sea.time < 208 { minga.tick(Settings { tide: -1.3 }) }
+  expect minga.is_halted() and minga.house.x().is_near(145.4, 0.05)
+  expect caption(minga) == "The house is held fast. 4 ox teams would free it. The oxen are resting."
+  expect_captions(edit minga, Settings { tide: 1.3 }, [
+    (208, "The house is held fast. 4 ox teams would free it. The oxen are resting."),
+    (
+      211.1,
+      "The oxen are on their way up to shallower water, to pull from there. They'll finish resting first.",
+    ),
+    (214.7, "The oxen are resting. The drovers water them while they get their breath back."),
+    (218, "The far shore's oxen and neighbours take the ropes for the last climb."),
+  ])
 }
 
 // Whether something happens within so many seconds, if the viewer does nothing more.
