@@ -3,7 +3,8 @@ import shading { vec2 }
 import test_tabs { BoundingBox, BrowserTab, css, open_blank_tab, wait }
 import ./looking { Color, choose, controls, is_gold, share, show_sliders }
 import ./minga/house { half_length, log_radius }
-import ./minga/minga { Minga, Settings, opened_and_set }
+import ./minga/journeys { opened_and_set }
+import ./minga/minga { Minga, Settings }
 import ./minga/story { Chapter }
 import ./picture/camera { Camera }
 import ./picture/shingles

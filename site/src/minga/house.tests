@@ -1,4 +1,5 @@
-import ./minga { Meddlings, Minga, Settings, Stage, meddled, run_for, run_until }
+import ./journeys { Meddlings, left_alone_until, make_changes, run_for, run_until }
+import ./minga { Minga, Settings, Stage }
 import ./rollers
 
 const land = Coast(1)
@@ -30,8 +31,8 @@ test "at rest, the pushes of ground and water come to one house, and are the sha
   expect_one_house(settled(logs_at(each(1.0, 2.8)), each(0.0, 1.0), each(-1.0, 0.7, 1.0, 1.3, 2.5)))
 }
 
-// The house as it would come to rest if everyone halted now, and the sea fell still.
-fn halted(minga: Minga) -> House {
+// The house as it would come to rest if everyone stopped now, and the sea fell still.
+fn come_to_rest(minga: Minga) -> House {
   (calm, are_lashed) = (Sea { level: minga.sea.level, swell: 0 }, minga.are_logs_lashed())
   var house = minga.house, logs = copy minga.logs
   for _ in 0..900 {
@@ -48,8 +49,8 @@ fn displaced_kg(house: House, level: F32) -> F32 {
   depths.sum(depth => max(depth, 0) / 0.85 * 100)
 }
 
-fn expect_one_house_if_halted(minga: Minga) {
-  house = halted(minga)
+fn expect_one_house_at_rest(minga: Minga) {
+  house = come_to_rest(minga)
   expect_one_house(house)
 
   // The simulation feels the water at nine points, and so makes a little too much of a dipped end.
@@ -57,32 +58,31 @@ fn expect_one_house_if_halted(minga: Minga) {
   expect (house.lift / 10).is_near(displaced_kg(house, minga.sea.level), leeway)
 }
 
-test "halted anywhere from the hill to its new site, the pushes come to one house" {
+test "stopped anywhere from the hill to its new site, the pushes come to one house" {
   set_time_limit(5m)
   (rain, spacing) = each((F32(0), F32(1)), (F32(1), F32(2.8)))
   settings = Settings { rain, spacing, teams: 6, boats: 3, tide: each(none, -1.3, 0.0, 1.3) }
   var minga = Minga(u16(each(2, 3)), settings)
   while minga.seconds_home < 3 {
     expect minga.sea.time < 600
-    expect_one_house_if_halted(minga)
+    expect_one_house_at_rest(minga)
     run_for(edit minga, settings, 2)
   }
 }
 
-test "whatever the viewer has done, the pushes on a halted house come to one house" (
+test "whatever the viewer has done, the pushes on a house at rest come to one house" (
   seed: u16,
   from: Stage,
   changes: Meddlings,
 ) {
   set_time_limit(5m)
-  var minga = meddled(seed, from, [])
-  for change in changes {
-    settings = change.begin(edit minga)
-    for _ in 0..=change.wait {
-      run_for(edit minga, settings, 4)
-      expect_one_house_if_halted(minga)
+  var minga = left_alone_until(seed, from)
+  make_changes(edit minga, changes, (edit changed, change) => {
+    for _ in 0..change.spells() {
+      run_for(edit changed, change.settings(), 4)
+      expect_one_house_at_rest(changed)
     }
-  }
+  })
 }
 
 test "when a minga really stops, in the bog, on either beach or at home, the band has the pushes" {

@@ -1,55 +1,6 @@
-// Runs until the minga has done something, or ten minutes are up. On the way it checks all that has
-// to be true at every moment.
-pub fn run_until(edit minga: Minga, settings: Settings, is_done: fn(Minga) -> Bool) -> Bool {
-  for _ in 0..3600 {
-    if is_done(minga) { return true }
-    for _ in 0..10 { minga.tick(settings) }
-    expect_all_well(minga)
-  }
-
-  false
-}
-
-pub fn run_for(edit minga: Minga, settings: Settings, seconds: F32) {
-  end = minga.sea.time + seconds
-  expect run_until(edit minga, settings, now => now.sea.time >= end)
-}
-
-// The page opens on the first coast with the usual settings, and the viewer sets others at once.
-pub fn opened_and_set(settings: Settings, seconds: F32) -> Minga {
-  var minga = Minga(1, Settings {})
-  while minga.sea.time < seconds { minga.tick(settings) }
-  minga
-}
-
-pub fn expect_all_well(minga: Minga) {
-  expect minga.house.bearing is not none
-  expect minga.house.tilt.abs() < 0.35
-  for feet in minga.near.walkers() + minga.far.walkers() {
-    expect minga.sea.level - minga.land.height(feet.x) < 1.1
-
-    // The camera stops at the ends of the coast, and a team with its drover reaches this far.
-    expect 2.7 < feet.x < coast.length - 2.7
-  }
-
-  // A pair of porters stand on each side of their place.
-  for pair in minga.near.crew + minga.far.crew {
-    lowest = min(minga.land.height(pair.feet.x - 0.7), minga.land.height(pair.feet.x + 0.7))
-    expect minga.sea.level - lowest < 1.1
-  }
-
-  for one in minga.near.folk + minga.far.folk {
-    if one.role == :child { expect minga.land.height(one.feet.x) > minga.sea.level }
-  }
-
-  for boat in minga.fleet { expect minga.sea.level - minga.land.height(boat.x) > 0.5 }
-
-  // Short of the water and of the flat, the house is the oxen's to move, and on rolling logs.
-  coming_level = max(minga.sea.level, minga.settings.tide else low_water)
-  is_given_up = minga.are_logs_lashed() or minga.help().boats > 0
-  if is_given_up and minga.house.x() < coast.launching_place - 2 {
-    expect is_water_within(minga, 5, coming_level)
-  }
+import ./journeys {
+  Meddling, Meddlings, Notch, is_water_within, left_alone_until, meddled, run_for, run_until,
+  watch_past,
 }
 
 test "left alone, a minga goes through each stage once, and is never stuck" {
@@ -62,61 +13,6 @@ test "left alone, a minga goes through each stage once, and is never stuck" {
   })
 
   expect stages == Stage.all
-}
-
-pub type Notch = Int where 0 <= it <= 8
-
-// The viewer sets every slider, may call Heave!, and leaves it at that for a while.
-pub data Meddling {
-  rain: Notch,
-  teams: Teams,
-  boats: Boats,
-  spacing: Notch,
-  tide: Notch?,
-  wait: Notch,
-  heaves: Bool = false,
-}
-
-pub type Meddlings = List<Meddling> where 1 <= it.size <= 6
-
-pub fn Meddling.settings(self) -> Settings {
-  Settings {
-    rain: F32(@rain) / 8,
-    teams: @teams,
-    boats: @boats,
-    spacing: mix(1, 2.8, F32(@spacing) / 8),
-    tide: @tide.map(notch => mix(low_water, high_water, F32(notch) / 8)),
-  }
-}
-
-// Gives any shout, and returns the settings to go on with.
-pub fn Meddling.begin(self, edit minga: Minga) -> Settings {
-  if @heaves { minga.call_heave() }
-  @settings()
-}
-
-// A minga that's left alone until a stage, and is then meddled with.
-pub fn meddled(seed: u16, from: Stage, changes: [Meddling]) -> Minga {
-  var minga = Minga(seed, Settings {})
-  expect run_until(edit minga, Settings {}, now => now.stage == from)
-  for change in changes {
-    settings = change.begin(edit minga)
-    run_for(edit minga, settings, F32(change.wait + 1) * 7)
-  }
-
-  minga
-}
-
-// The same, but it's looked at six times a second from that stage on.
-pub fn watch_journey(seed: u16, from: Stage, changes: [Meddling], look: fn(Minga)) {
-  var minga = meddled(seed, from, [])
-  for change in changes {
-    (settings, end) = (change.begin(edit minga), minga.sea.time + F32(change.wait + 1) * 7)
-    expect run_until(edit minga, settings, now => {
-      look(now)
-      now.sea.time >= end
-    })
-  }
 }
 
 fn all_help_gets_it_home(edit minga: Minga) -> Bool {
@@ -191,7 +87,7 @@ test "with no oxen the house stays on its site, until the neighbours heave" {
 test "the neighbours heave for eight seconds after a shout, on either shore" {
   // On the hill, two of the eight stay on the stern rope.
   (stage, pushing, holding) = each((Stage.hauling, 6, 2), (Stage.climbing, 8, 0))
-  var minga = meddled(1, stage, [])
+  var minga = left_alone_until(1, stage)
   run_for(edit minga, Settings {}, 20)
   minga.call_heave()
   run_for(edit minga, Settings {}, 7.5)
@@ -276,15 +172,6 @@ test "a sudden ebb doesn't strand a boat on the flat" {
   expect minga.sea.level < -1.2
 }
 
-// Paces out the ground in front of the house, to see if a sea at this level comes so near.
-fn is_water_within(minga: Minga, meters: Int, level: F32) -> Bool {
-  for step in 0..=meters * 4 {
-    if minga.land.height(minga.house.bow() + F32(step) / 4) <= level { return true }
-  }
-
-  false
-}
-
 fn expect_oxen_to_reach_the_water(edit minga: Minga, settings: Settings) {
   var pulling = minga.help().teams
   expect run_until(edit minga, settings, now => {
@@ -338,10 +225,8 @@ test "if the tide falls again, the oxen take the house back and follow the water
   var minga = Minga(1, high), stages: List<Stage> = [:launching]
   expect run_until(edit minga, Settings { ..high, teams: 6 }, now => now.stage == :launching)
 
-  end = minga.sea.time + 90
-  expect run_until(edit minga, Settings { ..high, tide: each(1.2, 0.0, -1.3) }, now => {
+  watch_past(edit minga, Settings { ..high, tide: each(1.2, 0.0, -1.3) }, 90, now => {
     if stages.last() != now.stage { stages.push(now.stage) }
-    now.sea.time > end
   })
 
   expect stages == [:launching, :hauling, :launching]

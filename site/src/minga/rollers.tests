@@ -1,4 +1,5 @@
-import ./minga { Meddlings, Settings, Stage, meddled, opened_and_set }
+import ./journeys { Meddlings, left_alone_until, opened_and_set, watch_each_tick }
+import ./minga { Settings, Stage }
 
 fn air_under(log: Roller, land: Coast) -> F32 { log.at.y - log_radius - land.height(log.at.x) }
 
@@ -21,17 +22,12 @@ test "whatever the viewer does, a log that nothing holds up is on the ground in 
   changes: Meddlings,
 ) {
   set_time_limit(5m)
-  var minga = meddled(seed, from, []), ticks_free = [0; log_count]
-  for change in changes {
-    settings = change.begin(edit minga)
-    for _ in 0..(change.wait + 1) * 7 * 60 {
-      minga.tick(settings)
-      for number, log in minga.logs {
-        is_held =
-          log.place is :carried | :stowed or (log.place == :under and minga.are_logs_lashed())
-        ticks_free[number] = if is_held { 0 } else { ticks_free[number] + 1 }
-        if ticks_free[number] >= 30 { expect air_under(log, minga.land) <= 0.05 }
-      }
+  var minga = left_alone_until(seed, from), ticks_free = [0; log_count]
+  watch_each_tick(edit minga, changes, 7, (_, now) => {
+    for number, log in now.logs {
+      is_held = log.place is :carried | :stowed or (log.place == :under and now.are_logs_lashed())
+      ticks_free[number] = if is_held { 0 } else { ticks_free[number] + 1 }
+      if ticks_free[number] >= 30 { expect air_under(log, now.land) <= 0.05 }
     }
-  }
+  })
 }

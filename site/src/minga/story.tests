@@ -1,10 +1,11 @@
 import ../land/coast
 import ../rules/haul { Teams }
 import ../rules/motion { Motion }
-import ./minga {
-  Meddling, Meddlings, Notch, Stage, expect_all_well, meddled, opened_and_set, run_for, run_until,
-  watch_journey,
+import ./journeys {
+  Meddling, Meddlings, Notch, expect_all_well, left_alone_until, meddled, opened_and_set, run_for,
+  run_to, run_until, watch_each_tick, watch_journey, watch_past, will,
 }
+import ./minga { Stage }
 
 test "skipping ahead visits every chapter, and ends up just where watching would" {
   var skipped = Minga(1, Settings {}), watched = Minga(1, Settings {})
@@ -165,26 +166,21 @@ test "whatever the viewer does, the caption has the tide going the way that it i
   changes: Meddlings,
 ) {
   set_time_limit(5m)
-  var minga = meddled(seed, if is_across { :landing } else { :launching }, [])
+  var minga = left_alone_until(seed, if is_across { :landing } else { :launching })
   run_for(edit minga, Settings {}, 15)
   var words = caption(minga), level_when_said = minga.sea.level
-  for change in changes {
-    settings = change.begin(edit minga)
-    for _ in 0..(change.wait + 1) * 120 {
-      level = copy minga.sea.level
-      minga.tick(settings)
-      if caption(minga) != words { (words, level_when_said) = (caption(minga), minga.sea.level) }
+  watch_each_tick(edit minga, changes, 2, (before, now) => {
+    if caption(now) != words { (words, level_when_said) = (caption(now), now.sea.level) }
 
-      // The last few centimeters of a tide count as slack water.
-      rise = minga.sea.level - level_when_said
-      if words.contains("goes out") { expect rise <= 0 and minga.is_tide_turning() }
-      if words.contains("coming in") { expect rise >= 0 and minga.is_tide_turning() }
-      if words.contains("takes up the load") { expect rise > -0.06 }
-      if chapter(minga) == :ebb and minga.sea.level > level and minga.is_tide_turning() {
-        expect words.contains("coming in")
-      }
+    // The last few centimeters of a tide count as slack water.
+    rise = now.sea.level - level_when_said
+    if words.contains("goes out") { expect rise <= 0 and now.is_tide_turning() }
+    if words.contains("coming in") { expect rise >= 0 and now.is_tide_turning() }
+    if words.contains("takes up the load") { expect rise > -0.06 }
+    if chapter(now) == :ebb and now.sea.level > before.sea.level and now.is_tide_turning() {
+      expect words.contains("coming in")
     }
-  }
+  })
 }
 
 // From the next tick on, the captions are these and no others, each from its time to within 0.1 s.
@@ -212,7 +208,7 @@ test "a tide that's dragged down in the flood hands the house back, and leaves i
 
 test "oxen that a rising tide sends up the far beach in a halt finish resting before they pull" {
   var minga = opened_and_set(Settings {}, 100)
-  while minga.sea.time < 208 { minga.tick(Settings { tide: -1.3 }) }
+  run_to(edit minga, Settings { tide: -1.3 }, 208)
   expect minga.is_halted() and minga.house.x().is_near(145.4, 0.05)
   expect caption(minga) == "The house is held fast. 4 ox teams would free it. The oxen are resting."
   expect_captions(edit minga, Settings { tide: 1.3 }, [
@@ -224,17 +220,6 @@ test "oxen that a rising tide sends up the far beach in a halt finish resting be
     (214.7, "The oxen are resting. The drovers water them while they get their breath back."),
     (218, "The far shore's oxen and neighbours take the ropes for the last climb."),
   ])
-}
-
-// Whether something happens within so many seconds, if the viewer does nothing more.
-fn will(minga: Minga, seconds: Int, happens: fn(Minga) -> Bool) -> Bool {
-  var later = copy minga
-  for _ in 0..seconds * 60 {
-    if happens(later) { return true }
-    later.tick(minga.settings)
-  }
-
-  false
 }
 
 // How far up the far shore its first team will have gone when a team has the ropes, if one soon
@@ -448,7 +433,7 @@ test "the far shore opens with the oxen on their way, and tells of the climb onc
 }
 
 test "oxen that a rising tide sends back up the far beach aren't said to be coming down" {
-  var minga = meddled(1, :launching, [])
+  var minga = left_alone_until(1, :launching)
   expect run_until(edit minga, Settings { tide: -1.3 }, now => now.help().teams == 3)
   from = copy minga.far.herd[0].feet.x
   minga.tick(Settings { tide: 1.3 })
@@ -463,15 +448,12 @@ test "oxen that a rising tide sends back up the far beach aren't said to be comi
 test "whenever and wherever the tide is moved under the far shore's oxen, the caption is true" {
   set_time_limit(5m)
   before = Settings { teams: each(1, 6), tide: each(-1.3, 0.0, 1.3) }
-  var minga = meddled(1, :crossing, [])
+  var minga = left_alone_until(1, :crossing)
   expect run_until(edit minga, before, now => now.stage == :climbing)
   for _ in 0..4 {
     for tide in [-1.3, -0.4, 0.4, 1.3] {
       var moved = copy minga
-      expect run_until(edit moved, Settings { ..before, tide: F32(tide) }, now => {
-        expect_true_caption(now)
-        now.sea.time > minga.sea.time + 15
-      })
+      watch_past(edit moved, Settings { ..before, tide: F32(tide) }, 15, expect_true_caption)
     }
 
     run_for(edit minga, before, 6)
@@ -480,7 +462,7 @@ test "whenever and wherever the tide is moved under the far shore's oxen, the ca
 
 // The boats have let go off the far beach, and no oxen have been sent for.
 fn left_in_the_shallows(tide: F32) -> Minga {
-  var minga = meddled(1, :crossing, [])
+  var minga = left_alone_until(1, :crossing)
   expect run_until(edit minga, Settings { teams: 0, tide }, now => now.stage == :climbing)
   run_for(edit minga, copy minga.settings, 20)
   minga
@@ -504,7 +486,7 @@ test "a house that the neighbours can't wade out to isn't said to be up to them"
 
 // The settings are chosen in the channel, and left until the house has gone as far as it will.
 fn hauled_in(seed: u16, settings: Settings) -> Minga {
-  var minga = meddled(seed, :crossing, [])
+  var minga = left_alone_until(seed, :crossing)
   expect run_until(edit minga, Settings { ..settings, boats: 2 }, now => now.stage == :climbing)
   run_for(edit minga, settings, 90)
   minga
@@ -540,14 +522,11 @@ test "on any far beach and in any swell, the caption of a stalled house holds st
   set_time_limit(5m)
   settings = Meddling { ..chosen, tide, teams: chosen.teams % 4 }.settings()
   var minga = hauled_in(seed, settings), told = List<Text>()
-  end = minga.sea.time + 15
-  expect run_until(edit minga, settings, now => {
+  watch_past(edit minga, settings, 15, now => {
     if now.stalled > 2 {
       words = without_rests(caption(now))
       if told.last() != words { told.push(words) }
     }
-
-    now.sea.time > end
   })
 
   expect told.size <= 2
@@ -555,26 +534,24 @@ test "on any far beach and in any swell, the caption of a stalled house holds st
 
 fn is_of_the_slope(minga: Minga) -> Bool { caption(minga).starts_with("The slope does the work") }
 
-// Reads the caption at every tick. `ticks_gone` counts from when it was last the slope's.
-fn watch_slope_caption(edit minga: Minga, settings: Settings, ticks: Int, edit ticks_gone: Int) {
-  for _ in 0..ticks {
-    minga.tick(settings)
-    if is_of_the_slope(minga) {
-      expect ticks_gone == 0 or ticks_gone >= 3 * 60
-      ticks_gone = 0
-    } else {
-      ticks_gone += 1
-    }
-
-    if ticks_gone <= 3 * 60 { expect_true_caption(minga) }
+// This is for every tick. `ticks_gone` counts from when the caption was last the slope's.
+fn expect_slope_not_to_blink(minga: Minga, edit ticks_gone: Int) {
+  if is_of_the_slope(minga) {
+    expect ticks_gone == 0 or ticks_gone >= 3 * 60
+    ticks_gone = 0
+  } else {
+    ticks_gone += 1
   }
+
+  if ticks_gone <= 3 * 60 { expect_true_caption(minga) }
 }
 
 test "the slope's caption is shown on the hill, and never comes back within 3 s of going" {
   (seed, settings) = each((u16(4), Settings {}), (u16(1), Settings { teams: 6, spacing: 2.8 }))
   var minga = Minga(seed, settings), ticks_gone = 1000, shown_on_hill = 0
   while minga.stage == :hauling {
-    watch_slope_caption(edit minga, settings, 1, edit ticks_gone)
+    minga.tick(settings)
+    expect_slope_not_to_blink(minga, edit ticks_gone)
     if chapter(minga) == :hill and ticks_gone == 0 { shown_on_hill += 1 }
   }
 
@@ -587,10 +564,12 @@ test "whatever the viewer does, the slope's caption stays away for 3 s, with a t
 ) {
   set_time_limit(5m)
   var minga = Minga(seed, Settings {}), ticks_gone = 1000
-  for change in changes {
-    settings = change.begin(edit minga)
-    watch_slope_caption(edit minga, settings, (change.wait + 1) * 4 * 60, edit ticks_gone)
-  }
+  watch_each_tick(
+    edit minga,
+    changes,
+    4,
+    (_, now) => expect_slope_not_to_blink(now, edit ticks_gone),
+  )
 }
 
 test "oxen that are all on the ropes, and straining in the bog, aren't said to be taking them up" {
@@ -662,7 +641,7 @@ test "the advice for a creeping house outlasts each change of settings that does
 }
 
 test "the advice goes when an ebb lets the porters unlash the logs, and the teams are then enough" {
-  var minga = meddled(1, :crossing, [])
+  var minga = left_alone_until(1, :crossing)
   expect run_until(edit minga, Settings { tide: 0.4 }, now => now.order is :stand_easy(_))
   expect minga.are_logs_lashed() and teams_asked_for(minga) == 4
 

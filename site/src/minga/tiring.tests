@@ -1,6 +1,10 @@
 // The oxen's breath and their rests, over whole journeys.
 import ../rules/breath
-import ./minga { Meddlings, Minga, Settings, Stage, meddled, run_for }
+import ./journeys {
+  Meddlings, at_first_halt, is_pulling, left_alone_until, look_at_tick, make_changes, run_for,
+  standing_easy, ticks_until, watch_each_tick,
+}
+import ./minga { Minga, Settings, Stage }
 import ./story { caption }
 
 fn breaths(minga: Minga) -> List<F32> {
@@ -59,40 +63,14 @@ test "whatever the viewer does, each team's breath follows its effort at every t
   changes: Meddlings,
 ) {
   set_time_limit(5m)
-  var minga = meddled(seed, if is_across { :climbing } else { :hauling }, [])
-  for change in changes {
-    settings = change.begin(edit minga)
-    for _ in 0..(change.wait + 1) * 4 * 60 {
-      before = copy minga
-      minga.tick(settings)
-      expect_breath_by_the_rule(before, minga)
-    }
-  }
+  var minga = left_alone_until(seed, if is_across { :climbing } else { :hauling })
+  watch_each_tick(edit minga, changes, 4, expect_breath_by_the_rule)
 }
 
 // ## Halts
 
-// Goes on a tick at a time, and returns how many that took.
-pub fn ticks_until(edit minga: Minga, settings: Settings, is_done: fn(Minga) -> Bool) -> Int {
-  var ticks = 0
-  while not is_done(minga) {
-    expect ticks < 600 * 60
-    minga.tick(settings)
-    ticks += 1
-  }
-
-  ticks
-}
-
-// The first coast, in the first tick of its first halt.
-pub fn halted(settings: Settings) -> Minga {
-  var minga = Minga(1, settings)
-  _ = ticks_until(edit minga, settings, now => now.is_halted())
-  minga
-}
-
 fn two_seconds_into_the_halt() -> Minga {
-  var minga = halted(Settings {})
+  var minga = at_first_halt(Settings {})
   for _ in 1..120 { minga.tick(Settings {}) }
   minga
 }
@@ -100,7 +78,7 @@ fn two_seconds_into_the_halt() -> Minga {
 const at_rest = "The oxen are resting. The drovers water them while they get their breath back."
 
 test "left alone, there's one halt of 12.5 s, at about 248 s and 174 m" {
-  var minga = halted(Settings {})
+  var minga = at_first_halt(Settings {})
   expect minga.sea.time.is_near(248, 0.5) and minga.house.x().is_near(174, 0.5)
   stopped_at = minga.house.x()
   ticks = ticks_until(edit minga, Settings {}, now => {
@@ -117,7 +95,7 @@ test "left alone, there's one halt of 12.5 s, at about 248 s and 174 m" {
 }
 
 test "in showers there's a halt in the bog, at about 57 s and 58 m" {
-  minga = halted(Settings { rain: 0.7 })
+  minga = at_first_halt(Settings { rain: 0.7 })
   expect minga.sea.time.is_near(57, 0.5) and minga.house.x().is_near(58, 0.5)
   expect story.chapter(minga) == :bog
 }
@@ -181,17 +159,6 @@ test "a halt ends when a rising tide hands the house to the boats" {
 
 const one_team = Settings { teams: 1 }
 const two_would_free_it = "The house is held fast. 2 ox teams would free it."
-
-fn is_pulling(minga: Minga) -> Bool { minga.house.forces.pull > 0 }
-
-// One team is stuck in the bog, and has just begun to stand easy.
-pub fn standing_easy() -> Minga {
-  var minga = Minga(1, one_team)
-  run_for(edit minga, one_team, 100)
-  _ = ticks_until(edit minga, one_team, is_pulling)
-  _ = ticks_until(edit minga, one_team, now => not is_pulling(now))
-  minga
-}
 
 fn easy_with_full_breath() -> Minga {
   var minga = standing_easy()
@@ -357,17 +324,17 @@ test "whatever the viewer does, rests come and go on time, and the advice carrie
   changes: Meddlings,
 ) {
   set_time_limit(5m)
-  var minga = meddled(seed, if is_across { :climbing } else { :hauling }, [])
+  var minga = left_alone_until(seed, if is_across { :climbing } else { :hauling })
   var onlooker = Onlooker {}
-  for change in changes {
+  make_changes(edit minga, changes, (edit changed, change) => {
     // Few teams make for many rests.
-    settings = Settings { ..change.begin(edit minga), teams: change.teams % 4 }
-    if change.heaves and not minga.is_halted() { onlooker.shout_left = 8 * 60 }
-    for _ in 0..(change.wait + 1) * 7 * 60 {
-      before = copy minga
-      minga.tick(settings)
-      onlooker.expect_rests_on_time(before, minga)
-      expect_advice_to_carry_over(before, minga)
+    settings = Settings { ..change.settings(), teams: change.teams % 4 }
+    if change.heaves and not changed.is_halted() { onlooker.shout_left = 8 * 60 }
+    for _ in 0..change.spells() * 7 * 60 {
+      look_at_tick(edit changed, settings, (before, after) => {
+        onlooker.expect_rests_on_time(before, after)
+        expect_advice_to_carry_over(before, after)
+      })
     }
-  }
+  })
 }

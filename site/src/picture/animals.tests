@@ -1,7 +1,9 @@
-import ../minga/minga { Meddlings, Minga, Settings, meddled, run_for, watch_journey }
+import ../minga/journeys {
+  Meddlings, at_first_halt, left_alone_until, run_for, standing_easy, watch_journey,
+}
+import ../minga/minga { Minga, Settings }
 import ../minga/party { Party }
 import ../minga/teams { Team }
-import ../minga/tiring { halted, standing_easy }
 import ../rules/breath
 import ./camera { Camera }
 import ./cast
@@ -112,7 +114,7 @@ test "in the far climb's halt the ropes are slack and all three teams drink, and
 }
 
 test "teams that are added in a halt are watered too, once they've walked up" {
-  var minga = halted(Settings { rain: 0.7 })
+  var minga = at_first_halt(Settings { rain: 0.7 })
   run_for(edit minga, Settings { rain: 0.7, teams: 6 }, 2)
   expect pails(minga).size == 3
   run_for(edit minga, Settings { rain: 0.7, teams: 4 }, 10)
@@ -121,7 +123,7 @@ test "teams that are added in a halt are watered too, once they've walked up" {
 }
 
 test "a team that has the ropes behind the feast drinks in a halt, and doesn't graze" {
-  var minga = meddled(1, :climbing, [])
+  var minga = left_alone_until(1, :climbing)
   minga.call_heave()
   run_for(edit minga, Settings { rain: 0.875, teams: 4, spacing: 1, tide: 0.975 }, 35)
   var seen_behind = false

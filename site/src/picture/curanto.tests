@@ -1,4 +1,7 @@
-import ../minga/minga { Meddlings, Minga, Settings, meddled, run_for, run_until }
+import ../minga/journeys {
+  Meddlings, left_alone_until, make_changes, run_for, run_until, watch_past,
+}
+import ../minga/minga { Minga, Settings }
 import ../minga/story
 import ./camera { Camera }
 import ./cast
@@ -42,7 +45,7 @@ test "29 s into the feast, a child and the dog are drawn over the pit as they pa
 test "all through the feast, everyone passes in front of the pit and the table, or behind them" {
   set_time_limit(5m)
   settings = Settings { teams: each(3, 6) }
-  var minga = meddled(1, :climbing, [])
+  var minga = left_alone_until(1, :climbing)
   expect run_until(edit minga, settings, now => {
     _ = expect_pit_passed(now)
     _ = expect_passing(now, coast.dining_table, 2.4, long_table)
@@ -55,17 +58,15 @@ test "however the house comes home, nobody stands in the pit or is drawn through
   changes: Meddlings,
 ) {
   set_time_limit(5m)
-  var minga = meddled(seed, :climbing, [])
+  var minga = left_alone_until(seed, :climbing)
   expect run_until(edit minga, Settings {}, now => now.house.x() > 178)
 
   // Teams are called and sent away beside the pit, and may be halted there.
-  for change in changes {
-    (settings, end) = (change.begin(edit minga), minga.sea.time + F32(change.wait + 1))
-    expect run_until(edit minga, settings, now => {
+  make_changes(edit minga, changes, (edit changed, change) => {
+    watch_past(edit changed, change.settings(), F32(change.spells()), now => {
       _ = expect_pit_passed(now)
-      now.sea.time > end
     })
-  }
+  })
 
   expect run_until(edit minga, Settings { teams: 4 }, now => {
     _ = expect_pit_passed(now)

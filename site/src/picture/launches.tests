@@ -1,9 +1,11 @@
 import ../land/coast { Coast }
 import ../land/sea { Sea }
 import ../minga/house { tick_seconds }
-import ../minga/minga {
-  Meddlings, Minga, Settings, Stage, meddled, run_for, run_until, watch_journey,
+import ../minga/journeys {
+  Meddlings, left_alone_until, make_changes, opened_and_set, run_for, run_until, watch_journey,
+  watch_past,
 }
+import ../minga/minga { Minga, Settings, Stage }
 import ./camera { Camera }
 import ./cast
 import ./sketch { covers, ends, extent, starts, undersides }
@@ -22,7 +24,7 @@ fn expect_boats_apart(minga: Minga) {
 }
 
 test "the tow is seen apart from the idle boat as it passes" {
-  var minga = meddled(1, :crossing, [])
+  var minga = left_alone_until(1, :crossing)
   expect run_until(edit minga, Settings {}, now => {
     expect_boats_apart(now)
     now.house.x() > now.fleet[2].x
@@ -35,15 +37,10 @@ test "whatever the viewer does, no two boats look like one" (
   changes: Meddlings,
 ) {
   set_time_limit(5m)
-  var minga = meddled(seed, from, [])
-  for change in changes {
-    end = minga.sea.time + F32(change.wait + 1) * 3
-    settings = change.begin(edit minga)
-    expect run_until(edit minga, settings, now => {
-      expect_boats_apart(now)
-      now.sea.time > end
-    })
-  }
+  var minga = left_alone_until(seed, from)
+  make_changes(edit minga, changes, (edit changed, change) => {
+    watch_past(edit changed, change.settings(), F32(change.spells() * 3), expect_boats_apart)
+  })
 }
 
 // As many boats as the rules count have a line that leads forward from the sledge to their post.
@@ -65,7 +62,7 @@ fn expect_boats_on_ropes(minga: Minga) {
 
 test "right up to the far shore, each boat that counts is ahead of the house on a towline" {
   settings = Settings { boats: 3, tide: each(none, -1.3, 0.0) }
-  var minga = meddled(1, :launching, [])
+  var minga = left_alone_until(1, :launching)
   expect run_until(edit minga, settings, now => {
     expect_boats_on_ropes(now)
     now.stage is :landing | :climbing
@@ -73,7 +70,7 @@ test "right up to the far shore, each boat that counts is ahead of the house on 
 }
 
 test "a boat that a sudden ebb sends back alongside the house lets go of its towline" {
-  var minga = meddled(0, :crossing, [])
+  var minga = left_alone_until(0, :crossing)
   expect run_until(edit minga, Settings {}, now => now.house.x() > 120)
   expect run_until(edit minga, Settings { tide: -1.3 }, now => {
     expect_boats_on_ropes(now)
@@ -84,7 +81,7 @@ test "a boat that a sudden ebb sends back alongside the house lets go of its tow
 }
 
 test "boats that pull are in view, even as a wave's trough tells them to wait for the flood" {
-  var minga = meddled(1505, :launching, [])
+  var minga = left_alone_until(1505, :launching)
   run_for(edit minga, Settings { rain: 1, teams: 0, spacing: 1, tide: 0.65 }, 42)
   run_for(edit minga, Settings { rain: 0.625, teams: 0, boats: 3, spacing: 1, tide: -0.65 }, 28)
   for _ in 0..28 * 60 {
@@ -147,8 +144,7 @@ fn watch_dolphins(edit minga: Minga, settings: Settings, seconds: Int) {
 test "when the tide is dragged down at the beach or in the channel, the dolphins clear the bed" {
   set_time_limit(5m)
   (untouched, tide) = each((100, F32(-1.3)), (140, F32(-0.5)))
-  var minga = Minga(1, Settings {})
-  for _ in 0..untouched * 60 { minga.tick(Settings {}) }
+  var minga = opened_and_set(Settings {}, F32(untouched))
   watch_dolphins(edit minga, Settings { tide }, 110)
 }
 
@@ -164,7 +160,7 @@ test "on the first ten coasts, wherever the tide is held, the dolphins clear the
 
 test "while the tide is swung to and fro in the channel, the dolphins swim on, clear of the bed" {
   set_time_limit(5m)
-  var minga = meddled(1, :crossing, [])
+  var minga = left_alone_until(1, :crossing)
   for _ in 0..3 {
     watch_dolphins(edit minga, Settings { tide: -1.3 }, 20)
     watch_dolphins(edit minga, Settings { tide: 1.3 }, 20)
@@ -172,7 +168,7 @@ test "while the tide is swung to and fro in the channel, the dolphins swim on, c
 }
 
 test "left alone, each dolphin keeps the tow company" {
-  var minga = meddled(1, :crossing, []), seconds_seen: [F32; 3] = [0, 0, 0]
+  var minga = left_alone_until(1, :crossing), seconds_seen: [F32; 3] = [0, 0, 0]
   expect run_until(edit minga, Settings {}, now => {
     scene = scene_of(now)
     for number, belly in look_at_dolphins(scene) {

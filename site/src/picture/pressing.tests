@@ -1,4 +1,5 @@
-import ../minga/minga { Meddling, Stage, meddled }
+import ../minga/journeys { Meddling, meddled }
+import ../minga/minga { Stage }
 import ./camera { Camera }
 
 test "the loads that the grains are handed add up, grain by grain, to the ground's share" (

@@ -1,6 +1,7 @@
-import ../minga/minga {
-  Meddlings, Minga, Settings, Stage, meddled, run_for, run_until, watch_journey,
+import ../minga/journeys {
+  Meddlings, left_alone_until, run_for, run_until, watch_journey, watch_past,
 }
+import ../minga/minga { Minga, Settings, Stage }
 import ./camera { Camera, Gaze }
 import ./cast
 import ./sketch { covers, ends, has_dot, joins, starts, undersides }
@@ -48,7 +49,7 @@ test "all the way down, each pulling team is in view, on a rope and clear of the
 test "all the way up the far shore, each pulling team is in view, on a rope and clear of the rest" {
   set_time_limit(5m)
   settings = Settings { teams: each(4, 6), boats: 3, tide: each(none, -1.3, 0.0, 1.3) }
-  var minga = meddled(u16(each(1..3)), :landing, [])
+  var minga = left_alone_until(u16(each(1..3)), :landing)
   expect run_until(edit minga, settings, now => {
     expect_teams_in_order(now)
     now.stage == :home or (settings.teams < 6 and now.stalled > 30)
@@ -90,13 +91,9 @@ fn expect_heavers_in_touch(minga: Minga) {
 }
 
 test "neighbours who run up from the shore push only when they can reach the house" {
-  var minga = meddled(1, :climbing, [])
+  var minga = left_alone_until(1, :climbing)
   minga.call_heave()
-  end = minga.sea.time + 9
-  expect run_until(edit minga, Settings {}, now => {
-    expect_heavers_in_touch(now)
-    now.sea.time > end
-  })
+  watch_past(edit minga, Settings {}, 9, expect_heavers_in_touch)
 }
 
 test "whatever the viewer does, nobody who heaves is pushing at the air" (
@@ -238,7 +235,7 @@ fn expect_dogs_to_breathe(minga: Minga) {
 }
 
 test "in a downpour on the far beach, the waves don't close over the dog" {
-  var minga = meddled(1, :crossing, [])
+  var minga = left_alone_until(1, :crossing)
   expect run_until(edit minga, Settings { rain: 1, teams: 5, tide: -0.4 }, now => {
     expect_dogs_to_breathe(now)
     now.stage == :home
@@ -255,7 +252,7 @@ test "whatever the viewer does, each dog has its head above the waves" (
 }
 
 test "at the curanto, a viewer who zooms out can see every team at its hay" {
-  var minga = meddled(1, :home, [])
+  var minga = left_alone_until(1, :home)
   run_for(edit minga, Settings {}, 25)
   scene = Camera(minga).scene(minga, 1600, 900, Gaze { zoom: 0.4 })
   var drawn = Sketch()

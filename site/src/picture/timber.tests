@@ -1,6 +1,7 @@
-import ../minga/minga {
-  Meddling, Meddlings, Minga, Settings, meddled, run_for, run_until, watch_journey,
+import ../minga/journeys {
+  Meddling, Meddlings, left_alone_until, run_for, run_until, watch_journey,
 }
+import ../minga/minga { Minga, Settings }
 import ./camera { Camera }
 import ./cast
 import ./sketch { covers, extent, starts }
@@ -93,7 +94,7 @@ test "wherever the oxen leave the house on the far shore, it's chocked if it wou
   chosen: Meddling,
 ) {
   set_time_limit(5m)
-  var minga = meddled(seed, :climbing, [])
+  var minga = left_alone_until(seed, :climbing)
   while minga.stage != :home {
     var left = copy minga
     run_for(edit left, Settings { ..chosen.settings(), teams: 0 }, 3)
