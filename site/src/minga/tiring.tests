@@ -7,6 +7,12 @@ import ./journeys {
 import ./minga { Minga, Settings, Stage }
 import ./story { caption }
 
+const at_rest = "The oxen are resting. The drovers water them while they get their breath back."
+const one_team = Settings { teams: 1 }
+const two_would_free_it = "The house is held fast. 2 ox teams would free it."
+
+// ## Breath
+
 fn breaths(minga: Minga) -> List<F32> {
   (minga.near.herd + minga.far.herd).map(team => breath.points(team.breath))
 }
@@ -74,8 +80,6 @@ fn two_seconds_into_the_halt() -> Minga {
   for _ in 1..120 { minga.tick(Settings {}) }
   minga
 }
-
-const at_rest = "The oxen are resting. The drovers water them while they get their breath back."
 
 test "left alone, there's one halt of 12.5 s, at about 248 s and 174 m" {
   var minga = at_first_halt(Settings {})
@@ -156,9 +160,6 @@ test "a halt ends when a rising tide hands the house to the boats" {
 }
 
 // ## Standing easy
-
-const one_team = Settings { teams: 1 }
-const two_would_free_it = "The house is held fast. 2 ox teams would free it."
 
 fn easy_with_full_breath() -> Minga {
   var minga = standing_easy()
