@@ -4,6 +4,7 @@ import ../rules/haul
 import ../rules/motion { Motion }
 import ./journeys { will }
 import ./minga { Minga }
+import ./stall
 import ./story { caption }
 
 pub fn teams_asked_for(minga: Minga) -> Int? {
@@ -111,7 +112,7 @@ fn leaders_walk(minga: Minga) -> F32? {
 
 // Whether the boats that are set would get the house moving from rest in 2 s, with no waves.
 fn would_boats_do_in_a_calm(minga: Minga) -> Bool {
-  footing = minga.house_becalmed().footing else panic("it's held up")
+  footing = stall.footing_in_a_calm(minga) else panic("it's held up")
   var going = Motion()
   for _ in 0..2 * 60 {
     _ = haul.haul(edit going, footing, haul.Help { boats: minga.settings.boats, pace: 600 })

@@ -12,6 +12,7 @@ import ./house { House, tick_seconds }
 import ./party { Party }
 import ./porters
 import ./rollers { Roller }
+import ./stall { Stall }
 import ./story
 import ./teams
 import ./walker { Reach }
@@ -28,6 +29,9 @@ pub data Settings {
 
 pub type Stage = hauling | launching | crossing | landing | climbing | home
 
+// Whether the house is the oxen's to move, on either shore.
+pub fn Stage.is_for_oxen(self) -> Bool { self is :hauling | :climbing }
+
 // The tide runs hundreds of times too fast. So the flood waits for anyone who's wading this deep,
 // and the ebb for a boat in water this shallow.
 const deepest_wading: F32 = 0.9
@@ -39,14 +43,9 @@ const heave_seconds: F32 = 8
 const rope_seconds: F32 = 1.5
 
 const hush_ticks = 3 * motion.ticks_per_second
-const settling_ticks = 90
 
-// How things stood when some teams strained at the house in vain. `level` is the sea's.
-pub data Attempt { teams: Teams, wetness: F32, level: F32, spacing: F32, are_lashed: Bool }
-
-// `wetness` follows the rain slowly. `stalled` is how long the house has been wanted to move, and
-// hasn't, leaving out the oxen's rests. `failed_attempt` is their latest, if the house hasn't moved
-// since. `slope_hushed` is how many more ticks the slope's caption has to stay away.
+// `wetness` follows the rain slowly. `slope_hushed` is how many more ticks the slope's caption has
+// to stay away.
 pub type Minga {
   pub readonly seed: u16,
   pub readonly land: Coast,
@@ -60,8 +59,7 @@ pub type Minga {
   pub readonly far: Party,
   pub readonly fleet: List<Boat> = boats.moored(),
   pub readonly order: Order = :pull(0),
-  pub readonly stalled: F32 = 0,
-  pub readonly failed_attempt: Attempt? = none,
+  pub readonly stall: Stall = Stall(),
   pub readonly seconds_home: F32 = 0,
   pub readonly slope_hushed: Int = 0,
   recent_efforts: List<Effort> = [],
@@ -70,9 +68,9 @@ pub type Minga {
   ticks: Int = 0,
 }
   // A house that's going 2 cm a second, in either direction, isn't stalled.
-  claim @stalled == 0 or -20 < @house.motion.millimeters_per_second() < 20
-  // A failed attempt is only kept for a stalled house that's the oxen's to move.
-  claim @failed_attempt is none or (@stalled > 2 and @stage is :hauling | :climbing)
+  claim @stall.ticks == 0 or -20 < @house.motion.millimeters_per_second() < 20
+  // A failed attempt is only kept for a house that's the oxen's to move, and has stalled for 2 s.
+  claim @stall.failed_attempt is none or (@stall.ticks > 120 and @stage is :hauling | :climbing)
   // No shout runs in a halt.
   claim if @order == :halt { @heave_left == 0 }
 
@@ -149,20 +147,23 @@ pub fn Minga.tick(edit self, settings: Settings) {
 
   // A rest doesn't count toward a stall, and doesn't end one unless the house moves.
   claim if @is_resting() {
-    identical(@stalled, if @house.is_still() { old @stalled } else { 0 })
+    @stall.ticks == (if @house.is_still() { old @stall.ticks } else { 0 })
   }
 
   // Teams that begin to stand easy at a stalled house are known to be too few. That attempt is
   // kept until the house moves, is no longer theirs to move, or they fail again.
   claim if @house.is_still() and @stage is :hauling | :climbing {
-    if old @order is :pull(_) and @order is :stand_easy(_) and @stalled > 2 {
-      @teams_too_few() == @help().teams
+    if old @order is :pull(_) and @order is :stand_easy(_) and @stall.ticks > 120 {
+      stall.teams_too_few(self) == @help().teams
     } else {
-      identical(@failed_attempt, old @failed_attempt)
+      identical(@stall.failed_attempt, old @stall.failed_attempt)
     }
   }
 
   told_of_slope = story.tells_of_slope(self)
+
+  // A stall is only known once the house has had its chance to move, so it's set aside until then.
+  stall_so_far = replace(edit @stall, Stall())
   @settings = settings
   @ticks += 1
   @heave_left = max(@heave_left - tick_seconds, 0)
@@ -176,7 +177,7 @@ pub fn Minga.tick(edit self, settings: Settings) {
     == (is_any_spent(old self, self) or (old @order == :halt and is_any_short(old self, self)))
 
   // The neighbours go by this tick's footing, so the house is never left unheld for an instant.
-  (pace, are_lashed, is_resting) = (@pace(), @are_logs_lashed(), @is_resting())
+  (pace, are_lashed) = (@pace(), @are_logs_lashed())
   @house.find_footing(@land, @sea, @wetness, rollers.under_house(@logs), are_lashed)
   @rope_left = if @house.would_run_away() {
     rope_seconds
@@ -190,20 +191,7 @@ pub fn Minga.tick(edit self, settings: Settings) {
   help = Help { ..@help(), pace }
   @house.move_along(help)
   rollers.tick(edit @logs, @house, @land, are_lashed)
-  @stalled = if not @house.is_still() {
-    0
-  } else if is_resting {
-    @stalled
-  } else if help.pace > 0 {
-    a_tick_longer(@stalled)
-  } else if @failed_attempt is not none {
-    @stalled  // Waiting for a log doesn't free it.
-  } else {
-    0
-  }
-
-  if not @house.is_still() { @failed_attempt = none }
-  @note_attempt(were_resting)
+  @stall = stall_so_far.after_tick(self, pace, were_resting)
   @breathe()
   @slope_hushed = max(@slope_hushed - 1, 0)
   if told_of_slope and not story.tells_of_slope(self) { @slope_hushed = hush_ticks }
@@ -211,12 +199,6 @@ pub fn Minga.tick(edit self, settings: Settings) {
   // Moving the house hasn't changed who has hold of it.
   prove help == Help { ..@help(), pace }
   prove house.is_hauled(old @house, @house, Help { ..@help(), pace })
-}
-
-fn a_tick_longer(seconds: F32) -> F32 {
-  claim if seconds > 2 { result > 2 }
-
-  seconds + tick_seconds
 }
 
 // ## The tide
@@ -235,6 +217,9 @@ fn Minga.tide_goal(self) -> F32 {
 
 pub fn Minga.is_tide_turning(self) -> Bool { (@tide_goal() - @sea.level).abs() > 0.05 }
 pub fn Minga.is_tide_falling(self) -> Bool { @is_tide_turning() and @tide_goal() < @sea.level }
+
+// Where the sea will be once any ebb is over.
+pub fn Minga.level_after_ebb(self) -> F32 { min(@sea.level, @tide_goal()) }
 
 fn Minga.move_tide(edit self) {
   claim identical(self, Minga {
@@ -263,17 +248,10 @@ fn Minga.move_tide(edit self) {
 // ## Who has the ropes
 
 fn Minga.move_stage(edit self) {
-  claim identical(self, Minga {
-    ..old self,
-    stage: @stage,
-    failed_attempt: @failed_attempt,
-    seconds_home: @seconds_home,
-  })
-
-  claim if @stage is :hauling | :climbing { identical(@failed_attempt, old @failed_attempt) }
+  proved require @stall.failed_attempt is none
+  claim identical(self, Minga { ..old self, stage: @stage, seconds_home: @seconds_home })
 
   @stage = @next_stage()
-  if @stage is not :hauling | :climbing { @failed_attempt = none }
   if @stage == :home { @seconds_home += tick_seconds }
 }
 
@@ -341,7 +319,7 @@ fn Minga.move_helpers(edit self) {
   }
 
   wanted = if @stage is :launching | :crossing { @settings.boats } else { 0 }
-  boats.tick(edit @fleet, @house, Fairway(@land, min(@sea.level, @tide_goal())), wanted)
+  boats.tick(edit @fleet, @house, Fairway(@land, @level_after_ebb()), wanted)
 }
 
 fn Minga.move_crowds(edit self) {
@@ -383,7 +361,9 @@ pub fn Minga.help(self) -> Help {
   }
 }
 
-fn Minga.teams_hitched(self) -> Teams { max(teams.hitched(@near.herd), teams.hitched(@far.herd)) }
+pub fn Minga.teams_hitched(self) -> Teams {
+  max(teams.hitched(@near.herd), teams.hitched(@far.herd))
+}
 
 pub fn Minga.rope_holders(self) -> Int { crowd.holding(@near.folk) + crowd.holding(@far.folk) }
 
@@ -436,41 +416,6 @@ fn Minga.breathe(edit self) {
 pub fn Minga.is_halted(self) -> Bool { @order == :halt }
 pub fn Minga.is_resting(self) -> Bool { @order is not :pull(_) }
 
-// Whether the oxen stand easy at a house that has stalled.
-fn Minga.have_oxen_given_up(self) -> Bool {
-  @order is :stand_easy(_) and @stalled > 2 and @stage is :hauling | :climbing
-}
-
-fn Minga.note_attempt(edit self, were_resting: Bool) {
-  claim identical(self, Minga { ..old self, failed_attempt: @failed_attempt })
-  claim if @have_oxen_given_up() and not were_resting {
-    @teams_too_few() == @teams_hitched()
-  } else {
-    identical(@failed_attempt, old @failed_attempt)
-  }
-
-  if were_resting or not @have_oxen_given_up() { return }
-
-  @failed_attempt = Attempt {
-    teams: @teams_hitched(),
-    wetness: @wetness,
-    level: @sea.level,
-    spacing: @settings.spacing,
-    are_lashed: @are_logs_lashed(),
-  }
-}
-
-// How many teams have strained at the house in vain. That shows nothing once the ground is drier,
-// the sea higher, or the logs closer or unlashed, and then it's 0.
-pub fn Minga.teams_too_few(self) -> Teams {
-  then = @failed_attempt else return 0
-  is_easier = @wetness < then.wetness - 0.01
-    or @sea.level > then.level + 0.01
-    or @settings.spacing < then.spacing
-    or (then.are_lashed and not @are_logs_lashed())
-  if is_easier { 0 } else { then.teams }
-}
-
 fn Minga.give_order(edit self, were_hitched: Teams) {
   claim identical(self, Minga { ..old self, order: @order, heave_left: @heave_left })
   claim (@order == :halt)
@@ -501,28 +446,7 @@ spec fn is_any_short(before: Minga, after: Minga) -> Bool {
     or (after.stage == :climbing and teams.is_any_short(before.far.herd, after.settings.teams))
 }
 
-// ## The house's footing and pace
-
-// The house as it stands now, without the waves that keep lifting and dropping it.
-pub fn Minga.house_becalmed(self) -> House {
-  if @house.lift == 0 { @house } else { @house_settled(@sea.level, @wetness) }
-}
-
-// The house as it will stand here, once the rain has soaked in and any ebb is over.
-pub fn Minga.house_at_worst(self) -> House {
-  @house_settled(min(@sea.level, @tide_goal()), max(@wetness, @settings.rain))
-}
-
-// This counts on no help from a wave, the current or a flood.
-fn Minga.house_settled(self, level: F32, wetness: F32) -> House {
-  (calm, logs) = (Sea { level, swell: 0 }, rollers.under_house(@logs))
-  var load = @house
-  for _ in 0..settling_ticks {
-    load.tick(@land, calm, wetness, logs, @are_logs_lashed(), Help {})
-  }
-
-  load
-}
+// ## The pace
 
 fn Minga.pace(self) -> Pace {
   if @is_resting() { return 0 }

@@ -6,7 +6,7 @@ test "left alone, a minga goes through each stage once, and is never stuck" {
   set_time_limit(2m)
   var minga = Minga(u16(each(1..9)), Settings {}), stages: List<Stage> = [:hauling]
   expect run_until(edit minga, Settings {}, now => {
-    expect now.stalled < 10
+    expect now.stall.ticks < 10 * 60
     if stages.last() != now.stage { stages.push(now.stage) }
     now.stage == :home
   })
@@ -69,7 +69,7 @@ fn all_help_gets_it_home(edit minga: Minga) -> Bool {
 
 test "one team sticks in the bog, and a second frees it" {
   var minga = Minga(1, Settings { teams: 1 })
-  expect run_until(edit minga, Settings { teams: 1 }, now => now.stalled > 20)
+  expect run_until(edit minga, Settings { teams: 1 }, now => now.stall.ticks > 20 * 60)
   expect minga.land.bog(minga.house.x()) > 0.5
   expect run_until(edit minga, Settings { teams: 2 }, now => now.stage == :launching)
 }
@@ -77,7 +77,7 @@ test "one team sticks in the bog, and a second frees it" {
 test "six teams free a house that's stuck in the bog with the tide high" {
   settings = Settings { rain: 1, tide: 1.3, boats: 0 }
   var minga = Minga(1, settings)
-  expect run_until(edit minga, settings, now => now.stalled > 5)
+  expect run_until(edit minga, settings, now => now.stall.ticks >= 5 * 60)
   stuck_at = minga.house.x()
   expect minga.land.bog(stuck_at) > 0.5
 
@@ -130,7 +130,7 @@ test "all eight push a house that's held fast in the bog, and it goes 3 m in one
   expect run_until(
     edit minga,
     settings,
-    now => now.stalled > 5 and now.lowest_breath() == breath.full,
+    now => now.stall.ticks >= 5 * 60 and now.lowest_breath() == breath.full,
   )
   stuck_at = minga.house.x()
   expect stuck_at.is_near(52, 1)

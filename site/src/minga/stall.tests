@@ -1,11 +1,9 @@
-// The advice for a house that has stalled.
-import ../rules/haul { Teams }
 import ./journeys {
   Meddling, Meddlings, Notch, expect_all_well, left_alone_until, meddled, opened_and_set, run_for,
   run_until, watch_past, will,
 }
 import ./meanings { expect_true_caption, teams_asked_for }
-import ./minga { Minga, Settings, Stage }
+import ./minga { Settings, Stage }
 import ./story { caption, skip_ahead }
 
 const three_would_free_it = "The house is held fast. 3 ox teams would free it."
@@ -87,7 +85,7 @@ test "the caption's teams are enough after the rain has soaked in" {
 test "the caption's teams are enough after the tide has gone out" {
   var minga = Minga(1, Settings {})
   expect run_until(edit minga, Settings { tide: 1.3 }, now => now.stage == :climbing)
-  expect run_until(edit minga, Settings { tide: 1.3, teams: 1 }, now => now.stalled > 20)
+  expect run_until(edit minga, Settings { tide: 1.3, teams: 1 }, now => now.stall.ticks > 20 * 60)
   expect minga.house.water_share() > 0.5
   run_for(edit minga, Settings { tide: 0, teams: 1 }, 2)
   expect_advice_to_work(edit minga, copy minga.settings, 0)
@@ -291,7 +289,7 @@ test "on any far beach and in any swell, the caption of a stalled house holds st
   settings = Meddling { ..chosen, tide, teams: chosen.teams % 4 }.settings()
   var minga = hauled_in(seed, settings), told = List<Text>()
   watch_past(edit minga, settings, 15, now => {
-    if now.stalled > 2 {
+    if now.stall.ticks > 2 * 60 {
       words = without_rests(caption(now))
       if told.last() != words { told.push(words) }
     }
@@ -346,7 +344,7 @@ test "no more boats are asked for while one that's only just enough gets the hou
   settings = Settings { rain: 0, teams: 6, boats: 1, spacing: 1, tide: 0 }
   var minga = Minga(47_513, settings)
   expect run_until(edit minga, settings, now => now.help().boats == 1)
-  expect minga.stalled > 2
+  expect minga.stall.ticks > 2 * 60
   while minga.house.is_still() {
     expect caption(minga) == "The sea will come no closer, so the boats have to fetch the house."
     minga.tick(settings)
@@ -365,7 +363,7 @@ test "wherever a tow grounds, in any swell, the caption is true and holds while 
   end = minga.sea.time + 60
   expect run_until(edit minga, settings, now => {
     expect_true_caption(now)
-    if now.stalled <= 2 {
+    if now.stall.ticks <= 2 * 60 {
       told.clear()
     } else if now.help().boats == 1 and told.last() != caption(now) {
       told.push(caption(now))

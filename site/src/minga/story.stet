@@ -1,7 +1,7 @@
 // Says in words what's happening.
-import ../rules/haul
 import ./house { House }
 import ./minga { Minga, Settings }
+import ./stall
 import ./teams
 
 pub table Chapter | title: Str {
@@ -43,7 +43,7 @@ pub fn caption(minga: Minga) -> Text {
     result.starts_with("The oxen are on their way down")
       or (result.starts_with("The oxen are on their way up") and are_oxen_going_up(minga))
       or (result.starts_with("¡Tira!") and minga.help().neighbours > 0)
-      or (result.starts_with("The house is held fast.") and minga.stalled > 2)
+      or (result.starts_with("The house is held fast.") and minga.stall.ticks > 120)
   }
 
   // Nobody is told to wait for boats or oxen when all that are set already have hold.
@@ -72,10 +72,10 @@ pub fn caption(minga: Minga) -> Text {
   }
 
   // Nor is one that hasn't stalled, such as one that's only halted.
-  claim if result.starts_with("The house is held fast.") { minga.stalled > 2 }
+  claim if result.starts_with("The house is held fast.") { minga.stall.ticks > 120 }
 
   // No other news hides the advice while the teams that are set are known to be too few.
-  claim if 0 < minga.settings.teams <= minga.teams_too_few() {
+  claim if stall.teams_too_few(minga) is some(too_few) and 0 < minga.settings.teams <= too_few {
     result.starts_with("The house is held fast.")
   }
 
@@ -86,7 +86,7 @@ pub fn caption(minga: Minga) -> Text {
   }
 
   if minga.is_halted() { return resting(minga) }
-  if minga.stalled > 2 { advice(minga) } else { goings_on(minga) }
+  if stall.has_stalled(minga) { advice(minga) } else { goings_on(minga) }
 }
 
 // What there is to tell when nothing is keeping the house.
@@ -124,7 +124,7 @@ pub fn tells_of_slope(minga: Minga) -> Bool {
     and chapter(minga) is :hill | :beach
     and minga.rope_holders() > 0
     and minga.slope_hushed == 0
-    and not (minga.stalled > 2 or minga.help().neighbours > 0 or minga.is_resting())
+    and not (stall.has_stalled(minga) or minga.help().neighbours > 0 or minga.is_resting())
 }
 
 // Whether the ground is losing its hold on the house, even if that has yet to gather speed.
@@ -140,14 +140,9 @@ fn are_oxen_going_up(minga: Minga) -> Bool {
   teams.is_first_behind(minga.far.herd, minga.house, minga.far.reach)
 }
 
-// Only oxen can fetch a house that's still lashed up in the water, and none have been sent for.
-fn is_out_of_all_reach(minga: Minga) -> Bool {
-  minga.settings.teams == 0 and minga.are_logs_lashed()
-}
-
 fn awaiting_oxen(minga: Minga) -> Text {
   (wanted, hitched) = (minga.settings.teams, minga.help().teams)
-  if is_out_of_all_reach(minga) {
+  if stall.is_out_of_all_reach(minga) {
     return "The sea keeps the neighbours from the house. It needs oxen."
   }
 
@@ -169,9 +164,9 @@ fn advice(minga: Minga) -> Text {
   (chosen, help) = (minga.settings, minga.help())
   if minga.stage is :launching | :crossing {
     if help.boats < chosen.boats { return "The boats are coming to take the ropes." }
-    if boats_to_free(minga.house_becalmed()) > chosen.boats { return more_boats }
+    if stall.are_boats_too_few(minga) { return more_boats }
   } else {
-    if teams_to_advise(minga) is some(enough) { return held_fast(enough) }
+    if stall.teams_to_advise(minga) is some(enough) { return held_fast(enough) }
     if chosen.teams == 0 or help.teams < chosen.teams { return awaiting_oxen(minga) }
     if minga.is_resting() {
       return "The oxen stand easy for a moment, and then they'll try again."
@@ -183,7 +178,7 @@ fn advice(minga: Minga) -> Text {
 
 // A halt doesn't hide the advice for a house that had already stalled.
 fn resting(minga: Minga) -> Text {
-  if minga.stalled > 2 and teams_to_advise(minga) is some(enough) {
+  if stall.has_stalled(minga) and stall.teams_to_advise(minga) is some(enough) {
     return "{held_fast(enough)} The oxen are resting."
   }
 
@@ -198,30 +193,6 @@ fn resting(minga: Minga) -> Text {
 fn held_fast(enough: Int) -> Text {
   "The house is held fast. {enough.with_noun("ox team", "ox teams")} would free it."
 }
-
-// How many teams would free a stalled house, unless those that are set are enough.
-fn teams_to_advise(minga: Minga) -> Int? {
-  // It's never a number that's already set, or that has just been tried in vain.
-  claim if result is some(count) {
-    count > minga.settings.teams and count > minga.teams_too_few()
-  }
-
-  // Teams that can only just start it are given one try.
-  calm = minga.house_becalmed()
-  needed = if minga.failed_attempt is none {
-    calm.footing.map(haul.teams_needed) else 0
-  } else {
-    max(teams_to_free(calm), minga.teams_too_few() + 1)
-  }
-
-  if needed <= minga.settings.teams or is_out_of_all_reach(minga) { return none }
-
-  // New teams take a while to walk up, and have to be enough when they get there.
-  max(needed, max(teams_to_free(calm), teams_to_free(minga.house_at_worst())))
-}
-
-fn teams_to_free(load: House) -> haul.Teams { load.footing.map(haul.teams_to_free) else 0 }
-fn boats_to_free(load: House) -> haul.Boats { load.footing.map(haul.boats_to_free) else 0 }
 
 // Two minutes, in ticks.
 const longest_skip = 7200

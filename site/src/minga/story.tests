@@ -183,7 +183,7 @@ test "with no ox teams, a house that creeps to a halt at the foot of the hill is
   // As the ground dries, the slope starts it again, too slowly to be seen.
   expect teams_asked_for(minga) == 1
   expect run_until(edit minga, Settings { teams: 0, rain: 0 }, now => now.house.speed() > 0)
-  expect minga.stalled > 2
+  expect minga.stall.ticks > 2 * 60
   expect caption(minga) == "With no oxen on the ropes, it's up to the slope and the neighbours."
 }
 

@@ -223,7 +223,7 @@ test "they keep trying while a shout lasts, and stand easy once it's over" {
   minga.call_heave()
   minga.tick(soaked)
   expect 479 <= ticks_until(edit minga, soaked, now => not is_pulling(now)) <= 480
-  expect minga.stalled > 8 and not minga.is_halted()
+  expect minga.stall.ticks >= 8 * 60 and not minga.is_halted()
   expect ticks_until(edit minga, soaked, is_pulling) == 600
 }
 

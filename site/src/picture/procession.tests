@@ -52,7 +52,7 @@ test "all the way up the far shore, each pulling team is in view, on a rope and 
   var minga = left_alone_until(u16(each(1..3)), :landing)
   expect run_until(edit minga, settings, now => {
     expect_teams_in_order(now)
-    now.stage == :home or (settings.teams < 6 and now.stalled > 30)
+    now.stage == :home or (settings.teams < 6 and now.stall.ticks > 30 * 60)
   })
 }
 

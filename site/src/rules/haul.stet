@@ -118,26 +118,26 @@ pub fn forces(footing: Footing, help: Help, motion: Motion) -> Forces {
   Forces { pull, slope: footing.slope, current, resistance: resistance + check }
 }
 
-// The fewest teams that would start the house from here.
-pub fn teams_needed(footing: Footing) -> Teams {
+// The fewest teams that would start the house from here, though it might only creep.
+pub fn Footing.teams_to_budge(self) -> Teams {
   // So the answer is never more than the teams that there are.
   claim never panics
 
-  max(footing.hold() + 1, 0).ceil_div(newtons_per_team)
+  max(@hold() + 1, 0).ceil_div(newtons_per_team)
 }
 
 // The fewest teams that would get it going, and not just creeping.
-pub fn teams_to_free(footing: Footing) -> Teams {
+pub fn Footing.teams_to_get_going(self) -> Teams {
   claim never panics
 
-  max(footing.hold() + spare_for_teams, 0).ceil_div(newtons_per_team)
+  max(@hold() + spare_for_teams, 0).ceil_div(newtons_per_team)
 }
 
 // The same for boats.
-pub fn boats_to_free(footing: Footing) -> Boats {
+pub fn Footing.boats_to_get_going(self) -> Boats {
   claim never panics
 
-  max(footing.hold() + spare_for_boats, 0).ceil_div(newtons_per_boat)
+  max(@hold() + spare_for_boats, 0).ceil_div(newtons_per_boat)
 }
 
 // The most pull that a house at rest can take without starting.
@@ -168,27 +168,27 @@ pub fn haul(edit motion: Motion, footing: Footing, help: Help) -> Forces {
     motion.travel > old motion.travel
   }
 
-  // The number of teams that's needed will start it, and fewer wouldn't do by themselves.
-  claim if was_still and help.pace > 0 and help.teams >= teams_needed(footing) {
+  // The teams that are said to budge it will start it, and fewer wouldn't do by themselves.
+  claim if was_still and help.pace > 0 and help.teams >= footing.teams_to_budge() {
     motion.travel > old motion.travel
   }
 
   claim if was_still
       and help.boats == 0
       and help.neighbours == 0
-      and help.teams < teams_needed(footing) {
+      and help.teams < footing.teams_to_budge() {
     motion.travel <= old motion.travel
   }
 
   // The teams that the page asks for don't leave it creeping. While it's under 2 cm a second, it
   // gains a millimeter a second in every four ticks.
   spec is_creeping = 0 <= old motion.momentum < momentum_at(20) and help.pace >= 50
-  claim if is_creeping and help.teams >= teams_to_free(footing) {
+  claim if is_creeping and help.teams >= footing.teams_to_get_going() {
     (motion.momentum - old motion.momentum) * 4 >= momentum_at(1)
   }
 
   // Nor do the boats that it counts as enough, though they may take longer.
-  claim if is_creeping and help.boats >= boats_to_free(footing) {
+  claim if is_creeping and help.boats >= footing.boats_to_get_going() {
     motion.momentum > old motion.momentum
   }
 

@@ -21,16 +21,16 @@ test "each surface counts by the load that's on it" {
 
 test "two teams stick in mud that three get through" {
   mud = on_land(280, 0)
-  expect teams_needed(mud) == 3
+  expect mud.teams_to_budge() == 3
   expect settled_speed(mud, Help { teams: 2, pace: 600 }) == 0
   expect settled_speed(mud, Help { teams: 3, pace: 600 }) == 600
   expect settled_speed(mud, Help { teams: 2, neighbours: 8, pace: 600 }) == 600
 }
 
 test "helpers that would only make the house creep aren't enough to free it" {
-  expect teams_needed(on_land(248, 0)) == 2
-  expect teams_to_free(on_land(248, 0)) == 3 and teams_to_free(on_land(247, 0)) == 2
-  expect boats_to_free(on_land(250, 0)) == 2 and boats_to_free(on_land(249, 0)) == 1
+  expect on_land(248, 0).teams_to_budge() == 2
+  expect on_land(248, 0).teams_to_get_going() == 3 and on_land(247, 0).teams_to_get_going() == 2
+  expect on_land(250, 0).boats_to_get_going() == 2 and on_land(249, 0).boats_to_get_going() == 1
 }
 
 test "a slope moves the house with nobody pulling, and the stern rope holds it to a walk" {
@@ -42,4 +42,4 @@ test "a floating house takes the speed of the current, and one on land ignores i
   expect settled_speed(on_land(0, 0), Help { pace: 400 }) == 0
 }
 
-expect teams_needed(on_land(dragging, steepest)) == most_teams
+expect on_land(dragging, steepest).teams_to_budge() == most_teams

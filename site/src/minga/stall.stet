@@ -1,0 +1,125 @@
+// When a house has stalled, what's remembered of that, and what would free it.
+import ../land/sea { Sea }
+import ../rules/haul { Footing, Help, Pace, Teams }
+import ../rules/motion
+import ./minga { Minga }
+import ./rollers
+
+// ## When it has stalled, and what's remembered
+
+// A house has stalled once it has been urged on for longer than this, and has stayed still.
+const patience = 2 * motion.ticks_per_second
+
+// How things stood when some teams strained at the house in vain. `level` is the sea's.
+pub data Attempt { teams: Teams, wetness: F32, level: F32, spacing: F32, are_lashed: Bool }
+
+// `ticks` is how long the house has been urged on in vain, leaving out the oxen's rests.
+// `failed_attempt` is their latest, and is kept until the house moves or is no longer theirs.
+pub type Stall { pub readonly ticks: Int = 0, pub readonly failed_attempt: Attempt? = none }
+
+pub fn Stall.new() -> Stall { Stall {} }
+
+pub fn has_stalled(minga: Minga) -> Bool { minga.stall.ticks > patience }
+
+// `minga` has just been through a tick in which its helpers tried to keep this pace. `were_resting`
+// is whether the oxen rested in the tick before that.
+pub fn Stall.after_tick(self, minga: Minga, pace: Pace, were_resting: Bool) -> Stall {
+  if not minga.house.is_still() { return Stall {} }
+
+  is_for_oxen = minga.stage.is_for_oxen()
+  remembered = if is_for_oxen { @failed_attempt } else { none }
+  ticks = if minga.is_resting() {
+    @ticks
+  } else if pace > 0 {
+    @ticks + 1
+  } else if remembered is not none {
+    @ticks  // Waiting for a log doesn't free it.
+  } else {
+    0
+  }
+
+  have_given_up = minga.order is :stand_easy(_) and not were_resting
+  has_failed = is_for_oxen and have_given_up and ticks > patience
+  Stall { ticks, failed_attempt: if has_failed { Attempt(minga) } else { remembered } }
+}
+
+fn Attempt.new(minga: Minga) -> Attempt {
+  Attempt {
+    teams: minga.teams_hitched(),
+    wetness: minga.wetness,
+    level: minga.sea.level,
+    spacing: minga.settings.spacing,
+    are_lashed: minga.are_logs_lashed(),
+  }
+}
+
+// How many teams are known to be too few, because they've strained at the house in vain. That shows
+// nothing once the ground is drier, the sea higher, or the logs closer or unlashed.
+pub fn teams_too_few(minga: Minga) -> Teams? {
+  then = try minga.stall.failed_attempt
+  is_easier = minga.wetness < then.wetness - 0.01
+    or minga.sea.level > then.level + 0.01
+    or minga.settings.spacing < then.spacing
+    or (then.are_lashed and not minga.are_logs_lashed())
+  if is_easier { none } else { then.teams }
+}
+
+// ## What would free it
+
+// How many teams would free a stalled house, unless those that are set are enough.
+pub fn teams_to_advise(minga: Minga) -> Int? {
+  // It's never a number that's already set, or that has just been tried in vain.
+  claim if result is some(count) {
+    count > minga.settings.teams and count > (teams_too_few(minga) else 0)
+  }
+
+  // Teams that can only just budge it are given one try. After that it takes enough to get it
+  // going, and always at least one.
+  calm = footing_in_a_calm(minga)
+  to_get_going = calm?.teams_to_get_going() else 0
+  fewest = if minga.stall.failed_attempt is none {
+    calm?.teams_to_budge() else 0
+  } else {
+    max(to_get_going, (teams_too_few(minga) else 0) + 1)
+  }
+
+  if fewest <= minga.settings.teams or is_out_of_all_reach(minga) { return none }
+
+  // New teams take a while to walk up, and have to be enough when they get there.
+  max(fewest, max(to_get_going, footing_at_worst(minga)?.teams_to_get_going() else 0))
+}
+
+// Only oxen can fetch a house that's still lashed up in the water, and none have been sent for.
+pub fn is_out_of_all_reach(minga: Minga) -> Bool {
+  minga.settings.teams == 0 and minga.are_logs_lashed()
+}
+
+pub fn are_boats_too_few(minga: Minga) -> Bool {
+  (footing_in_a_calm(minga)?.boats_to_get_going() else 0) > minga.settings.boats
+}
+
+// As the house stands now, without the waves that keep lifting and dropping it.
+pub fn footing_in_a_calm(minga: Minga) -> Footing? {
+  if minga.house.lift == 0 { return minga.house.footing }
+
+  settled_footing(minga, minga.sea.level, minga.wetness)
+}
+
+// As the house will stand here, once the rain has soaked in and any ebb is over.
+fn footing_at_worst(minga: Minga) -> Footing? {
+  settled_footing(minga, minga.level_after_ebb(), max(minga.wetness, minga.settings.rain))
+}
+
+const settling_ticks = 90
+
+// This counts on no help from a wave, the current or a flood.
+fn settled_footing(minga: Minga, level: F32, wetness: F32) -> Footing? {
+  (calm, logs) = (Sea { level, swell: 0 }, rollers.under_house(minga.logs))
+  are_lashed = minga.are_logs_lashed()
+  var load = minga.house
+  for _ in 0..settling_ticks {
+    load.tick(minga.land, calm, wetness, logs, are_lashed, Help {})
+  }
+
+  load.footing
+}
