@@ -32,20 +32,20 @@ pub type Stage = hauling | launching | crossing | landing | climbing | home
 // Whether the house is the oxen's to move, on either shore.
 pub fn Stage.is_for_oxen(self) -> Bool { self is :hauling | :climbing }
 
+pub fn Stage.is_for_boats(self) -> Bool { self is :launching | :crossing }
+
 // The tide runs hundreds of times too fast. So the flood waits for anyone who's wading this deep,
 // and the ebb for a boat in water this shallow.
 const deepest_wading: F32 = 0.9
 const shallowest_boating: F32 = 0.6
 
-const heave_seconds: F32 = 8
+const heave_ticks = 8 * motion.ticks_per_second
 
-// Where the slope and the grip are close they take turns, so the rope is kept a little longer.
-const rope_seconds: F32 = 1.5
+// Where the slope and the grip are close they take turns, so the rope is kept 1.5 s longer.
+const rope_ticks = 3 * motion.ticks_per_second / 2
 
-const hush_ticks = 3 * motion.ticks_per_second
-
-// `wetness` follows the rain slowly. `slope_hushed` is how many more ticks the slope's caption has
-// to stay away.
+// `wetness` follows the rain slowly. Three countdowns are in ticks: `heave_left` of a shout,
+// `rope_left` of keeping the stern rope, and `slope_hushed` of keeping the slope's caption away.
 pub type Minga {
   pub readonly seed: u16,
   pub readonly land: Coast,
@@ -63,8 +63,8 @@ pub type Minga {
   pub readonly seconds_home: F32 = 0,
   pub readonly slope_hushed: Int = 0,
   recent_efforts: List<Effort> = [],
-  heave_left: F32 = 0,
-  rope_left: F32 = 0,
+  heave_left: Int = 0,
+  rope_left: Int = 0,
   ticks: Int = 0,
 }
   // A house that's going 2 cm a second, in either direction, isn't stalled.
@@ -98,7 +98,7 @@ pub fn Minga.progress(self) -> F32 {
 }
 
 pub fn Minga.call_heave(edit self) {
-  if not @is_halted() { @heave_left = heave_seconds }
+  if not @is_halted() { @heave_left = heave_ticks }
 }
 
 pub fn Minga.tick(edit self, settings: Settings) {
@@ -160,45 +160,51 @@ pub fn Minga.tick(edit self, settings: Settings) {
     }
   }
 
-  told_of_slope = story.tells_of_slope(self)
+  (told_of_slope, were_resting) = (story.tells_of_slope(self), @is_resting())
 
   // A stall is only known once the house has had its chance to move, so it's set aside until then.
   stall_so_far = replace(edit @stall, Stall())
+
+  // The weather and the tide decide who has the house.
   @settings = settings
-  @ticks += 1
-  @heave_left = max(@heave_left - tick_seconds, 0)
-  @wetness = mix(@wetness, settings.rain, tick_seconds / 4)
+  @pass_time()
   @move_tide()
   @move_stage()
-  (were_hitched, were_resting) = (@teams_hitched(), @is_resting())
+
+  // They take hold of it, and the drovers decide whether the oxen pull.
+  were_hitched = @teams_hitched()
   @move_helpers()
   @give_order(were_hitched)
   prove (@order == :halt)
     == (is_any_spent(old self, self) or (old @order == :halt and is_any_short(old self, self)))
 
-  // The neighbours go by this tick's footing, so the house is never left unheld for an instant.
-  (pace, are_lashed) = (@pace(), @are_logs_lashed())
-  @house.find_footing(@land, @sea, @wetness, rollers.under_house(@logs), are_lashed)
-  @rope_left = if @house.would_run_away() {
-    rope_seconds
-  } else {
-    max(@rope_left - tick_seconds, 0)
-  }
-
+  // The pace is set before the house bobs. The neighbours go by its footing afterward, so it's
+  // never left unheld for an instant.
+  pace = @pace()
+  @house.find_footing(@land, @sea, @wetness, rollers.under_house(@logs), @are_logs_lashed())
+  @tend_stern_rope()
   @move_crowds()
+  @move_house(pace)
 
-  // The pace was set before the house bobbed, and is kept.
-  help = Help { ..@help(), pace }
-  @house.move_along(help)
-  rollers.tick(edit @logs, @house, @land, are_lashed)
-  @stall = stall_so_far.after_tick(self, pace, were_resting)
+  // What came of it.
   @breathe()
-  @slope_hushed = max(@slope_hushed - 1, 0)
-  if told_of_slope and not story.tells_of_slope(self) { @slope_hushed = hush_ticks }
-
-  // Moving the house hasn't changed who has hold of it.
-  prove help == Help { ..@help(), pace }
+  @stall = stall_so_far.after_tick(self, pace, were_resting)
+  @slope_hushed = story.slope_hush_after_tick(self, told_of_slope)
   prove house.is_hauled(old @house, @house, Help { ..@help(), pace })
+}
+
+fn Minga.pass_time(edit self) {
+  @ticks += 1
+  @heave_left = max(@heave_left - 1, 0)
+  @wetness = mix(@wetness, @settings.rain, tick_seconds / 4)
+}
+
+fn Minga.move_house(edit self, pace: Pace) {
+  proved require @stall.ticks == 0
+
+  are_lashed = @are_logs_lashed()
+  @house.move_along(Help { ..@help(), pace })
+  rollers.tick(edit @logs, @house, @land, are_lashed)
 }
 
 // ## The tide
@@ -294,6 +300,14 @@ fn Minga.teams_wanted(self, shore: coast.Shore) -> Teams {
   if @stage == stage_on(shore) { @settings.teams } else { 0 }
 }
 
+// What one shore's porters and neighbours are about. They work only while the logs can roll.
+type Duty = working | feasting | waiting
+
+fn Minga.duty_on(self, shore: coast.Shore) -> Duty {
+  if @stage == stage_on(shore) and not @are_logs_lashed() { return :working }
+  if @stage == :home and shore == :far { :feasting } else { :waiting }
+}
+
 // Where those who have nothing to do would like to stand.
 fn nearby(load: House, reach: Reach) -> F32 { load.x() - 7 * reach.seaward() }
 
@@ -304,22 +318,25 @@ fn Minga.move_helpers(edit self) {
   claim teams.have_same_breath(old @near.herd, @near.herd)
     and teams.have_same_breath(old @far.herd, @far.herd)
 
-  are_lashed = @are_logs_lashed()
   for shore in coast.Shore.all {
-    teams_wanted = @teams_wanted(shore)
+    (teams_wanted, duty) = (@teams_wanted(shore), @duty_on(shore))
     edit party = if shore == :near { @near } else { @far }
     teams.tick(edit party.herd, @house, party.reach, teams_wanted)
-    if @stage == stage_on(shore) and not are_lashed {
-      porters.work(edit party.crew, edit @logs, @house, @land, @settings.spacing)
-    } else if @stage == :home and shore == :far {
-      porters.rest(edit party.crew, edit @logs, party.reach, coast.new_site - 1)
-    } else {
-      porters.rest(edit party.crew, edit @logs, party.reach, nearby(@house, party.reach))
+    match duty {
+      :working => porters.work(edit party.crew, edit @logs, @house, @land, @settings.spacing)
+      :feasting => porters.rest(edit party.crew, edit @logs, party.reach, coast.new_site - 1)
+      :waiting =>
+        porters.rest(edit party.crew, edit @logs, party.reach, nearby(@house, party.reach))
     }
   }
 
-  wanted = if @stage is :launching | :crossing { @settings.boats } else { 0 }
+  wanted = if @stage.is_for_boats() { @settings.boats } else { 0 }
   boats.tick(edit @fleet, @house, Fairway(@land, @level_after_ebb()), wanted)
+}
+
+// The rope is wanted in this tick if the house would run away, and for `rope_ticks` after it.
+fn Minga.tend_stern_rope(edit self) {
+  @rope_left = if @house.would_run_away() { 1 + rope_ticks } else { max(@rope_left - 1, 0) }
 }
 
 fn Minga.move_crowds(edit self) {
@@ -334,15 +351,14 @@ fn Minga.move_crowds(edit self) {
     @rope_holders() >= 2
   }
 
-  are_lashed = @are_logs_lashed()
   for shore in coast.Shore.all {
+    duty = @duty_on(shore)
     edit party = if shore == :near { @near } else { @far }
-    if @stage == stage_on(shore) and not are_lashed {
-      crowd.follow(edit party.folk, @house, party.reach, @heave_left > 0, @rope_left > 0)
-    } else if @stage == :home and shore == :far {
-      crowd.dine(edit party.folk, @sea.time)
-    } else {
-      crowd.watch(edit party.folk, party.reach, nearby(@house, party.reach))
+    match duty {
+      :working =>
+        crowd.follow(edit party.folk, @house, party.reach, @heave_left > 0, @rope_left > 0)
+      :feasting => crowd.dine(edit party.folk, @sea.time)
+      :waiting => crowd.watch(edit party.folk, party.reach, nearby(@house, party.reach))
     }
   }
 }

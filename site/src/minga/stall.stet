@@ -24,6 +24,18 @@ pub fn has_stalled(minga: Minga) -> Bool { minga.stall.ticks > patience }
 // `minga` has just been through a tick in which its helpers tried to keep this pace. `were_resting`
 // is whether the oxen rested in the tick before that.
 pub fn Stall.after_tick(self, minga: Minga, pace: Pace, were_resting: Bool) -> Stall {
+  // Teams that begin to stand easy at a house that has stalled for 2 s are remembered, with how
+  // things stood. Nothing else changes what's remembered while the house is still and theirs.
+  claim if minga.house.is_still() and minga.stage is :hauling | :climbing {
+    if not were_resting and minga.order is :stand_easy(_) and result.ticks > 120 {
+      result.failed_attempt is some(then)
+        and then.teams == minga.teams_hitched()
+        and not has_eased_since(then, minga)
+    } else {
+      identical(result.failed_attempt, @failed_attempt)
+    }
+  }
+
   if not minga.house.is_still() { return Stall {} }
 
   is_for_oxen = minga.stage.is_for_oxen()
@@ -53,15 +65,19 @@ fn Attempt.new(minga: Minga) -> Attempt {
   }
 }
 
-// How many teams are known to be too few, because they've strained at the house in vain. That shows
-// nothing once the ground is drier, the sea higher, or the logs closer or unlashed.
+// How many teams are known to be too few, because they've strained at the house in vain.
 pub fn teams_too_few(minga: Minga) -> Teams? {
   then = try minga.stall.failed_attempt
-  is_easier = minga.wetness < then.wetness - 0.01
+  if has_eased_since(then, minga) { none } else { then.teams }
+}
+
+// An attempt shows nothing once the ground is drier, the sea higher, or the logs closer or
+// unlashed.
+fn has_eased_since(then: Attempt, minga: Minga) -> Bool {
+  minga.wetness < then.wetness - 0.01
     or minga.sea.level > then.level + 0.01
     or minga.settings.spacing < then.spacing
     or (then.are_lashed and not minga.are_logs_lashed())
-  if is_easier { none } else { then.teams }
 }
 
 // ## What would free it

@@ -1,4 +1,5 @@
 // Says in words what's happening.
+import ../rules/motion
 import ./house { House }
 import ./minga { Minga, Settings }
 import ./stall
@@ -127,6 +128,15 @@ pub fn tells_of_slope(minga: Minga) -> Bool {
     and not (stall.has_stalled(minga) or minga.help().neighbours > 0 or minga.is_resting())
 }
 
+const hush_ticks = 3 * motion.ticks_per_second
+
+// How many more ticks the slope's caption has to stay away, given whether it was up before the tick
+// that `minga` has just been through. Otherwise it would blink as the slope and the grip take
+// turns.
+pub fn slope_hush_after_tick(minga: Minga, was_told: Bool) -> Int {
+  if was_told and not tells_of_slope(minga) { hush_ticks } else { max(minga.slope_hushed - 1, 0) }
+}
+
 // Whether the ground is losing its hold on the house, even if that has yet to gather speed.
 fn is_driven(load: House) -> Bool {
   load.forces.pull + load.forces.slope + load.forces.current > (load.footing?.grip else 0)
@@ -162,7 +172,7 @@ fn awaiting_oxen(minga: Minga) -> Text {
 // only gathering speed.
 fn advice(minga: Minga) -> Text {
   (chosen, help) = (minga.settings, minga.help())
-  if minga.stage is :launching | :crossing {
+  if minga.stage.is_for_boats() {
     if help.boats < chosen.boats { return "The boats are coming to take the ropes." }
     if stall.are_boats_too_few(minga) { return more_boats }
   } else {

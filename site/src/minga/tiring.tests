@@ -288,7 +288,7 @@ fn Onlooker.expect_rests_on_time(edit self, before: Minga, after: Minga) {
   @halted = if after.is_halted() { @halted + 1 } else { 0 }
   expect @halted <= 750
 
-  // A shout's last tick is left open, since its length is counted in seconds.
+  // A shout's last tick is left open.
   @shout_left = if after.is_halted() { 0 } else { max(@shout_left - 1, -1) }
   is_easy = after.is_resting() and not after.is_halted()
   is_cut_short =
