@@ -82,8 +82,49 @@ fn has_eased_since(then: Attempt, minga: Minga) -> Bool {
 
 // ## What would free it
 
+// What a stuck house needs, or is waiting for.
+pub type Remedy =
+  | more_teams(Int)  // This many, counting those that are set.
+  | any_oxen         // None are set, and the neighbours can't reach the house.
+  | any_help         // None are set, and it would take next to nothing.
+  | coming_teams
+  | another_try
+  | more_boats
+  | coming_boats
+
+// There's none if the house isn't stuck, or if all who are set are pulling and are enough, since
+// then it's only gathering speed.
+pub fn remedy(minga: Minga) -> Remedy? {
+  if minga.stage.is_for_boats() { remedy_by_boat(minga) } else { remedy_by_oxen(minga) }
+}
+
+fn remedy_by_boat(minga: Minga) -> Remedy? {
+  (load, chosen) = (minga.house, minga.settings.boats)
+
+  // A house that's left to the current may be slow, but is only stuck once it's aground and
+  // stopped.
+  if minga.stage == :crossing and chosen == 0 {
+    return if load.speed() == 0 and load.water_share() < 1 { :more_boats } else { none }
+  }
+
+  if not has_stalled(minga) { return none }
+  if minga.help().boats < chosen { return :coming_boats }
+  if (footing_in_a_calm(minga)?.boats_to_get_going() else 0) > chosen { return :more_boats }
+  none
+}
+
+fn remedy_by_oxen(minga: Minga) -> Remedy? {
+  if not has_stalled(minga) { return none }
+  if minga.settings.teams == 0 and minga.are_logs_lashed() { return :any_oxen }
+  if teams_to_advise(minga) is some(count) { return :more_teams(count) }
+  if minga.settings.teams == 0 { return :any_help }
+  if minga.help().teams < minga.settings.teams { return :coming_teams }
+  if minga.is_resting() { return :another_try }
+  none
+}
+
 // How many teams would free a stalled house, unless those that are set are enough.
-pub fn teams_to_advise(minga: Minga) -> Int? {
+fn teams_to_advise(minga: Minga) -> Int? {
   // It's never a number that's already set, or that has just been tried in vain.
   claim if result is some(count) {
     count > minga.settings.teams and count > (teams_too_few(minga) else 0)
@@ -99,19 +140,10 @@ pub fn teams_to_advise(minga: Minga) -> Int? {
     max(to_get_going, (teams_too_few(minga) else 0) + 1)
   }
 
-  if fewest <= minga.settings.teams or is_out_of_all_reach(minga) { return none }
+  if fewest <= minga.settings.teams { return none }
 
   // New teams take a while to walk up, and have to be enough when they get there.
   max(fewest, max(to_get_going, footing_at_worst(minga)?.teams_to_get_going() else 0))
-}
-
-// Only oxen can fetch a house that's still lashed up in the water, and none have been sent for.
-pub fn is_out_of_all_reach(minga: Minga) -> Bool {
-  minga.settings.teams == 0 and minga.are_logs_lashed()
-}
-
-pub fn are_boats_too_few(minga: Minga) -> Bool {
-  (footing_in_a_calm(minga)?.boats_to_get_going() else 0) > minga.settings.boats
 }
 
 // As the house stands now, without the waves that keep lifting and dropping it.

@@ -2,8 +2,10 @@
 import ../rules/motion
 import ./house { House }
 import ./minga { Minga, Settings }
-import ./stall
+import ./stall { Remedy }
 import ./teams
+
+// ## The chapters
 
 pub table Chapter | title: Str {
   hill            | "The hill"
@@ -30,8 +32,39 @@ pub fn chapter(minga: Minga) -> Chapter {
   }
 }
 
+// Two minutes, in ticks.
+const longest_skip = 7200
+
+// Lives through the rest of this chapter at once. It's the same journey, so it can get stuck too.
+pub fn skip_ahead(edit minga: Minga, settings: Settings) {
+  from = chapter(minga)
+  if from == :feast { return }
+
+  for _ in 0..longest_skip {
+    minga.tick(settings)
+    if chapter(minga) != from { return }
+  }
+}
+
+// ## The caption
+
+// `chapter` is what there is to tell when nothing else is happening.
+type News = halt(Remedy?) | stuck(Remedy) | shout | slope | chapter
+
+// The first of these that applies wins.
+fn top_news(minga: Minga) -> News {
+  remedy = stall.remedy(minga)
+  if minga.is_halted() { return :halt(remedy) }
+  if remedy is some(needed) { return :stuck(needed) }
+  if minga.help().neighbours > 0 { return :shout }
+  if is_slope_news(minga) { return :slope }
+  :chapter
+}
+
 const slope_at_work = "The slope does the work here, and the stern rope holds the house to a walk."
 const more_boats = "The house is going nowhere. It needs more boats."
+const out_of_reach = "The sea keeps the neighbours from the house. It needs oxen."
+const no_oxen = "With no oxen on the ropes, it's up to the slope and the neighbours."
 
 pub fn caption(minga: Minga) -> Text {
   // Oxen aren't said to take the house up the far shore unless a team has the ropes.
@@ -80,26 +113,50 @@ pub fn caption(minga: Minga) -> Text {
     result.starts_with("The house is held fast.")
   }
 
-  if tells_of_slope(minga) { return slope_at_work }
-  if minga.stage == :crossing and minga.settings.boats == 0 {
-    if minga.house.speed() == 0 and minga.house.water_share() < 1 { return more_boats }
-    return "With no boat to tow it, the house drifts on the current."
+  match top_news(minga) {
+    :halt(remedy) => resting(minga, remedy)
+    :stuck(remedy) => advice(minga, remedy)
+    :shout => "¡Tira! The neighbours put their shoulders to the house."
+    :slope => slope_at_work
+    :chapter => goings_on(minga)
   }
-
-  if minga.is_halted() { return resting(minga) }
-  if stall.has_stalled(minga) { advice(minga) } else { goings_on(minga) }
 }
 
-// What there is to tell when nothing is keeping the house.
-fn goings_on(minga: Minga) -> Text {
-  if minga.help().neighbours > 0 {
-    return "¡Tira! The neighbours put their shoulders to the house."
+fn resting(minga: Minga, remedy: Remedy?) -> Text {
+  // A halt doesn't hide the advice for a house that had already stalled.
+  if remedy is some(:more_teams(count)) { return "{held_fast(count)} The oxen are resting." }
+
+  // A change of tide can send them to new places in the middle of it.
+  if minga.stage == :climbing and minga.settings.teams > 0 and minga.help().teams == 0 {
+    return "{awaiting_oxen(minga)} They'll finish resting first."
   }
 
+  "The oxen are resting. The drovers water them while they get their breath back."
+}
+
+fn advice(minga: Minga, remedy: Remedy) -> Text {
+  match remedy {
+    :more_teams(count) => held_fast(count)
+    :any_oxen => out_of_reach
+    :any_help => no_oxen
+    :coming_teams => awaiting_oxen(minga)
+    :another_try => "The oxen stand easy for a moment, and then they'll try again."
+    :more_boats => more_boats
+    :coming_boats => "The boats are coming to take the ropes."
+  }
+}
+
+fn held_fast(count: Int) -> Text {
+  "The house is held fast. {count.with_noun("ox team", "ox teams")} would free it."
+}
+
+fn goings_on(minga: Minga) -> Text {
   match chapter(minga) {
     :hill => "The golden light is the house's weight. Each log it leaves is carried to the front."
     :bog => "Logs sink in wet ground. Set them closer, and each has less to bear."
-    :beach if minga.help().teams == 0 => awaiting_oxen(minga)
+    :far_shore if minga.settings.teams == 0 and minga.are_logs_lashed() => out_of_reach
+    :beach | :far_shore if minga.settings.teams == 0 => no_oxen
+    :beach | :far_shore if minga.help().teams == 0 => awaiting_oxen(minga)
     :beach => "The oxen take the house out onto the sand, as far as the tide allows."
     :flood if minga.is_tide_falling() and minga.house.water_share() == 0 =>
       "The tide goes out, and leaves the house on the sand."
@@ -110,23 +167,55 @@ fn goings_on(minga: Minga) -> Text {
     :flood if minga.is_tide_turning() =>
       "The oxen go up to graze. The logs are lashed on, and everyone waits for the tide."
     :flood => "The sea will come no closer, so the boats have to fetch the house."
+    :channel if minga.settings.boats == 0 =>
+      "With no boat to tow it, the house drifts on the current."
     :channel => "The sea carries the house. More neighbours are waiting across the channel."
     :ebb if minga.is_tide_turning() => "The tide is coming in, and lifts the house again."
     :ebb => "The sea will go no lower, so the oxen have to fetch the house."
-    :far_shore if minga.help().teams == 0 => awaiting_oxen(minga)
     :far_shore => "The far shore's oxen and neighbours take the ropes for the last climb."
     :feast => "Nobody is paid for a minga. The hosts serve mussels and potatoes from hot stones."
   }
 }
 
-// Whether the caption is the slope's. A stall, a shout or a rest is bigger news.
-pub fn tells_of_slope(minga: Minga) -> Bool {
+// For when a team that's set has yet to take the ropes.
+fn awaiting_oxen(minga: Minga) -> Text {
+  is_first_to_climb = minga.stage == :climbing and minga.help().teams == 0
+  if not is_first_to_climb { return "The oxen are taking up the ropes." }
+  if are_oxen_going_up(minga) {
+    return "The oxen are on their way up to shallower water, to pull from there."
+  }
+
+  "The oxen are on their way down to take the ropes."
+}
+
+fn are_oxen_going_up(minga: Minga) -> Bool {
+  teams.is_first_behind(minga.far.herd, minga.house, minga.far.reach)
+}
+
+// ## The slope's caption
+
+// Whether there's anything to say of the slope. It does no work while the house is kept standing.
+fn is_slope_news(minga: Minga) -> Bool {
+  is_standing = minga.is_resting() or stall.has_stalled(minga)
   is_running_downhill(minga.house)
+    and not is_standing
     and chapter(minga) is :hill | :beach
     and minga.rope_holders() > 0
     and minga.slope_hushed == 0
-    and not (stall.has_stalled(minga) or minga.help().neighbours > 0 or minga.is_resting())
 }
+
+fn is_running_downhill(load: House) -> Bool {
+  load.forces.pull == 0 and load.forces.slope > 10_000 and is_driven(load)
+}
+
+// Whether the ground is losing its hold on the house, even if that has yet to gather speed.
+fn is_driven(load: House) -> Bool {
+  load.forces.pull + load.forces.slope + load.forces.current > (load.footing?.grip else 0)
+}
+
+// Whether the caption is the slope's. Every tick asks this, so the first test spares it the slow
+// search for a stalled house's remedy.
+pub fn tells_of_slope(minga: Minga) -> Bool { is_slope_news(minga) and top_news(minga) == :slope }
 
 const hush_ticks = 3 * motion.ticks_per_second
 
@@ -135,85 +224,4 @@ const hush_ticks = 3 * motion.ticks_per_second
 // turns.
 pub fn slope_hush_after_tick(minga: Minga, was_told: Bool) -> Int {
   if was_told and not tells_of_slope(minga) { hush_ticks } else { max(minga.slope_hushed - 1, 0) }
-}
-
-// Whether the ground is losing its hold on the house, even if that has yet to gather speed.
-fn is_driven(load: House) -> Bool {
-  load.forces.pull + load.forces.slope + load.forces.current > (load.footing?.grip else 0)
-}
-
-fn is_running_downhill(load: House) -> Bool {
-  load.forces.pull == 0 and load.forces.slope > 10_000 and is_driven(load)
-}
-
-fn are_oxen_going_up(minga: Minga) -> Bool {
-  teams.is_first_behind(minga.far.herd, minga.house, minga.far.reach)
-}
-
-fn awaiting_oxen(minga: Minga) -> Text {
-  (wanted, hitched) = (minga.settings.teams, minga.help().teams)
-  if stall.is_out_of_all_reach(minga) {
-    return "The sea keeps the neighbours from the house. It needs oxen."
-  }
-
-  if wanted == 0 {
-    return "With no oxen on the ropes, it's up to the slope and the neighbours."
-  }
-
-  match minga.stage {
-    :climbing if hitched == 0 and are_oxen_going_up(minga) =>
-      "The oxen are on their way up to shallower water, to pull from there."
-    :climbing if hitched == 0 => "The oxen are on their way down to take the ropes."
-    else => "The oxen are taking up the ropes."
-  }
-}
-
-// What a stalled house needs or is waiting for. If all who are set are pulling and are enough, it's
-// only gathering speed.
-fn advice(minga: Minga) -> Text {
-  (chosen, help) = (minga.settings, minga.help())
-  if minga.stage.is_for_boats() {
-    if help.boats < chosen.boats { return "The boats are coming to take the ropes." }
-    if stall.are_boats_too_few(minga) { return more_boats }
-  } else {
-    if stall.teams_to_advise(minga) is some(enough) { return held_fast(enough) }
-    if chosen.teams == 0 or help.teams < chosen.teams { return awaiting_oxen(minga) }
-    if minga.is_resting() {
-      return "The oxen stand easy for a moment, and then they'll try again."
-    }
-  }
-
-  goings_on(minga)
-}
-
-// A halt doesn't hide the advice for a house that had already stalled.
-fn resting(minga: Minga) -> Text {
-  if stall.has_stalled(minga) and stall.teams_to_advise(minga) is some(enough) {
-    return "{held_fast(enough)} The oxen are resting."
-  }
-
-  // A change of tide can send them to new places in the middle of it.
-  if minga.stage == :climbing and minga.help().teams == 0 {
-    return "{awaiting_oxen(minga)} They'll finish resting first."
-  }
-
-  "The oxen are resting. The drovers water them while they get their breath back."
-}
-
-fn held_fast(enough: Int) -> Text {
-  "The house is held fast. {enough.with_noun("ox team", "ox teams")} would free it."
-}
-
-// Two minutes, in ticks.
-const longest_skip = 7200
-
-// Lives through the rest of this chapter at once. It's the same journey, so it can get stuck too.
-pub fn skip_ahead(edit minga: Minga, settings: Settings) {
-  from = chapter(minga)
-  if from == :feast { return }
-
-  for _ in 0..longest_skip {
-    minga.tick(settings)
-    if chapter(minga) != from { return }
-  }
 }
