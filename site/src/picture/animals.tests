@@ -9,13 +9,14 @@ import ./camera { Camera }
 import ./cast
 import ./procession
 import ./sketch { amount_of, covers, has_dot, sag, starts }
+import ./strip { Row }
 
 // One team of a party, drawn by itself.
 fn drawn_alone(minga: Minga, party: Party, team: Team) -> Sketch {
   var drawn = Sketch()
   scene = Camera(minga).scene(minga, 1600, 900)
-  for at_back in [true, false] {
-    procession.teams(edit drawn, scene, Party { ..party, herd: [team] }, at_back)
+  for row in Row.all {
+    procession.teams(edit drawn, scene, Party { ..party, herd: [team] }, row)
   }
 
   drawn

@@ -16,14 +16,16 @@ pub fn behind_house(minga: Minga, scene: Scene) -> Sketch {
   var sketch = Sketch()
   scenery.add(edit sketch, scene)
   for party in [minga.near, minga.far] {
-    procession.teams(edit sketch, scene, party, true)
-    procession.traces(edit sketch, scene, party.herd, minga.house, true)
-    procession.crowd(edit sketch, scene, party, minga.house, true)
+    procession.teams(edit sketch, scene, party, :back)
+    procession.traces(edit sketch, scene, party.herd, minga.house, :back)
+    grips = procession.crowd(edit sketch, scene, party, minga.house, :back)
+    procession.stern_rope(edit sketch, minga.house, grips)
   }
 
   if scene.shows(coast.dining_table, 20) { feast(edit sketch, minga, scene) }
   for party in [minga.near, minga.far] {
-    procession.crowd(edit sketch, scene, party, minga.house, false)
+    _ = procession.crowd(edit sketch, scene, party, minga.house, :front)  // No grown-up is here.
+    procession.dog(edit sketch, scene, party)
   }
 
   launches.dolphins(edit sketch, scene)
@@ -43,8 +45,8 @@ pub fn before_house(minga: Minga, scene: Scene) -> Sketch {
   }
 
   for party in [minga.near, minga.far] {
-    procession.teams(edit sketch, scene, party, false)
-    procession.traces(edit sketch, scene, party.herd, minga.house, false)
+    procession.teams(edit sketch, scene, party, :front)
+    procession.traces(edit sketch, scene, party.herd, minga.house, :front)
     procession.porters(edit sketch, scene, party, minga.logs, minga.seconds_home > 6)
   }
 

@@ -8,31 +8,21 @@ import ../minga/rollers { Roller }
 import ../minga/teams { Team }
 import ../minga/walker { Walker }
 import ./animals
-import ./backdrop
 import ./people { Pose }
 import ./scene { Scene }
 import ./sketch { Sketch }
+import ./strip { Row, row_of_neighbour, row_of_team, stand, stand_team }
 import ./timber
 
-// Begins a figure on the strip of land. Those at the back are a little higher up, and smaller.
-fn stand(edit sketch: Sketch, scene: Scene, feet: Walker, size: F32 = 1, tilt: F32 = 0) {
-  back = feet.lane * 0.85
-  at = scene.coast.ground_at(feet.x) + vec2(0, 0.05 + back)
-  sketch.place(
-    at,
-    scale: size * (1 - feet.lane * 0.14),
-    facing: feet.facing,
-    tilt: tilt,
-    waterline: back * (1 + backdrop.strip_fall),
-  )
-}
+// A figure's number picks its face and clothes, or its coat. Each shore counts from a number of its
+// own: the crowd and the oxen from there, and the others from these. Any that differ would do.
+const first_porter = 20
+const first_leading_drover = 40
+const first_watering_drover = 45
 
-// Each shore has its own faces and coats.
 fn first_face(party: Party) -> Int { Int(party.reach.shore) * 101 }
 
 // ## The oxen
-
-fn is_at_back(team: Team) -> Bool { team.feet.lane > 0.5 }
 
 // How far a team's heads hang. In the shallows they keep their muzzles above the water.
 fn stoop_of(team: Team, scene: Scene) -> F32 {
@@ -40,10 +30,10 @@ fn stoop_of(team: Team, scene: Scene) -> F32 {
   min(mix(team.weariness() * 0.65, 0.45, team.drinking), saturate(0.9 - depth * 1.1))
 }
 
-pub fn teams(edit sketch: Sketch, scene: Scene, party: Party, at_back: Bool) {
+pub fn teams(edit sketch: Sketch, scene: Scene, party: Party, row: Row) {
   farthest_first = List
     .filled_by(party.herd.size, number => number)
-    .filter(number => is_at_back(party.herd[number]) == at_back)
+    .filter(number => row_of_team(party.herd[number]) == row)
     .filter(number => scene.shows(party.herd[number].feet.x, 3))
     .sorted_by(number => -party.herd[number].feet.lane)
   for number in farthest_first {
@@ -53,8 +43,8 @@ pub fn teams(edit sketch: Sketch, scene: Scene, party: Party, at_back: Bool) {
     hunger = sin(scene.sea.time * 0.35 + F32(who) * 2)
     appetite = if team.is_hitched { 0 } else { smoothstep(-0.6, -0.2, hunger) }
     grazing = saturate(1 - (feet.lane - 1).abs()) * saturate(1 - feet.speed.abs() * 3) * appetite
-    stand(edit sketch, scene, feet, tilt: scene.coast.grade(feet.x))
-    is_yoked = team.is_hitched or not at_back
+    stand_team(edit sketch, scene, team)
+    is_yoked = team.is_hitched or row == :front
     animals.team(edit sketch, who, feet, is_yoked, stoop_of(team, scene), grazing, scene.sea.time)
   }
 
@@ -62,7 +52,7 @@ pub fn teams(edit sketch: Sketch, scene: Scene, party: Party, at_back: Bool) {
   for number in farthest_first {
     team = party.herd[number]
     if team.weariness() > 0 {
-      stand(edit sketch, scene, team.feet, tilt: scene.coast.grade(team.feet.x))
+      stand_team(edit sketch, scene, team)
       animals.steam(edit sketch, number, stoop_of(team, scene), team.weariness(), scene.sea.time)
     }
 
@@ -70,51 +60,97 @@ pub fn teams(edit sketch: Sketch, scene: Scene, party: Party, at_back: Bool) {
   }
 }
 
+// A file's rope runs from the bow to each yoke in turn, and is straighter the harder they pull.
+pub fn traces(edit sketch: Sketch, scene: Scene, herd: [Team], load: House, row: Row) {
+  var from = load.point(timber.bow_ring)
+  for team in herd.filter(each => each.is_hitched and row_of_team(each) == row) {
+    stand_team(edit sketch, scene, team)
+    to = sketch.point(animals.yoke_at(stoop_of(team, scene)))
+    sketch.place(Vec2.zero())
+    sketch.rope(from, to, timber.slack(load), timber.hemp)
+    from = to
+  }
+}
+
+// ## The drovers
+
 fn is_drover_in_front(team: Team) -> Bool { team.drinking > 0.75 }
 
-// A drover walks at the heads of every other team, and shows the way with a long cane. At a halt
-// they come round with a pail, and another steps out from behind each of the teams between.
+// A drover leads every other team, with a long cane. At a halt they come round with a pail, and
+// another steps out from behind each of the teams between.
 fn drover(edit sketch: Sketch, scene: Scene, party: Party, number: Int) {
   (team, leads) = (party.herd[number], number % 2 == 0)
   if not leads and team.drinking == 0 { return }
 
-  (feet, come) = (team.feet, smoothstep(0, 1, team.drinking))
-  stand(edit sketch, scene, feet, tilt: scene.coast.grade(feet.x))
-  rim = sketch.point(animals.pail_at(stoop_of(team, scene)))
-  place = watering_place(scene, feet)
-  side = F32(1).copysign(place - rim.x)
-  from = if leads { drovers_place(scene, feet) } else { feet.x }
-  stand(edit sketch, scene, Walker {
-    x: mix(from, place, come),
-    lane: mix(if leads { drovers_lane(feet) } else { feet.lane }, feet.lane, come),
-    facing: mix(feet.facing, -side, smoothstep(0.5, 1, team.drinking)),
-  })
+  first = if leads { first_leading_drover } else { first_watering_drover }
+  who = first + (first_face(party) + number) / 2
+  watering = Watering(edit sketch, scene, team)
+  stand(edit sketch, scene, drovers_feet(scene, team, leads, watering))
+  pose = drovers_pose(sketch, team, who, leads, watering)
+  people.person(edit sketch, who, pose)
 
-  who = (first_face(party) + number) / 2 + (if leads { 40 } else { 45 })
-  steps = sin(team.drinking * 3.14)
-  legs = people.walking(feet.walked + F32(who) + come * 2, feet.speed.abs() + steps)
-  var pose = Pose {
+  hand = pose.shoulders() + pose.near_hand
+  if leads { cane(edit sketch, hand, watering) }
+  if watering.come > 0 { pail(edit sketch, hand, watering) }
+}
+
+// To water a team, its drover stands at `place` and holds the middle of the pail's rim at `rim`.
+// `come` runs from 0 to 1 as they get there.
+data Watering { place: F32, rim: Vec2, come: F32 }
+
+fn Watering.new(edit sketch: Sketch, scene: Scene, team: Team) -> Watering {
+  stand_team(edit sketch, scene, team)
+  Watering {
+    place: watering_place(scene, team.feet),
+    rim: sketch.point(animals.pail_at(stoop_of(team, scene))),
+    come: smoothstep(0, 1, team.drinking),
+  }
+}
+
+// This is 1 if the drover is to the right of the pail, and -1 if they're to the left.
+fn Watering.side(self) -> F32 { F32(1).copysign(@place - @rim.x) }
+
+// The pail is held by the nearer edge of its rim.
+fn Watering.to_edge(self) -> Vec2 { vec2(@side() * animals.pail_radius, 0) }
+
+fn drovers_feet(scene: Scene, team: Team, leads: Bool, watering: Watering) -> Walker {
+  feet = team.feet
+  (x, lane) = if leads {
+    (drovers_place(scene, feet), drovers_lane(feet))
+  } else {
+    (feet.x, feet.lane)
+  }
+
+  Walker {
+    x: mix(x, watering.place, watering.come),
+    lane: mix(lane, feet.lane, watering.come),
+    facing: mix(feet.facing, -watering.side(), smoothstep(0.5, 1, team.drinking)),
+  }
+}
+
+// The sketch has to be at the drover's feet, to tell how far they reach for the pail.
+fn drovers_pose(sketch: Sketch, team: Team, who: Int, leads: Bool, watering: Watering) -> Pose {
+  (come, steps) = (watering.come, sin(team.drinking * 3.14))
+  legs = people.walking(team.feet.walked + F32(who) + come * 2, team.feet.speed.abs() + steps)
+  pose = Pose {
     ..legs,
     lean: mix(legs.lean, 0.3, come),
     crouch: mix(if leads { 0 } else { 1 }, 0.35, come),
-    near_hand: vec2(0.36, -0.15),
   }
 
-  // The pail is held by the nearer edge of its rim.
-  to_edge = vec2(side * animals.pail_radius, 0)
-  held = sketch.part_at(rim + to_edge) - pose.shoulders()
-  pose.near_hand = pose.near_hand.mix(held, smoothstep(0.8, 1, team.drinking))
-  people.person(edit sketch, who, pose)
-  hand = pose.shoulders() + pose.near_hand
-  if leads {
-    cane = hand.mix(vec2(-0.3, 0.7), come)
-    sketch.line(cane - vec2(0.12, 0.6), cane + vec2(0.3, 1.5), 0.018, timber.hemp)
-  }
+  held = sketch.part_at(watering.rim + watering.to_edge()) - pose.shoulders()
+  Pose { ..pose, near_hand: vec2(0.36, -0.15).mix(held, smoothstep(0.8, 1, team.drinking)) }
+}
 
-  if come > 0 {
-    sketch.place(sketch.point(hand) - to_edge * come, scale: come)
-    animals.pail(edit sketch)
-  }
+// It's put behind them while they hold the pail.
+fn cane(edit sketch: Sketch, hand: Vec2, watering: Watering) {
+  grip = hand.mix(vec2(-0.3, 0.7), watering.come)
+  sketch.line(grip - vec2(0.12, 0.6), grip + vec2(0.3, 1.5), 0.018, timber.hemp)
+}
+
+fn pail(edit sketch: Sketch, hand: Vec2, watering: Watering) {
+  sketch.place(sketch.point(hand) - watering.to_edge() * watering.come, scale: watering.come)
+  animals.pail(edit sketch)
 }
 
 // A drover walks on the far side of the team, and closes in to pass the feast on the same side.
@@ -134,26 +170,15 @@ fn drovers_place(scene: Scene, team: Walker) -> F32 {
   team.x + lead * mix(1, 0.3, smoothstep(0.4, 1.1, depth))
 }
 
-// A file's rope runs from the bow to each yoke in turn, and is straighter the harder they pull.
-pub fn traces(edit sketch: Sketch, scene: Scene, herd: [Team], load: House, at_back: Bool) {
-  var from = load.point(timber.bow_ring)
-  for team in herd.filter(each => each.is_hitched and is_at_back(each) == at_back) {
-    stand(edit sketch, scene, team.feet, tilt: scene.coast.grade(team.feet.x))
-    to = sketch.point(animals.yoke_at(stoop_of(team, scene)))
-    sketch.place(Vec2.zero())
-    sketch.rope(from, to, timber.slack(load), timber.hemp)
-    from = to
-  }
-}
-
 // ## The neighbours
 
 pub fn porters(edit sketch: Sketch, scene: Scene, party: Party, logs: [Roller], are_dancing: Bool) {
   for number, pair in party.crew {
     if not scene.shows(pair.feet.x, 3) { continue }
 
+    first = first_face(party) + first_porter + number * 2
     if are_dancing {
-      cueca(edit sketch, scene, first_face(party) + 20 + number * 2, pair.feet.x)
+      cueca(edit sketch, scene, first, pair.feet.x)
       continue
     }
 
@@ -163,7 +188,7 @@ pub fn porters(edit sketch: Sketch, scene: Scene, party: Party, logs: [Roller], 
     }
 
     for end in 0..2 {
-      who = first_face(party) + 20 + number * 2 + end
+      who = first + end
       side = F32(end * 2 - 1)
 
       // They face each other over a log that's near the ground.
@@ -204,42 +229,29 @@ fn lifting(legs: Pose, raised: F32) -> Pose {
   }
 }
 
-// Only the dog, and the children when they play, keep to the front of the strip.
-pub fn crowd(edit sketch: Sketch, scene: Scene, party: Party, load: House, at_back: Bool) {
+// Draws one row of the crowd, and returns where its hands are on the stern rope.
+pub fn crowd(edit sketch: Sketch, scene: Scene, party: Party, load: House, row: Row) -> List<Vec2> {
   var grips = List<Vec2>()
   for number, one in party.folk {
-    if (one.feet.lane > 0.3) != at_back { continue }
+    if row_of_neighbour(one) != row { continue }
 
     // The rope may be in view though whoever has it isn't.
     if not scene.shows(one.feet.x, 3) and not one.has_rope() { continue }
 
     who = first_face(party) + number
     pose = pose_of(one, who, load, scene.sea.time)
-    stand(
-      edit sketch,
-      scene,
-      one.feet,
-      size: if one.role == :child { 0.66 } else { 0.97 + random(who) * 0.1 },
-    )
+    size: F32 = if one.role == :child { 0.66 } else { 0.97 + random(who) * 0.1 }
+    stand(edit sketch, scene, one.feet, size: size)
     figure(edit sketch, one, who, pose, scene.sea.time)
     if one.has_rope() { grips.push(sketch.point(pose.shoulders() + pose.near_hand)) }
   }
 
-  stern_rope(edit sketch, load, grips)
-  if not at_back and party.folk.last() is some(last) {
-    stand(edit sketch, scene, Walker {
-      ..last.feet,
-      x: last.feet.x - party.reach.seaward() * 0.7,
-      lane: 0.05,
-    })
-
-    animals.dog(edit sketch, last.feet, scene.sea.time)
-  }
+  grips
 }
 
 // It goes from hand to hand, nearest first, since people pass each other on the way to their
 // places.
-fn stern_rope(edit sketch: Sketch, load: House, take grips: List<Vec2>) {
+pub fn stern_rope(edit sketch: Sketch, load: House, take grips: List<Vec2>) {
   grips.sort_with((one, other) => one.x > other.x)
   var from = load.point(timber.bow_ring * vec2(-1, 1))
   sketch.place(Vec2.zero())
@@ -247,6 +259,14 @@ fn stern_rope(edit sketch: Sketch, load: House, take grips: List<Vec2>) {
     sketch.rope(from, to, 0.1 * (1 - holding_back(load)), timber.hemp)
     from = to
   }
+}
+
+// It goes with the last of the children, a step farther from the sea and at the front of the strip.
+pub fn dog(edit sketch: Sketch, scene: Scene, party: Party) {
+  child = party.folk.last() else return
+  x = child.feet.x - party.reach.seaward() * 0.7
+  stand(edit sketch, scene, Walker { ..child.feet, x, lane: 0.05 })
+  animals.dog(edit sketch, child.feet, scene.sea.time)
 }
 
 fn figure(edit sketch: Sketch, one: Neighbour, who: Int, pose: Pose, time: F32) {

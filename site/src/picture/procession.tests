@@ -8,7 +8,7 @@ import ./sketch { covers, ends, has_dot, joins, starts, undersides }
 
 fn yoke_of(team: Team, scene: Scene) -> Vec2 {
   var sketch = Sketch()
-  stand(edit sketch, scene, team.feet, tilt: scene.coast.grade(team.feet.x))
+  stand_team(edit sketch, scene, team)
   sketch.point(animals.yoke_at(stoop_of(team, scene)))
 }
 
@@ -227,7 +227,7 @@ const dogs_nose_and_ear = shading.rgb(0.015, 0.012, 0.012)
 fn expect_dogs_to_breathe(minga: Minga) {
   for party in [minga.near, minga.far] {
     var drawn = Sketch()
-    crowd(edit drawn, Camera(minga).scene(minga, 1600, 900), party, minga.house, false)
+    dog(edit drawn, Camera(minga).scene(minga, 1600, 900), party)
     head = starts(drawn, dogs_nose_and_ear)
     expect head.size == 2
     for part in head { expect part.y > minga.sea.surface(part.x) }
@@ -256,6 +256,6 @@ test "at the curanto, a viewer who zooms out can see every team at its hay" {
   run_for(edit minga, Settings {}, 25)
   scene = Camera(minga).scene(minga, 1600, 900, Gaze { zoom: 0.4 })
   var drawn = Sketch()
-  teams(edit drawn, scene, minga.far, true)
+  teams(edit drawn, scene, minga.far, :back)
   expect undersides(drawn).all(point => scene.shows(point.x, 0))
 }
