@@ -4,8 +4,9 @@ import ../land/coast
 import ../minga/minga { Minga }
 import ../minga/teams
 import ./curanto
+import ./dolphins
+import ./flag
 import ./launches
-import ./people
 import ./procession
 import ./scene { Scene }
 import ./scenery
@@ -28,10 +29,10 @@ pub fn behind_house(minga: Minga, scene: Scene) -> Sketch {
     procession.dog(edit sketch, scene, party)
   }
 
-  launches.dolphins(edit sketch, scene)
+  dolphins.add(edit sketch, scene)
   launches.fleet(edit sketch, scene, minga.fleet, minga.house)
   sketch.place(minga.house.point(Vec2.zero()), tilt: minga.house.tilt)
-  people.flag(edit sketch, vec2(2.9, 5.6), 1.7, scene.sea.time)
+  flag.add(edit sketch, vec2(2.9, 5.6), 1.7, scene.sea.time)
   sketch
 }
 
