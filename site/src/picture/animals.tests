@@ -6,15 +6,15 @@ import ../minga/party { Party }
 import ../minga/teams { Team }
 import ../rules/breath
 import ./camera { Camera }
-import ./cast
 import ./procession
 import ./sketch { amount_of, covers, has_dot, sag, starts }
 import ./strip { Row }
+import ./viewing { layers, wide_scene }
 
 // One team of a party, drawn by itself.
 fn drawn_alone(minga: Minga, party: Party, team: Team) -> Sketch {
   var drawn = Sketch()
-  scene = Camera(minga).scene(minga, 1600, 900)
+  scene = wide_scene(minga)
   for row in Row.all {
     procession.teams(edit drawn, scene, Party { ..party, herd: [team] }, row)
   }
@@ -59,11 +59,6 @@ test "wherever the viewer has led them, even spent oxen would keep their muzzles
 ) {
   set_time_limit(5m)
   watch_journey(seed, if is_across { :landing } else { :hauling }, changes, expect_oxen_to_breathe)
-}
-
-fn layers(minga: Minga) -> List<Sketch> {
-  scene = Camera(minga).scene(minga, 1600, 900)
-  [cast.behind_house(minga, scene), cast.before_house(minga, scene)]
 }
 
 // The corner of each pail's rim that's nearer to the house.

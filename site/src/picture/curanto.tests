@@ -3,9 +3,8 @@ import ../minga/journeys {
 }
 import ../minga/minga { Minga, Settings }
 import ../minga/story
-import ./camera { Camera }
-import ./cast
-import ./sketch { footprints, layered, turn_of }
+import ./sketch { footprints, turn_of }
+import ./viewing { layers, wide_scene }
 
 const dogs_legs = rgb(0.55, 0.3, 0.09) * 0.8
 
@@ -16,10 +15,9 @@ const to_edge: F32 = 0.72
 // Whoever is level with a thing is in front of it and drawn over it, or behind it and drawn under
 // it. This returns how many footprints are in front.
 fn expect_passing(minga: Minga, x: F32, reach: F32, draw: fn(edit Sketch, Scene)) -> Int {
-  scene = Camera(minga).scene(minga, 1600, 900)
-  drawn = layered(cast.behind_house(minga, scene), cast.before_house(minga, scene))
+  drawn = layers(minga)
   var thing = Sketch(), in_front = 0
-  draw(edit thing, scene)
+  draw(edit thing, wide_scene(minga))
   turn = turn_of(drawn, thing) else return 0
   for foot in footprints(drawn, dogs_legs).filter(each => (each.at.x - x).abs() < reach) {
     back = foot.at.y - minga.land.height(foot.at.x)

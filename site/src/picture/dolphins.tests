@@ -4,9 +4,9 @@ import ../land/sea { Sea }
 import ../minga/house { tick_seconds }
 import ../minga/journeys { left_alone_until, opened_and_set, run_until }
 import ../minga/minga { Minga, Settings }
-import ./camera { Camera }
 import ./cast
 import ./sketch { covers, starts, undersides }
+import ./viewing { wide_scene }
 
 // The topmost grains stand up to 11 cm proud of the coast's height.
 const grains_above_bed: F32 = 0.15
@@ -30,14 +30,12 @@ fn expect_no_jump(before: [Vec2], after: [Vec2]) {
   for number, belly in after { expect (belly - before[number]).length() < 0.12 }
 }
 
-fn scene_of(minga: Minga) -> Scene { Camera(minga).scene(minga, 1600, 900) }
-
 // Looks at every tick.
 fn watch_dolphins(edit minga: Minga, settings: Settings, seconds: Int) {
-  var before = look_at_dolphins(scene_of(minga))
+  var before = look_at_dolphins(wide_scene(minga))
   for _ in 0..seconds * 60 {
     minga.tick(settings)
-    after = look_at_dolphins(scene_of(minga))
+    after = look_at_dolphins(wide_scene(minga))
     expect_no_jump(before, after)
     before = after
   }
@@ -55,7 +53,7 @@ test "on the first ten coasts, wherever the tide is held, the dolphins clear the
   settings = Settings { tide: each(-1.3, -0.5, 0.0, 1.3) }
   var minga = Minga(u16(each(1..=10)), settings)
   expect run_until(edit minga, settings, now => {
-    _ = look_at_dolphins(scene_of(now))
+    _ = look_at_dolphins(wide_scene(now))
     now.sea.time > 120
   })
 }
@@ -72,7 +70,7 @@ test "while the tide is swung to and fro in the channel, the dolphins swim on, c
 test "left alone, each dolphin keeps the tow company" {
   var minga = left_alone_until(1, :crossing), seconds_seen: [F32; 3] = [0, 0, 0]
   expect run_until(edit minga, Settings {}, now => {
-    scene = scene_of(now)
+    scene = wide_scene(now)
     for number, belly in look_at_dolphins(scene) {
       expect covers(cast.behind_house(now, scene), belly, belly_white)
       if scene.shows(belly.x, -1) { seconds_seen[number] += 1.0 / 6 }
@@ -96,7 +94,7 @@ test "on any coast, at any time and any tide, each dolphin swims between the bed
   to: Tenths,
 ) {
   set_time_limit(5m)
-  var scene = Scene { ..scene_of(Minga(1, Settings {})), coast: Coast(seed) }
+  var scene = Scene { ..wide_scene(Minga(1, Settings {})), coast: Coast(seed) }
   scene.sea = Sea { level: F32(from) / 10, time: F32(seconds) }
   var before = look_at_dolphins(scene), deepest: [F32; 3] = [0, 0, 0]
   for tick in 1..=40 * 60 {

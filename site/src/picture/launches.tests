@@ -2,14 +2,14 @@ import ../minga/journeys {
   Meddlings, left_alone_until, make_changes, run_for, run_until, watch_journey, watch_past,
 }
 import ../minga/minga { Minga, Settings, Stage }
-import ./camera { Camera }
 import ./cast
 import ./sketch { covers, ends, extent }
+import ./viewing { wide_scene }
 
 // Any two hulls have water between their ends, or one is well above the other in the picture.
 fn expect_boats_apart(minga: Minga) {
   var drawn = Sketch()
-  fleet(edit drawn, Camera(minga).scene(minga, 1600, 900), minga.fleet, minga.house)
+  fleet(edit drawn, wide_scene(minga), minga.fleet, minga.house)
   hulls = paints.map(paint => extent(drawn, paint))
   for number, (low, high) in hulls {
     for (other_low, other_high) in hulls[..number] {
@@ -41,7 +41,7 @@ test "whatever the viewer does, no two boats look like one" (
 
 // As many boats as the rules count have a line that leads forward from the sledge to their post.
 fn expect_boats_on_ropes(minga: Minga) {
-  scene = Camera(minga).scene(minga, 1600, 900)
+  scene = wide_scene(minga)
   drawn = cast.behind_house(minga, scene)
   ring = minga.house.point(timber.tow_ring)
   posts = ends(drawn, ring, timber.hemp)

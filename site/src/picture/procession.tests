@@ -2,9 +2,10 @@ import ../minga/journeys {
   Meddlings, left_alone_until, run_for, run_until, watch_journey, watch_past,
 }
 import ../minga/minga { Minga, Settings, Stage }
-import ./camera { Camera, Gaze }
+import ./camera { Gaze }
 import ./cast
 import ./sketch { covers, ends, has_dot, joins, starts, undersides }
+import ./viewing { layers, wide_scene }
 
 fn yoke_of(team: Team, scene: Scene) -> Vec2 {
   var sketch = Sketch()
@@ -13,15 +14,15 @@ fn yoke_of(team: Team, scene: Scene) -> Vec2 {
 }
 
 fn expect_teams_in_order(minga: Minga) {
-  scene = Camera(minga).scene(minga, 1600, 900)
-  layers = [cast.behind_house(minga, scene), cast.before_house(minga, scene)]
+  scene = wide_scene(minga)
+  drawn = layers(minga)
   ring = minga.house.point(timber.bow_ring)
   herd = minga.near.herd + minga.far.herd
   yokes = herd.filter(team => team.is_hitched).map(team => yoke_of(team, scene))
   expect yokes.size == minga.help().teams
   for number, yoke in yokes {
     expect ring.x < yoke.x < scene.right()
-    expect layers.any(
+    expect drawn.any(
       layer => joins(layer, ring, yoke, timber.hemp) and covers(layer, yoke, timber.sawn)
     )
     for other in yokes[..number] {
@@ -77,7 +78,7 @@ test "whatever the viewer does, each pulling team is in view, on a rope and clea
 
 // Each neighbour whose push counts has a hand on the house, or on the back of one who has.
 fn expect_heavers_in_touch(minga: Minga) {
-  scene = Camera(minga).scene(minga, 1600, 900)
+  scene = wide_scene(minga)
   heavers = (minga.near.folk + minga.far.folk).filter(one => one.doing == :heaving)
   expect heavers.size == minga.help().neighbours
 
@@ -114,7 +115,7 @@ test "while the slope would run away with the house, a stern rope leads back to 
   var minga = Minga(1, Settings {})
   expect run_until(edit minga, Settings {}, now => {
     if holding_back(now.house) > 0 {
-      drawn = cast.behind_house(now, Camera(now).scene(now, 1600, 900))
+      drawn = cast.behind_house(now, wide_scene(now))
       rope_ends = ends(drawn, now.house.point(vec2(-4.3, 0.4)), timber.hemp)
       expect rope_ends.size == 1 and rope_ends[0].x.is_near(now.near.folk[7].feet.x, 0.5)
     }
@@ -149,7 +150,7 @@ fn does_slope_beat_grip(minga: Minga) -> Bool {
 fn expect_house_held_back(minga: Minga) {
   if not does_slope_beat_grip(minga) { return }
 
-  holders = seen_on_stern_rope(minga, Camera(minga).scene(minga, 1600, 900))
+  holders = seen_on_stern_rope(minga, wide_scene(minga))
   expect holders.size >= 2 and holders.size + minga.help().neighbours <= 8
   for one in holders {
     expect one.role == :hand and one.doing != :heaving and one.feet.x < minga.house.stern()
@@ -215,7 +216,7 @@ test "a viewer who has zoomed in on the stern still sees its rope, during a shou
   minga.call_heave()
   for _ in 0..10 * 6 {
     run_for(edit minga, Settings {}, 0.1)
-    scene = Camera(minga).scene(minga, 1600, 900, Gaze { middle: vec2(0.45, 0.5), zoom: 4 })
+    scene = wide_scene(minga, gaze: Gaze { middle: vec2(0.45, 0.5), zoom: 4 })
     ring = minga.house.point(vec2(-4.3, 0.4))
     expect scene.shows(ring.x, 0) and does_slope_beat_grip(minga)
     expect ends(cast.behind_house(minga, scene), ring, timber.hemp).size == 1
@@ -227,7 +228,7 @@ const dogs_nose_and_ear = shading.rgb(0.015, 0.012, 0.012)
 fn expect_dogs_to_breathe(minga: Minga) {
   for party in [minga.near, minga.far] {
     var drawn = Sketch()
-    dog(edit drawn, Camera(minga).scene(minga, 1600, 900), party)
+    dog(edit drawn, wide_scene(minga), party)
     head = starts(drawn, dogs_nose_and_ear)
     expect head.size == 2
     for part in head { expect part.y > minga.sea.surface(part.x) }
@@ -254,7 +255,7 @@ test "whatever the viewer does, each dog has its head above the waves" (
 test "at the curanto, a viewer who zooms out can see every team at its hay" {
   var minga = left_alone_until(1, :home)
   run_for(edit minga, Settings {}, 25)
-  scene = Camera(minga).scene(minga, 1600, 900, Gaze { zoom: 0.4 })
+  scene = wide_scene(minga, gaze: Gaze { zoom: 0.4 })
   var drawn = Sketch()
   teams(edit drawn, scene, minga.far, :back)
   expect undersides(drawn).all(point => scene.shows(point.x, 0))

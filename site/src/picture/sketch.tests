@@ -1,3 +1,5 @@
+import ./viewing { layers }
+
 // All the points that lines of one color lead to from this one, end to end.
 fn follow(sketch: Sketch, from: Vec2, color: Rgb) -> List<Vec2> {
   var reached: List<Vec2> = [from]
@@ -77,21 +79,18 @@ pub fn sag(sketch: Sketch, from: Vec2, color: Rgb) -> F32? {
   (from.y + (try points.get(10)).y) / 2 - points[5].y
 }
 
-// One sketch drawn over another.
-pub fn layered(under: Sketch, over: Sketch) -> Sketch {
-  Sketch { shapes: under.shapes + over.shapes }
-}
+fn in_turn(layers: [Sketch]) -> List<Shape> { layers.flat_map(layer => layer.shapes) }
 
 // How many shapes are drawn before a thing that's also been sketched alone, if it's there.
-pub fn turn_of(sketch: Sketch, thing: Sketch) -> Int? { sketch.shapes.find(thing.shapes[0]) }
+pub fn turn_of(layers: [Sketch], thing: Sketch) -> Int? { in_turn(layers).find(thing.shapes[0]) }
 
 // A point where someone stands, and how many shapes are drawn before them.
 pub data Footprint { at: Vec2, turn: Int }
 
 // People and oxen stand on their shadows, and a dog on the ends of legs of one color.
-pub fn footprints(sketch: Sketch, legs: Rgb) -> List<Footprint> {
+pub fn footprints(layers: [Sketch], legs: Rgb) -> List<Footprint> {
   var found = List<Footprint>()
-  for turn, shape in sketch.shapes {
+  for turn, shape in in_turn(layers) {
     if shape.color.rgb() == legs { found.push(Footprint { at: shape.b, turn }) }
     if shape.color.rgb() == shading.black {
       found.extend([Footprint { at: shape.a, turn }, Footprint { at: shape.b, turn }])

@@ -2,15 +2,13 @@ import ../minga/journeys {
   Meddling, Meddlings, left_alone_until, run_for, run_until, watch_journey,
 }
 import ../minga/minga { Minga, Settings }
-import ./camera { Camera }
 import ./cast
 import ./sketch { covers, extent, starts }
+import ./viewing { wide_scene }
 
 const chock_color = rgb(0.66, 0.17, 0.04)
 
-fn drawn(minga: Minga) -> Sketch {
-  cast.before_house(minga, Camera(minga).scene(minga, 1600, 900))
-}
+fn drawn(minga: Minga) -> Sketch { cast.before_house(minga, wide_scene(minga)) }
 
 fn expect_no_chock(minga: Minga) { expect starts(drawn(minga), chock_color).is_empty() }
 
