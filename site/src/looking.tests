@@ -1,16 +1,26 @@
-// Helpers for tests that look at the picture. Places are in pixels of a 480 by 270 window.
+// Helpers for tests that open the page and look at it. Places are in pixels, from the top left of
+// whichever window the test opened.
 import test_tabs { BrowserTab, css, open_blank_tab, wait }
 
+pub data Window { width: Int, height: Int }
 pub data Color { r: Int, g: Int, b: Int }
 
-pub fn open_world(has_touch_screen: Bool = false) -> BrowserTab {
+// Opens the page on a software GPU, at four frames a second, and lets it run for a moment. That GPU
+// is slow, so the usual window is small, and a test that reads no pixels needn't have them drawn.
+pub fn open_world(
+  window: Window = Window { width: 480, height: 270 },
+  is_drawn: Bool = true,
+  has_touch_screen: Bool = false,
+  run_for: Duration = 750ms,
+) -> BrowserTab {
   tab = open_blank_tab()
   if has_touch_screen { tab.add_touch_screen() }
   tab.add_gpu()
-  tab.resize(480, 270)
+  tab.set_gpu_drawing(is_drawn)
+  tab.resize(window.width, window.height)
   tab.set_frame_rate(4)
   tab.visit("/")
-  wait(750ms)
+  if run_for > 0s { wait(run_for) }
   tab
 }
 

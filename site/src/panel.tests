@@ -1,21 +1,16 @@
-import test_tabs { BrowserTab, css, open_blank_tab, open_tab, wait }
-import ./looking { band, caption, controls, kilograms, open_world }
+import test_tabs { BrowserTab, css, open_tab, wait }
+import ./looking { Window, band, caption, controls, kilograms, open_world }
 
 with test_tabs
 
-// The window is large enough to show the whole panel.
-fn open_undrawn() -> BrowserTab {
-  tab = open_world()
-  tab.set_gpu_drawing(false)
-  tab.resize(960, 600)
-  tab
-}
+// This is large enough to show the whole panel.
+const roomy = Window { width: 960, height: 600 }
 
 fn readings(tab: BrowserTab) -> List<Text> { tab.texts(css(".reading")) }
 
 test "rain, wide spacing and too few oxen leave the house stuck, and more oxen free it" {
   set_time_limit(5m)
-  tab = open_undrawn()
+  tab = open_world(window: roomy, is_drawn: false)
   expect readings(tab) == ["drizzle", "3", "1.7 m", "2", "-1.3 m"]
   tab.type("Rain", "10")
   tab.type("Ox teams", "2")
@@ -35,7 +30,7 @@ test "rain, wide spacing and too few oxen leave the house stuck, and more oxen f
 
 test "a tide that's held low floats nothing, until it's let run" {
   set_time_limit(5m)
-  tab = open_undrawn()
+  tab = open_world(window: roomy, is_drawn: false)
   tab.type("Tide", "-12")
   tab.type("Boats", "0")
   expect not tab.is_checked("Let the tide run")
@@ -52,7 +47,7 @@ test "a tide that's held low floats nothing, until it's let run" {
 
 test "pausing stops the tide, and playing starts it again" {
   set_time_limit(5m)
-  tab = open_undrawn()
+  tab = open_world(window: roomy, is_drawn: false)
   for _ in 0..3 { tab.click("Skip ahead") }
   tab.click("Pause")
   wait(3s)
@@ -64,7 +59,7 @@ test "pausing stops the tide, and playing starts it again" {
 
 test "a skip in a pause goes to the next chapter, and stays paused there" {
   set_time_limit(5m)
-  tab = open_undrawn()
+  tab = open_world(window: roomy, is_drawn: false)
   tab.click("Pause")
   tab.click("Skip ahead")
   said = caption(tab)
@@ -77,7 +72,7 @@ test "a skip in a pause goes to the next chapter, and stays paused there" {
 
 test "each amount of rain has its word" {
   set_time_limit(5m)
-  tab = open_undrawn()
+  tab = open_world(window: roomy, is_drawn: false)
   for (from, to, word) in [
     (0, 0, "none"), (1, 3, "drizzle"), (4, 7, "showers"), (8, 10, "downpour"),
   ] {
@@ -90,7 +85,7 @@ test "each amount of rain has its word" {
 
 test "Heave! is enabled as the bog, the beach and the far shore begin, and not as the others do" {
   set_time_limit(5m)
-  tab = open_undrawn()
+  tab = open_world(window: roomy, is_drawn: false)
   for (chapter, is_enabled) in [
     ("The bog", true), ("The beach", true), ("The flood", false), ("The channel", false),
     ("The ebb", false), ("The far shore", true), ("The curanto", false),
@@ -102,7 +97,7 @@ test "Heave! is enabled as the bog, the beach and the far shore begin, and not a
 
 test "a tide that's switched off in the flood stays where it is, and shares the house with the ground" {
   set_time_limit(5m)
-  tab = open_undrawn()
+  tab = open_world(window: roomy, is_drawn: false)
   for _ in 0..3 { tab.click("Skip ahead") }
   wait(22s)
   tab.click("Let the tide run")
@@ -114,7 +109,7 @@ test "a tide that's switched off in the flood stays where it is, and shares the 
 
 test "another coast keeps all the settings" {
   set_time_limit(5m)
-  tab = open_undrawn()
+  tab = open_world(window: roomy, is_drawn: false)
   for (slider, value) in [
     ("Rain", "5"), ("Ox teams", "4"), ("Log spacing", "24"), ("Boats", "3"), ("Tide", "5"),
   ] {
@@ -136,7 +131,7 @@ test "a browser with no GPU is told so" {
 
 test "on a phone every control is in the window, and the hint goes at the first touch" {
   set_time_limit(5m)
-  tab = open_undrawn()
+  tab = open_world(window: roomy, is_drawn: false)
   tab.resize(360, 740)
   for control in ["Rain", "Log spacing", "Let the tide run", "Heave!", "Another coast"] {
     box = tab.bounding_box(control)
@@ -151,7 +146,7 @@ test "on a phone every control is in the window, and the hint goes at the first 
 
 test "if the tide is raised during the ebb, the caption says that it's coming in" {
   set_time_limit(5m)
-  tab = open_undrawn()
+  tab = open_world(window: roomy, is_drawn: false)
   for _ in 0..5 { tab.click("Skip ahead") }
 
   // The ebb begins after about 184 seconds.
@@ -167,7 +162,7 @@ test "if the tide is raised during the ebb, the caption says that it's coming in
 
 test "on the far shore, the caption has the oxen on their way until they have the ropes" {
   set_time_limit(5m)
-  tab = open_undrawn()
+  tab = open_world(window: roomy, is_drawn: false)
   for _ in 0..6 { tab.click("Skip ahead") }
   wait(5s)
   expect caption(tab) == "The far shore The oxen are on their way down to take the ropes."
@@ -186,7 +181,7 @@ fn filled(tab: BrowserTab, number: Int) -> F64 {
 
 test "the gauges show the far climb's work, stand still in a pause, and follow the halt" {
   set_time_limit(5m)
-  tab = open_undrawn()
+  tab = open_world(window: roomy, is_drawn: false)
   for _ in 0..6 { tab.click("Skip ahead") }
   wait(25s)
   tab.click("Pause")
@@ -213,7 +208,7 @@ test "the gauges show the far climb's work, stand still in a pause, and follow t
 
 test "the gauges fit above the panel, and no control moves when they and the logs' figures go" {
   set_time_limit(5m)
-  tab = open_undrawn()
+  tab = open_world(window: roomy, is_drawn: false)
   width = each(1280, 390)
   tab.resize(width, 720)
   expect gauges(tab).size == 2
@@ -250,11 +245,7 @@ fn expect_pieces(tab: BrowserTab, logs: [Int], rest: [Int]) {
 
 test "on the old site, five logs each have a piece of the gold and a figure" {
   set_time_limit(5m)
-  tab = open_blank_tab()
-  tab.add_gpu()
-  tab.set_gpu_drawing(false)
-  tab.set_frame_rate(4)
-  tab.visit("/")
+  tab = open_world(window: Window { width: 1280, height: 800 }, is_drawn: false, run_for: 0s)
   tab.type("Ox teams", "0")
   wait(10s)
   expect band(tab) == ["Ground 10,000 kg", "Water 0 kg"]
@@ -265,7 +256,7 @@ test "on the old site, five logs each have a piece of the gold and a figure" {
 
 test "the flood takes the lashed logs' loads, until there's no gold and no figure" {
   set_time_limit(5m)
-  tab = open_undrawn()
+  tab = open_world(window: roomy, is_drawn: false)
   for _ in 0..3 { tab.click("Skip ahead") }
 
   // The flood begins at 95.42 s, and the last few frames are short enough to stop at 115 s.
@@ -284,7 +275,7 @@ test "the flood takes the lashed logs' loads, until there's no gold and no figur
 
 test "a house that's sunk to its skids has their load shown apart from the logs'" {
   set_time_limit(5m)
-  tab = open_undrawn()
+  tab = open_world(window: roomy, is_drawn: false)
   tab.type("Rain", "10")
   tab.type("Ox teams", "2")
   tab.type("Log spacing", "28")
@@ -298,7 +289,7 @@ test "a house that's sunk to its skids has their load shown apart from the logs'
 // Only a new coast has its logs laid out by the viewer's spacing.
 test "with the logs at their closest, all eight figures fit, and no control has moved" {
   set_time_limit(5m)
-  tab = open_undrawn()
+  tab = open_world(window: roomy, is_drawn: false)
   width = each(1280, 390, 320)
   tab.resize(width, 720)
   with_five = controls.map(control => tab.bounding_box(control))

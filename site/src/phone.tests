@@ -1,7 +1,7 @@
 // What can be seen in a small window.
 import shading { vec2 }
-import test_tabs { BoundingBox, BrowserTab, css, open_blank_tab, wait }
-import ./looking { Color, choose, controls, is_gold, share, show_sliders }
+import test_tabs { BoundingBox, BrowserTab, css, wait }
+import ./looking { Color, Window, choose, controls, is_gold, open_world, share, show_sliders }
 import ./minga/house { half_length, log_radius }
 import ./minga/journeys { opened_and_set }
 import ./minga/minga { Minga, Settings }
@@ -10,18 +10,6 @@ import ./picture/camera { Camera }
 import ./picture/shingles
 
 with test_tabs
-
-data Window { width: Int, height: Int }
-
-fn open_in(window: Window) -> BrowserTab {
-  tab = open_blank_tab()
-  tab.add_gpu()
-  tab.set_gpu_drawing(false)
-  tab.resize(window.width, window.height)
-  tab.set_frame_rate(4)
-  tab.visit("/")
-  tab
-}
 
 // The box round the house and its logs, in pixels.
 fn house_in(window: Window, minga: Minga) -> BoundingBox {
@@ -76,8 +64,7 @@ test "on a phone, the house and 40 px of its roots are clear of the panel, on th
     Window { width: 320, height: 568 },
   )
 
-  tab = open_in(window)
-  wait(9500ms)
+  tab = open_world(window: window, is_drawn: false, run_for: 9500ms)
   on_the_hill = opened_and_set(Settings {}, 10)
   expect share_under(tab, house_in(window, on_the_hill), is_gold) > 5
   expect tab.count(css(".loads li")) == 4
@@ -94,8 +81,7 @@ test "on a phone, the house and 40 px of its roots are clear of the panel, on th
 test "in a window 320 wide, all of Log spacing 1.0 m can be read" {
   set_time_limit(5m)
   window = Window { width: 320, height: each(568, 720) }
-  tab = open_in(window)
-  wait(250ms)
+  tab = open_world(window: window, is_drawn: false, run_for: 250ms)
   choose(tab, "Log spacing", "10")
   expect is_within(window, tab.bounding_box(css(".reading", text: "1.0 m")))
 }
@@ -113,7 +99,7 @@ const phones: List<Window> = [
 
 test "in every chapter, on any small phone, nothing hides the house or the top of its roots" {
   set_time_limit(10m)
-  tab = open_in(phones[0])
+  tab = open_world(window: phones[0], is_drawn: false, run_for: 0s)
   var minga = Minga(1, Settings {})
   for _ in Chapter.all {
     for window in phones {
@@ -131,8 +117,7 @@ const words = "header > *, .band span, .loads small, .loads li, .gauge span, .sl
 
 test "in any window, no words are cut off or overlap, and every control is in reach" {
   set_time_limit(10m)
-  tab = open_in(phones[0])
-  wait(250ms)
+  tab = open_world(window: phones[0], is_drawn: false, run_for: 250ms)
   choose(tab, "Rain", "10")
   choose(tab, "Log spacing", "10")
   others = [
@@ -165,8 +150,7 @@ test "in any window, no words are cut off or overlap, and every control is in re
 
 test "on a small phone every setting is a tap away, and the caption and the band stay in view" {
   set_time_limit(5m)
-  tab = open_in(each(phones[2], phones[4], phones[6]))
-  wait(250ms)
+  tab = open_world(window: each(phones[2], phones[4], phones[6]), is_drawn: false, run_for: 250ms)
   expect not tab.is_visible(css(".sliders"))
   tab.click("Settings")
   for (slider, value) in [
@@ -190,7 +174,6 @@ test "on a small phone every setting is a tap away, and the caption and the band
 test "a larger window shows its sliders, and has no button for them" {
   set_time_limit(5m)
   (width, height) = each((360, 640), (390, 800), (800, 600), (1280, 720))
-  tab = open_in(Window { width, height })
-  wait(250ms)
+  tab = open_world(window: Window { width, height }, is_drawn: false, run_for: 250ms)
   expect tab.is_visible("Rain") and not tab.is_visible("Settings")
 }

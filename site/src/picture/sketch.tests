@@ -1,5 +1,3 @@
-import ./viewing { layers }
-
 // All the points that lines of one color lead to from this one, end to end.
 fn follow(sketch: Sketch, from: Vec2, color: Rgb) -> List<Vec2> {
   var reached: List<Vec2> = [from]
