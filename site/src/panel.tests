@@ -28,6 +28,24 @@ test "rain, wide spacing and too few oxen leave the house stuck, and more oxen f
   expect caption(tab).starts_with("The beach")
 }
 
+// This is the example in README.md.
+test "one team is held fast in the bog, and the second that's asked for frees the house" {
+  set_time_limit(5m)
+  of_the_logs = "The bog Logs sink in wet ground. Set them closer, and each has less to bear."
+  tab = open_world(window: roomy, is_drawn: false)
+  tab.type("Ox teams", "1")
+  tab.click("Skip ahead")
+  expect caption(tab) == of_the_logs
+  tab.click("Skip ahead")
+  expect caption(tab) == "The bog The house is held fast. 2 ox teams would free it."
+
+  tab.type("Ox teams", "2")
+  wait(250ms)
+  expect caption(tab) == "The bog The oxen are taking up the ropes."
+  wait(6s)
+  expect caption(tab) == of_the_logs
+}
+
 test "a tide that's held low floats nothing, until it's let run" {
   set_time_limit(5m)
   tab = open_world(window: roomy, is_drawn: false)
