@@ -9,11 +9,15 @@ pub fn Minga.help(self) -> Help {
   claim result.boats == @fleet.count(boat => boat.is_towing)
   claim result.neighbours == (@near.folk + @far.folk).count(one => one.doing == :heaving)
 
+  @help_at(@pace())
+}
+
+fn Minga.help_at(self, pace: Pace) -> Help {
   Help {
     teams: @teams_hitched(),
     boats: boats.towing(@fleet),
     neighbours: crowd.heaving(@near.folk) + crowd.heaving(@far.folk),
-    pace: @pace(),
+    pace,
   }
 }
 

@@ -185,6 +185,6 @@ fn Minga.move_house(edit self, pace: Pace) {
   proved require @stall.ticks == 0
 
   are_lashed = @are_logs_lashed()
-  @house.move_along(Help { ..@help(), pace })
+  @house.move_along(@help_at(pace))
   rollers.tick(edit @logs, @house, @land, are_lashed)
 }

@@ -12,7 +12,7 @@ pub fn Minga.effort(self) -> Effort {
     result == @house.forces.pull * 10_000 / @help().strength()
   }
 
-  help = @help()
+  help = @help_at(0)  // Their pace makes no difference to their strength.
   if help.teams == 0 { 0 } else { breath.effort(@house.forces.pull, help.strength()) }
 }
 

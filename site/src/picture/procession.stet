@@ -95,23 +95,24 @@ fn drover(edit sketch: Sketch, scene: Scene, party: Party, number: Int) {
 }
 
 // To water a team, its drover stands at `place` and holds the middle of the pail's rim at `rim`.
-// `come` runs from 0 to 1 as they get there.
-data Watering { place: F32, rim: Vec2, come: F32 }
+// `side` is 1 if that puts them to the right of the pail, and -1 if to the left. `come` runs from 0
+// to 1 as they get there.
+data Watering { place: F32, rim: Vec2, side: F32, come: F32 }
 
 fn Watering.new(edit sketch: Sketch, scene: Scene, team: Team) -> Watering {
   stand_team(edit sketch, scene, team)
+  place = watering_place(scene, team.feet)
+  rim = sketch.point(animals.pail_at(stoop_of(team, scene)))
   Watering {
-    place: watering_place(scene, team.feet),
-    rim: sketch.point(animals.pail_at(stoop_of(team, scene))),
+    place,
+    rim,
+    side: F32(1).copysign(place - rim.x),
     come: smoothstep(0, 1, team.drinking),
   }
 }
 
-// This is 1 if the drover is to the right of the pail, and -1 if they're to the left.
-fn Watering.side(self) -> F32 { F32(1).copysign(@place - @rim.x) }
-
 // The pail is held by the nearer edge of its rim.
-fn Watering.to_edge(self) -> Vec2 { vec2(@side() * animals.pail_radius, 0) }
+fn Watering.to_edge(self) -> Vec2 { vec2(@side * animals.pail_radius, 0) }
 
 fn drovers_feet(scene: Scene, team: Team, leads: Bool, watering: Watering) -> Walker {
   feet = team.feet
@@ -124,7 +125,7 @@ fn drovers_feet(scene: Scene, team: Team, leads: Bool, watering: Watering) -> Wa
   Walker {
     x: mix(x, watering.place, watering.come),
     lane: mix(lane, feet.lane, watering.come),
-    facing: mix(feet.facing, -watering.side(), smoothstep(0.5, 1, team.drinking)),
+    facing: mix(feet.facing, -watering.side, smoothstep(0.5, 1, team.drinking)),
   }
 }
 
